@@ -1,0 +1,27 @@
+// A driveline in one gear, as the solver sees it: a row of masses and springs with no gears.
+import ./catalog { Coupling }
+
+pub data Shaft {
+  name: Text,
+  compliance: F64,  // rad/N m, the inverse of its stiffness
+}
+
+// Shaft i joins mass i to mass i + 1.
+pub data Chain { inertias: List<F64>, shafts: List<Shaft> } where inertias.size == shafts.size + 1
+
+// A chain with a gap in it, where any coupling can go.
+pub data OpenChain { engine_side: Chain, wheel_side: Chain }
+
+// Each spring adds one mode. Turning as one body, at 0 Hz, twists nothing and isn't counted.
+pub fn OpenChain.mode_count(self) -> Size { @engine_side.shafts.size + 1 + @wheel_side.shafts.size }
+
+pub fn OpenChain.closed_by(self, coupling: Coupling) -> Chain {
+  claim result.shafts.size == @mode_count()
+
+  var inertias = @engine_side.inertias + @wheel_side.inertias
+  gap = @engine_side.shafts.size
+  inertias[gap] += coupling.input_inertia
+  inertias[gap + 1] += coupling.output_inertia
+  spring = Shaft { name: "coupling", compliance: 1.0 / coupling.stiffness }
+  Chain { inertias, shafts: @engine_side.shafts + [spring] + @wheel_side.shafts }
+}

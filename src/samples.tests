@@ -1,0 +1,47 @@
+// Helpers that several modules' tests share.
+import random
+import ./catalog { Coupling }
+import ./chain { Chain, OpenChain, Shaft }
+
+// The tolerance that README.md promises for frequencies.
+pub fn agrees(found: F64, expected: F64) -> Bool {
+  (found - expected).abs() <= 1e-9 * expected.abs()
+}
+
+pub fn chain_of(inertias: [F64], stiffnesses: [F64]) -> Chain {
+  shafts =
+    List.filled_by(stiffnesses.size, i => Shaft { name: "s{i}", compliance: 1.0 / stiffnesses[i] })
+  Chain { inertias, shafts }
+}
+
+pub fn spring(stiffness: F64) -> Coupling {
+  Coupling { name: "spring", stiffness, rated_torque: 1.0 }
+}
+
+// Every power of ten between low and high is as likely as the next.
+pub fn spread(edit rng: random.Rng, low: F64, high: F64) -> F64 {
+  low * (high / low).pow(rng.float())
+}
+
+pub fn random_chain(edit rng: random.Rng, shafts: Int) -> Chain {
+  inertias = List.filled_by(shafts + 1, _ => spread(edit rng, 1e-3, 10.0))
+  chain_of(inertias, List.filled_by(shafts, _ => spread(edit rng, 1.0, 1e7)))
+}
+
+pub fn random_open_chain(edit rng: random.Rng) -> OpenChain {
+  (before, after) = (rng.below(7), rng.below(10))
+  OpenChain {
+    engine_side: random_chain(edit rng, before),
+    wheel_side: random_chain(edit rng, after),
+  }
+}
+
+pub fn random_catalog(edit rng: random.Rng, size: Int) -> List<Coupling> {
+  List.filled_by(size, i => Coupling {
+    name: "C{i}",
+    stiffness: spread(edit rng, 100.0, 1e5),
+    rated_torque: F64(100 * rng.between(3, 7)),
+    input_inertia: spread(edit rng, 1e-3, 0.5),
+    output_inertia: spread(edit rng, 1e-3, 0.5),
+  })
+}
