@@ -1,0 +1,155 @@
+// Finds natural frequencies by Holzer's method, many at a time.
+//
+// A sweep twists the first mass by one radian at a trial frequency, and passes twist and torque
+// down the chain. At a resonance, no torque is left at the end. Watching only that torque would
+// miss two resonances that lie between the same two trials, so a sweep also counts how often the
+// twist changes sign. By Sturm's theorem, that count and the sign of the leftover torque say
+// exactly how many modes lie below the trial. So each mode can be found by its number, in a lane of
+// its own.
+import math { tau }
+import ./catalog { Coupling }
+import ./chain { Chain, OpenChain }
+
+const lanes = 32
+
+type Row = [F64; lanes]
+
+// The search is for the square of a frequency in rad/s. Quantity's limits keep that within the 2^8
+// octaves above 2^-144, and 32 more bits place it within its octave.
+const search_start: u64 = (1023 - 144) << 52
+const first_search_bit = 52 + 8 - 1
+const last_search_bit = 52 - 32
+
+// Within those limits, one shaft and its mass change the size of a lane's state by less than 2^230.
+// So a state of about 1 can pass four of them without overflowing or vanishing.
+const shafts_between_rescales = 4
+
+// A chain's natural frequencies in Hz, from mode 1 up.
+pub type Spectrum = List<F64> where it.is_sorted()
+
+// Returns the chain's frequencies with each of the couplings. A lane's answer doesn't depend on
+// what the other lanes hold.
+pub fn spectra(chain: OpenChain, couplings: [Coupling]) -> List<Spectrum> {
+  modes = chain.mode_count()
+  total = couplings.size * modes
+  var hertz = List<F64>()
+  for first in 0..total by lanes {
+    // Spare lanes in the last batch repeat the last search.
+    var fitted = CouplingLanes {}, wanted = [0; lanes]
+    for k in 0..lanes {
+      search = min(first + k, total - 1)
+      fitted.set(k, couplings[search / modes])
+      wanted[k] = search % modes + 1
+    }
+
+    hertz.extend(bisect(chain, fitted, wanted))
+  }
+
+  List.filled_by(couplings.size, i => Spectrum(copy hertz[i * modes..(i + 1) * modes]))
+}
+
+// The coupling that each lane has in the chain's gap.
+type CouplingLanes {
+  compliance: Row = [0.0; lanes],
+  input_inertia: Row = [0.0; lanes],
+  output_inertia: Row = [0.0; lanes],
+}
+
+fn CouplingLanes.set(edit self, lane: Int, coupling: Coupling) {
+  @compliance[lane] = 1.0 / coupling.stiffness
+  @input_inertia[lane] = coupling.input_inertia
+  @output_inertia[lane] = coupling.output_inertia
+}
+
+// Returns the frequency of each lane's wanted mode. Positive floats are in the same order as their
+// bits, so this settles one bit of the answer with each sweep, and all the lanes finish together.
+simd fn bisect(chain: OpenChain, fitted: CouplingLanes, wanted: [Int; lanes]) -> Row {
+  var below = [search_start; lanes], trial = [0.0; lanes]
+  for bit in reverse last_search_bit..=first_search_bit {
+    step = u64(1) << bit
+    for k in 0..lanes { trial[k] = F64.from_bits(below[k] +% step) }
+    passed = count_modes_below(chain, fitted, trial)
+    for k in 0..lanes {
+      below[k] = if passed[k] < wanted[k] { below[k] +% step } else { below[k] }
+    }
+  }
+
+  var hertz = [0.0; lanes]
+  for k in 0..lanes { hertz[k] = F64.from_bits(below[k]).sqrt() / tau }
+  hertz
+}
+
+// Makes one sweep down the whole chain.
+inline fn count_modes_below(
+  chain: OpenChain,
+  fitted: CouplingLanes,
+  omega_squared: Row,
+) -> [Int; lanes] {
+  var sweep = Sweep {}
+  (first_mass, driven_mass) = (chain.engine_side.inertias[0], chain.wheel_side.inertias[0])
+  for k in 0..lanes { sweep.pass_mass(k, omega_squared[k] * first_mass) }
+  sweep.pass_chain(chain.engine_side, omega_squared)
+  for k in 0..lanes {
+    sweep.pass_mass(k, omega_squared[k] * fitted.input_inertia[k])
+    sweep.pass_shaft(k, fitted.compliance[k])
+    sweep.pass_mass(k, omega_squared[k] * (fitted.output_inertia[k] + driven_mass))
+  }
+
+  sweep.rescale()
+  sweep.pass_chain(chain.wheel_side, omega_squared)
+
+  // Each mode comes after one more node has appeared, when the leftover torque passes through zero
+  // and takes the sign of the last twist.
+  var modes = [0; lanes]
+  for k in 0..lanes {
+    modes[k] = sweep.nodes[k] -% Int(signs_differ(sweep.twist[k], sweep.torque[k]))
+  }
+
+  modes
+}
+
+// One line of Holzer's table in each lane. A node is a shaft whose ends swing in opposite
+// directions.
+type Sweep {
+  twist: Row = [1.0; lanes],
+  torque: Row = [0.0; lanes],
+  nodes: [Int; lanes] = [0; lanes],
+}
+
+// Goes from just after the chain's first mass to just after its last.
+inline fn Sweep.pass_chain(edit self, chain: Chain, omega_squared: Row) {
+  for first in 0..chain.shafts.size by shafts_between_rescales {
+    for i in first..min(first + shafts_between_rescales, chain.shafts.size) {
+      (compliance, inertia) = (chain.shafts[i].compliance, chain.inertias[i + 1])
+      for k in 0..lanes {
+        @pass_shaft(k, compliance)
+        @pass_mass(k, omega_squared[k] * inertia)
+      }
+    }
+
+    @rescale()
+  }
+}
+
+inline fn Sweep.pass_mass(edit self, lane: Int, torque_per_radian: F64) {
+  @torque[lane] = torque_per_radian.mul_add(@twist[lane], @torque[lane])
+}
+
+inline fn Sweep.pass_shaft(edit self, lane: Int, compliance: F64) {
+  far_end = (-compliance).mul_add(@torque[lane], @twist[lane])
+
+  // There's at most one node for each shaft, so this never wraps, and needs no guard to slow it.
+  @nodes[lane] = @nodes[lane] +% Int(signs_differ(@twist[lane], far_end))
+  @twist[lane] = far_end
+}
+
+// Only the ratio of twist to torque matters, and their signs.
+inline fn Sweep.rescale(edit self) {
+  for k in 0..lanes {
+    scale = 1.0 / (@twist[k].abs() + @torque[k].abs())
+    @twist[k] *= scale
+    @torque[k] *= scale
+  }
+}
+
+inline fn signs_differ(a: F64, b: F64) -> Bool { (a < 0.0) != (b < 0.0) }

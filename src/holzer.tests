@@ -1,0 +1,81 @@
+import random
+import ./plain
+import ./samples { agrees, chain_of, random_catalog, random_open_chain, spread, spring }
+
+// Solves a chain whose spring number `gap` is the coupling.
+fn solve(inertias: [F64], stiffnesses: [F64], gap: Int) -> Spectrum {
+  open = OpenChain {
+    engine_side: chain_of(inertias[..gap + 1], stiffnesses[..gap]),
+    wheel_side: chain_of(inertias[gap + 1..], stiffnesses[gap + 1..]),
+  }
+
+  spectra(open, [spring(stiffnesses[gap])])[0]
+}
+
+test "two masses have the textbook frequency, out to the ends of the range" {
+  (a, b) = (each(1e-15, 3.0, 1e15), each(1e-15, 0.5, 1e15))
+  stiffness = each(1e-15, 4000.0, 1e15)
+  [hertz] = solve([a, b], [stiffness], 0) else panic("there's one mode")
+  expect agrees(hertz * tau, (stiffness / a + stiffness / b).sqrt())
+}
+
+// With these values, some trials land exactly on a resonance, or leave a mass exactly still.
+test "a uniform chain has the textbook frequencies" {
+  masses = each(2, 3, 4, 6, 33, 34, 200)
+  found = solve(List.filled(masses, 1.0), List.filled(masses - 1, 1.0), (masses - 1) / 2)
+  expect found.size == masses - 1
+  for i, hertz in found {
+    expect agrees(hertz * tau, 2.0 * (F64(i + 1) * tau / F64(4 * masses)).sin())
+  }
+}
+
+test "two resonances are both found, however close they are" {
+  link = each(1e-3, 1e-7, 1e-14)
+  [_, lower, upper] = solve([1.0; 4], [1.0, link, 1.0], 1) else panic("there are three modes")
+  expect agrees(lower * tau, 2.0.sqrt())
+  expect agrees(upper * tau, (1.0 + link + (1.0 + link * link).sqrt()).sqrt())
+}
+
+test "every mode with every coupling agrees with the plain solver" (seed: u32) {
+  var rng = random.new(seed)
+  open = random_open_chain(edit rng)
+  couplings = random_catalog(edit rng, Int(seed % 7))
+  found = spectra(open, couplings)
+  expect found.size == couplings.size
+  for i, coupling in couplings {
+    expected = plain.modes(open.closed_by(coupling))
+    expect found[i].size == expected.size
+    for mode, hertz in found[i] { expect agrees(hertz, expected[mode].hertz) }
+    expect spectra(open, [coupling])[0] == found[i]
+  }
+}
+
+// The plain solver loses digits on such chains. But the squares of the frequencies have a known
+// product, which an error in any one of them would spoil, and a known sum.
+test "frequencies stay accurate when values span thirty powers of ten" (
+  seed: u32,
+  only_extremes: Bool,
+) {
+  var rng = random.new(seed)
+  shafts = rng.between(1, 20)
+  values = List.filled_by(2 * shafts + 1, _ => {
+    if not only_extremes {
+      spread(edit rng, 1e-15, 1e15)
+    } else if rng.chance(0.5) {
+      1e-15
+    } else {
+      1e15
+    }
+  })
+
+  (stiffnesses, inertias) = (values[..shafts], values[shafts..])
+  squares = solve(inertias, stiffnesses, rng.below(shafts)).map(hertz => (hertz * tau).powi(2))
+  var log_product = (inertias.sum() / inertias[shafts]).ln(), sum = 0.0
+  for i, stiffness in stiffnesses {
+    log_product += (stiffness / inertias[i]).ln()
+    sum += stiffness / inertias[i] + stiffness / inertias[i + 1]
+  }
+
+  expect squares.sum(square => square.ln()).is_near(log_product, 1e-9 * F64(shafts))
+  expect agrees(squares.sum(), sum)
+}
