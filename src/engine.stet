@@ -1,0 +1,41 @@
+// The engine: which of its speeds excite a resonance, and how far those are from where it works.
+import ./quantity { Quantity }
+
+// An order is a count of torque pulses in each turn of the crankshaft.
+pub type Orders = List<Quantity> where it.size > 0 and every i in 1..it.size { it[i - 1] < it[i] }
+
+pub data Engine {
+  min_rpm: Quantity,
+  max_rpm: Quantity,
+  torque: Quantity,  // N m, at its peak
+  orders: Orders,
+} where min_rpm <= max_rpm
+
+// An engine speed at which one order's pulses arrive at a resonance's frequency.
+pub data CriticalSpeed { order: F64, rpm: F64 }
+
+pub fn critical_speed(hertz: F64, order: F64) -> CriticalSpeed {
+  CriticalSpeed { order, rpm: 60.0 * hertz / order }
+}
+
+pub fn Engine.critical_speeds(self, hertz: F64) -> List<CriticalSpeed> {
+  @orders.map(order => critical_speed(hertz, order))
+}
+
+pub fn Engine.works_at(self, rpm: F64) -> Bool { @min_rpm <= rpm <= @max_rpm }
+
+// Returns true if some working speed excites a resonance at this frequency.
+pub fn Engine.excites(self, hertz: F64) -> Bool {
+  claim result == any order in @orders { @min_rpm <= 60.0 * hertz / order <= @max_rpm }
+
+  @orders.any(order => @works_at(critical_speed(hertz, order).rpm))
+}
+
+// How far a speed is outside the working range, as a fraction of the end that it's nearer to.
+// Inside the range it's negative, and says how far the speed would have to move to get out.
+pub fn Engine.margin_at(self, rpm: F64) -> F64 {
+  claim if @works_at(rpm) { result <= 0.0 }
+  tested claim if rpm < @min_rpm or rpm > @max_rpm { result > 0.0 }
+
+  max((@min_rpm - rpm) / @min_rpm, (rpm - @max_rpm) / @max_rpm)
+}

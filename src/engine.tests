@@ -1,0 +1,18 @@
+const four_cylinder = Engine { min_rpm: 800.0, max_rpm: 2400.0, torque: 400.0, orders: [2.0, 4.0] }
+
+expect four_cylinder.critical_speeds(20.0).map(speed => speed.rpm) == [600.0, 300.0]
+
+test "a margin is measured from the nearer end, and is negative inside the range" {
+  speeds = [600.0, 800.0, 900.0, 1800.0, 2400.0, 3600.0]
+  expect speeds.map(rpm => four_cylinder.margin_at(rpm)) == [0.25, 0.0, -0.125, -0.25, 0.0, 0.5]
+}
+
+test "both ends of the working range are inside it, for any order" {
+  engine = Engine { ..four_cylinder, min_rpm: 900.0 }
+  expect engine.excites(30.0) and engine.excites(160.0)
+  expect not engine.excites(29.999) and not engine.excites(160.001)
+}
+
+test "a resonance can lie between two orders' reach" {
+  expect not Engine { ..four_cylinder, min_rpm: 1800.0 }.excites(100.0)
+}
