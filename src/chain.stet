@@ -1,9 +1,11 @@
 // A driveline in one gear, as the solver sees it: a row of masses and springs with no gears.
+// Every value in it is referred to the engine, which means scaled as if it turned at engine speed.
 import ./catalog { Coupling }
 
 pub data Shaft {
   name: Text,
-  compliance: F64,  // rad/N m, the inverse of its stiffness
+  compliance: F64,       // rad/N m, the inverse of its stiffness
+  reduction: F64 = 1.0,  // turns of the engine for each turn of the real shaft
 }
 
 // Shaft i joins mass i to mass i + 1.

@@ -1,0 +1,52 @@
+// A driveline as an engineer describes it, and the chain that it becomes in each gear.
+import ./chain { Chain, OpenChain, Shaft }
+import ./engine { Engine }
+import ./quantity { Quantity }
+
+pub data Driveline { engine: Engine, gears: List<Gear> } where gears.size > 0
+pub data Gear { name: Text, chain: OpenChain }
+
+// A ratio is the turns that go in for each turn that comes out. A mesh always has the same one,
+// while a gearbox's depends on the gear.
+pub type Link = shaft(stiffness: Quantity) | mesh(ratio: Quantity) | gearbox
+pub type Selection = engaged(ratio: Quantity) | neutral
+
+// A link, and the mass that it drives.
+pub data Stage { link_name: Text, link: Link, mass_name: Text, inertia: Quantity }
+
+// The parts on each side of the coupling. There are no gears ahead of it, so it carries the
+// engine's own torque.
+pub data Layout { engine_side: Chain, driven_inertia: Quantity, stages: List<Stage> }
+
+// A gear's ratios have taken this part's inertia or stiffness beyond what a Quantity holds.
+pub data OutOfRange { part: Text }
+
+// Returns the chain in one gear, given what's selected in each gearbox. A part that turns n times
+// slower than the engine counts for 1/n^2 of its inertia or stiffness.
+pub fn Layout.chain_with(self, selections: Map<Text, Selection>) -> OpenChain {
+  var inertias: List<F64> = [@driven_inertia], shafts = List<Shaft>(), reduction = 1.0
+  for stage in @stages {
+    match stage.link {
+      :shaft(stiffness) => {
+        compliance = 1.0 / referred(stage.link_name, stiffness, reduction)
+        shafts.push(Shaft { name: stage.link_name, compliance, reduction })
+        inertias.push(0.0)
+      }
+      :mesh(ratio) => reduction *= ratio
+      :gearbox => {
+        selection = selections.get(stage.link_name) else panic("each gearbox has a selection")
+        :engaged(ratio) = selection else break
+        reduction *= ratio
+      }
+    }
+
+    // Gear teeth are taken to be rigid, so the masses that they join move as one.
+    inertias[shafts.size] += referred(stage.mass_name, stage.inertia, reduction)
+  }
+
+  OpenChain { engine_side: @engine_side, wheel_side: Chain { inertias, shafts } }
+}
+
+fn referred(part: Str, value: Quantity, reduction: F64) -> Quantity {
+  Quantity.of(value / (reduction * reduction)) else fail OutOfRange { part }
+}
