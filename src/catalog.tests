@@ -1,0 +1,30 @@
+const header = "name,stiffness,rated_torque,input_inertia,output_inertia\n"
+
+test "columns are found by name, as a spreadsheet writes them" {
+  text = "\u{feff}Price, Name,output_inertia,input_inertia,rated_torque,stiffness\r\n"
+    + "9,\"Flex, 40\",0.02,0, 650 ,1.2e3\r\n\r\n"
+  expect parse(text)
+    == [Coupling { name: "Flex, 40", stiffness: 1200.0, rated_torque: 650.0, output_inertia: 0.02 }]
+}
+
+fn mistake_in(text: Str) -> Text {
+  _ = parse(text) catch e { return "{e.line else 0}: {e.message}" }
+  "no mistake"
+}
+
+test "a mistake is reported with its line" {
+  expect mistake_in(each("", header)) == "0: there are no couplings"
+  expect mistake_in("name,stiffness\nA,1") == "0: there's no rated_torque column"
+  expect mistake_in(header + "A,1,1,0,0\nA,2,2,0,0") == "3: the name A is used twice"
+  expect mistake_in(header + ",1,1,0,0") == `2: name must be printable text, not ""`
+  expect mistake_in(header + "\"A\nB\",1,1,0,0").starts_with("2: name must be printable text")
+  expect mistake_in(header + "A,1,1,-1,0")
+    == `2: input_inertia must be a number from 0 to 1e15, not "-1"`
+  expect mistake_in(header + "A,1,1").starts_with("2: ")
+}
+
+test "a rating has to be a number in range" {
+  rating = each("", "0", "-5", "1e16", "1e999", "nan", "inf", "600Nm")
+  expect mistake_in(header + "A,1,{rating},0,0")
+    == "2: rated_torque must be a number from 1e-15 to 1e15, not \"{rating}\""
+}
