@@ -1,0 +1,55 @@
+// The lines of a driveline file. Each is a keyword, a name and some settings, as in
+// `shaft axle stiffness=9e5`. A # starts a comment.
+import ./input { Field, Mistake }
+
+pub data Statement { line: Int, keyword: Text, name: Field, settings: Map<Text, Text> }
+
+pub fn parse_all(text: Str) -> List<Statement> {
+  var statements = List<Statement>()
+  for index, written in text.trim_prefix("\u{feff}").lines() {
+    words = written.cut('#').0.words().list()
+    if not words.is_empty() { statements.push(parse(index + 1, words)) }
+  }
+
+  statements
+}
+
+fn parse(line: Int, words: [Str]) -> Statement {
+  require words.size > 0
+
+  keyword = words[0]
+  if words.size < 2 or words[1].has('=') {
+    fail Mistake { line, message: "expected a name after {keyword}" }
+  }
+
+  var settings = Map<Text, Text>()
+  for word in words[2..] {
+    (key, some(value)) = word.cut('=')
+      else fail Mistake { line, message: "expected key=value, not \"{word}\"" }
+    if settings.has(key) { fail Mistake { line, message: "{key} is set twice" } }
+    settings[key] = value
+  }
+
+  Statement { line, keyword, name: Field { line, key: "a name", text: words[1] }, settings }
+}
+
+pub fn Statement.setting(self, key: Str) -> Field {
+  text = @settings.get(key) else fail @mistake("needs {key}=")
+  Field { line: @line, key, text }
+}
+
+// Refuses any other setting, so that one which is misspelled or unsupported can't go unnoticed.
+pub fn Statement.allow_only(self, keys: [Str]) {
+  for key, _ in @settings {
+    if not keys.has(key) { fail @mistake("doesn't take {key}=") }
+  }
+}
+
+pub fn Statement.only_setting(self, key: Str) -> Field {
+  @allow_only([key])
+  @setting(key)
+}
+
+pub fn Statement.mistake(self, complaint: Str) -> Mistake {
+  Mistake { line: @line, message: "{@keyword} {@name.text} {complaint}" }
+}
