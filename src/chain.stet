@@ -12,7 +12,7 @@ pub data Shaft {
 pub data Chain { inertias: List<F64>, shafts: List<Shaft> } where inertias.size == shafts.size + 1
 
 // A chain with a gap in it, where any coupling can go.
-pub data OpenChain { engine_side: Chain, wheel_side: Chain }
+pub data OpenChain { engine_side: Chain, wheel_side: Chain, gap_name: Text = "coupling" }
 
 // Each spring adds one mode. Turning as one body, at 0 Hz, twists nothing and isn't counted.
 pub fn OpenChain.mode_count(self) -> Size { @engine_side.shafts.size + 1 + @wheel_side.shafts.size }
@@ -24,6 +24,6 @@ pub fn OpenChain.closed_by(self, coupling: Coupling) -> Chain {
   gap = @engine_side.shafts.size
   inertias[gap] += coupling.input_inertia
   inertias[gap + 1] += coupling.output_inertia
-  spring = Shaft { name: "coupling", compliance: 1.0 / coupling.stiffness }
+  spring = Shaft { name: @gap_name, compliance: 1.0 / coupling.stiffness }
   Chain { inertias, shafts: @engine_side.shafts + [spring] + @wheel_side.shafts }
 }

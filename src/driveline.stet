@@ -16,7 +16,12 @@ pub data Stage { link_name: Text, link: Link, mass_name: Text, inertia: Quantity
 
 // The parts on each side of the coupling. There are no gears ahead of it, so it carries the
 // engine's own torque.
-pub data Layout { engine_side: Chain, driven_inertia: Quantity, stages: List<Stage> }
+pub data Layout {
+  engine_side: Chain,
+  gap_name: Text,
+  driven_inertia: Quantity,
+  stages: List<Stage>,
+}
 
 // A gear's ratios have taken this part's inertia or stiffness beyond what a Quantity holds.
 pub data OutOfRange { part: Text }
@@ -44,7 +49,11 @@ pub fn Layout.chain_with(self, selections: Map<Text, Selection>) -> OpenChain {
     inertias[shafts.size] += referred(stage.mass_name, stage.inertia, reduction)
   }
 
-  OpenChain { engine_side: @engine_side, wheel_side: Chain { inertias, shafts } }
+  OpenChain {
+    engine_side: @engine_side,
+    wheel_side: Chain { inertias, shafts },
+    gap_name: @gap_name,
+  }
 }
 
 fn referred(part: Str, value: Quantity, reduction: F64) -> Quantity {

@@ -3,6 +3,7 @@ import ./samples { chain_of }
 fn chain_in(selection: Selection) -> Chain {
   layout = Layout {
     engine_side: chain_of([1.0], []),
+    gap_name: "damper",
     driven_inertia: 2.0,
     stages: [
       Stage { link_name: "input", link: :shaft(8.0), mass_name: "pinion", inertia: 3.0 },

@@ -2,7 +2,8 @@
 // `shaft axle stiffness=9e5`. A # starts a comment.
 import ./input { Field, Mistake }
 
-pub data Statement { line: Int, keyword: Text, name: Field, settings: Map<Text, Text> }
+pub type Keyword = engine | mass | shaft | coupling | mesh | gearbox | gear
+pub data Statement { line: Int, keyword: Keyword, name: Field, settings: Map<Text, Text> }
 
 pub fn parse_all(text: Str) -> List<Statement> {
   var statements = List<Statement>()
@@ -17,9 +18,13 @@ pub fn parse_all(text: Str) -> List<Statement> {
 fn parse(line: Int, words: [Str]) -> Statement {
   require words.size > 0
 
-  keyword = words[0]
+  keyword = Keyword.from_name(words[0]) else {
+    known = Keyword.all.map(each => each.name).join(", ")
+    fail Field { line, key: "the first word", text: words[0] }.must_be("one of {known}")
+  }
+
   if words.size < 2 or words[1].has('=') {
-    fail Mistake { line, message: "expected a name after {keyword}" }
+    fail Mistake { line, message: "expected a name after {keyword.name}" }
   }
 
   var settings = Map<Text, Text>()
@@ -51,5 +56,5 @@ pub fn Statement.only_setting(self, key: Str) -> Field {
 }
 
 pub fn Statement.mistake(self, complaint: Str) -> Mistake {
-  Mistake { line: @line, message: "{@keyword} {@name.text} {complaint}" }
+  Mistake { line: @line, message: "{@keyword.name} {@name.text} {complaint}" }
 }

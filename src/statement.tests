@@ -1,7 +1,7 @@
 test "comments and blank lines are skipped, but still counted" {
   text = "\u{feff}# A tractor\r\n\r\n  shaft\taxle  stiffness=9e5  # both sides\r\n"
   [axle] = parse_all(text) else panic("there's one statement")
-  expect (axle.keyword, axle.name.text) == ("shaft", "axle")
+  expect axle.keyword == :shaft and axle.name.text == "axle"
   expect axle.only_setting("stiffness") == Field { line: 3, key: "stiffness", text: "9e5" }
 }
 
