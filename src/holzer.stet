@@ -10,7 +10,7 @@ import math { tau }
 import ./catalog { Coupling }
 import ./chain { Chain, OpenChain }
 
-const lanes = 32
+pub const lanes = 32
 
 type Row = [F64; lanes]
 

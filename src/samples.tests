@@ -2,6 +2,8 @@
 import random
 import ./catalog { Coupling }
 import ./chain { Chain, OpenChain, Shaft }
+import ./driveline { Driveline, Gear }
+import ./engine { Engine }
 
 // The tolerance that README.md promises for frequencies.
 pub fn agrees(found: F64, expected: F64) -> Bool {
@@ -44,4 +46,17 @@ pub fn random_catalog(edit rng: random.Rng, size: Int) -> List<Coupling> {
     input_inertia: spread(edit rng, 1e-3, 0.5),
     output_inertia: spread(edit rng, 1e-3, 0.5),
   })
+}
+
+pub fn random_driveline(edit rng: random.Rng) -> Driveline {
+  min_rpm = spread(edit rng, 600.0, 2000.0)
+  max_rpm = min_rpm + spread(edit rng, 1.0, 2000.0)
+  gear_count = rng.between(1, 3)
+  Driveline {
+    engine: Engine { min_rpm, max_rpm, torque: 500.0, orders: [1.5, 3.0] },
+    gears: List.filled_by(gear_count, i => Gear {
+      name: "G{i}",
+      chain: random_open_chain(edit rng),
+    }),
+  }
 }

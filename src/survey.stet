@@ -1,0 +1,70 @@
+// Tries every coupling in every gear.
+import parallel
+import ./catalog { Coupling }
+import ./driveline { Driveline }
+import ./engine { CriticalSpeed, Engine, critical_speed }
+import ./holzer { Spectrum }
+
+// A task has enough couplings to fill the lanes, whatever the number of modes.
+const couplings_per_task = holzer.lanes
+
+// `gear` is a position among the driveline's gears, and modes count from 1.
+pub data Resonance { gear: Size, mode: Int }
+
+// How near one critical speed comes to the working range.
+pub data Approach { resonance: Resonance, speed: CriticalSpeed, margin: F64 }
+
+// How a coupling does over all the gears. `excited` has the resonances that working speeds excite.
+pub data Outcome { coupling: Coupling, closest: Approach, excited: List<Resonance> }
+
+// Returns an outcome for each coupling, in the same order.
+pub fn outcomes(driveline: Driveline, couplings: [Coupling]) -> List<Outcome> {
+  groups = couplings.chunks(couplings_per_task).list()
+  parallel.map(groups, group => group_outcomes(driveline, group)).flat_map(group => group)
+}
+
+fn group_outcomes(driveline: Driveline, couplings: [Coupling]) -> List<Outcome> {
+  by_gear = parallel.map(driveline.gears, gear => holzer.spectra(gear.chain, couplings))
+  List.filled_by(couplings.size, i => {
+    spectra = by_gear.map(in_gear => in_gear[i])
+    Outcome {
+      coupling: couplings[i],
+      closest: closest_approach(driveline.engine, spectra),
+      excited: excited_resonances(driveline.engine, spectra),
+    }
+  })
+}
+
+// `spectra` has one coupling's frequencies in each gear.
+fn closest_approach(engine: Engine, spectra: [Spectrum]) -> Approach {
+  var closest: Approach? = none
+  for gear, spectrum in spectra {
+    for i, hertz in spectrum {
+      for order in engine.orders {
+        speed = critical_speed(hertz, order)
+        margin = engine.margin_at(speed.rpm)
+        if closest is some(known) and known.margin <= margin { continue }
+        closest = Approach { resonance: Resonance { gear, mode: i + 1 }, speed, margin }
+      }
+    }
+  }
+
+  closest else panic("there's at least one gear, one mode and one order")
+}
+
+fn excited_resonances(engine: Engine, spectra: [Spectrum]) -> List<Resonance> {
+  claim every gear, spectrum in spectra {
+    every i, hertz in spectrum {
+      if engine.excites(hertz) { result.has(Resonance { gear, mode: i + 1 }) }
+    }
+  }
+
+  var excited = List<Resonance>()
+  for gear, spectrum in spectra {
+    for i, hertz in spectrum {
+      if engine.excites(hertz) { excited.push(Resonance { gear, mode: i + 1 }) }
+    }
+  }
+
+  excited
+}

@@ -1,0 +1,35 @@
+import random
+import ./plain
+import ./samples { agrees, random_catalog, random_driveline }
+
+test "margins and excited resonances agree with the plain solver" (seed: u32) {
+  var rng = random.new(seed)
+  driveline = random_driveline(edit rng)
+  Engine { min_rpm, max_rpm, orders, .. } = driveline.engine
+  for Outcome { coupling, closest, excited } in outcomes(driveline, random_catalog(edit rng, 3)) {
+    var margin = F64.infinity(), expected = List<Resonance>()
+    modes = driveline.gears.map(gear => plain.modes(gear.chain.closed_by(coupling)))
+    for gear, in_gear in modes {
+      for i, mode in in_gear {
+        for rpm in orders.map(order => mode.hertz / order * 60.0) {
+          margin = min(margin, max(1.0 - rpm / min_rpm, rpm / max_rpm - 1.0))
+          if min_rpm <= rpm <= max_rpm { expected.push_unique(Resonance { gear, mode: i + 1 }) }
+        }
+      }
+    }
+
+    expect excited == expected
+    expect agrees(1.0 + closest.margin, 1.0 + margin)
+    hertz = modes[closest.resonance.gear][closest.resonance.mode - 1].hertz
+    expect agrees(closest.speed.rpm * closest.speed.order / 60.0, hertz)
+  }
+}
+
+test "a catalog that needs several tasks keeps its order, and no outcome depends on the rest" {
+  var rng = random.new(1)
+  driveline = random_driveline(edit rng)
+  couplings = random_catalog(edit rng, 2 * couplings_per_task + 1)
+  found = outcomes(driveline, couplings)
+  expect found.map(outcome => outcome.coupling) == couplings
+  expect found == outcomes(driveline, couplings.reversed()).reversed()
+}
