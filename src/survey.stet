@@ -11,8 +11,10 @@ const couplings_per_task = holzer.lanes
 // `gear` is a position among the driveline's gears, and modes count from 1.
 pub data Resonance { gear: Size, mode: Int }
 
+pub type Margin = F64 where it.is_finite()
+
 // How near one critical speed comes to the working range.
-pub data Approach { resonance: Resonance, speed: CriticalSpeed, margin: F64 }
+pub data Approach { resonance: Resonance, speed: CriticalSpeed, margin: Margin }
 
 // How a coupling does over all the gears. `excited` has the resonances that working speeds excite.
 pub data Outcome { coupling: Coupling, closest: Approach, excited: List<Resonance> }

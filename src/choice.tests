@@ -1,0 +1,26 @@
+import ./engine { CriticalSpeed }
+import ./survey { Approach, Resonance }
+
+// Each candidate is a name, a rated torque and a margin. The engine's torque is 500.
+fn picked_from(candidates: [(Str, F64, F64)]) -> Text? {
+  outcomes = candidates.map(((name, rated_torque, margin)) => Outcome {
+    coupling: Coupling { name, stiffness: 1.0, rated_torque },
+    closest: Approach {
+      resonance: Resonance { gear: 0, mode: 1 },
+      speed: CriticalSpeed { order: 1.0, rpm: 1.0 },
+      margin,
+    },
+    excited: [],
+  })
+
+  pick(outcomes, 500.0).map(picked => picked.coupling.name)
+}
+
+test "a weak coupling loses, however wide its margin" {
+  expect picked_from([("weak", 499.999, 0.9), ("exact", 500.0, -0.5)]) == "exact"
+  expect picked_from([("weak", 499.999, 0.9)]) is none
+}
+
+test "the widest margin wins, and the first of a tie" {
+  expect picked_from([("a", 900.0, 0.1), ("b", 600.0, 0.2), ("c", 700.0, 0.2)]) == "b"
+}
