@@ -2,13 +2,29 @@
 import ./catalog { Coupling }
 import ./survey { Outcome }
 
+pub type Verdict =
+  | recommended(Outcome)
+  | least_bad(Outcome)  // Even the best coupling leaves a resonance in the working range.
+  | all_too_weak
+
+pub fn decide(outcomes: [Outcome], engine_torque: F64) -> Verdict {
+  claim match result {
+    :recommended(best) => best.coupling.rated_torque >= engine_torque and best.excited.is_empty()
+    :least_bad(best) => best.coupling.rated_torque >= engine_torque and not best.excited.is_empty()
+    :all_too_weak => not outcomes.any(outcome => outcome.coupling.rated_torque >= engine_torque)
+  }
+
+  best = pick(outcomes, engine_torque) else return :all_too_weak
+  if best.excited.is_empty() { :recommended(best) } else { :least_bad(best) }
+}
+
 pub fn is_strong_enough(coupling: Coupling, engine_torque: F64) -> Bool {
   coupling.rated_torque >= engine_torque
 }
 
 // Of the couplings that are strong enough, returns the one with the widest margin. The first wins a
 // tie.
-pub fn pick(outcomes: [Outcome], engine_torque: F64) -> Outcome? {
+fn pick(outcomes: [Outcome], engine_torque: F64) -> Outcome? {
   claim (result is not none) == outcomes.any(each => each.coupling.rated_torque >= engine_torque)
   claim if result is some(picked) { picked.coupling.rated_torque >= engine_torque }
   claim if result is some(picked) {

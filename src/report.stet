@@ -1,10 +1,70 @@
 // The report's text.
 import unicode { Align }
 import ./catalog { Coupling }
+import ./choice { Verdict }
 import ./driveline { Driveline, Gear }
 import ./engine { Engine }
 import ./holzer
 import ./shape
+import ./survey { Outcome, Resonance }
+
+// Gives the verdict, compares the couplings, and names each resonance in the working range.
+pub fn summary(driveline: Driveline, outcomes: [Outcome], verdict: Verdict) -> Text {
+  engine = driveline.engine
+  ranked = outcomes.sorted_by(outcome => -outcome.closest.margin)
+  [
+    "The engine works from {engine.min_rpm} to {engine.max_rpm} rpm, with {engine.torque} N m.\n"
+      + verdict_text(verdict),
+    coupling_table(driveline, ranked),
+    excited_list(driveline.gears, ranked),
+  ].join("\n")
+}
+
+fn verdict_text(verdict: Verdict) -> Text {
+  match verdict {
+    :recommended(best) =>
+      "Recommended: {best.coupling.name}, with a margin of {percent(best.closest.margin, 1)}.\n"
+    :least_bad(best) =>
+      "No coupling that's strong enough keeps every resonance out of that range.\n"
+        + "Least bad: {best.coupling.name}, with a margin of {percent(best.closest.margin, 1)}.\n"
+    :all_too_weak => "No coupling in the catalog is rated for that torque.\n"
+  }
+}
+
+fn coupling_table(driveline: Driveline, ranked: [Outcome]) -> Text {
+  var rows: List<List<Text>> = [["coupling", "N m", "rating", "margin", "set by"]]
+  for Outcome { coupling, closest, .. } in ranked {
+    rating = if choice.is_strong_enough(coupling, driveline.engine.torque) {
+      "ok"
+    } else {
+      "too weak"
+    }
+
+    Resonance { gear, mode } = closest.resonance
+    cause = "mode {mode} in {driveline.gears[gear].name}, order {closest.speed.order} at {closest.speed.rpm.to_fixed(0)} rpm"
+    rows.push([coupling.name, "{coupling.rated_torque}", rating, percent(closest.margin, 1), cause])
+  }
+
+  "Couplings, widest margin first:\n" + unicode.format_table(rows, [:left, :right, :left, :right])
+}
+
+fn excited_list(gears: [Gear], ranked: [Outcome]) -> Text {
+  var lines = ""
+  for Outcome { coupling, excited, .. } in ranked {
+    by_mode = excited.sorted_by(resonance => resonance.mode)
+    for same_mode in by_mode.chunks_by(resonance => resonance.mode) {
+      names = if same_mode.size == gears.size {
+        "every gear"
+      } else {
+        same_mode.map(resonance => gears[resonance.gear].name).join(", ")
+      }
+
+      lines.add("{coupling.name}: mode {same_mode[0].mode} in {names}\n")
+    }
+  }
+
+  "Resonances inside the working range:\n{if lines.is_empty() { "none\n" } else { lines }}"
+}
 
 // Lists every resonance in every gear, with one coupling fitted.
 pub fn resonance_table(driveline: Driveline, coupling: Coupling) -> Text {
