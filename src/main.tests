@@ -1,0 +1,62 @@
+// These tests run the real main on a simulated machine.
+import server/scenarios { CommandResult, run_command, write_file }
+
+const tractor: Str = embed "../examples/tractor.txt"
+const couplings: Str = embed "../examples/couplings.csv"
+
+fn with_examples(scene: fn()) {
+  scenarios.run(main, autostart: false, files: [("t.txt", tractor), ("c.csv", couplings)], scene)
+}
+
+test "the example gets the best coupling that's strong enough" with scenarios {
+  with_examples(() => {
+    run = run_command("t.txt c.csv")
+    expect run.exit_code == 0 and run.stderr == ""
+    expect run.stdout.contains("Flex-40    400  too weak   34.2%")
+    expect run.stdout.contains("Recommended: Flex-65, with a margin of 31.8%.")
+    expect run.stdout.contains("Resonances with Flex-65,")
+  })
+}
+
+test "--show changes the table, and not the recommendation" with scenarios {
+  with_examples(() => {
+    run = run_command("t.txt c.csv --show Disc-120")
+    expect run.exit_code == 0 and run.stdout.contains("Recommended: Flex-65,")
+    expect run.stdout.contains("Resonances with Disc-120,") and run.stdout.contains("*1254")
+  })
+}
+
+test "it exits with 1 if every strong enough coupling resonates" with scenarios {
+  with_examples(() => {
+    write_file("t.txt", tractor.replace("torque=540", "torque=901"))
+    run = run_command("t.txt c.csv")
+    expect run.exit_code == 1 and not run.stdout.contains("Recommended")
+    expect run.stdout.contains("Least bad: Disc-120,")
+      and run.stdout.contains("Resonances with Disc-120,")
+  })
+}
+
+test "it exits with 1 if every coupling is too weak, and shows the strongest" with scenarios {
+  with_examples(() => {
+    write_file("t.txt", tractor.replace("torque=540", "torque=1201"))
+    run = run_command("t.txt c.csv")
+    expect run.exit_code == 1 and not run.stdout.contains("Recommended")
+    expect not run.stdout.contains("Least bad") and run.stdout.contains("Resonances with Disc-120,")
+  })
+}
+
+fn refusal(message: Str) -> CommandResult {
+  CommandResult { exit_code: 2, stderr: "driveline: {message}\n" }
+}
+
+test "bad input exits with 2, and says where the mistake is" with scenarios {
+  with_examples(() => {
+    write_file("empty", "")
+    write_file("bad.txt", tractor.replace("ratio=24", ""))
+    expect run_command("bad.txt c.csv") == refusal("bad.txt:19: mesh final-drive needs ratio=")
+    expect run_command("t.txt empty") == refusal("empty: there are no couplings")
+    expect run_command("t.txt gone") == refusal("gone: no such file or folder")
+    expect run_command("t.txt c.csv --show X") == refusal("the catalog has no coupling named X")
+    expect run_command("t.txt").exit_code == 2
+  })
+}
