@@ -22,6 +22,9 @@ pub fn Engine.critical_speeds(self, hertz: F64) -> List<CriticalSpeed> {
   @orders.map(order => critical_speed(hertz, order))
 }
 
+// The highest frequency that any working speed excites.
+pub fn Engine.top_hertz(self) -> F64 { @orders[@orders.size - 1] * @max_rpm / 60.0 }
+
 pub fn Engine.works_at(self, rpm: F64) -> Bool { @min_rpm <= rpm <= @max_rpm }
 
 // Returns true if some working speed excites a resonance at this frequency.

@@ -17,6 +17,7 @@ type Row = [F64; lanes]
 // The search is for the square of a frequency in rad/s. Quantity's limits keep that within the 2^8
 // octaves above 2^-144, and 32 more bits place it within its octave.
 const search_start: u64 = (1023 - 144) << 52
+const search_end: u64 = search_start + (1 << (52 + 8))
 const first_search_bit = 52 + 8 - 1
 const last_search_bit = 52 - 32
 
@@ -30,7 +31,29 @@ pub type Spectrum = List<F64> where it.is_sorted()
 // Returns the chain's frequencies with each of the couplings. A lane's answer doesn't depend on
 // what the other lanes hold.
 pub fn spectra(chain: OpenChain, couplings: [Coupling]) -> List<Spectrum> {
-  modes = chain.mode_count()
+  claim result.size == couplings.size
+  claim every spectrum in result { spectrum.size == chain.mode_count() }
+
+  lowest_modes(chain, couplings, chain.mode_count())
+}
+
+// Like `spectra`, but may leave out any mode after the first one that's above `ceiling`, in Hz.
+pub fn spectra_up_to(chain: OpenChain, couplings: [Coupling], ceiling: F64) -> List<Spectrum> {
+  // The trial is a little high, so that a mode above it can't be rounded down to the ceiling. No
+  // mode lies beyond the search's range, where a sweep could overflow.
+  trial = min((1.000001 * ceiling * tau).powi(2), F64.from_bits(search_end))
+  var most_below = 0
+  for batch in couplings.chunks(lanes) {
+    var fitted = CouplingLanes {}
+    for k, coupling in batch { fitted.set(k, coupling) }
+    counts = count_modes_below_one(chain, fitted, trial)
+    for count in counts[..batch.size] { most_below = max(most_below, count) }
+  }
+
+  lowest_modes(chain, couplings, min(most_below + 1, chain.mode_count()))
+}
+
+fn lowest_modes(chain: OpenChain, couplings: [Coupling], modes: Size) -> List<Spectrum> {
   total = couplings.size * modes
   var hertz = List<F64>()
   for first in 0..total by lanes {
@@ -77,6 +100,15 @@ simd fn bisect(chain: OpenChain, fitted: CouplingLanes, wanted: [Int; lanes]) ->
   var hertz = [0.0; lanes]
   for k in 0..lanes { hertz[k] = F64.from_bits(below[k]).sqrt() / tau }
   hertz
+}
+
+// Tries the same frequency in every lane.
+simd fn count_modes_below_one(
+  chain: OpenChain,
+  fitted: CouplingLanes,
+  omega_squared: F64,
+) -> [Int; lanes] {
+  count_modes_below(chain, fitted, [omega_squared; lanes])
 }
 
 // Makes one sweep down the whole chain.

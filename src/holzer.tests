@@ -79,3 +79,24 @@ test "frequencies stay accurate when values span thirty powers of ten" (
   expect squares.sum(square => square.ln()).is_near(log_product, 1e-9 * F64(shafts))
   expect agrees(squares.sum(), sum)
 }
+
+test "a spectrum that's cut short begins like the whole one, and passes the ceiling" (seed: u32) {
+  var rng = random.new(seed)
+  open = random_open_chain(edit rng)
+  couplings = random_catalog(edit rng, 2)
+  whole = spectra(open, couplings)
+  on_a_mode = whole[0][rng.below(open.mode_count())]
+  for ceiling in [1e-30, on_a_mode, 1e30] {
+    for i, short in spectra_up_to(open, couplings, ceiling) {
+      expect short == whole[i][..short.size]
+      expect short.size == whole[i].size or short[short.size - 1] > ceiling
+    }
+  }
+}
+
+test "a coupling in a later batch can need more modes than the first batch does" {
+  open = OpenChain { engine_side: chain_of([1.0], []), wheel_side: chain_of([1.0; 3], [1e6; 2]) }
+  stiff = List.filled(lanes, spring(1e6))
+  expect spectra_up_to(open, stiff, 1.0)[0].size == 1
+  expect spectra_up_to(open, stiff + [spring(1.0)], 1.0)[lanes].size == 2
+}

@@ -26,7 +26,10 @@ pub fn outcomes(driveline: Driveline, couplings: [Coupling]) -> List<Outcome> {
 }
 
 fn group_outcomes(driveline: Driveline, couplings: [Coupling]) -> List<Outcome> {
-  by_gear = parallel.map(driveline.gears, gear => holzer.spectra(gear.chain, couplings))
+  // Of the modes that are too high to be excited, only the first can set a margin.
+  ceiling = driveline.engine.top_hertz()
+  by_gear =
+    parallel.map(driveline.gears, gear => holzer.spectra_up_to(gear.chain, couplings, ceiling))
   List.filled_by(couplings.size, i => {
     spectra = by_gear.map(in_gear => in_gear[i])
     Outcome {
