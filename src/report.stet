@@ -1,4 +1,5 @@
 // The report's text.
+import parallel
 import unicode { Align }
 import ./catalog { Coupling }
 import ./choice { Verdict }
@@ -71,7 +72,8 @@ pub fn resonance_table(driveline: Driveline, coupling: Coupling) -> Text {
   engine = driveline.engine
   orders = engine.orders.map(order => "order {order}")
   var rows: List<List<Text>> = [["gear", "mode", "Hz"] + orders + ["twists most"]]
-  for gear in driveline.gears { rows.append(gear_rows(engine, gear, coupling)) }
+  by_gear = parallel.map(driveline.gears, gear => gear_rows(engine, gear, coupling))
+  for in_gear in take by_gear { rows.append(in_gear) }
 
   alignments = [Align.left] + List.filled(2 + orders.size, Align.right)
   "Resonances with {coupling.name}, and the rpm that excites each (* is a working speed):\n"
