@@ -14,7 +14,7 @@ pub data Engine {
 // An engine speed at which one order's pulses arrive at a resonance's frequency.
 pub data CriticalSpeed { order: F64, rpm: F64 }
 
-pub fn critical_speed(hertz: F64, order: F64) -> CriticalSpeed {
+fn critical_speed(hertz: F64, order: F64) -> CriticalSpeed {
   CriticalSpeed { order, rpm: 60.0 * hertz / order }
 }
 

@@ -2,7 +2,7 @@
 import parallel
 import ./catalog { Coupling }
 import ./driveline { Driveline }
-import ./engine { CriticalSpeed, Engine, critical_speed }
+import ./engine { CriticalSpeed, Engine }
 import ./holzer { Spectrum }
 
 // A task has enough couplings to fill the lanes, whatever the number of modes.
@@ -42,19 +42,32 @@ fn group_outcomes(driveline: Driveline, couplings: [Coupling]) -> List<Outcome> 
 
 // `spectra` has one coupling's frequencies in each gear.
 fn closest_approach(engine: Engine, spectra: [Spectrum]) -> Approach {
-  var closest: Approach? = none
-  for gear, spectrum in spectra {
-    for i, hertz in spectrum {
-      for order in engine.orders {
-        speed = critical_speed(hertz, order)
-        margin = engine.margin_at(speed.rpm)
-        if closest is some(known) and known.margin <= margin { continue }
-        closest = Approach { resonance: Resonance { gear, mode: i + 1 }, speed, margin }
-      }
+  claim result.margin == engine.margin_at(result.speed.rpm)
+  claim every spectrum in spectra {
+    every hertz in spectrum {
+      every order in engine.orders { result.margin <= engine.margin_at(60.0 * hertz / order) }
     }
   }
 
-  closest else panic("there's at least one gear, one mode and one order")
+  narrowest(List.filled_by(spectra.size, gear => closest_in_gear(engine, gear, spectra[gear])))
+}
+
+fn closest_in_gear(engine: Engine, gear: Size, spectrum: Spectrum) -> Approach {
+  narrowest(
+    List.filled_by(
+      spectrum.size,
+      i => closest_order(engine, Resonance { gear, mode: i + 1 }, spectrum[i]),
+    )
+  )
+}
+
+fn closest_order(engine: Engine, resonance: Resonance, hertz: F64) -> Approach {
+  narrowest(engine.critical_speeds(hertz)
+    .map(speed => Approach { resonance, speed, margin: engine.margin_at(speed.rpm) }))
+}
+
+fn narrowest(approaches: [Approach]) -> Approach {
+  approaches.min_by(each => each.margin) else panic("there's always a gear, a mode and an order")
 }
 
 fn excited_resonances(engine: Engine, spectra: [Spectrum]) -> List<Resonance> {
@@ -62,6 +75,12 @@ fn excited_resonances(engine: Engine, spectra: [Spectrum]) -> List<Resonance> {
     every i, hertz in spectrum {
       if engine.excites(hertz) { result.has(Resonance { gear, mode: i + 1 }) }
     }
+  }
+
+  claim every found in result {
+    found.gear < spectra.size
+      and 1 <= found.mode <= spectra[found.gear].size
+      and engine.excites(spectra[found.gear][found.mode - 1])
   }
 
   var excited = List<Resonance>()
