@@ -28,7 +28,7 @@ fn main() -> u8 {
     return io.report(2, "driveline: {system.unquoted_line(e.message)}")
   }
 
-  io.write_stdout(text) catch e {
+  io.with_stdout(add => add(text)) catch e {
     return io.report(3, "driveline: the report is incomplete: {e}")
   }
 

@@ -1,5 +1,5 @@
 // These tests run the real main on a simulated machine.
-import server/scenarios { CommandResult, run_command, write_file }
+import server/scenarios { CommandResult, run_command, start_command, write_file }
 
 const tractor: Str = embed "../examples/tractor.txt"
 const couplings: Str = embed "../examples/couplings.csv"
@@ -58,5 +58,13 @@ test "bad input exits with 2, and says where the mistake is" with scenarios {
     expect run_command("t.txt gone") == refusal("gone: no such file or folder")
     expect run_command("t.txt c.csv --show X") == refusal("the catalog has no coupling named X")
     expect run_command("t.txt").exit_code == 2
+  })
+}
+
+test "a reader that goes away, as head does, ends the program with 141" with scenarios {
+  with_examples(() => {
+    process = start_command("t.txt c.csv")
+    process.close_output()
+    expect process.wait_for_exit(1m) == 141
   })
 }
