@@ -34,6 +34,8 @@ fn read_engine(line: Statement) -> Engine {
     listed.text.split(',').map(text => Field { ..listed, key: "an order", text }.quantity())
   orders.sort_by(order => order)
   orders.dedup()
+
+  // allow(slow-guard): the orders are checked just once, here.
   Engine { min_rpm, max_rpm, torque: line.setting("torque").quantity(), orders }
 }
 

@@ -68,6 +68,9 @@ fn lowest_modes(chain: OpenChain, couplings: [Coupling], modes: Size) -> List<Sp
     hertz.extend(bisect(chain, fitted, wanted))
   }
 
+  // Two searches with one coupling make the same trials until the lower mode's goes down and the
+  // higher one's goes up. So even rounding can't put their answers out of order.
+  // allow(slow-guard): checking the order costs far less than one sweep.
   List.filled_by(couplings.size, i => Spectrum(copy hertz[i * modes..(i + 1) * modes]))
 }
 

@@ -7,7 +7,7 @@ import ./driveline { Driveline, Gear }
 import ./engine { Engine }
 import ./holzer
 import ./shape
-import ./survey { Outcome, Resonance }
+import ./survey { Approach, Outcome }
 
 // Gives the verdict, compares the couplings, and names each resonance in the working range.
 pub fn summary(driveline: Driveline, outcomes: [Outcome], verdict: Verdict) -> Text {
@@ -41,12 +41,17 @@ fn coupling_table(driveline: Driveline, ranked: [Outcome]) -> Text {
       "too weak"
     }
 
-    Resonance { gear, mode } = closest.resonance
-    cause = "mode {mode} in {driveline.gears[gear].name}, order {closest.speed.order} at {closest.speed.rpm.to_fixed(0)} rpm"
+    cause = approach_text(driveline.gears, closest)
     rows.push([coupling.name, "{coupling.rated_torque}", rating, percent(closest.margin, 1), cause])
   }
 
   "Couplings, widest margin first:\n" + unicode.format_table(rows, [:left, :right, :left, :right])
+}
+
+fn approach_text(gears: [Gear], approach: Approach) -> Text {
+  Approach { resonance, speed, .. } = approach
+  gear = gears[resonance.gear].name
+  "mode {resonance.mode} in {gear}, order {speed.order} at {speed.rpm.to_fixed(0)} rpm"
 }
 
 fn excited_list(gears: [Gear], ranked: [Outcome]) -> Text {
