@@ -10,7 +10,7 @@ fn picked_from(candidates: [(Str, F64, F64)]) -> Text? {
       speed: CriticalSpeed { order: 1.0, rpm: 1.0 },
       margin,
     },
-    excited: [],
+    excited: Frozen.of(List<Resonance>()),
   })
 
   pick(outcomes, 500.0).map(picked => picked.coupling.name)

@@ -17,7 +17,8 @@ pub type Margin = F64 where it.is_finite()
 pub data Approach { resonance: Resonance, speed: CriticalSpeed, margin: Margin }
 
 // How a coupling does over all the gears. `excited` has the resonances that working speeds excite.
-pub data Outcome { coupling: Coupling, closest: Approach, excited: List<Resonance> }
+// It can be long, so an outcome's copies share it.
+pub data Outcome { coupling: Coupling, closest: Approach, excited: Frozen<List<Resonance>> }
 
 // Returns an outcome for each coupling, in the same order.
 pub fn outcomes(driveline: Driveline, couplings: [Coupling]) -> List<Outcome> {
@@ -35,7 +36,7 @@ fn group_outcomes(driveline: Driveline, couplings: [Coupling]) -> List<Outcome> 
     Outcome {
       coupling: couplings[i],
       closest: closest_approach(driveline.engine, spectra),
-      excited: excited_resonances(driveline.engine, spectra),
+      excited: Frozen.of(excited_resonances(driveline.engine, spectra)),
     }
   })
 }

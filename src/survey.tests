@@ -18,7 +18,7 @@ test "margins and excited resonances agree with the plain solver" (seed: u32) {
       }
     }
 
-    expect excited == expected
+    expect excited == Frozen.of(expected)
     expect agrees(1.0 + closest.margin, 1.0 + margin)
     hertz = modes[closest.resonance.gear][closest.resonance.mode - 1].hertz
     expect agrees(closest.speed.rpm * closest.speed.order / 60.0, hertz)
