@@ -14,6 +14,10 @@ pub fn decide(outcomes: [Outcome], engine_torque: F64) -> Verdict {
     :all_too_weak => not outcomes.any(outcome => outcome.coupling.rated_torque >= engine_torque)
   }
 
+  claim if result is :recommended(best) | :least_bad(best) {
+    pick(outcomes, engine_torque) is some(picked) and identical(picked, best)
+  }
+
   best = pick(outcomes, engine_torque) else return :all_too_weak
   if best.excited.is_empty() { :recommended(best) } else { :least_bad(best) }
 }
