@@ -11,6 +11,10 @@ pub data Shaft {
 // Shaft i joins mass i to mass i + 1.
 pub data Chain { inertias: List<F64>, shafts: List<Shaft> } where inertias.size == shafts.size + 1
 
+pub fn Chain.reversed(self) -> Chain {
+  Chain { inertias: @inertias.reversed(), shafts: @shafts.reversed() }
+}
+
 // A chain with a gap in it, where any coupling can go.
 pub data OpenChain { engine_side: Chain, wheel_side: Chain, gap_name: Text = "coupling" }
 

@@ -3,7 +3,10 @@ import ./chain { Chain, OpenChain, Shaft }
 import ./engine { Engine }
 import ./quantity { Quantity }
 
-pub data Driveline { engine: Engine, gears: List<Gear> } where gears.size > 0
+// The coupling is ahead of any gears, so the engine's side is the same in all of them.
+pub data Driveline { engine: Engine, gears: List<Gear> }
+  where gears.size > 0 and gears.all(gear => gear.chain.engine_side == gears[0].chain.engine_side)
+
 pub data Gear { name: Text, chain: OpenChain }
 
 // A ratio is the turns that go in for each turn that comes out. A mesh always has the same one,

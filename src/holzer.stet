@@ -12,7 +12,7 @@ import ./chain { Chain, OpenChain }
 
 pub const lanes = 32
 
-type Row = [F64; lanes]
+pub type Row = [F64; lanes]
 
 // The search is for the square of a frequency in rad/s. Quantity's limits keep that within the 2^8
 // octaves above 2^-144, and 32 more bits place it within its octave.
@@ -44,9 +44,7 @@ pub fn spectra_up_to(chain: OpenChain, couplings: [Coupling], ceiling: F64) -> L
   trial = min((1.000001 * ceiling * tau).powi(2), F64.from_bits(search_end))
   var most_below = 0
   for batch in couplings.chunks(lanes) {
-    var fitted = CouplingLanes {}
-    for k, coupling in batch { fitted.set(k, coupling) }
-    counts = count_modes_below_one(chain, fitted, trial)
+    counts = count_modes_below_one(chain, CouplingLanes.of(batch), trial)
     for count in counts[..batch.size] { most_below = max(most_below, count) }
   }
 
@@ -75,10 +73,18 @@ fn lowest_modes(chain: OpenChain, couplings: [Coupling], modes: Size) -> List<Sp
 }
 
 // The coupling that each lane has in the chain's gap.
-type CouplingLanes {
+pub data CouplingLanes {
   compliance: Row = [0.0; lanes],
   input_inertia: Row = [0.0; lanes],
   output_inertia: Row = [0.0; lanes],
+}
+
+pub fn CouplingLanes.of(couplings: [Coupling]) -> CouplingLanes {
+  require couplings.size <= lanes
+
+  var fitted = CouplingLanes {}
+  for k, coupling in couplings { fitted.set(k, coupling) }
+  fitted
 }
 
 fn CouplingLanes.set(edit self, lane: Int, coupling: Coupling) {
@@ -106,7 +112,7 @@ simd fn bisect(chain: OpenChain, fitted: CouplingLanes, wanted: [Int; lanes]) ->
 }
 
 // Tries the same frequency in every lane.
-simd fn count_modes_below_one(
+pub simd fn count_modes_below_one(
   chain: OpenChain,
   fitted: CouplingLanes,
   omega_squared: F64,
@@ -141,6 +147,25 @@ inline fn count_modes_below(
   }
 
   modes
+}
+
+// The last line of Holzer's table for one side of the coupling.
+pub data HalfSweep { torque_per_radian: Row, nodes: [Int; lanes] }
+
+pub simd fn half_sweep(side: Chain, omega_squared: Row) -> HalfSweep {
+  var sweep = Sweep {}
+  first_mass = side.inertias[0]
+  for k in 0..lanes { sweep.pass_mass(k, omega_squared[k] * first_mass) }
+  sweep.pass_chain(side, omega_squared)
+
+  // A mass that's exactly still was counted as swinging forward, so it's taken to, very slightly.
+  var torque_per_radian = [0.0; lanes]
+  for k in 0..lanes {
+    twist = if sweep.twist[k] == 0.0 { 1e-150 } else { sweep.twist[k] }
+    torque_per_radian[k] = sweep.torque[k] / twist
+  }
+
+  HalfSweep { torque_per_radian, nodes: sweep.nodes }
 }
 
 // One line of Holzer's table in each lane. A node is a shaft whose ends swing in opposite

@@ -48,15 +48,16 @@ pub fn random_catalog(edit rng: random.Rng, size: Int) -> List<Coupling> {
   })
 }
 
-pub fn random_driveline(edit rng: random.Rng) -> Driveline {
+pub fn random_driveline(edit rng: random.Rng, most_gears: Int = 3) -> Driveline {
   min_rpm = spread(edit rng, 600.0, 2000.0)
   max_rpm = min_rpm + spread(edit rng, 1.0, 2000.0)
-  gear_count = rng.between(1, 3)
+  gear_count = rng.between(1, most_gears)
+  engine_side = random_open_chain(edit rng).engine_side
   Driveline {
     engine: Engine { min_rpm, max_rpm, torque: 500.0, orders: [1.5, 3.0] },
     gears: List.filled_by(gear_count, i => Gear {
       name: "G{i}",
-      chain: random_open_chain(edit rng),
+      chain: OpenChain { ..random_open_chain(edit rng), engine_side },
     }),
   }
 }

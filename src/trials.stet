@@ -1,0 +1,190 @@
+// Holzer's sweeps at trial frequencies that every coupling shares.
+//
+// The sweep from the engine to the coupling is the same whichever coupling is fitted, and so is
+// each gear's sweep from the wheels back to it. So those are made once, and kept. A coupling only
+// has to pass the engine's torque across itself, and compare that with each gear's threshold, which
+// is the torque that would leave none over. The modes below the trial are then the nodes on both
+// sides and in the coupling, less one if the torque falls short.
+import parallel
+import cpu/simd
+import sorted/numbers
+import ./driveline { Driveline }
+import ./holzer { CouplingLanes, HalfSweep, lanes }
+
+// The number of trial frequencies that are kept side by side.
+pub const width = 8
+
+pub type Lane = Int where 0 <= it < width
+
+// Torques are all for one radian of swing.
+pub type Trials {
+  pub readonly omega_squared: [F64; width],
+  engine_torque: [F64; width],
+  gears: Size,
+  // Each lane has `stride` places in these two, one for each gear and then some spare.
+  stride: Size,
+  thresholds: List<F64>,
+  fewest_modes: List<i32>,
+  // The same for all the gears together: the sum of their fewest modes, and their thresholds in
+  // rising order. Each lane's have a spare place on either side, which is always or never reached.
+  fewest_in_all: [Int; width],
+  rising: List<F64>,
+}
+
+// Makes the sweeps for each row of squared frequencies.
+pub fn prepare(driveline: Driveline, rows: [[F64; width]]) -> List<Trials> {
+  engine_side = driveline.gears[0].chain.engine_side
+  wheel_sides = driveline.gears.map(gear => gear.chain.wheel_side.reversed())
+  batches = parallel.map(rows.chunks(lanes / width).list(), batch => {
+    var omega_squared = [1.0; lanes]
+    for i, row in batch { omega_squared[i * width..(i + 1) * width].copy_from(row) }
+    from_engine = holzer.half_sweep(engine_side, omega_squared)
+    from_wheels = wheel_sides.map(side => holzer.half_sweep(side, omega_squared))
+    List.filled_by(batch.size, i => keep(batch[i], from_engine, from_wheels, i * width))
+  })
+
+  var prepared = List<Trials>()
+  for batch in take batches { prepared.append(batch) }
+  prepared
+}
+
+// Keeps the sweeps' lanes from `first` on.
+fn keep(
+  omega_squared: [F64; width],
+  from_engine: HalfSweep,
+  from_wheels: [HalfSweep],
+  first: Int,
+) -> Trials {
+  gears = from_wheels.size
+  stride = gears.round_up(width)
+  var trials = Trials {
+    omega_squared,
+    engine_torque: [0.0; width],
+    gears,
+    stride,
+    thresholds: List.filled(width * stride, 0.0),
+    fewest_modes: List.filled(width * stride, i32(0)),
+    fewest_in_all: [0; width],
+    rising: List.filled(width * (gears + 2), F64.nan()),
+  }
+
+  for lane in 0..width {
+    trials.engine_torque[lane] = from_engine.torque_per_radian[first + lane]
+    for gear, sweep in from_wheels {
+      fewest = from_engine.nodes[first + lane] + sweep.nodes[first + lane] - 1
+      trials.thresholds[lane * stride + gear] = -sweep.torque_per_radian[first + lane]
+      trials.fewest_modes[lane * stride + gear] = i32(fewest)
+      trials.fewest_in_all[lane] += fewest
+    }
+
+    edit rising = trials.rising.chunk(lane, gears + 2)
+    rising[0] = -F64.infinity()
+    rising[1..gears + 1].copy_from(trials.thresholds.chunk(lane, stride)[..gears])
+    numbers.sort_floats(edit rising[1..gears + 1])
+  }
+
+  trials
+}
+
+// What arrives at the wheels' side of a coupling.
+type Arrival { torque: F64, has_node: Bool }
+
+inline fn Trials.cross(self, lane: Lane, fitted: CouplingLanes, k: Int) -> Arrival {
+  omega_squared = @omega_squared[lane]
+  torque = omega_squared.mul_add(fitted.input_inertia[k], @engine_torque[lane])
+  swing = (-fitted.compliance[k]).mul_add(torque, 1.0)
+  Arrival {
+    torque: omega_squared.mul_add(fitted.output_inertia[k], torque / swing),
+    has_node: swing < 0.0,
+  }
+}
+
+// For each coupling, counts the modes below one of the trials, in all the gears together.
+pub simd fn Trials.totals(self, lane: Lane, fitted: CouplingLanes) -> [Int; lanes] {
+  var torques = [0.0; lanes], totals = [0; lanes]
+  (fewest, with_node) = (@fewest_in_all[lane], @fewest_in_all[lane] + @gears)
+  for k in 0..lanes {
+    arrival = @cross(lane, fitted, k)
+    torques[k] = arrival.torque
+    totals[k] = if arrival.has_node { with_node } else { fewest }
+  }
+
+  // A total is at most the number of modes, so it never wraps.
+  for threshold in @thresholds.chunk(lane, @stride)[..@gears] {
+    for k in 0..lanes { totals[k] = totals[k] +% Int(torques[k] >= threshold) }
+  }
+
+  totals
+}
+
+// With coupling k, returns a bit for each trial whose total is at least the wanted one. Only one
+// threshold has to be read to tell.
+pub inline fn Trials.reaches(self, fitted: CouplingLanes, k: Int, wanted: [Int; width]) -> u8 {
+  simd.enable_gathers()
+  var torques = [0.0; width], places = [0; width], reached: u8 = 0
+  (gears, rising) = (@gears, @rising[..])
+  for lane in 0..width {
+    arrival = @cross(lane, fitted, k)
+    lacking = wanted[lane] -% @fewest_in_all[lane] -% if arrival.has_node { gears } else { 0 }
+    torques[lane] = arrival.torque
+    places[lane] = lane * (gears + 2) + min(max(lacking, 0), gears + 1)
+  }
+
+  for lane in 0..width {
+    reached |= if torques[lane] >= rising[places[lane]] { u8(1) << lane } else { 0 }
+  }
+
+  reached
+}
+
+// With coupling k, passes `found` the gear and the number of each mode that lies between a lane's
+// trial in `low` and its trial in `high`.
+pub inline fn each_mode_between(
+  low: Trials,
+  high: Trials,
+  lane: Lane,
+  fitted: CouplingLanes,
+  k: Int,
+  found: fn(Size, Int),
+) {
+  (at_low, at_high) = (low.cross(lane, fitted, k), high.cross(lane, fitted, k))
+  for first in 0..low.gears by 64 {
+    start = lane * low.stride + first
+    count = min(low.gears - first, 64)
+    var differing: u64 = 0
+    for offset in 0..count by width {
+      (below_low, below_high) =
+        (low.counts(at_low, start + offset), high.counts(at_high, start + offset))
+      var bits: u8 = 0
+      for i in 0..width {
+        bits |= if below_low[i] != below_high[i] { u8(1) << i } else { 0 }
+      }
+
+      differing |= u64(bits) << offset
+    }
+
+    differing &= u64.max_value() >> (64 - count)
+    while differing != 0 {
+      i = differing.trailing_zeros()
+      differing &= differing - 1
+      for mode in low.count(at_low, start + i)..high.count(at_high, start + i) {
+        found(first + i, mode + 1)
+      }
+    }
+  }
+}
+
+inline fn Trials.counts(self, arrival: Arrival, start: Size) -> [Int; width] {
+  (thresholds, fewest) = (@thresholds[start..start + width], @fewest_modes[start..start + width])
+  var counts = [0; width]
+  for i in 0..width { counts[i] = modes_below(arrival, thresholds[i], fewest[i]) }
+  counts
+}
+
+inline fn Trials.count(self, arrival: Arrival, place: Size) -> Int {
+  modes_below(arrival, @thresholds[place], @fewest_modes[place])
+}
+
+inline fn modes_below(arrival: Arrival, threshold: F64, fewest: i32) -> Int {
+  Int(fewest) + Int(arrival.has_node) + Int(arrival.torque >= threshold)
+}
