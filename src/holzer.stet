@@ -21,8 +21,20 @@ const search_end: u64 = search_start + (1 << (52 + 8))
 const first_search_bit = 52 + 8 - 1
 const last_search_bit = 52 - 32
 
-// Within those limits, one shaft and its mass change the size of a lane's state by less than 2^230.
-// So a state of about 1 can pass four of them without overflowing or vanishing.
+// So every answer is a point on a grid, the last one that isn't above the mode.
+const grid_step: u64 = 1 << last_search_bit
+
+// Returns the last point on the grid that isn't above this squared frequency, or else the first.
+pub fn on_grid(omega_squared: F64) -> F64 {
+  F64.from_bits(omega_squared.bits().clamp(search_start, search_end) & ~(grid_step - 1))
+}
+
+pub fn step_down(point: F64) -> F64 { F64.from_bits(point.bits() - grid_step) }
+
+pub inline fn to_hertz(omega_squared: F64) -> F64 { omega_squared.sqrt() / tau }
+
+// Within Quantity's limits, one shaft and its mass change the size of a lane's state by less than
+// 2^230. So a state of about 1 can pass four of them without overflowing or vanishing.
 const shafts_between_rescales = 4
 
 // A chain's natural frequencies in Hz, from mode 1 up.
@@ -87,6 +99,12 @@ pub fn CouplingLanes.of(couplings: [Coupling]) -> CouplingLanes {
   fitted
 }
 
+pub fn CouplingLanes.copy_lane(edit self, lane: Int, from: CouplingLanes, k: Int) {
+  @compliance[lane] = from.compliance[k]
+  @input_inertia[lane] = from.input_inertia[k]
+  @output_inertia[lane] = from.output_inertia[k]
+}
+
 fn CouplingLanes.set(edit self, lane: Int, coupling: Coupling) {
   @compliance[lane] = 1.0 / coupling.stiffness
   @input_inertia[lane] = coupling.input_inertia
@@ -107,8 +125,92 @@ simd fn bisect(chain: OpenChain, fitted: CouplingLanes, wanted: [Int; lanes]) ->
   }
 
   var hertz = [0.0; lanes]
-  for k in 0..lanes { hertz[k] = F64.from_bits(below[k]).sqrt() / tau }
+  for k in 0..lanes { hertz[k] = to_hertz(F64.from_bits(below[k])) }
   hertz
+}
+
+// Searches for modes that are each known to lie between two squared frequencies.
+pub data Searches {
+  fitted: CouplingLanes = CouplingLanes {},
+  wanted: [Int; lanes] = [0; lanes],
+  low: Row = [0.0; lanes],
+  high: Row = [0.0; lanes],
+}
+
+// Gives the same answers as `bisect` in the first `used` lanes, in far fewer sweeps. It guesses
+// each one, and counts the modes on both sides of the guess. So a poor range only costs time.
+pub simd fn close_in(chain: OpenChain, searches: Searches, used: Int) -> Row {
+  guesses = guess(chain, searches, used)
+  var below = [0.0; lanes], above = [0.0; lanes]
+  for k in 0..lanes {
+    point = guesses[k].bits() & ~(grid_step - 1)
+    (below[k], above[k]) = (F64.from_bits(point), F64.from_bits(point +% grid_step))
+  }
+
+  passed_below = count_modes_below(chain, searches.fitted, below)
+  passed_above = count_modes_below(chain, searches.fitted, above)
+  var hertz = [0.0; lanes], misses = 0
+  for k in 0..lanes {
+    hertz[k] = to_hertz(below[k])
+    wanted = searches.wanted[k]
+    misses |= Int((k < used) & ((passed_below[k] >= wanted) | (passed_above[k] < wanted)))
+  }
+
+  if misses == 0 { hertz } else { bisect(chain, searches.fitted, searches.wanted) }
+}
+
+const most_secant_steps = 12
+
+// After a step that's this small a part of the trial, the error is far less than the grid's
+// spacing.
+const settled_step = 1e-9
+
+// Looks for where no torque is left, by the secant method. A guess stays within its range.
+inline fn guess(chain: OpenChain, searches: Searches, used: Int) -> Row {
+  var earlier = searches.low, trial = searches.high
+  var earlier_left = leftover_torque(chain, searches.fitted, earlier)
+  for _ in 0..most_secant_steps {
+    left = leftover_torque(chain, searches.fitted, trial)
+    var moving = 0
+    for k in 0..lanes {
+      next = trial[k] - left[k] * (trial[k] - earlier[k]) / (left[k] - earlier_left[k])
+      is_in_range = (next >= searches.low[k]) & (next <= searches.high[k])
+      moving |= Int((k < used) & is_in_range & ((next - trial[k]).abs() > settled_step * next))
+      (earlier[k], earlier_left[k]) = (trial[k], left[k])
+      trial[k] = if is_in_range { next } else { trial[k] }
+    }
+
+    if moving == 0 { break }
+  }
+
+  trial
+}
+
+// A bare sweep, which counts nothing and may overflow, since it's only for guessing.
+inline fn leftover_torque(chain: OpenChain, fitted: CouplingLanes, omega_squared: Row) -> Row {
+  var twist = [1.0; lanes], torque = [0.0; lanes]
+  (first_mass, driven_mass) = (chain.engine_side.inertias[0], chain.wheel_side.inertias[0])
+  for k in 0..lanes { torque[k] = omega_squared[k] * first_mass }
+  pass_bare(chain.engine_side, omega_squared, edit twist, edit torque)
+  for k in 0..lanes {
+    torque[k] = (omega_squared[k] * fitted.input_inertia[k]).mul_add(twist[k], torque[k])
+    twist[k] = (-fitted.compliance[k]).mul_add(torque[k], twist[k])
+    driven = fitted.output_inertia[k] + driven_mass
+    torque[k] = (omega_squared[k] * driven).mul_add(twist[k], torque[k])
+  }
+
+  pass_bare(chain.wheel_side, omega_squared, edit twist, edit torque)
+  torque
+}
+
+inline fn pass_bare(chain: Chain, omega_squared: Row, edit twist: Row, edit torque: Row) {
+  for i, shaft in chain.shafts {
+    (compliance, inertia) = (shaft.compliance, chain.inertias[i + 1])
+    for k in 0..lanes {
+      twist[k] = (-compliance).mul_add(torque[k], twist[k])
+      torque[k] = (omega_squared[k] * inertia).mul_add(twist[k], torque[k])
+    }
+  }
 }
 
 // Tries the same frequency in every lane.

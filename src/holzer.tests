@@ -100,3 +100,21 @@ test "a coupling in a later batch can need more modes than the first batch does"
   expect spectra_up_to(open, stiff, 1.0)[0].size == 1
   expect spectra_up_to(open, stiff + [spring(1.0)], 1.0)[lanes].size == 2
 }
+
+test "closing in gives the bisection's answers, however good or bad the range is" (seed: u32) {
+  var rng = random.new(seed)
+  open = random_open_chain(edit rng)
+  couplings = random_catalog(edit rng, rng.between(1, 4))
+  expected = spectra(open, couplings)
+  var searches = Searches { fitted: CouplingLanes.of(couplings) }
+  for k, spectrum in expected {
+    searches.wanted[k] = rng.between(1, spectrum.size)
+    aim = if rng.chance(0.9) { searches.wanted[k] - 1 } else { rng.below(spectrum.size) }
+    omega_squared = (spectrum[aim] * tau).powi(2)
+    searches.low[k] = on_grid(omega_squared / (1.0 + spread(edit rng, 1e-9, 1.0)))
+    searches.high[k] = on_grid(omega_squared * (1.0 + spread(edit rng, 1e-9, 1.0)))
+  }
+
+  found = close_in(open, searches, couplings.size)
+  for k, spectrum in expected { expect found[k] == spectrum[searches.wanted[k] - 1] }
+}
