@@ -14,7 +14,7 @@ pub data Engine {
 // An engine speed at which one order's pulses arrive at a resonance's frequency.
 pub data CriticalSpeed { order: F64, rpm: F64 }
 
-fn critical_speed(hertz: F64, order: F64) -> CriticalSpeed {
+pub inline fn critical_speed(hertz: F64, order: F64) -> CriticalSpeed {
   CriticalSpeed { order, rpm: 60.0 * hertz / order }
 }
 
@@ -40,5 +40,9 @@ pub fn Engine.margin_at(self, rpm: F64) -> F64 {
   claim if @works_at(rpm) { result <= 0.0 }
   tested claim if rpm < @min_rpm or rpm > @max_rpm { result > 0.0 }
 
-  max((@min_rpm - rpm) / @min_rpm, (rpm - @max_rpm) / @max_rpm)
+  max(@margin_below(rpm), @margin_above(rpm))
 }
+
+pub fn Engine.margin_below(self, rpm: F64) -> F64 { (@min_rpm - rpm) / @min_rpm }
+
+pub fn Engine.margin_above(self, rpm: F64) -> F64 { (rpm - @max_rpm) / @max_rpm }

@@ -6,8 +6,9 @@ import ./choice { Verdict }
 import ./driveline { Driveline, Gear }
 import ./engine { Engine }
 import ./holzer
+import ./resonance { Approach }
 import ./shape
-import ./survey { Approach, Outcome }
+import ./survey { Outcome }
 
 // Gives the verdict, compares the couplings, and names each resonance in the working range.
 pub fn summary(driveline: Driveline, outcomes: [Outcome], verdict: Verdict) -> Text {
@@ -49,20 +50,20 @@ fn coupling_table(driveline: Driveline, ranked: [Outcome]) -> Text {
 }
 
 fn approach_text(gears: [Gear], approach: Approach) -> Text {
-  Approach { resonance, speed, .. } = approach
-  gear = gears[resonance.gear].name
-  "mode {resonance.mode} in {gear}, order {speed.order} at {speed.rpm.to_fixed(0)} rpm"
+  speed = approach.speed
+  gear = gears[approach.resonance.gear].name
+  "mode {approach.resonance.mode} in {gear}, order {speed.order} at {speed.rpm.to_fixed(0)} rpm"
 }
 
 fn excited_list(gears: [Gear], ranked: [Outcome]) -> Text {
   var lines = ""
   for Outcome { coupling, excited, .. } in ranked {
-    by_mode = excited.sorted_by(resonance => resonance.mode)
-    for same_mode in by_mode.chunks_by(resonance => resonance.mode) {
+    by_mode = excited.sorted_by(found => found.mode)
+    for same_mode in by_mode.chunks_by(found => found.mode) {
       names = if same_mode.size == gears.size {
         "every gear"
       } else {
-        same_mode.map(resonance => gears[resonance.gear].name).join(", ")
+        same_mode.map(found => gears[found.gear].name).join(", ")
       }
 
       lines.add("{coupling.name}: mode {same_mode[0].mode} in {names}\n")

@@ -4,6 +4,7 @@ import ./catalog { Coupling }
 import ./chain { Chain, OpenChain, Shaft }
 import ./driveline { Driveline, Gear }
 import ./engine { Engine }
+import ./holzer { Spectrum }
 
 // The tolerance that README.md promises for frequencies.
 pub fn agrees(found: F64, expected: F64) -> Bool {
@@ -60,4 +61,38 @@ pub fn random_driveline(edit rng: random.Rng, most_gears: Int = 3) -> Driveline 
       chain: OpenChain { ..random_open_chain(edit rng), engine_side },
     }),
   }
+}
+
+// Has what real input seldom does: gears that tie, many orders, a working range of one speed, and
+// values from the ends of their range.
+pub fn odd_driveline(edit rng: random.Rng) -> Driveline {
+  Driveline { engine: usual, gears: some_gears } = random_driveline(edit rng)
+  var engine = usual, gears = copy some_gears
+  if rng.chance(0.3) {
+    gears.push(Gear { ..gears[rng.below(gears.size)], name: "twin" })
+  }
+
+  if rng.chance(0.5) {
+    engine.orders = List.filled_by(rng.between(1, 10), i => F64(i + 1) / 2.0)
+  }
+
+  if rng.chance(0.2) { engine.max_rpm = engine.min_rpm }
+  if rng.chance(0.2) {
+    (a, b) = (spread(edit rng, 1e-14, 1e14), spread(edit rng, 1e-14, 1e14))
+    order = spread(edit rng, 1e-14, 1e14)
+    engine = Engine { ..engine, min_rpm: min(a, b), max_rpm: max(a, b), orders: [order] }
+  }
+
+  if rng.chance(0.2) {
+    shafts = rng.below(14)
+    values = List.filled_by(2 * shafts + 1, _ => spread(edit rng, 1e-15, 1e15))
+    gears[0].chain.wheel_side = chain_of(values[shafts..], values[..shafts])
+  }
+
+  Driveline { engine, gears }
+}
+
+// One coupling's frequencies in each gear, with every mode solved by bisection.
+pub fn all_spectra(driveline: Driveline, coupling: Coupling) -> List<Spectrum> {
+  driveline.gears.map(gear => holzer.spectra(gear.chain, [coupling])[0])
 }

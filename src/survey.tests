@@ -1,6 +1,7 @@
 import random
 import ./plain
 import ./samples { agrees, random_catalog, random_driveline }
+import ./engine { Engine }
 
 test "margins and excited resonances agree with the plain solver" (seed: u32) {
   var rng = random.new(seed)

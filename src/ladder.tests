@@ -1,0 +1,45 @@
+import random
+import ./chain { OpenChain }
+import ./driveline { Gear }
+import ./samples { all_spectra, chain_of, odd_driveline, random_catalog, random_driveline, spring }
+
+fn solving_every_mode(driveline: Driveline, coupling: Coupling) -> Approach {
+  resonance.closest_approach(driveline.engine, all_spectra(driveline, coupling))
+}
+
+test "any answer is exactly that of solving every mode" (seed: u32) {
+  var rng = random.new(seed)
+  driveline = odd_driveline(edit rng)
+  couplings = random_catalog(edit rng, 3)
+  ladder = Ladder.new(driveline, 1 << rng.below(6))
+  for i, found in ladder.closest_approaches(driveline, couplings) {
+    if found is some(closest) {
+      expect closest == solving_every_mode(driveline, couplings[i])
+    }
+  }
+}
+
+test "every margin under 100% is found, in a catalog that overflows the queues" {
+  var rng = random.new(each(0..4))
+  driveline = random_driveline(edit rng)
+  couplings = random_catalog(edit rng, 3 * lanes + 1)
+  for i, found in Ladder.new(driveline, 16).closest_approaches(driveline, couplings) {
+    expected = solving_every_mode(driveline, couplings[i])
+    expect if expected.margin < 1.0 { found == expected } else { found is none }
+  }
+}
+
+// Two masses of 2 have one mode, whose squared frequency is the coupling's stiffness.
+test "a mode that's right on a rung gets the right answer, or none" {
+  chain = OpenChain { engine_side: chain_of([2.0], []), wheel_side: chain_of([2.0], []) }
+  engine = Engine { min_rpm: 800.0, max_rpm: 2400.0, torque: 1.0, orders: [1.0, 3.0] }
+  driveline = Driveline { engine, gears: [Gear { name: "G", chain }] }
+  ladder = Ladder.new(driveline, 8)
+  trial = ladder.rows[each(0..8)].omega_squared[each(0..4)]
+  couplings = [-1e-9, -1e-10, -2e-16, 0.0, 2e-16, 1e-10].map(off => spring(trial * (1.0 + off)))
+  for i, found in ladder.closest_approaches(driveline, couplings) {
+    if found is some(closest) {
+      expect closest == solving_every_mode(driveline, couplings[i])
+    }
+  }
+}

@@ -1,0 +1,64 @@
+// What one coupling's frequencies mean for the engine: which are excited, and which comes closest.
+import ./engine { CriticalSpeed, Engine }
+import ./holzer { Spectrum }
+
+// `gear` is a position among the driveline's gears, and modes count from 1.
+pub data Resonance { gear: Size, mode: Int }
+
+pub type Margin = F64 where it.is_finite()
+
+// How near one critical speed comes to the working range.
+pub data Approach { resonance: Resonance, speed: CriticalSpeed, margin: Margin }
+
+// `spectra` has one coupling's frequencies in each gear.
+pub fn closest_approach(engine: Engine, spectra: [Spectrum]) -> Approach {
+  claim result.margin == engine.margin_at(result.speed.rpm)
+  claim every spectrum in spectra {
+    every hertz in spectrum {
+      every order in engine.orders { result.margin <= engine.margin_at(60.0 * hertz / order) }
+    }
+  }
+
+  narrowest(List.filled_by(spectra.size, gear => closest_in_gear(engine, gear, spectra[gear])))
+}
+
+fn closest_in_gear(engine: Engine, gear: Size, spectrum: Spectrum) -> Approach {
+  narrowest(
+    List.filled_by(
+      spectrum.size,
+      i => closest_order(engine, Resonance { gear, mode: i + 1 }, spectrum[i]),
+    )
+  )
+}
+
+fn closest_order(engine: Engine, resonance: Resonance, hertz: F64) -> Approach {
+  narrowest(engine.critical_speeds(hertz)
+    .map(speed => Approach { resonance, speed, margin: engine.margin_at(speed.rpm) }))
+}
+
+fn narrowest(approaches: [Approach]) -> Approach {
+  approaches.min_by(each => each.margin) else panic("there's always a gear, a mode and an order")
+}
+
+pub fn excited_resonances(engine: Engine, spectra: [Spectrum]) -> List<Resonance> {
+  claim every gear, spectrum in spectra {
+    every i, hertz in spectrum {
+      if engine.excites(hertz) { result.has(Resonance { gear, mode: i + 1 }) }
+    }
+  }
+
+  claim every found in result {
+    found.gear < spectra.size
+      and 1 <= found.mode <= spectra[found.gear].size
+      and engine.excites(spectra[found.gear][found.mode - 1])
+  }
+
+  var excited = List<Resonance>()
+  for gear, spectrum in spectra {
+    for i, hertz in spectrum {
+      if engine.excites(hertz) { excited.push(Resonance { gear, mode: i + 1 }) }
+    }
+  }
+
+  excited
+}
