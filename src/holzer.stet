@@ -31,6 +31,20 @@ pub fn on_grid(omega_squared: F64) -> F64 {
 
 pub fn step_down(point: F64) -> F64 { F64.from_bits(point.bits() - grid_step) }
 
+pub fn step_up(point: F64) -> F64 { F64.from_bits(point.bits() + grid_step) }
+
+// Returns the first point on the grid whose frequency is high enough, or else the grid's end.
+pub fn first_on_grid(is_high_enough: fn(F64) -> Bool) -> F64 {
+  var low = search_start / grid_step, high = search_end / grid_step
+  while low < high {
+    middle = (low + high) / 2
+    hertz = to_hertz(F64.from_bits(middle * grid_step))
+    if is_high_enough(hertz) { high = middle } else { low = middle + 1 }
+  }
+
+  F64.from_bits(low * grid_step)
+}
+
 pub inline fn to_hertz(omega_squared: F64) -> F64 { omega_squared.sqrt() / tau }
 
 // Within Quantity's limits, one shaft and its mass change the size of a lane's state by less than

@@ -1,34 +1,66 @@
 // Tries every coupling in every gear.
 import parallel
+import ./bands { Bands, Groups }
 import ./catalog { Coupling }
 import ./driveline { Driveline }
 import ./holzer
-import ./resonance { Approach, Resonance, closest_approach, excited_resonances }
+import ./ladder { Ladder }
+import ./resonance { Approach, Resonance }
 
-// A task has enough couplings to fill the lanes, whatever the number of modes.
-const couplings_per_task = holzer.lanes
+const couplings_per_task = 1024
 
 // How a coupling does over all the gears. `excited` has the resonances that working speeds excite.
-// It can be long, so an outcome's copies share it.
+// It can be long, so couplings that have the same ones share it.
 pub data Outcome { coupling: Coupling, closest: Approach, excited: Frozen<List<Resonance>> }
 
 // Returns an outcome for each coupling, in the same order.
 pub fn outcomes(driveline: Driveline, couplings: [Coupling]) -> List<Outcome> {
-  groups = couplings.chunks(couplings_per_task).list()
-  parallel.map(groups, group => group_outcomes(driveline, group)).flat_map(group => group)
+  ladder = Ladder.new(driveline, ladder_height(driveline, couplings.size))
+  tasks = couplings.chunks(couplings_per_task).list()
+  approaches = parallel.map(tasks, task => closest_approaches(driveline, ladder, task)).flatten()
+
+  bands = Bands.new(driveline)
+  var groups = Groups.new()
+  numbers = bands.sort_into(edit groups, couplings)
+  excited = bands.excited(driveline, groups.examples, found => Frozen.of(copy found))
+  List.filled_by(couplings.size, i => Outcome {
+    coupling: couplings[i],
+    closest: approaches[i],
+    excited: excited[numbers[i]],
+  })
 }
 
-fn group_outcomes(driveline: Driveline, couplings: [Coupling]) -> List<Outcome> {
+// More rungs take longer to prepare, and leave fewer modes to solve for each coupling. They stop
+// helping once they outgrow the processor's cache.
+fn ladder_height(driveline: Driveline, couplings: Size) -> Size {
+  sweeps_per_rung = 2 * driveline.engine.orders.size * driveline.gears.size
+  var height = 1
+  while 4 * height * height <= couplings and 2 * height * sweeps_per_rung <= 1 << 17 { height *= 2 }
+  height
+}
+
+fn closest_approaches(
+  driveline: Driveline,
+  ladder: Ladder,
+  couplings: [Coupling],
+) -> List<Approach> {
+  found = ladder.closest_approaches(driveline, couplings)
+  var unsure = List<Coupling>()
+  for i, closest in found {
+    if closest is none { unsure.push(couplings[i]) }
+  }
+
+  var solved = unsure.chunks(holzer.lanes).list().flat_map(batch => solve_in_full(driveline, batch))
+  solved.reverse()
+  found.map(closest => closest else solved.pop() else panic("each unsure coupling was solved"))
+}
+
+fn solve_in_full(driveline: Driveline, couplings: [Coupling]) -> List<Approach> {
   // Of the modes that are too high to be excited, only the first can set a margin.
   ceiling = driveline.engine.top_hertz()
   by_gear =
     parallel.map(driveline.gears, gear => holzer.spectra_up_to(gear.chain, couplings, ceiling))
   List.filled_by(couplings.size, i => {
-    spectra = by_gear.map(in_gear => in_gear[i])
-    Outcome {
-      coupling: couplings[i],
-      closest: closest_approach(driveline.engine, spectra),
-      excited: Frozen.of(excited_resonances(driveline.engine, spectra)),
-    }
+    resonance.closest_approach(driveline.engine, by_gear.map(in_gear => in_gear[i]))
   })
 }
