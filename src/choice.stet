@@ -1,5 +1,6 @@
 // Picks a coupling.
 import ./catalog { Coupling }
+import ./resonance { Approach }
 import ./survey { Outcome }
 
 pub type Verdict =
@@ -45,4 +46,30 @@ fn pick(outcomes: [Outcome], engine_torque: F64) -> Outcome? {
 
   candidates = outcomes.filter(each => is_strong_enough(each.coupling, engine_torque))
   candidates.max_by(each => each.closest.margin)
+}
+
+// Returns the position of the only one of these couplings that a report could be about. That's the
+// strong enough one with the widest margin, or else the strongest. The first wins a tie.
+pub fn finalist(couplings: [Coupling], closest: [Approach], engine_torque: F64) -> Size {
+  require couplings.size > 0, closest.size == couplings.size
+  claim result < couplings.size
+  claim every i, other in couplings {
+    if other.rated_torque >= engine_torque {
+      couplings[result].rated_torque >= engine_torque
+        and closest[i].margin <= closest[result].margin
+    }
+  }
+
+  var best: Size = 0
+  for i in 1..couplings.size {
+    is_better = if is_strong_enough(couplings[best], engine_torque) {
+      is_strong_enough(couplings[i], engine_torque) & (closest[i].margin > closest[best].margin)
+    } else {
+      couplings[i].rated_torque > couplings[best].rated_torque
+    }
+
+    if is_better { best = i }
+  }
+
+  best
 }

@@ -1,5 +1,5 @@
 import ./engine { CriticalSpeed }
-import ./resonance { Approach, Resonance }
+import ./resonance { Resonance }
 
 // Each candidate is a name, a rated torque and a margin. The engine's torque is 500.
 fn picked_from(candidates: [(Str, F64, F64)]) -> Text? {

@@ -5,6 +5,8 @@ import ./chain { Chain, OpenChain, Shaft }
 import ./driveline { Driveline, Gear }
 import ./engine { Engine }
 import ./holzer { Spectrum }
+import ./results { Page, Results }
+import ./survey { Survey }
 
 // The tolerance that README.md promises for frequencies.
 pub fn agrees(found: F64, expected: F64) -> Bool {
@@ -95,4 +97,10 @@ pub fn odd_driveline(edit rng: random.Rng) -> Driveline {
 // One coupling's frequencies in each gear, with every mode solved by bisection.
 pub fn all_spectra(driveline: Driveline, coupling: Coupling) -> List<Spectrum> {
   driveline.gears.map(gear => holzer.spectra(gear.chain, [coupling])[0])
+}
+
+pub fn results_of(survey: Survey, couplings: [Coupling], per_page: Int) -> Results {
+  var results = Results.new()
+  for page in couplings.chunks(per_page) { results.add(Page.new(survey, page, none)) }
+  results
 }

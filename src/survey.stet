@@ -13,13 +13,25 @@ const couplings_per_task = 1024
 // It can be long, so couplings that have the same ones share it.
 pub data Outcome { coupling: Coupling, closest: Approach, excited: Frozen<List<Resonance>> }
 
+// The sweeps that all of a catalog's couplings share.
+pub type Survey { pub readonly driveline: Driveline, pub readonly bands: Bands, ladder: Ladder }
+
+// The number of couplings only has to be roughly right.
+pub fn Survey.new(take driveline: Driveline, couplings: Size) -> Survey {
+  Survey {
+    bands: Bands.new(driveline),
+    ladder: Ladder.new(driveline, ladder_height(driveline, couplings)),
+    driveline,
+  }
+}
+
 // Returns an outcome for each coupling, in the same order.
 pub fn outcomes(driveline: Driveline, couplings: [Coupling]) -> List<Outcome> {
-  ladder = Ladder.new(driveline, ladder_height(driveline, couplings.size))
+  survey = Survey.new(driveline, couplings.size)
   tasks = couplings.chunks(couplings_per_task).list()
-  approaches = parallel.map(tasks, task => closest_approaches(driveline, ladder, task)).flatten()
+  approaches = parallel.map(tasks, task => survey.closest_approaches(task)).flatten()
 
-  bands = Bands.new(driveline)
+  bands = survey.bands
   var groups = Groups.new()
   numbers = bands.sort_into(edit groups, couplings)
   excited = bands.excited(driveline, groups.examples, found => Frozen.of(copy found))
@@ -39,18 +51,15 @@ fn ladder_height(driveline: Driveline, couplings: Size) -> Size {
   height
 }
 
-fn closest_approaches(
-  driveline: Driveline,
-  ladder: Ladder,
-  couplings: [Coupling],
-) -> List<Approach> {
-  found = ladder.closest_approaches(driveline, couplings)
+pub fn Survey.closest_approaches(self, couplings: [Coupling]) -> List<Approach> {
+  found = @ladder.closest_approaches(@driveline, couplings)
   var unsure = List<Coupling>()
   for i, closest in found {
     if closest is none { unsure.push(couplings[i]) }
   }
 
-  var solved = unsure.chunks(holzer.lanes).list().flat_map(batch => solve_in_full(driveline, batch))
+  var solved =
+    unsure.chunks(holzer.lanes).list().flat_map(batch => solve_in_full(@driveline, batch))
   solved.reverse()
   found.map(closest => closest else solved.pop() else panic("each unsure coupling was solved"))
 }

@@ -1,0 +1,175 @@
+// What's kept of the survey. A catalog is surveyed a page at a time, and only what the report
+// prints is kept of most couplings.
+import parallel
+import ./bands { Groups }
+import ./catalog { Coupling }
+import ./choice
+import ./driveline { Driveline }
+import ./engine { Engine }
+import ./keys
+import ./names { Names }
+import ./resonance { Approach, Resonance }
+import ./survey { Outcome, Survey }
+
+// `rpm` and `cause` are the coupling's closest approach, and `group` says which resonances it has.
+pub data Entry { rated_torque: F64, rpm: F64, cause: u32, group: u32 }
+
+// The resonance and the order that set a margin. Causes are numbered with the lowest modes first.
+pub data Cause { resonance: Resonance, order: F64 }
+
+pub fn cause_numbered(driveline: Driveline, number: Size) -> Cause {
+  (gears, orders) = (driveline.gears.size, driveline.engine.orders)
+  Cause {
+    resonance: Resonance {
+      gear: number / orders.size % gears,
+      mode: number / orders.size / gears + 1,
+    },
+    order: orders[number % orders.size],
+  }
+}
+
+fn cause_number(driveline: Driveline, closest: Approach) -> u32 {
+  orders = driveline.engine.orders
+  row = (closest.resonance.mode - 1) * driveline.gears.size + closest.resonance.gear
+  u32(row * orders.size + orders.count(order => order < closest.speed.order))
+}
+
+// The one coupling of a page that the report may be about.
+type Finalist { coupling: Coupling, closest: Approach }
+
+// A page that has been surveyed. Its entries' groups are numbered by its own `groups`.
+pub type Page {
+  names: Names,
+  entries: List<Entry>,
+  groups: Groups,
+  finalist: Finalist,
+  requested: Coupling?,
+}
+
+// `requested` is the name of a coupling to keep whole, if it's on this page.
+pub fn Page.new(survey: Survey, couplings: [Coupling], requested: Str?) -> Page {
+  require couplings.size > 0
+
+  var groups = Groups.new()
+  numbers = survey.bands.sort_into(edit groups, couplings)
+  approaches = survey.closest_approaches(couplings)
+  best = choice.finalist(couplings, approaches, survey.driveline.engine.torque)
+  Page {
+    names: Names.of(couplings),
+    entries: List.filled_by(couplings.size, i => Entry {
+      rated_torque: couplings[i].rated_torque,
+      rpm: approaches[i].speed.rpm,
+      cause: cause_number(survey.driveline, approaches[i]),
+      group: numbers[i],
+    }),
+    groups,
+    finalist: Finalist { coupling: couplings[best], closest: approaches[best] },
+    requested: if requested is some(name) {
+      couplings.first_where(each => each.name == name)
+    } else {
+      none
+    },
+  }
+}
+
+pub type Results {
+  // These have an item for each page, in the catalog's order.
+  pub readonly names: List<Names> = [],
+  pub readonly entries: List<List<Entry>> = [],
+  finalists: List<Finalist> = [],
+  pub readonly groups: Groups = Groups.new(),
+  pub readonly requested: Coupling? = none,
+}
+
+pub fn Results.new() -> Results { Results {} }
+
+pub fn Results.add(edit self, take page: Page) {
+  numbers = @groups.merge(page.groups)
+  var entries = take page.entries
+  for edit entry in entries { entry.group = numbers[entry.group] }
+  @entries.push(entries)
+  @names.push(take page.names)
+  @finalists.push(take page.finalist)
+  if page.requested is not none { @requested = take page.requested }
+}
+
+// Returns the outcome of the coupling that's picked, or of the strongest if all are too weak.
+pub fn Results.winner(self, survey: Survey) -> Outcome {
+  couplings = @finalists.map(finalist => finalist.coupling)
+  approaches = @finalists.map(finalist => finalist.closest)
+  best = choice.finalist(couplings, approaches, survey.driveline.engine.torque)
+  excited = survey.bands.excited(survey.driveline, [couplings[best]], found => copy found)
+  Outcome { coupling: couplings[best], closest: approaches[best], excited: Frozen.of(excited[0]) }
+}
+
+pub data Place { page: Size, row: Size }
+
+// Every coupling's place, with the widest margin first, and ties in the catalog's order.
+pub type Ranking { keys: List<u64>, row_bits: Bits, place_bits: Bits }
+
+type Bits = Int where 0 <= it < 64
+
+pub fn Ranking.count(self) -> Size { @keys.size }
+
+pub inline fn Ranking.place(self, rank: Size) -> Place { @place_in(@keys[rank]) }
+
+inline fn Ranking.place_in(self, key: u64) -> Place {
+  place = key & ((u64(1) << @place_bits) - 1)
+  Place { page: Int(place >> @row_bits), row: Int(place & ((u64(1) << @row_bits) - 1)) }
+}
+
+// A key has a coupling's place in its low bits, and as much of its margin as fits above them.
+pub fn Results.ranking(self, engine: Engine) -> Ranking {
+  var bounds: List<Int> = [0], most_rows = 0
+  for entries in @entries {
+    bounds.push(bounds[bounds.size - 1] + entries.size)
+    most_rows = max(most_rows, entries.size)
+  }
+
+  row_bits = u64(most_rows).bit_width()
+  place_bits = row_bits + u64(@entries.size).bit_width()
+  var packed = List.filled(bounds[@entries.size], u64(0))
+  spans = parallel.map_parts(edit packed, bounds, (page, edit part) => {
+    for row, entry in @entries[page] { part[row] = narrowness(engine, entry) }
+    (part.min() else u64.max_value(), part.max() else 0)
+  })
+
+  least = spans.map(span => span.0).min() else 0
+  most = spans.map(span => span.1).max() else 0
+  dropped_bits = max((most - least).bit_width() + place_bits - 64, 0)
+  parallel.parts(edit packed, bounds, (page, edit part) => {
+    for row, edit key in part {
+      key = ((key - least) >> dropped_bits << place_bits) | (u64(page) << row_bits) | u64(row)
+    }
+  })
+
+  keys.sort(edit packed)
+  var ranking = Ranking { keys: packed, row_bits, place_bits }
+  if dropped_bits > 0 { @settle_near_ties(engine, edit ranking) }
+  ranking
+}
+
+// A number that rises as the margin narrows.
+inline fn narrowness(engine: Engine, entry: Entry) -> u64 {
+  ~engine.margin_at(entry.rpm).ordered_bits()
+}
+
+// Sorts each run of couplings whose keys hold the same part of their margins, by the whole margin.
+fn Results.settle_near_ties(self, engine: Engine, edit ranking: Ranking) {
+  layout = Ranking { ..ranking, keys: [] }
+  var start = 0
+  for end in 1..=ranking.keys.size {
+    if end < ranking.keys.size
+        and (ranking.keys[end] ^ ranking.keys[start]) >> layout.place_bits == 0 {
+      continue
+    }
+
+    if end - start > 1 {
+      ranking.keys[start..end].sort_by(key => narrowness(engine, @entry(layout.place_in(key))))
+    }
+
+    start = end
+  }
+}
+
+pub inline fn Results.entry(self, place: Place) -> Entry { @entries[place.page][place.row] }
