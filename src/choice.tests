@@ -3,17 +3,17 @@ import ./resonance { Resonance }
 
 // Each candidate is a name, a rated torque and a margin. The engine's torque is 500.
 fn picked_from(candidates: [(Str, F64, F64)]) -> Text? {
-  outcomes = candidates.map(((name, rated_torque, margin)) => Outcome {
-    coupling: Coupling { name, stiffness: 1.0, rated_torque },
-    closest: Approach {
-      resonance: Resonance { gear: 0, mode: 1 },
-      speed: CriticalSpeed { order: 1.0, rpm: 1.0 },
-      margin,
-    },
-    excited: Frozen.of(List<Resonance>()),
+  couplings =
+    candidates.map(((name, rated_torque, _)) => Coupling { name, stiffness: 1.0, rated_torque })
+  approaches = candidates.map(((_, _, margin)) => Approach {
+    resonance: Resonance { gear: 0, mode: 1 },
+    speed: CriticalSpeed { order: 1.0, rpm: 1.0 },
+    margin,
   })
 
-  pick(outcomes, 500.0).map(picked => picked.coupling.name)
+  best = finalist(couplings, approaches, 500.0)
+  outcome = Outcome { coupling: couplings[best], closest: approaches[best], excited: [] }
+  if decide(outcome, 500.0) is :recommended(picked) { picked.coupling.name } else { none }
 }
 
 test "a weak coupling loses, however wide its margin" {

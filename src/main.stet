@@ -1,13 +1,16 @@
 // The command. Only this module reads or writes anything.
 import cli
 import io
+import parallel
 import system
-import ./catalog { Catalog, Coupling }
+import ./catalog { Coupling }
 import ./choice { Verdict }
 import ./description
 import ./input { Mistake }
-import ./report
-import ./survey
+import ./mode_table
+import ./report { Progress, Summary }
+import ./results { Page, Results }
+import ./survey { Survey }
 
 // Finds a driveline's twisting resonances in every gear, and picks a coupling that avoids them.
 data Options {
@@ -24,27 +27,53 @@ type BadInput { message: Text }
 
 fn main() -> u8 {
   options = cli.read<Options>("driveline") catch e { return cli.report(e) }
-  (verdict, text) = analyze(options) catch e {
+  (survey, results) = survey_files(options) catch e {
     return io.report(2, "driveline: {system.unquoted_line(e.message)}")
   }
 
-  io.with_stdout(add => add(text)) catch e {
+  winner = results.winner(survey)
+  verdict = choice.decide(winner, survey.driveline.engine.torque)
+  shown = results.requested else winner.coupling
+  print_report(survey, results, verdict, shown) catch e {
     return io.report(3, "driveline: the report is incomplete: {e}")
   }
 
   if verdict is :recommended(_) { 0 } else { 1 }
 }
 
-fn analyze(options: Options) -> (Verdict, Text) {
+fn survey_files(options: Options) -> (Survey, Results) {
   driveline = load(options.driveline, text => description.parse(text))
   couplings = load(options.catalog, text => catalog.parse(text))
-  requested = options.show.map(name => named(couplings, name))
+  survey = Survey.new(driveline, couplings.size)
+  pages = parallel.map(couplings.chunks(1024).list(), page => Page.new(survey, page, options.show))
+  var results = Results.new()
+  for page in take pages { results.add(page) }
+  if options.show is some(name) and results.requested is none {
+    fail BadInput { message: "the catalog has no coupling named {name}" }
+  }
 
-  outcomes = survey.outcomes(driveline, couplings)
-  verdict = choice.decide(outcomes, driveline.engine.torque)
-  summary = report.summary(driveline, outcomes, verdict)
-  details = report.resonance_table(driveline, requested else shown_by_default(couplings, verdict))
-  (verdict, "{summary}\n{details}")
+  (survey, results)
+}
+
+// A file is written fastest in large blocks of a power of two.
+const block_size = 256 * 1024
+
+// One core writes each block while another makes the next, and the rest make the last table.
+fn print_report(survey: Survey, take results: Results, verdict: Verdict, shown: Coupling) {
+  summary = Summary.new(survey, results, verdict)
+  var blocks = List.filled(2, List<u8>()), progress = Progress.new()
+  io.with_stdout(_ => {
+    (_, last_table) = parallel.both_complete(
+      () => blocks.pipeline(
+        Int.max_value(),
+        (_, edit block) => summary.next_block(edit progress, block_size, edit block),
+        (_, edit block) => Stdout.write(block),
+      ),
+      () => mode_table.text(survey.driveline, shown),
+    )
+
+    Stdout.write(last_table)
+  })
 }
 
 fn load<T: Owned>(file: cli.File, parse: fn(Str) -> T fails Mistake) -> T {
@@ -52,17 +81,5 @@ fn load<T: Owned>(file: cli.File, parse: fn(Str) -> T fails Mistake) -> T {
   parse(text) catch mistake {
     place = if mistake.line is some(line) { "{file.text()}:{line}" } else { "{file.text()}" }
     fail BadInput { message: "{place}: {mistake.message}" }
-  }
-}
-
-fn named(couplings: Catalog, name: Str) -> Coupling {
-  couplings.first_where(coupling => coupling.name == name)
-    else fail BadInput { message: "the catalog has no coupling named {name}" }
-}
-
-fn shown_by_default(couplings: Catalog, verdict: Verdict) -> Coupling {
-  match verdict {
-    :recommended(best) | :least_bad(best) => best.coupling
-    :all_too_weak => couplings.max_by(each => each.rated_torque) else panic("a catalog isn't empty")
   }
 }

@@ -11,7 +11,7 @@ pub fn outcomes(driveline: Driveline, couplings: [Coupling]) -> List<Outcome> {
     Outcome {
       coupling,
       closest: resonance.closest_approach(driveline.engine, spectra),
-      excited: Frozen.of(resonance.excited_resonances(driveline.engine, spectra)),
+      excited: resonance.excited_resonances(driveline.engine, spectra),
     }
   })
 }

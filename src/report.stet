@@ -1,107 +1,223 @@
-// The report's text.
+// The report's text, up to its last table. It can be far larger than the catalog, so it's made a
+// block at a time.
 import parallel
-import unicode { Align }
-import ./catalog { Coupling }
 import ./choice { Verdict }
+import ./digits
 import ./driveline { Driveline, Gear }
 import ./engine { Engine }
-import ./holzer
-import ./resonance { Approach }
-import ./shape
-import ./survey { Outcome }
+import ./resonance { Resonance }
+import ./results { Entry, Ranking, Results, cause_numbered }
+import ./survey { Survey }
 
 // Gives the verdict, compares the couplings, and names each resonance in the working range.
-pub fn summary(driveline: Driveline, outcomes: [Outcome], verdict: Verdict) -> Text {
+pub type Summary {
+  engine: Engine,
+  results: Results,
+  ranking: Ranking,
+  opening: Text,
+  widths: Widths,
+  // By a cause's number, its text up to the speed.
+  causes: List<Text>,
+  // By a group's number, what follows a coupling's name on each of its lines.
+  excited: List<List<Text>>,
+}
+
+pub fn Summary.new(survey: Survey, take results: Results, verdict: Verdict) -> Summary {
+  driveline = survey.driveline
   engine = driveline.engine
-  ranked = outcomes.sorted_by(outcome => -outcome.closest.margin)
-  [
-    "The engine works from {engine.min_rpm} to {engine.max_rpm} rpm, with {engine.torque} N m.\n"
-      + verdict_text(verdict),
-    coupling_table(driveline, ranked),
-    excited_list(driveline.gears, ranked),
-  ].join("\n")
+  ranking = results.ranking(engine)
+  extents = parallel.filled_by(results.entries.size, page => extent_of(results, page))
+  margins =
+    [0, ranking.count() - 1].map(rank => engine.margin_at(results.entry(ranking.place(rank)).rpm))
+  widths = Widths {
+    name: max(extents.map(extent => extent.name).max() else 0, "coupling".size),
+    torque: max(extents.map(extent => extent.torque).max() else 0, "N m".size),
+    rating: if extents.any(extent => extent.weakest < engine.torque) {
+      too_weak.size
+    } else {
+      "rating".size
+    },
+    margin: max(margins.map(margin => percent(margin).size).max() else 0, "margin".size),
+  }
+
+  last_cause = extents.map(extent => extent.last_cause).max() else 0
+  Summary {
+    engine,
+    opening: opening_text(engine, verdict, widths),
+    widths,
+    causes: List.filled_by(Int(last_cause) + 1, number => cause_text(driveline, number)),
+    excited: survey.bands.excited(
+      driveline,
+      results.groups.examples,
+      found => excited_lines(driveline.gears, found),
+    ),
+    ranking,
+    results,
+  }
+}
+
+const too_weak = "too weak"
+
+// The columns of the table of couplings, which are two spaces apart.
+type Widths { name: Size, torque: Size, rating: Size, margin: Size }
+
+// What one page needs of that table.
+type Extent { name: Size = 0, torque: Size = 0, weakest: F64 = F64.infinity(), last_cause: u32 = 0 }
+
+fn extent_of(results: Results, page: Size) -> Extent {
+  var extent = Extent {}
+  for row, entry in results.entries[page] {
+    extent.name = max(extent.name, results.names[page].width(row))
+    extent.torque = max(extent.torque, digits.shortest_size(entry.rated_torque))
+    if entry.rated_torque < extent.weakest { extent.weakest = entry.rated_torque }
+    extent.last_cause = max(extent.last_cause, entry.cause)
+  }
+
+  extent
+}
+
+fn opening_text(engine: Engine, verdict: Verdict, widths: Widths) -> Text {
+  headings = [
+    "coupling".pad_end(widths.name),
+    "N m".pad_start(widths.torque),
+    "rating".pad_end(widths.rating),
+    "margin".pad_start(widths.margin),
+    "set by",
+  ]
+
+  "The engine works from {engine.min_rpm} to {engine.max_rpm} rpm, with {engine.torque} N m.\n"
+    + verdict_text(verdict)
+    + "\nCouplings, widest margin first:\n{headings.join("  ")}\n"
 }
 
 fn verdict_text(verdict: Verdict) -> Text {
   match verdict {
     :recommended(best) =>
-      "Recommended: {best.coupling.name}, with a margin of {percent(best.closest.margin, 1)}.\n"
+      "Recommended: {best.coupling.name}, with a margin of {percent(best.closest.margin)}.\n"
     :least_bad(best) =>
       "No coupling that's strong enough keeps every resonance out of that range.\n"
-        + "Least bad: {best.coupling.name}, with a margin of {percent(best.closest.margin, 1)}.\n"
+        + "Least bad: {best.coupling.name}, with a margin of {percent(best.closest.margin)}.\n"
     :all_too_weak => "No coupling in the catalog is rated for that torque.\n"
   }
 }
 
-fn coupling_table(driveline: Driveline, ranked: [Outcome]) -> Text {
-  var rows: List<List<Text>> = [["coupling", "N m", "rating", "margin", "set by"]]
-  for Outcome { coupling, closest, .. } in ranked {
-    rating = if choice.is_strong_enough(coupling, driveline.engine.torque) {
-      "ok"
+fn percent(fraction: F64) -> Text { "{(100.0 * fraction).to_fixed(1)}%" }
+
+fn cause_text(driveline: Driveline, number: Size) -> Text {
+  cause = cause_numbered(driveline, number)
+  gear = driveline.gears[cause.resonance.gear].name
+  "mode {cause.resonance.mode} in {gear}, order {cause.order} at "
+}
+
+fn excited_lines(gears: [Gear], excited: [Resonance]) -> List<Text> {
+  by_mode = excited.sorted_by(found => found.mode)
+  by_mode.chunks_by(found => found.mode).map(same_mode => {
+    var line = ": mode {same_mode[0].mode} in "
+    if same_mode.size == gears.size {
+      line.add("every gear")
     } else {
-      "too weak"
-    }
-
-    cause = approach_text(driveline.gears, closest)
-    rows.push([coupling.name, "{coupling.rated_torque}", rating, percent(closest.margin, 1), cause])
-  }
-
-  "Couplings, widest margin first:\n" + unicode.format_table(rows, [:left, :right, :left, :right])
-}
-
-fn approach_text(gears: [Gear], approach: Approach) -> Text {
-  speed = approach.speed
-  gear = gears[approach.resonance.gear].name
-  "mode {approach.resonance.mode} in {gear}, order {speed.order} at {speed.rpm.to_fixed(0)} rpm"
-}
-
-fn excited_list(gears: [Gear], ranked: [Outcome]) -> Text {
-  var lines = ""
-  for Outcome { coupling, excited, .. } in ranked {
-    by_mode = excited.sorted_by(found => found.mode)
-    for same_mode in by_mode.chunks_by(found => found.mode) {
-      names = if same_mode.size == gears.size {
-        "every gear"
-      } else {
-        same_mode.map(found => gears[found.gear].name).join(", ")
+      for i, found in same_mode {
+        if i > 0 { line.add(", ") }
+        line.add(gears[found.gear].name)
       }
-
-      lines.add("{coupling.name}: mode {same_mode[0].mode} in {names}\n")
     }
-  }
 
-  "Resonances inside the working range:\n{if lines.is_empty() { "none\n" } else { lines }}"
-}
-
-// Lists every resonance in every gear, with one coupling fitted.
-pub fn resonance_table(driveline: Driveline, coupling: Coupling) -> Text {
-  engine = driveline.engine
-  orders = engine.orders.map(order => "order {order}")
-  var rows: List<List<Text>> = [["gear", "mode", "Hz"] + orders + ["twists most"]]
-  by_gear = parallel.map(driveline.gears, gear => gear_rows(engine, gear, coupling))
-  for in_gear in take by_gear { rows.append(in_gear) }
-
-  alignments = [Align.left] + List.filled(2 + orders.size, Align.right)
-  "Resonances with {coupling.name}, and the rpm that excites each (* is a working speed):\n"
-    + unicode.format_table(rows, alignments)
-}
-
-fn gear_rows(engine: Engine, gear: Gear, coupling: Coupling) -> List<List<Text>> {
-  chain = gear.chain.closed_by(coupling)
-  spectrum = holzer.spectra(gear.chain, [coupling])[0]
-  List.filled_by(spectrum.size, i => {
-    hertz = spectrum[i]
-    speeds = engine.critical_speeds(hertz).map(speed => marked_speed(engine, speed.rpm))
-    twisted = shape.most_twisted(chain, hertz)
-    [gear.name, "{i + 1}", hertz.to_fixed(3)]
-      + speeds
-      + ["{twisted.shaft} ({percent(twisted.share, 0)})"]
+    line.push('\n')
+    line
   })
 }
 
-fn marked_speed(engine: Engine, rpm: F64) -> Text {
-  mark = if engine.works_at(rpm) { "*" } else { "" }
-  "{mark}{rpm.to_fixed(0)}"
+// How much of a summary has been handed out. `spill` is text that didn't fit in the last block.
+pub type Progress { next: Part = :opening, spill: List<u8> = [] }
+
+type Part = opening | couplings(rank: Size) | excited(rank: Size) | finished
+
+pub fn Progress.new() -> Progress { Progress {} }
+
+// Puts the next `size` bytes in `block`, or all that are left. Returns false if there were none.
+pub fn Summary.next_block(self, edit progress: Progress, size: Size, edit block: List<u8>) -> Bool {
+  block.clear()
+  block.extend(progress.spill)
+  progress.spill.clear()
+  while block.size < size and progress.next is not :finished {
+    progress.next = @add_part(progress.next, size, edit block)
+  }
+
+  if block.size > size {
+    progress.spill.extend(block[size..])
+    block.truncate(size)
+  }
+
+  not block.is_empty()
 }
 
-fn percent(fraction: F64, places: u8) -> Text { "{(100.0 * fraction).to_fixed(places)}%" }
+// Adds to `out` until it has `size` bytes or the part ends, and returns where to go on from.
+fn Summary.add_part(self, part: Part, size: Size, edit out: List<u8>) -> Part {
+  match part {
+    :opening => {
+      out.extend(@opening)
+      :couplings(0)
+    }
+    :couplings(first) => {
+      for rank in first..@ranking.count() {
+        if out.size >= size { return :couplings(rank) }
+        @add_coupling_row(rank, edit out)
+      }
+
+      out.extend("\nResonances inside the working range:\n")
+      if @excited.all(lines => lines.is_empty()) { out.extend("none\n") }
+      :excited(0)
+    }
+    :excited(first) => {
+      for rank in first..@ranking.count() {
+        if out.size >= size { return :excited(rank) }
+        @add_excited_lines(rank, edit out)
+      }
+
+      out.push('\n')
+      :finished
+    }
+    :finished => :finished
+  }
+}
+
+// The ranking visits the pages at random, so this fetches what later rows will need.
+inline fn Summary.look_ahead(self, rank: Size) {
+  if rank + 16 >= @ranking.count() { return }
+
+  (near, far) = (@ranking.place(rank + 8), @ranking.place(rank + 16))
+  @results.entries[far.page].prefetch(far.row)
+  @results.names[far.page].prefetch_bounds(far.row)
+  @results.names[near.page].prefetch(near.row)
+}
+
+inline fn Summary.add_coupling_row(self, rank: Size, edit out: List<u8>) {
+  @look_ahead(rank)
+  place = @ranking.place(rank)
+  (names, entry) = (@results.names[place.page], @results.entry(place))
+  out.extend(names.at(place.row))
+
+  // The columns of fixed width are written over spaces.
+  torque_end = out.size + @widths.name - names.width(place.row) + 2 + @widths.torque
+  margin_end = torque_end + 2 + @widths.rating + 2 + @widths.margin
+  out.grow_to(margin_end + 2, ' ')
+  digits.put_shortest(edit out[..torque_end], entry.rated_torque)
+  rating = if choice.is_strong_enough(entry.rated_torque, @engine.torque) { "ok" } else { too_weak }
+  out[torque_end + 2..torque_end + 2 + rating.size].copy_from(rating)
+  digits.put_fixed(edit out[..margin_end - 1], 100.0 * @engine.margin_at(entry.rpm), 1)
+  out[margin_end - 1] = '%'
+
+  out.extend(@causes[entry.cause])
+  digits.add_fixed(edit out, entry.rpm, 0)
+  out.extend(" rpm\n")
+}
+
+inline fn Summary.add_excited_lines(self, rank: Size, edit out: List<u8>) {
+  @look_ahead(rank)
+  place = @ranking.place(rank)
+  name = @results.names[place.page].at(place.row)
+  for line in @excited[@results.entry(place).group] {
+    out.extend(name)
+    out.extend(line)
+  }
+}

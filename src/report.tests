@@ -1,46 +1,35 @@
-import math { tau }
 import random
-import ./description
+import ./catalog { Coupling }
+import ./mode_table
 import ./plain
-import ./samples { random_catalog, random_driveline, spring }
-
-// In gear, the chain is three masses of 1 on two springs of (20 pi)^2, which resonate at 10 Hz and
-// 10 sqrt(3) Hz. In neutral, it's masses of 1 and 0.5 on one such spring.
-const stiffness = (10.0 * tau).powi(2)
-
-fn small_driveline() -> Driveline {
-  description.parse("""
-    engine twin min_rpm=550 max_rpm=1000 torque=100 orders=1,1.5
-    mass flywheel inertia=1
-    coupling damper
-    mass pinion inertia=0.5
-    gearbox box
-    mass wheel inertia=0.125
-    shaft axle stiffness={stiffness / 4.0}
-    mass load inertia=0.25
-    gear high box=0.5
-    gear N box=neutral
-    """)
+import ./plain_report
+import ./samples {
+  odd_driveline, random_catalog, random_driveline, results_of, small_driveline, small_stiffness,
+  spread,
 }
 
-test "the table has each mode of each gear, and marks the working speeds" {
-  expect resonance_table(small_driveline(), spring(stiffness)) == """
-    Resonances with spring, and the rpm that excites each (* is a working speed):
-    gear  mode      Hz  order 1  order 1.5  twists most
-    high     1  10.000     *600        400  axle (67%)
-    high     2  17.321     1039       *693  axle (67%)
-    N        1  17.321     1039       *693  damper (100%)
+// Returns the summary, and the coupling that the last table is for.
+fn summarize(driveline: Driveline, couplings: [Coupling], block_size: Size) -> (Text, Coupling) {
+  survey = Survey.new(driveline, 100)
+  surveyed = results_of(survey, couplings, 2)
+  winner = surveyed.winner(survey)
+  summary = Summary.new(survey, surveyed, choice.decide(winner, driveline.engine.torque))
+  var progress = Progress.new(), block = List<u8>(), bytes = List<u8>()
+  while summary.next_block(edit progress, block_size, edit block) {
+    expect bytes.size % block_size == 0 and block.size <= block_size
+    bytes.extend(block)
+  }
 
-    """
+  (bytes.into_text() else panic("a report is text"), winner.coupling)
 }
 
+// Leaves out the blank line that comes before the last table.
 fn summary_of(driveline: Driveline, couplings: [Coupling]) -> Text {
-  outcomes = survey.outcomes(driveline, couplings)
-  summary(driveline, outcomes, choice.decide(outcomes, driveline.engine.torque))
+  summarize(driveline, couplings, 64).0.trim_suffix("\n")
 }
 
-const firm = Coupling { name: "firm", stiffness, rated_torque: 200.0 }
-const rigid = Coupling { name: "rigid", stiffness: 100.0 * stiffness, rated_torque: 100.0 }
+const firm = Coupling { name: "firm", stiffness: small_stiffness, rated_torque: 200.0 }
+const rigid = Coupling { name: "rigid", stiffness: 100.0 * small_stiffness, rated_torque: 100.0 }
 
 fn in_neutral() -> Driveline {
   driveline = small_driveline()
@@ -97,4 +86,18 @@ test "the summary names just the resonances that the plain solver puts in the ra
   }
 
   expect named.sorted() == expected.sorted()
+}
+
+test "the whole report is the plain one's, byte for byte" (seed: u32) {
+  var rng = random.new(seed)
+  var driveline = odd_driveline(edit rng), couplings = random_catalog(edit rng, rng.between(1, 5))
+  endings = ["", "", "-a-long-name", " é", "聯軸器", "e\u{301}", "👨\u{200d}🌾"]
+  for edit gear in driveline.gears { gear.name += endings[rng.below(endings.size)] }
+  for edit coupling in couplings {
+    coupling.name += endings[rng.below(endings.size)]
+    if rng.chance(0.3) { coupling.rated_torque = spread(edit rng, 1e-14, 1e14) }
+  }
+
+  (summary, shown) = summarize(driveline, couplings, rng.between(1, 500))
+  expect summary + mode_table.text(driveline, shown) == plain_report.text(driveline, couplings)
 }

@@ -99,7 +99,7 @@ pub fn Results.winner(self, survey: Survey) -> Outcome {
   approaches = @finalists.map(finalist => finalist.closest)
   best = choice.finalist(couplings, approaches, survey.driveline.engine.torque)
   excited = survey.bands.excited(survey.driveline, [couplings[best]], found => copy found)
-  Outcome { coupling: couplings[best], closest: approaches[best], excited: Frozen.of(excited[0]) }
+  Outcome { coupling: couplings[best], closest: approaches[best], excited: excited[0] }
 }
 
 pub data Place { page: Size, row: Size }

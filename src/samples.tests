@@ -1,7 +1,9 @@
 // Helpers that several modules' tests share.
+import math { tau }
 import random
 import ./catalog { Coupling }
 import ./chain { Chain, OpenChain, Shaft }
+import ./description
 import ./driveline { Driveline, Gear }
 import ./engine { Engine }
 import ./holzer { Spectrum }
@@ -103,4 +105,23 @@ pub fn results_of(survey: Survey, couplings: [Coupling], per_page: Int) -> Resul
   var results = Results.new()
   for page in couplings.chunks(per_page) { results.add(Page.new(survey, page, none)) }
   results
+}
+
+// In gear, the chain is three masses of 1 on two springs of (20 pi)^2, which resonate at 10 Hz and
+// 10 sqrt(3) Hz. In neutral, it's masses of 1 and 0.5 on one such spring.
+pub const small_stiffness = (10.0 * tau).powi(2)
+
+pub fn small_driveline() -> Driveline {
+  description.parse("""
+    engine twin min_rpm=550 max_rpm=1000 torque=100 orders=1,1.5
+    mass flywheel inertia=1
+    coupling damper
+    mass pinion inertia=0.5
+    gearbox box
+    mass wheel inertia=0.125
+    shaft axle stiffness={small_stiffness / 4.0}
+    mass load inertia=0.25
+    gear high box=0.5
+    gear N box=neutral
+    """)
 }

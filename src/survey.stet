@@ -1,17 +1,14 @@
 // Tries every coupling in every gear.
 import parallel
-import ./bands { Bands, Groups }
+import ./bands { Bands }
 import ./catalog { Coupling }
 import ./driveline { Driveline }
 import ./holzer
 import ./ladder { Ladder }
 import ./resonance { Approach, Resonance }
 
-const couplings_per_task = 1024
-
 // How a coupling does over all the gears. `excited` has the resonances that working speeds excite.
-// It can be long, so couplings that have the same ones share it.
-pub data Outcome { coupling: Coupling, closest: Approach, excited: Frozen<List<Resonance>> }
+pub data Outcome { coupling: Coupling, closest: Approach, excited: List<Resonance> }
 
 // The sweeps that all of a catalog's couplings share.
 pub type Survey { pub readonly driveline: Driveline, pub readonly bands: Bands, ladder: Ladder }
@@ -23,23 +20,6 @@ pub fn Survey.new(take driveline: Driveline, couplings: Size) -> Survey {
     ladder: Ladder.new(driveline, ladder_height(driveline, couplings)),
     driveline,
   }
-}
-
-// Returns an outcome for each coupling, in the same order.
-pub fn outcomes(driveline: Driveline, couplings: [Coupling]) -> List<Outcome> {
-  survey = Survey.new(driveline, couplings.size)
-  tasks = couplings.chunks(couplings_per_task).list()
-  approaches = parallel.map(tasks, task => survey.closest_approaches(task)).flatten()
-
-  bands = survey.bands
-  var groups = Groups.new()
-  numbers = bands.sort_into(edit groups, couplings)
-  excited = bands.excited(driveline, groups.examples, found => Frozen.of(copy found))
-  List.filled_by(couplings.size, i => Outcome {
-    coupling: couplings[i],
-    closest: approaches[i],
-    excited: excited[numbers[i]],
-  })
 }
 
 // More rungs take longer to prepare, and leave fewer modes to solve for each coupling. They stop

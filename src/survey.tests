@@ -1,7 +1,24 @@
 import random
 import ./plain
 import ./samples { agrees, random_catalog, random_driveline }
+import ./bands { Groups }
 import ./engine { Engine }
+
+const couplings_per_page = 2 * holzer.lanes
+
+fn outcomes(driveline: Driveline, couplings: [Coupling]) -> List<Outcome> {
+  survey = Survey.new(driveline, 1000)
+  var groups = Groups.new()
+  pages = couplings.chunks(couplings_per_page).list()
+  numbers = pages.flat_map(page => survey.bands.sort_into(edit groups, page))
+  approaches = pages.flat_map(page => survey.closest_approaches(page))
+  excited = survey.bands.excited(driveline, groups.examples, found => copy found)
+  List.filled_by(couplings.size, i => Outcome {
+    coupling: couplings[i],
+    closest: approaches[i],
+    excited: excited[numbers[i]],
+  })
+}
 
 test "margins and excited resonances agree with the plain solver" (seed: u32) {
   var rng = random.new(seed)
@@ -19,17 +36,17 @@ test "margins and excited resonances agree with the plain solver" (seed: u32) {
       }
     }
 
-    expect excited == Frozen.of(expected)
+    expect excited == expected
     expect agrees(1.0 + closest.margin, 1.0 + margin)
     hertz = modes[closest.resonance.gear][closest.resonance.mode - 1].hertz
     expect agrees(closest.speed.rpm * closest.speed.order / 60.0, hertz)
   }
 }
 
-test "a catalog that needs several tasks keeps its order, and no outcome depends on the rest" {
+test "a catalog that needs several pages keeps its order, and no outcome depends on the rest" {
   var rng = random.new(1)
   driveline = random_driveline(edit rng)
-  couplings = random_catalog(edit rng, 2 * couplings_per_task + 1)
+  couplings = random_catalog(edit rng, 2 * couplings_per_page + 1)
   found = outcomes(driveline, couplings)
   expect found.map(outcome => outcome.coupling) == couplings
   expect found == outcomes(driveline, couplings.reversed()).reversed()

@@ -1,0 +1,110 @@
+// The plain report, which builds every table whole from the plain survey.
+import unicode { Align }
+import ./catalog { Coupling }
+import ./choice { Verdict }
+import ./driveline { Driveline, Gear }
+import ./engine { Engine }
+import ./holzer
+import ./plain_survey
+import ./resonance { Approach }
+import ./shape
+import ./survey { Outcome }
+
+pub fn text(driveline: Driveline, couplings: [Coupling]) -> Text {
+  outcomes = plain_survey.outcomes(driveline, couplings)
+  winner = plain_survey.winner(outcomes, driveline.engine.torque)
+  verdict = choice.decide(winner, driveline.engine.torque)
+  "{summary(driveline, outcomes, verdict)}\n{resonance_table(driveline, winner.coupling)}"
+}
+
+// Gives the verdict, compares the couplings, and names each resonance in the working range.
+fn summary(driveline: Driveline, outcomes: [Outcome], verdict: Verdict) -> Text {
+  engine = driveline.engine
+  ranked = outcomes.sorted_by(outcome => -outcome.closest.margin)
+  [
+    "The engine works from {engine.min_rpm} to {engine.max_rpm} rpm, with {engine.torque} N m.\n"
+      + verdict_text(verdict),
+    coupling_table(driveline, ranked),
+    excited_list(driveline.gears, ranked),
+  ].join("\n")
+}
+
+fn verdict_text(verdict: Verdict) -> Text {
+  match verdict {
+    :recommended(best) =>
+      "Recommended: {best.coupling.name}, with a margin of {percent(best.closest.margin, 1)}.\n"
+    :least_bad(best) =>
+      "No coupling that's strong enough keeps every resonance out of that range.\n"
+        + "Least bad: {best.coupling.name}, with a margin of {percent(best.closest.margin, 1)}.\n"
+    :all_too_weak => "No coupling in the catalog is rated for that torque.\n"
+  }
+}
+
+fn coupling_table(driveline: Driveline, ranked: [Outcome]) -> Text {
+  var rows: List<List<Text>> = [["coupling", "N m", "rating", "margin", "set by"]]
+  for Outcome { coupling, closest, .. } in ranked {
+    rating = if coupling.rated_torque >= driveline.engine.torque { "ok" } else { "too weak" }
+
+    cause = approach_text(driveline.gears, closest)
+    rows.push([coupling.name, "{coupling.rated_torque}", rating, percent(closest.margin, 1), cause])
+  }
+
+  "Couplings, widest margin first:\n" + unicode.format_table(rows, [:left, :right, :left, :right])
+}
+
+fn approach_text(gears: [Gear], approach: Approach) -> Text {
+  speed = approach.speed
+  gear = gears[approach.resonance.gear].name
+  "mode {approach.resonance.mode} in {gear}, order {speed.order} at {speed.rpm.to_fixed(0)} rpm"
+}
+
+fn excited_list(gears: [Gear], ranked: [Outcome]) -> Text {
+  var lines = ""
+  for Outcome { coupling, excited, .. } in ranked {
+    by_mode = excited.sorted_by(found => found.mode)
+    for same_mode in by_mode.chunks_by(found => found.mode) {
+      names = if same_mode.size == gears.size {
+        "every gear"
+      } else {
+        same_mode.map(found => gears[found.gear].name).join(", ")
+      }
+
+      lines.add("{coupling.name}: mode {same_mode[0].mode} in {names}\n")
+    }
+  }
+
+  "Resonances inside the working range:\n{if lines.is_empty() { "none\n" } else { lines }}"
+}
+
+// Lists every resonance in every gear, with one coupling fitted.
+fn resonance_table(driveline: Driveline, coupling: Coupling) -> Text {
+  engine = driveline.engine
+  orders = engine.orders.map(order => "order {order}")
+  var rows: List<List<Text>> = [["gear", "mode", "Hz"] + orders + ["twists most"]]
+  by_gear = driveline.gears.map(gear => gear_rows(engine, gear, coupling))
+  for in_gear in take by_gear { rows.append(in_gear) }
+
+  alignments = [Align.left] + List.filled(2 + orders.size, Align.right)
+  "Resonances with {coupling.name}, and the rpm that excites each (* is a working speed):\n"
+    + unicode.format_table(rows, alignments)
+}
+
+fn gear_rows(engine: Engine, gear: Gear, coupling: Coupling) -> List<List<Text>> {
+  chain = gear.chain.closed_by(coupling)
+  spectrum = holzer.spectra(gear.chain, [coupling])[0]
+  List.filled_by(spectrum.size, i => {
+    hertz = spectrum[i]
+    speeds = engine.critical_speeds(hertz).map(speed => marked_speed(engine, speed.rpm))
+    twisted = shape.most_twisted(chain, hertz)
+    [gear.name, "{i + 1}", hertz.to_fixed(3)]
+      + speeds
+      + ["{twisted.shaft} ({percent(twisted.share, 0)})"]
+  })
+}
+
+fn marked_speed(engine: Engine, rpm: F64) -> Text {
+  mark = if engine.works_at(rpm) { "*" } else { "" }
+  "{mark}{rpm.to_fixed(0)}"
+}
+
+fn percent(fraction: F64, places: u8) -> Text { "{(100.0 * fraction).to_fixed(places)}%" }
