@@ -23,9 +23,14 @@ pub fn parse(text: Str) -> Catalog {
   Catalog.of(couplings) else fail Mistake { line: none, message: "there are no couplings" }
 }
 
-fn read_rows(text: Str) -> List<Coupling> {
-  var rows = csv.named_reader(text, ','), names = Set<Text>(), couplings = List<Coupling>()
+pub fn reader(text: Str) -> csv.Reader {
+  var rows = csv.named_reader(text, ',')
   rows.rename_columns(name => name.trim().lower_ascii())
+  rows
+}
+
+pub fn read_rows(text: Str) -> List<Coupling> {
+  var rows = reader(text), names = Set<Text>(), couplings = List<Coupling>()
   while rows.next() {
     couplings.push(Coupling {
       name: cell(rows, "name").new_name(edit names),

@@ -22,9 +22,7 @@ pub fn Field.quantity_or_zero(self) -> QuantityOrZero {
 
 // Returns a name that's safe to print and isn't among those taken, and adds it to them.
 pub fn Field.new_name(self, edit taken: Set<Text>) -> Text {
-  if @text.is_empty() or @text.char_list().any(c => c.is_unsafe_to_print()) {
-    fail @must_be("printable text")
-  }
+  if @text.is_empty() or not is_printable(@text) { fail @must_be("printable text") }
 
   if taken.has(@text) {
     fail Mistake { line: @line, message: "the name {@text} is used twice" }
@@ -33,6 +31,8 @@ pub fn Field.new_name(self, edit taken: Set<Text>) -> Text {
   taken.add(@text)
   @text
 }
+
+pub fn is_printable(text: Str) -> Bool { not text.chars.any(c => c.is_unsafe_to_print()) }
 
 pub fn Field.must_be(self, expected: Str) -> Mistake {
   Mistake { line: @line, message: "{@key} must be {expected}, not \"{@text}\"" }

@@ -7,9 +7,10 @@ import ./catalog { Coupling }
 import ./choice { Verdict }
 import ./description
 import ./input { Mistake }
+import ./intake { Scanned }
 import ./mode_table
 import ./report { Progress, Summary }
-import ./results { Page, Results }
+import ./results { Results }
 import ./survey { Survey }
 
 // Finds a driveline's twisting resonances in every gear, and picks a coupling that avoids them.
@@ -43,11 +44,8 @@ fn main() -> u8 {
 
 fn survey_files(options: Options) -> (Survey, Results) {
   driveline = load(options.driveline, text => description.parse(text))
-  couplings = load(options.catalog, text => catalog.parse(text))
-  survey = Survey.new(driveline, couplings.size)
-  pages = parallel.map(couplings.chunks(1024).list(), page => Page.new(survey, page, options.show))
-  var results = Results.new()
-  for page in take pages { results.add(page) }
+  Scanned { survey, results } =
+    load(options.catalog, text => intake.text(driveline, text, options.show))
   if options.show is some(name) and results.requested is none {
     fail BadInput { message: "the catalog has no coupling named {name}" }
   }

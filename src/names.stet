@@ -1,6 +1,9 @@
 // The names of a page of couplings, packed into one text.
+import parallel
 import unicode
+import xxh
 import ./catalog { Coupling }
+import ./keys
 
 pub type Names {
   bytes: List<u8>,
@@ -35,3 +38,19 @@ pub inline fn Names.width(self, i: Size) -> Size {
 pub inline fn Names.prefetch_bounds(self, i: Size) { @bounds.prefetch(i) }
 
 pub inline fn Names.prefetch(self, i: Size) { @bytes.prefetch(@bounds[i]) }
+
+// Returns false if a name is used twice, and very rarely if two names only share a hash.
+pub fn are_surely_distinct(pages: [Names]) -> Bool {
+  var bounds: List<Int> = [0]
+  for page in pages { bounds.push(bounds[bounds.size - 1] + page.count()) }
+
+  var hashes = List.filled(bounds[pages.size], u64(0))
+  parallel.parts(edit hashes, bounds, (page, edit part) => {
+    for i, edit hash in part { hash = xxh.xxh64(pages[page].at(i)) }
+  })
+
+  keys.sort(edit hashes)
+  var repeats = 0
+  for i in 1..hashes.size { repeats += Int(hashes[i - 1] == hashes[i]) }
+  repeats == 0
+}

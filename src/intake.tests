@@ -1,0 +1,38 @@
+import ./input { Mistake }
+import ./samples { small_driveline }
+
+const columns = "name,stiffness,rated_torque,input_inertia,output_inertia,notes\n"
+
+fn rows(count: Int) -> Text {
+  List.filled_by(count, i => "C{i},{100 + 37 * i},{90 + i},0.1,0,\n").join("")
+}
+
+fn ranked_names(results: Results, survey: Survey) -> List<Text> {
+  ranking = results.ranking(survey.driveline.engine)
+  List.filled_by(ranking.count(), rank => {
+    place = ranking.place(rank)
+    results.names[place.page].at(place.row).utf8_lossy()
+  })
+}
+
+test "pieces of any size give what the plain reader does" {
+  whole = columns + rows(20) + "\n\n\nlast,5,100,0,0,\"two\nlines\""
+  survey = Survey.new(small_driveline(), 100)
+  expected = plainly(survey, whole, "C7")
+  found = in_pieces(survey, whole.bytes, each(1, 50, 5000), "C7") else panic("there's no mistake")
+  expect ranked_names(found, survey) == ranked_names(expected, survey)
+  expect found.winner(survey) == expected.winner(survey) and found.requested?.name == "C7"
+}
+
+test "the first mistake is reported, whichever pieces the mistakes are in" {
+  (twice, bad) = ("C3,1,1,0,0,\n", "D,0,1,0,0,\n")
+  expect text(small_driveline(), columns + rows(500) + twice + each("", bad), none) fails Mistake {
+    line: 502,
+    message: "the name C3 is used twice",
+  }
+
+  expect text(small_driveline(), columns + bad + rows(500) + twice, none) fails Mistake {
+    line: 2,
+    ..,
+  }
+}

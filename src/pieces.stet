@@ -1,0 +1,129 @@
+// Reads a catalog in pieces of whole lines, so that the cores can share it.
+//
+// Nothing here says what's wrong with a catalog. It only returns none, and then `catalog.parse` has
+// to read the whole of it. Nor does it look for a name that's used twice.
+import masks
+import ./catalog { Coupling }
+import ./input
+import ./quantity { Quantity, QuantityOrZero }
+
+// A catalog's first line, and the column that each of a coupling's fields is in.
+pub type Header {
+  pub readonly line: Text,
+  columns: Size,
+  name: Size,
+  stiffness: Size,
+  rated_torque: Size,
+  input_inertia: Size,
+  output_inertia: Size,
+}
+
+// `start` is some of the start of the catalog.
+pub fn Header.read(start: [u8]) -> Header? {
+  line = try start[..try start.find('\n') + 1].utf8()
+  names = catalog.reader(line).names catch _ { return none }
+  Header {
+    line,
+    columns: names.size,
+    name: try names.find("name"),
+    stiffness: try names.find("stiffness"),
+    rated_torque: try names.find("rated_torque"),
+    input_inertia: try names.find("input_inertia"),
+    output_inertia: try names.find("output_inertia"),
+  }
+}
+
+// A piece that ends inside a quoted cell is refused, so the next one can't be misread unnoticed.
+pub fn Header.couplings_in(self, piece: [u8]) -> List<Coupling>? {
+  text = try piece.utf8()
+  if @simple_rows(text) is some(couplings) { return couplings }
+  catalog.read_rows(@line + text) catch _ { return none }
+}
+
+// Reads rows in which every comma and newline ends a cell. It's none if there are any blank lines,
+// or any control characters or quotes that aren't just a line's ending or around a cell.
+fn Header.simple_rows(self, text: Str) -> List<Coupling>? {
+  Marks { ends, lines, special, is_ascii } = marks_in(text.bytes)
+  if ends.size != lines * @columns { return none }
+
+  var couplings = List<Coupling>(), cells = List.filled(@columns, (0, 0)), start = 0, explained = 0
+  couplings.reserve_exact(lines)
+  for row in ends.chunks(@columns) {
+    for column, end in row {
+      cells[column] = (start, end)
+      start = end + 1
+    }
+
+    if start <= text.size and text[start - 1] != '\n' { return none }
+    if special > 0 {
+      explained += strip_special(text.bytes, edit cells, start <= text.size)
+    }
+
+    name = text[cells[@name].0..cells[@name].1].trim()
+    if name.is_empty() or (not is_ascii and not input.is_printable(name)) { return none }
+    couplings.push(Coupling {
+      name,
+      stiffness: try Quantity.of(try number_in(text.bytes, cells[@stiffness])),
+      rated_torque: try Quantity.of(try number_in(text.bytes, cells[@rated_torque])),
+      input_inertia: try QuantityOrZero.of(try number_in(text.bytes, cells[@input_inertia])),
+      output_inertia: try QuantityOrZero.of(try number_in(text.bytes, cells[@output_inertia])),
+    })
+  }
+
+  if explained == special { couplings } else { none }
+}
+
+// Takes a row's CR, and any quotes around its cells, out of the cells. Returns how many bytes that
+// is.
+fn strip_special(bytes: [u8], edit cells: [(Int, Int)], has_newline: Bool) -> Int {
+  var stripped = 0
+  edit last = cells[cells.size - 1]
+  if has_newline and last.0 < last.1 and bytes[last.1 - 1] == '\r' {
+    last.1 -= 1
+    stripped += 1
+  }
+
+  for edit cell in cells {
+    if cell.1 - cell.0 >= 2 and bytes[cell.0] == '"' and bytes[cell.1 - 1] == '"' {
+      cell = (cell.0 + 1, cell.1 - 1)
+      stripped += 2
+    }
+  }
+
+  stripped
+}
+
+inline fn number_in(bytes: [u8], cell: (Int, Int)) -> F64? {
+  bytes[cell.0..cell.1].trim().to_float()
+}
+
+// `ends` has the place of each comma and newline, and `special` counts the quotes and the other
+// control characters. A last line without a newline is given one.
+type Marks { ends: List<Int> = [], lines: Int = 0, special: Int = 0, is_ascii: Bool }
+
+simd fn marks_in(bytes: [u8]) -> Marks {
+  var marks = Marks { is_ascii: bytes.is_ascii() }
+  marks.ends.reserve(bytes.size / 6)
+  whole_blocks = bytes.size / 64 * 64
+  for at in 0..whole_blocks by 64 { marks.add_block(bytes[at..at + 64], at) }
+
+  var last = [u8(' '); 64]
+  last[..bytes.size - whole_blocks].copy_from(bytes[whole_blocks..])
+  if bytes.last() is some(byte) and byte != '\n' { last[bytes.size - whole_blocks] = '\n' }
+  marks.add_block(last, whole_blocks)
+  marks
+}
+
+inline fn Marks.add_block(edit self, block: [u8], at: Size) {
+  require block.size == 64
+
+  newlines = masks.bitmask_x64(k => block[k] == '\n')
+  special = masks.bitmask_x64(k => (block[k] < ' ') | (block[k] == '"') | (block[k] == 0x7f))
+  @lines += newlines.count_ones()
+  @special += (special & ~newlines).count_ones()
+  var ends = newlines | masks.bitmask_x64(k => block[k] == ',')
+  while ends != 0 {
+    @ends.push(at + ends.trailing_zeros())
+    ends &= ends - 1
+  }
+}

@@ -1,0 +1,77 @@
+import random
+
+const columns = "name,stiffness,rated_torque,input_inertia,output_inertia\n"
+
+fn header_of(text: Str) -> Header { Header.read(text.bytes) else panic("it's a header") }
+
+test "the usual ways to write a catalog don't need the CSV reader" {
+  row = each("A,1.5,2,0,.25", "\"A\",\"1.5\",2,0,\"0.25\"", " A , 1.5e0 ,+2,0.0,0.25 ")
+  expect header_of(columns).simple_rows(row + each("", "\n", "\r\n"))
+    == [Coupling { name: "A", stiffness: 1.5, rated_torque: 2.0, output_inertia: 0.25 }]
+}
+
+test "a header has to be whole, and have every column once" {
+  expect Header.read(each("", "\n", "name\n", columns.trim(), "Name," + columns).bytes) is none
+}
+
+fn random_number(edit rng: random.Rng) -> Text {
+  var text = "{rng.between(1, 9)}"
+  for _ in 0..rng.below(10) { text.add("{rng.below(10)}") }
+  if rng.chance(0.7) { text.insert(rng.below(text.size + 1), ".") }
+  text
+}
+
+const odd_bits = [
+  ",",
+  "\n",
+  "\r",
+  "\r\n",
+  "\"",
+  "\"\"",
+  "\",\"",
+  " ",
+  "\t",
+  ".",
+  "-",
+  "e",
+  "0",
+  "/",
+  ":",
+  "é",
+  "\u{7f}",
+  "\u{85}",
+  "\u{202e}",
+  "\u{feff}",
+  "9999999999999999",
+]
+
+test "a piece is read just as the CSV reader reads it, even if it's damaged" (seed: u32) {
+  var rng = random.new(seed)
+  var names = ["Name", "stiffness", "rated_torque", "input_inertia", "output_inertia", "price"]
+  rng.shuffle(edit names)
+  line = "\u{feff}{names.join(",")}\r\n"
+  ending = if rng.chance(0.5) { "\n" } else { "\r\n" }
+  var rows = ""
+  for row in 0..rng.between(1, 5) {
+    cells = names.map(name => {
+      cell = if name == "Name" { "Row{row}{"x".repeat(3 * row)}" } else { random_number(edit rng) }
+      if rng.chance(0.05) { "\"{cell}\"" } else { cell }
+    })
+
+    rows.add(cells.join(",") + ending)
+  }
+
+  for _ in 0..20 {
+    var piece = copy rows
+    piece.truncate(piece.size - rng.below(3))
+    for at in List.filled_by(rng.below(3), _ => rng.below(piece.size + 1)).sorted().reversed() {
+      piece.insert(at, odd_bits[rng.below(odd_bits.size)])
+    }
+
+    expect header_of(line).couplings_in(piece.bytes) == plain_rows(line + piece)
+  }
+}
+
+fn plain_rows(text: Str) -> List<Coupling>? {
+  catalog.read_rows(text) catch _ { return none }
+}
