@@ -1,4 +1,6 @@
 // Surveys a catalog as it's read, a piece on each core.
+import cores
+import io
 import parallel
 import csv/split
 import ./catalog
@@ -18,8 +20,69 @@ fn piece_size(catalog_size: Size) -> Size { (catalog_size / 16).clamp(8 * 1024, 
 
 const couplings_per_page = 2048
 
+// Below this size, starting the cores that can read costs more than it saves.
+const smallest_to_stream = 512 * 1024
+
+// A large file is never held whole, unless it has a mistake. A pipe can't be read again to find the
+// mistake, so it always is.
+pub fn file(driveline: Driveline, path: Path, requested: Str?) -> Scanned {
+  size = size_on_disk(path)
+  if size < smallest_to_stream { return text(driveline, io.read_text(path), requested) }
+
+  survey = Survey.new(driveline, size / usual_row_size)
+  results = streamed(survey, path, piece_size(size), requested) catch _ { none }
+  Scanned { results: results else plainly(survey, io.read_text(path), requested), survey }
+}
+
+// It's 0 for anything but a plain file. If there's a fault, reading the file will report it.
+fn size_on_disk(path: Path) -> Size {
+  found = io.stat(path) catch _ { return 0 }
+  if found is some(stat) and stat.kind is :file { stat.size } else { 0 }
+}
+
+fn streamed(survey: Survey, path: Path, size: Size, requested: Str?) -> Results? {
+  opened = io.open(path)
+  opened.fail_if_changed(() => {
+    end = opened.size()
+    header = try Header.read(bytes_between(opened, 0, line_start(opened, 1, end)))
+    starts =
+      List.filled_by((end - header.line.size).ceil_div(size), i => header.line.size + i * size)
+    results = cores.fold(
+      starts,
+      :in_order,
+      Results.new(),
+      start => {
+        piece = bytes_between(
+          opened,
+          line_start(opened, start, end),
+          line_start(opened, start + size, end),
+        )
+        page_of(survey, header, piece, requested)
+      },
+      (edit so_far, take page) => {
+        if take page is some(surveyed) { so_far.add(surveyed) }
+      },
+    )
+
+    if is_whole_catalog(results) { results } else { none }
+  })
+}
+
+// Returns where the first line starts that isn't before `from`, or else the file's end.
+fn line_start(opened: io.File, from: Size, end: Size) -> Size {
+  for at in from - 1..end by 512 {
+    if bytes_between(opened, at, min(at + 512, end)).find('\n') is some(i) { return at + i + 1 }
+  }
+
+  end
+}
+
+fn bytes_between(opened: io.File, start: Size, end: Size) -> List<u8> {
+  opened.read_exact(start, end - start) else fail Unreadable {}
+}
+
 // `requested` is the name of a coupling to keep whole.
-pub fn text(driveline: Driveline, whole: Str, requested: Str?) -> Scanned {
+fn text(driveline: Driveline, whole: Str, requested: Str?) -> Scanned {
   survey = Survey.new(driveline, whole.size / usual_row_size)
   results = in_pieces(survey, whole.bytes, piece_size(whole.size), requested)
     else plainly(survey, whole, requested)

@@ -1,5 +1,8 @@
+import system { FakeDisk }
 import ./input { Mistake }
 import ./samples { small_driveline }
+
+with Fs, Disk, FileInfo, FileControl = FakeDisk.new()
 
 const columns = "name,stiffness,rated_torque,input_inertia,output_inertia,notes\n"
 
@@ -22,6 +25,20 @@ test "pieces of any size give what the plain reader does" {
   found = in_pieces(survey, whole.bytes, each(1, 50, 5000), "C7") else panic("there's no mistake")
   expect ranked_names(found, survey) == ranked_names(expected, survey)
   expect found.winner(survey) == expected.winner(survey) and found.requested?.name == "C7"
+}
+
+test "so does a file that's streamed, wherever its lines fall among the pieces" {
+  whole = columns + rows(12) + "\nlong,5,100,0,0,{"x".repeat(1100)}" + each("", "\r\n")
+  io.save("c.csv", whole)
+  survey = Survey.new(small_driveline(), 100)
+  found =
+    streamed(survey, "c.csv", each(19, 20, 21, 64, 5000), none) else panic("there's no mistake")
+  expect ranked_names(found, survey) == ranked_names(plainly(survey, whole, none), survey)
+}
+
+test "a quoted cell that looks like rows isn't streamed as rows" {
+  io.save("c.csv", columns + "A,5,100,0,0,\"\n{rows(9)}\"\n")
+  expect streamed(Survey.new(small_driveline(), 1), "c.csv", 40, none) fails Unreadable {}
 }
 
 test "the first mistake is reported, whichever pieces the mistakes are in" {

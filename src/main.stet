@@ -1,4 +1,4 @@
-// The command. Only this module reads or writes anything.
+// The command. Only this module and intake.stet read or write anything.
 import cli
 import io
 import parallel
@@ -43,9 +43,9 @@ fn main() -> u8 {
 }
 
 fn survey_files(options: Options) -> (Survey, Results) {
-  driveline = load(options.driveline, text => description.parse(text))
+  driveline = load(options.driveline, path => description.parse(io.read_text(path)))
   Scanned { survey, results } =
-    load(options.catalog, text => intake.text(driveline, text, options.show))
+    load(options.catalog, path => intake.file(driveline, path, options.show))
   if options.show is some(name) and results.requested is none {
     fail BadInput { message: "the catalog has no coupling named {name}" }
   }
@@ -74,10 +74,14 @@ fn print_report(survey: Survey, take results: Results, verdict: Verdict, shown: 
   })
 }
 
-fn load<T: Owned>(file: cli.File, parse: fn(Str) -> T fails Mistake) -> T {
-  text = io.read_text(file.path()) catch e { fail BadInput { message: "{e.unquoted()}" } }
-  parse(text) catch mistake {
-    place = if mistake.line is some(line) { "{file.text()}:{line}" } else { "{file.text()}" }
-    fail BadInput { message: "{place}: {mistake.message}" }
+fn load<T: Owned>(file: cli.File, parse: fn(Path) -> T fails Mistake | io.Error) -> T {
+  parse(file.path()) catch e {
+    message = match e {
+      io.Error(reason) => "{reason.unquoted()}"
+      Mistake { line: some(line), message } => "{file.text()}:{line}: {message}"
+      Mistake { line: none, message } => "{file.text()}: {message}"
+    }
+
+    fail BadInput { message }
   }
 }
