@@ -147,8 +147,9 @@ simd fn bisect(chain: OpenChain, fitted: CouplingLanes, wanted: [Int; lanes]) ->
 pub data Searches {
   fitted: CouplingLanes = CouplingLanes {},
   wanted: [Int; lanes] = [0; lanes],
-  low: Row = [0.0; lanes],
-  high: Row = [0.0; lanes],
+  // A spare lane mustn't try 0, since the next point up is a subnormal number, which is very slow.
+  low: Row = [1.0; lanes],
+  high: Row = [1.0; lanes],
 }
 
 // Gives the same answers as `bisect` in the first `used` lanes, in far fewer sweeps. It guesses

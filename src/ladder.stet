@@ -5,6 +5,7 @@
 // each of a rising series of margins, with sweeps kept at both ends of each window. A search of the
 // rungs finds the first whose windows hold a mode in any gear, and just those modes are solved.
 import math { tau }
+import cpu/simd512
 import ./catalog { Coupling }
 import ./driveline { Driveline }
 import ./engine { Engine, critical_speed }
@@ -152,6 +153,7 @@ simd fn Ladder.queue_modes(
   first_coupling: Size,
   edit solver: Solver,
 ) {
+  simd512.enable()
   for row in 0..@rows_per_rung {
     var occupied = [u8(0); lanes]
     for k, rung in clear {

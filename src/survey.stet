@@ -22,12 +22,16 @@ pub fn Survey.new(take driveline: Driveline, couplings: Size) -> Survey {
   }
 }
 
-// More rungs take longer to prepare, and leave fewer modes to solve for each coupling. They stop
-// helping once they outgrow the processor's cache.
+// More rungs leave fewer modes to solve for each coupling, but take longer to prepare and to
+// search.
+const most_rungs = 64
+const most_kept_sweeps = 1 << 20
+
 fn ladder_height(driveline: Driveline, couplings: Size) -> Size {
   sweeps_per_rung = 2 * driveline.engine.orders.size * driveline.gears.size
+  limit = min(min((couplings / 2).isqrt(), most_rungs), most_kept_sweeps / sweeps_per_rung)
   var height = 1
-  while 4 * height * height <= couplings and 2 * height * sweeps_per_rung <= 1 << 17 { height *= 2 }
+  while 2 * height <= limit { height *= 2 }
   height
 }
 
