@@ -12,8 +12,9 @@ inline fn rounded(x: F64, places: Places) -> u64? {
   if not scaled < 1e15 { return none }
 
   // The product was rounded, so it may only look like a tie. A fused operation isn't fooled.
-  whole = u64(scaled.to_int_clamped(0, 1 << 50))
-  whole + u64(Int(x.abs().mul_add(scales[places], -(F64(whole) + 0.5)) >= 0.0))
+  whole = scaled.floor()
+  rounds_up = x.abs().mul_add(scales[places], -(whole + 0.5)) >= 0.0
+  u64(whole.to_int_clamped(0, 1 << 50) + Int(rounds_up))
 }
 
 // Writes `x.to_fixed(places)` over the end of `out`.

@@ -151,19 +151,25 @@ pub fn Summary.next_block(self, edit progress: Progress, size: Size, edit block:
   not block.is_empty()
 }
 
-// Adds to `out` until it has `size` bytes or the part ends, and returns where to go on from.
+// Adds to `out`, stopping near `size` bytes or at the end of the part, and returns where to go on
+// from.
 fn Summary.add_part(self, part: Part, size: Size, edit out: List<u8>) -> Part {
   match part {
     :opening => {
       out.extend(@opening)
       :couplings(0)
     }
-    :couplings(first) => {
-      for rank in first..@ranking.count() {
-        if out.size >= size { return :couplings(rank) }
-        @add_coupling_row(rank, edit out)
-      }
+    :couplings(first) if first < @ranking.count() => {
+      end = min(first + (size - out.size).ceil_div(@usual_row_size()), @ranking.count())
+      parts = parallel.filled_by((end - first).ceil_div(rows_per_task), i => {
+        start = first + i * rows_per_task
+        @coupling_rows(start, min(start + rows_per_task, end))
+      })
 
+      for rows in parts { out.extend(rows) }
+      :couplings(end)
+    }
+    :couplings(_) => {
       out.extend("\nResonances inside the working range:\n")
       if @excited.all(lines => lines.is_empty()) { out.extend("none\n") }
       :excited(0)
@@ -179,6 +185,21 @@ fn Summary.add_part(self, part: Part, size: Size, edit out: List<u8>) -> Part {
     }
     :finished => :finished
   }
+}
+
+// A row of the table of couplings takes longer to make than to write, so several cores make them.
+const rows_per_task = 256
+
+fn Summary.usual_row_size(self) -> Size {
+  Widths { name, torque, rating, margin } = @widths
+  name + torque + rating + margin + 8 + @causes[@causes.size - 1].size + "1000 rpm\n".size
+}
+
+fn Summary.coupling_rows(self, start: Size, end: Size) -> List<u8> {
+  var out = List<u8>()
+  out.reserve((end - start) * (@usual_row_size() + 8))
+  for rank in start..end { @add_coupling_row(rank, edit out) }
+  out
 }
 
 // The ranking visits the pages at random, so this fetches what later rows will need.
