@@ -35,7 +35,7 @@ pub fn Header.read(start: [u8]) -> Header? {
 
 // A piece that ends inside a quoted cell is refused, so the next one can't be misread unnoticed.
 pub fn Header.couplings_in(self, piece: [u8]) -> List<Coupling>? {
-  text = try piece.utf8()
+  text = if piece.ascii() is some(ascii) { ascii.as_str() } else { try piece.utf8() }
   if @simple_rows(text) is some(couplings) { return couplings }
   catalog.read_rows(@line + text) catch _ { return none }
 }
@@ -94,7 +94,43 @@ fn strip_special(bytes: [u8], edit cells: [(Int, Int)], has_newline: Bool) -> In
 }
 
 inline fn number_in(bytes: [u8], cell: (Int, Int)) -> F64? {
-  bytes[cell.0..cell.1].trim().to_float()
+  (start, end) = cell
+  if 1 <= end - start <= 8
+      and end >= 8
+      and short_number(bytes.load_le64(end - 8), end - start) is some(number) {
+    return number
+  }
+
+  bytes[start..end].trim().to_float()
+}
+
+const each_byte: u64 = 0x0101_0101_0101_0101
+
+// By the place of the point among eight bytes, or 8 if there's none.
+const divisors = [1e7, 1e6, 1e5, 1e4, 1e3, 1e2, 1e1, 1.0, 1.0]
+
+// Reads the last `size` bytes of a word all at once, if they're digits with at most one point.
+inline fn short_number(word: u64, size: Int) -> F64? {
+  require 1 <= size <= 8
+
+  // A digit becomes its value, and the bytes before the number become leading zeros.
+  values = (word ^ ('0' * each_byte)) & (u64.max_value() <<% (8 * (8 - size)))
+
+  // Of the digits and the point, only the point now has bit 4 set. What's before it moves up over
+  // it.
+  marked = values & (0x10 * each_byte)
+  point = marked.trailing_zeros() / 8
+  (has_point, first) = (marked != 0, (marked & (0 -% marked)) >> 4)
+  (before, through) = if has_point { (first -% 1, (first <<% 8) -% 1) } else { (0, 0) }
+  digits = (values & ~through) | ((values & before) <<% 8)
+  is_point = (values & through & ~before) == first *% ('.' ^ '0')
+  are_digits = ((digits +% 0x76 * each_byte) | digits) & (0x80 * each_byte) == 0
+  if not (is_point & are_digits & (size > Int(has_point))) { return none }
+
+  // Both numbers are exact, so their quotient is the nearest float.
+  pairs = (digits *% 10 +% (digits >> 8)) & 0x00ff_00ff_00ff_00ff
+  fours = (pairs *% 100 +% (pairs >> 16)) & 0x0000_ffff_0000_ffff
+  F64(u32.wrap(fours *% 10_000 +% (fours >> 32))) / divisors[point]
 }
 
 // `ends` has the place of each comma and newline, and `special` counts the quotes and the other

@@ -75,3 +75,19 @@ test "a piece is read just as the CSV reader reads it, even if it's damaged" (se
 fn plain_rows(text: Str) -> List<Coupling>? {
   catalog.read_rows(text) catch _ { return none }
 }
+
+test "a short number is read as the library reads it, whatever byte is in it" (seed: u32, odd: u8) {
+  var rng = random.new(seed)
+  for _ in 0..20 {
+    var cell = random_number(edit rng).first_bytes(rng.between(1, 9)).bytes.list()
+    if rng.chance(0.5) {
+      cell[rng.below(cell.size)] = if rng.chance(0.3) { '.' } else { odd }
+    }
+
+    row = concat(["9.9.9.9,", cell])
+    expect number_in(row, (8, row.size)) == cell.trim().to_float()
+  }
+}
+
+expect short_number("name,1.5".bytes.load_le64(0), 3) == 1.5
+expect short_number("12345678".bytes.load_le64(0), 8) == 12_345_678.0
