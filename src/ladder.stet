@@ -8,10 +8,10 @@ import math { tau }
 import cpu/simd512
 import ./catalog { Coupling }
 import ./driveline { Driveline }
-import ./engine { Engine, critical_speed }
+import ./engine { CriticalSpeed, Engine, critical_speed }
 import ./holzer { CouplingLanes, Searches, lanes }
 import ./resonance { Approach, Resonance }
-import ./trials { Trials, width }
+import ./trials { Question, Trials, width }
 
 // In a row of trials, each order has an even lane for its window's lower end, and the next lane for
 // its upper end.
@@ -76,37 +76,56 @@ fn margin_outside(engine: Engine, order: F64, low: F64, high: F64) -> F64 {
   min(engine.margin_below(slowest), engine.margin_above(fastest))
 }
 
-// Returns what `resonance.closest_approach` would for each coupling. It's none if the margin is off
-// the top of the ladder, or too near a rung to be sure of.
+// Returns what `resonance.closest_approach` would for each coupling, except where `is_unsure`.
 pub fn Ladder.closest_approaches(
   self,
   driveline: Driveline,
   couplings: [Coupling],
-) -> List<Approach?> {
-  var solver = Solver.new(driveline, couplings.size), limits = List<F64>()
-  var wanted = List.filled(@rows_per_rung * lanes, [0; width])
+) -> List<Approach> {
+  var solver = Solver { queues: List.filled(driveline.gears.size, Queue {}), closest: [] }
+  solver.closest.reserve_exact(couplings.size)
+  var climbs = List.filled(@rows_per_rung, Climb {})
   for batch in couplings.chunks(lanes) {
     fitted = CouplingLanes.of(batch)
-    @count_to_centers(fitted, edit wanted)
-    clear = @last_clear_rungs(fitted, batch.size, wanted)
-    @queue_modes(driveline, fitted, clear[..batch.size], wanted, limits.size, edit solver)
-    for rung in clear[..batch.size] { limits.push(@narrowest_outside[rung + 1]) }
+    @count_to_centers(fitted, edit climbs)
+    clear = @last_clear_rungs(fitted, batch.size, edit climbs)
+    first = solver.closest.size
+    for rung in clear[..batch.size] { solver.closest.push(to_beat(@narrowest_outside[rung + 1])) }
+    @queue_modes(driveline, fitted, clear[..batch.size], climbs, first, edit solver)
   }
 
   for gear in 0..driveline.gears.size { solver.solve_queue(driveline, gear) }
-  List.filled_by(couplings.size, i => {
-    if solver.closest[i] is some(closest) and closest.margin < limits[i] { closest } else { none }
-  })
+  take solver.closest
 }
 
-// A window holds a mode if the total at its lower end is less than the center's, or the total at
-// its upper end is more. `wanted` gets those two totals, for each row and then each coupling.
-fn Ladder.count_to_centers(self, fitted: CouplingLanes, edit wanted: [[Int; width]]) {
-  for row, centers in @rows[..@rows_per_rung] {
-    edit in_row = wanted.chunk(row, lanes)
+// Stands for all the modes that won't be solved. There's no mode 0, so it wins any tie.
+fn to_beat(margin: F64) -> Approach {
+  Approach {
+    resonance: Resonance { gear: 0, mode: 0 },
+    speed: CriticalSpeed { order: 0.0, rpm: 0.0 },
+    margin,
+  }
+}
+
+// The margin is off the top of the ladder, or so near a rung that a mode beyond it might tie.
+pub fn is_unsure(approach: Approach) -> Bool { approach.resonance.mode == 0 }
+
+// A batch of couplings on its way up one row of the ladder.
+type Climb {
+  // A window holds a mode if the total at its lower end is less than the center's, or the total at
+  // its upper end is more. These are the totals that tell.
+  wanted: [[Int; width]; lanes] = [[0; width]; lanes],
+  // A bit for each lane that may have a mode short of the lowest rung that isn't known to be clear.
+  occupied: [u8; lanes] = [0; lanes],
+  tried: [u8; lanes] = [0; lanes],
+}
+
+fn Ladder.count_to_centers(self, fitted: CouplingLanes, edit climbs: [Climb]) {
+  for row, edit climb in climbs {
+    climb.occupied = [0xff; lanes]
     for i in 0..orders_per_row {
-      for k, total in centers.totals(2 * i, fitted) {
-        (in_row[k][2 * i], in_row[k][2 * i + 1]) = (total, total + 1)
+      for k, total in @rows[row].totals(2 * i, fitted) {
+        (climb.wanted[k][2 * i], climb.wanted[k][2 * i + 1]) = (total, total + 1)
       }
     }
   }
@@ -118,23 +137,34 @@ simd fn Ladder.last_clear_rungs(
   self,
   fitted: CouplingLanes,
   used: Size,
-  wanted: [[Int; width]],
+  edit climbs: [Climb],
 ) -> [Int; lanes] {
   require used <= lanes
 
-  var clear = [0; lanes], step = @height / 2
+  simd512.enable()
+  var clear = [0; lanes], step = @height / 2, questions = [Question {}; lanes]
   while step > 0 {
-    var occupied = [u8(0); lanes]
-    for row in 0..@rows_per_rung {
-      in_row = wanted.chunk(row, lanes)
+    var in_any_row = [u8(0); lanes]
+    for row, edit climb in climbs {
       for k in 0..used {
-        ends = @rows[(clear[k] + step) * @rows_per_rung + row]
-        occupied[k] |= ends.reaches(fitted, k, in_row[k]) ^ lower_ends
+        questions[k] = @ends(clear[k] + step, row).ask(fitted, k, climb.wanted[k])
+      }
+
+      for k in 0..used {
+        climb.tried[k] = @ends(clear[k] + step, row).answer(questions[k]) ^ lower_ends
+      }
+
+      for k in 0..lanes { in_any_row[k] |= climb.tried[k] }
+    }
+
+    for edit climb in climbs {
+      for k in 0..lanes {
+        climb.occupied[k] = if in_any_row[k] == 0 { climb.occupied[k] } else { climb.tried[k] }
       }
     }
 
     for k in 0..lanes {
-      clear[k] += if occupied[k] == 0 { step } else { 0 }
+      clear[k] += if in_any_row[k] == 0 { step } else { 0 }
     }
 
     step /= 2
@@ -143,32 +173,29 @@ simd fn Ladder.last_clear_rungs(
   clear
 }
 
+inline fn Ladder.ends(self, rung: Int, row: Int) -> read Trials {
+  @rows[rung * @rows_per_rung + row]
+}
+
 // Queues every mode that lies between each coupling's last clear rung and the next one.
 simd fn Ladder.queue_modes(
   self,
   driveline: Driveline,
   fitted: CouplingLanes,
   clear: [Int],
-  wanted: [[Int; width]],
+  climbs: [Climb],
   first_coupling: Size,
   edit solver: Solver,
 ) {
   simd512.enable()
-  for row in 0..@rows_per_rung {
-    var occupied = [u8(0); lanes]
+  for row, climb in climbs {
     for k, rung in clear {
-      ends = @rows[(rung + 1) * @rows_per_rung + row]
-      occupied[k] = ends.reaches(fitted, k, wanted[row * lanes + k]) ^ lower_ends
-    }
-
-    for k, rung in clear {
-      var left = occupied[k]
+      var left = climb.occupied[k]
       while left != 0 {
         lane = left.trailing_zeros()
         left &= left - 1
-        low = @rows[(rung + 1 - lane % 2) * @rows_per_rung + row]
-        high = @rows[(rung + lane % 2) * @rows_per_rung + row]
-        order = driveline.engine.orders[row * orders_per_row + lane / 2]
+        low = @ends(rung + 1 - lane % 2, row)
+        high = @ends(rung + lane % 2, row)
         trials.each_mode_between(low, high, lane, fitted, k, (gear, mode) => {
           edit queue = solver.queues[gear]
           at = queue.size
@@ -176,7 +203,8 @@ simd fn Ladder.queue_modes(
           queue.searches.wanted[at] = mode
           queue.searches.low[at] = low.omega_squared[lane]
           queue.searches.high[at] = high.omega_squared[lane]
-          (queue.couplings[at], queue.orders[at]) = (first_coupling + k, order)
+          queue.couplings[at] = first_coupling + k
+          queue.orders[at] = driveline.engine.orders[row * orders_per_row + lane / 2]
           queue.size += 1
           if queue.size == lanes { solver.solve_queue(driveline, gear) }
         })
@@ -186,20 +214,13 @@ simd fn Ladder.queue_modes(
 }
 
 // Gathers each gear's searches until they fill the lanes, and keeps each coupling's closest answer.
-type Solver { queues: List<Queue>, closest: List<Approach?> }
+type Solver { queues: List<Queue>, closest: List<Approach> }
 
 type Queue {
   size: Size = 0,
   searches: Searches = Searches {},
   couplings: [Int; lanes] = [0; lanes],
   orders: [F64; lanes] = [1.0; lanes],
-}
-
-fn Solver.new(driveline: Driveline, couplings: Size) -> Solver {
-  Solver {
-    queues: List.filled(driveline.gears.size, Queue {}),
-    closest: List<Approach?>.filled(couplings, none),
-  }
 }
 
 fn Solver.solve_queue(edit self, driveline: Driveline, gear: Size) {
@@ -216,8 +237,7 @@ fn Solver.solve_queue(edit self, driveline: Driveline, gear: Size) {
     }
 
     edit closest = @closest[queue.couplings[k]]
-    if closest is some(so_far) and not comes_first(approach, so_far) { continue }
-    closest = approach
+    if comes_first(approach, closest) { closest = approach }
   }
 
   queue.size = 0

@@ -13,9 +13,7 @@ test "any answer is exactly that of solving every mode" (seed: u32) {
   couplings = random_catalog(edit rng, 3)
   ladder = Ladder.new(driveline, 1 << rng.below(6))
   for i, found in ladder.closest_approaches(driveline, couplings) {
-    if found is some(closest) {
-      expect closest == solving_every_mode(driveline, couplings[i])
-    }
+    if not is_unsure(found) { expect found == solving_every_mode(driveline, couplings[i]) }
   }
 }
 
@@ -25,12 +23,12 @@ test "every margin under 100% is found, in a catalog that overflows the queues" 
   couplings = random_catalog(edit rng, 3 * lanes + 1)
   for i, found in Ladder.new(driveline, 16).closest_approaches(driveline, couplings) {
     expected = solving_every_mode(driveline, couplings[i])
-    expect if expected.margin < 1.0 { found == expected } else { found is none }
+    expect if expected.margin < 1.0 { found == expected } else { is_unsure(found) }
   }
 }
 
 // Two masses of 2 have one mode, whose squared frequency is the coupling's stiffness.
-test "a mode that's right on a rung gets the right answer, or none" {
+test "a mode that's right on a rung gets the right answer, or is called unsure" {
   chain = OpenChain { engine_side: chain_of([2.0], []), wheel_side: chain_of([2.0], []) }
   engine = Engine { min_rpm: 800.0, max_rpm: 2400.0, torque: 1.0, orders: [1.0, 3.0] }
   driveline = Driveline { engine, gears: [Gear { name: "G", chain }] }
@@ -38,8 +36,6 @@ test "a mode that's right on a rung gets the right answer, or none" {
   trial = ladder.rows[each(0..8)].omega_squared[each(0..4)]
   couplings = [-1e-9, -1e-10, -2e-16, 0.0, 2e-16, 1e-10].map(off => spring(trial * (1.0 + off)))
   for i, found in ladder.closest_approaches(driveline, couplings) {
-    if found is some(closest) {
-      expect closest == solving_every_mode(driveline, couplings[i])
-    }
+    if not is_unsure(found) { expect found == solving_every_mode(driveline, couplings[i]) }
   }
 }

@@ -36,16 +36,17 @@ fn ladder_height(driveline: Driveline, couplings: Size) -> Size {
 }
 
 pub fn Survey.closest_approaches(self, couplings: [Coupling]) -> List<Approach> {
-  found = @ladder.closest_approaches(@driveline, couplings)
-  var unsure = List<Coupling>()
-  for i, closest in found {
-    if closest is none { unsure.push(couplings[i]) }
+  var approaches = @ladder.closest_approaches(@driveline, couplings), unsure = List<Size>()
+  for i, approach in approaches {
+    if ladder.is_unsure(approach) { unsure.push(i) }
   }
 
-  var solved =
-    unsure.chunks(holzer.lanes).list().flat_map(batch => solve_in_full(@driveline, batch))
-  solved.reverse()
-  found.map(closest => closest else solved.pop() else panic("each unsure coupling was solved"))
+  for batch in unsure.chunks(holzer.lanes) {
+    solved = solve_in_full(@driveline, batch.map(i => couplings[i]))
+    for k, i in batch { approaches[i] = solved[k] }
+  }
+
+  approaches
 }
 
 fn solve_in_full(driveline: Driveline, couplings: [Coupling]) -> List<Approach> {

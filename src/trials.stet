@@ -26,7 +26,8 @@ pub type Trials {
   thresholds: List<F64>,
   fewest_modes: List<i32>,
   // The same for all the gears together: the sum of their fewest modes, and their thresholds in
-  // rising order. Each lane's have a spare place on either side, which is always or never reached.
+  // rising order. Those go in rows across the lanes, after a row that's always reached and before
+  // one that never is.
   fewest_in_all: [Int; width],
   rising: List<F64>,
 }
@@ -68,6 +69,7 @@ fn keep(
     rising: List.filled(width * (gears + 2), F64.nan()),
   }
 
+  var rising = List.filled(gears, 0.0)
   for lane in 0..width {
     trials.engine_torque[lane] = from_engine.torque_per_radian[first + lane]
     for gear, sweep in from_wheels {
@@ -77,10 +79,10 @@ fn keep(
       trials.fewest_in_all[lane] += fewest
     }
 
-    edit rising = trials.rising.chunk(lane, gears + 2)
-    rising[0] = -F64.infinity()
-    rising[1..gears + 1].copy_from(trials.thresholds.chunk(lane, stride)[..gears])
-    numbers.sort_floats(edit rising[1..gears + 1])
+    rising.copy_from(trials.thresholds.chunk(lane, stride)[..gears])
+    numbers.sort_floats(edit rising)
+    trials.rising[lane] = -F64.infinity()
+    for i, threshold in rising { trials.rising[(i + 1) * width + lane] = threshold }
   }
 
   trials
@@ -117,21 +119,34 @@ pub simd fn Trials.totals(self, lane: Lane, fitted: CouplingLanes) -> [Int; lane
   totals
 }
 
-// With coupling k, returns a bit for each trial whose total is at least the wanted one. Only one
-// threshold has to be read to tell.
-pub inline fn Trials.reaches(self, fitted: CouplingLanes, k: Int, wanted: [Int; width]) -> u8 {
-  simd.enable_gathers()
-  var torques = [0.0; width], places = [0; width], reached: u8 = 0
-  (gears, rising) = (@gears, @rising[..])
+// Whether each trial's total is at least a wanted one comes down to a single threshold. Finding it
+// and reading it are separate steps, since each is slow, and many of one kind can overlap.
+pub data Question { torques: [F64; width] = [0.0; width], places: [Int; width] = [0; width] }
+
+pub inline fn Trials.ask(self, fitted: CouplingLanes, k: Int, wanted: [Int; width]) -> Question {
+  var question = Question {}
+  gears = @gears
   for lane in 0..width {
     arrival = @cross(lane, fitted, k)
     lacking = wanted[lane] -% @fewest_in_all[lane] -% if arrival.has_node { gears } else { 0 }
-    torques[lane] = arrival.torque
-    places[lane] = lane * (gears + 2) + min(max(lacking, 0), gears + 1)
+    question.torques[lane] = arrival.torque
+    question.places[lane] = min(max(lacking, 0), gears + 1) * width + lane
   }
 
+  question
+}
+
+// Returns a bit for each trial whose total is at least the wanted one.
+pub inline fn Trials.answer(self, question: Question) -> u8 {
+  simd.enable_gathers()
+  var reached: u8 = 0
+  rising = @rising[..]
   for lane in 0..width {
-    reached |= if torques[lane] >= rising[places[lane]] { u8(1) << lane } else { 0 }
+    reached |= if question.torques[lane] >= rising[question.places[lane]] {
+      u8(1) << lane
+    } else {
+      0
+    }
   }
 
   reached

@@ -22,7 +22,8 @@ test "kept sweeps count the same modes as whole ones" (seed: u32, many_gears: Bo
     total = below.sum(counts => counts[k])
     expect low.totals(lane, fitted)[k] == total
     for wanted in [total - 1000, total - 1, total, total + 1, total + 1000] {
-      expect ((low.reaches(fitted, k, [wanted; width]) >> lane) & 1) == u8(Int(wanted <= total))
+      expect ((low.answer(low.ask(fitted, k, [wanted; width])) >> lane) & 1)
+        == u8(Int(wanted <= total))
     }
 
     var found = List<(Int, Int)>(), expected = List<(Int, Int)>()
