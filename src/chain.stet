@@ -21,6 +21,13 @@ pub data OpenChain { engine_side: Chain, wheel_side: Chain, gap_name: Text = "co
 // Each spring adds one mode. Turning as one body, at 0 Hz, twists nothing and isn't counted.
 pub fn OpenChain.mode_count(self) -> Size { @engine_side.shafts.size + 1 + @wheel_side.shafts.size }
 
+// `shaft` is a position in the closed chain.
+pub fn OpenChain.shaft_name(self, shaft: Size) -> Str {
+  gap = @engine_side.shafts.size
+  if shaft < gap { return @engine_side.shafts[shaft].name }
+  if shaft == gap { @gap_name } else { @wheel_side.shafts[shaft - gap - 1].name }
+}
+
 pub fn OpenChain.closed_by(self, coupling: Coupling) -> Chain {
   claim result.shafts.size == @mode_count()
 

@@ -1,41 +1,92 @@
-// The report's last table.
+// The report's last table, which lists every resonance in every gear, with one coupling fitted.
 import parallel
-import unicode { Align }
+import unicode
 import ./catalog { Coupling }
-import ./driveline { Driveline, Gear }
-import ./engine { Engine }
-import ./holzer
-import ./shape
+import ./chain { OpenChain }
+import ./digits { Places }
+import ./driveline { Driveline }
+import ./engine { Engine, critical_speed }
+import ./holzer { Spectrum }
+import ./shape { MostTwisted }
 
-// Lists every resonance in every gear, with one coupling fitted.
-pub fn text(driveline: Driveline, coupling: Coupling) -> Text {
+type Modes { spectrum: Spectrum, twisted: List<MostTwisted> }
+
+// The columns, which are two spaces apart.
+type Widths { gear: Size, mode: Size, hertz: Size, orders: List<Size> }
+
+pub fn text(driveline: Driveline, coupling: Coupling) -> List<u8> {
   engine = driveline.engine
-  orders = engine.orders.map(order => "order {order}")
-  var rows: List<List<Text>> = [["gear", "mode", "Hz"] + orders + ["twists most"]]
-  by_gear = parallel.map(driveline.gears, gear => gear_rows(engine, gear, coupling))
-  for in_gear in take by_gear { rows.append(in_gear) }
+  by_gear = parallel.map(driveline.gears, gear => modes_of(gear.chain, coupling))
+  widths = widths_of(driveline, by_gear)
+  var heading =
+    "Resonances with {coupling.name}, and the rpm that excites each (* is a working speed):\n"
+  heading.add(
+    "{"gear".pad_end(widths.gear)}  {"mode".pad_start(widths.mode)}  {"Hz".pad_start(widths.hertz)}"
+  )
+  for i, order in engine.orders {
+    heading.add("  {"order {order}".pad_start(widths.orders[i])}")
+  }
 
-  alignments = [Align.left] + List.filled(2 + orders.size, Align.right)
-  "Resonances with {coupling.name}, and the rpm that excites each (* is a working speed):\n"
-    + unicode.format_table(rows, alignments)
+  heading.add("  twists most\n")
+
+  var out = heading.into_bytes()
+  for g, gear in driveline.gears {
+    name = gear.name + " ".repeat(widths.gear - unicode.display_width(gear.name))
+    for i, hertz in by_gear[g].spectrum {
+      out.extend(name)
+      add_cell(edit out, F64(i + 1), 0, widths.mode)
+      add_cell(edit out, hertz, 3, widths.hertz)
+      add_speeds(edit out, engine, hertz, widths.orders)
+      twisted = by_gear[g].twisted[i]
+      out.extend("  ")
+      out.extend(gear.chain.shaft_name(twisted.shaft))
+      out.extend(" (")
+      digits.add_fixed(edit out, 100.0 * twisted.share, 0)
+      out.extend("%)\n")
+    }
+  }
+
+  out
 }
 
-fn gear_rows(engine: Engine, gear: Gear, coupling: Coupling) -> List<List<Text>> {
-  chain = gear.chain.closed_by(coupling)
-  spectrum = holzer.spectra(gear.chain, [coupling])[0]
-  List.filled_by(spectrum.size, i => {
-    hertz = spectrum[i]
-    speeds = engine.critical_speeds(hertz).map(speed => marked_speed(engine, speed.rpm))
-    twisted = shape.most_twisted(chain, hertz)
-    [gear.name, "{i + 1}", hertz.to_fixed(3)]
-      + speeds
-      + ["{twisted.shaft} ({percent(twisted.share, 0)})"]
-  })
+fn modes_of(chain: OpenChain, coupling: Coupling) -> Modes {
+  spectrum = holzer.spectra(chain, [coupling])[0]
+  Modes { twisted: shape.most_twisted(chain.closed_by(coupling), spectrum), spectrum }
 }
 
-fn marked_speed(engine: Engine, rpm: F64) -> Text {
-  mark = if engine.works_at(rpm) { "*" } else { "" }
-  "{mark}{rpm.to_fixed(0)}"
+fn widths_of(driveline: Driveline, by_gear: [Modes]) -> Widths {
+  engine = driveline.engine
+  var widths = Widths {
+    gear: "gear".size,
+    mode: "mode".size,
+    hertz: "Hz".size,
+    orders: engine.orders.map(order => "order {order}".size),
+  }
+
+  for g, Modes { spectrum, .. } in by_gear {
+    widths.gear = max(widths.gear, unicode.display_width(driveline.gears[g].name))
+    widths.mode = max(widths.mode, "{spectrum.size}".size)
+    for hertz in spectrum {
+      widths.hertz = max(widths.hertz, digits.fixed_size(hertz, 3))
+      for i, edit width in widths.orders {
+        rpm = critical_speed(hertz, engine.orders[i]).rpm
+        width = max(width, Int(engine.works_at(rpm)) + digits.fixed_size(rpm, 0))
+      }
+    }
+  }
+
+  widths
 }
 
-fn percent(fraction: F64, places: u8) -> Text { "{(100.0 * fraction).to_fixed(places)}%" }
+fn add_speeds(edit out: List<u8>, engine: Engine, hertz: F64, widths: [Size]) {
+  for i, order in engine.orders {
+    rpm = critical_speed(hertz, order).rpm
+    add_cell(edit out, rpm, 0, widths[i])
+    if engine.works_at(rpm) { out[out.size - digits.fixed_size(rpm, 0) - 1] = '*' }
+  }
+}
+
+inline fn add_cell(edit out: List<u8>, number: F64, places: Places, width: Size) {
+  out.grow_by(2 + width, ' ')
+  digits.put_fixed(edit out, number, places)
+}

@@ -1,7 +1,7 @@
 import ./samples { small_driveline, small_stiffness, spring }
 
 test "the table has each mode of each gear, and marks the working speeds" {
-  expect text(small_driveline(), spring(small_stiffness)) == """
+  expect text(small_driveline(), spring(small_stiffness)).utf8_lossy() == """
     Resonances with spring, and the rpm that excites each (* is a working speed):
     gear  mode      Hz  order 1  order 1.5  twists most
     high     1  10.000     *600        400  axle (67%)

@@ -5,9 +5,9 @@ import ./choice { Verdict }
 import ./driveline { Driveline, Gear }
 import ./engine { Engine }
 import ./holzer
+import ./plain_shape
 import ./plain_survey
 import ./resonance { Approach }
-import ./shape
 import ./survey { Outcome }
 
 pub fn text(driveline: Driveline, couplings: [Coupling]) -> Text {
@@ -95,7 +95,7 @@ fn gear_rows(engine: Engine, gear: Gear, coupling: Coupling) -> List<List<Text>>
   List.filled_by(spectrum.size, i => {
     hertz = spectrum[i]
     speeds = engine.critical_speeds(hertz).map(speed => marked_speed(engine, speed.rpm))
-    twisted = shape.most_twisted(chain, hertz)
+    twisted = plain_shape.most_twisted(chain, hertz)
     [gear.name, "{i + 1}", hertz.to_fixed(3)]
       + speeds
       + ["{twisted.shaft} ({percent(twisted.share, 0)})"]

@@ -99,5 +99,6 @@ test "the whole report is the plain one's, byte for byte" (seed: u32) {
   }
 
   (summary, shown) = summarize(driveline, couplings, rng.between(1, 500))
-  expect summary + mode_table.text(driveline, shown) == plain_report.text(driveline, couplings)
+  expect summary + mode_table.text(driveline, shown).utf8_lossy()
+    == plain_report.text(driveline, couplings)
 }
