@@ -155,7 +155,22 @@ pub data Searches {
 // Gives the same answers as `bisect` in the first `used` lanes, in far fewer sweeps. It guesses
 // each one, and counts the modes on both sides of the guess. So a poor range only costs time.
 pub simd fn close_in(chain: OpenChain, searches: Searches, used: Int) -> Row {
-  guesses = guess(chain, searches, used)
+  var narrowed = searches
+  for _ in 0..most_guesses {
+    if confirm(chain, narrowed, used, guess(chain, narrowed, used)) is some(hertz) { return hertz }
+
+    // A guess goes astray when another mode is near, so narrow the ranges to leave that out.
+    for _ in 0..halvings_between_guesses { halve(chain, edit narrowed) }
+  }
+
+  bisect(chain, searches.fitted, searches.wanted)
+}
+
+const most_guesses = 3
+const halvings_between_guesses = 4
+
+// It's none unless every guess is in the same step of the grid as its mode.
+inline fn confirm(chain: OpenChain, searches: Searches, used: Int, guesses: Row) -> Row? {
   var below = [0.0; lanes], above = [0.0; lanes]
   for k in 0..lanes {
     point = guesses[k].bits() & ~(grid_step - 1)
@@ -171,7 +186,18 @@ pub simd fn close_in(chain: OpenChain, searches: Searches, used: Int) -> Row {
     misses |= Int((k < used) & ((passed_below[k] >= wanted) | (passed_above[k] < wanted)))
   }
 
-  if misses == 0 { hertz } else { bisect(chain, searches.fitted, searches.wanted) }
+  if misses == 0 { hertz } else { none }
+}
+
+inline fn halve(chain: OpenChain, edit searches: Searches) {
+  var middle = [0.0; lanes]
+  for k in 0..lanes { middle[k] = (searches.low[k] * searches.high[k]).sqrt() }
+  passed = count_modes_below(chain, searches.fitted, middle)
+  for k in 0..lanes {
+    is_above = passed[k] < searches.wanted[k]
+    searches.low[k] = if is_above { middle[k] } else { searches.low[k] }
+    searches.high[k] = if is_above { searches.high[k] } else { middle[k] }
+  }
 }
 
 const most_secant_steps = 12
