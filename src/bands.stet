@@ -24,7 +24,7 @@ pub fn Bands.new(driveline: Driveline) -> Bands {
   rows = edges.chunks(width / 2).map(in_row => {
     var row = [1.0; width]
     for i, edge in in_row {
-      (row[2 * i], row[2 * i + 1]) = (holzer.step_down(edge), holzer.step_up(edge))
+      (row[2 * i], row[2 * i + 1]) = (holzer.step(edge, -1), holzer.step(edge, 1))
     }
 
     row

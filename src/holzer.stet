@@ -9,6 +9,7 @@
 import math { tau }
 import ./catalog { Coupling }
 import ./chain { Chain, OpenChain }
+import ./driveline { Driveline }
 
 pub const lanes = 32
 
@@ -29,9 +30,9 @@ pub fn on_grid(omega_squared: F64) -> F64 {
   F64.from_bits(omega_squared.bits().clamp(search_start, search_end) & ~(grid_step - 1))
 }
 
-pub fn step_down(point: F64) -> F64 { F64.from_bits(point.bits() - grid_step) }
-
-pub fn step_up(point: F64) -> F64 { F64.from_bits(point.bits() + grid_step) }
+pub fn step(point: F64, steps: Int) -> F64 {
+  F64.from_bits(u64(Int(point.bits()) + steps * Int(grid_step)))
+}
 
 // Returns the first point on the grid whose frequency is high enough, or else the grid's end.
 pub fn first_on_grid(is_high_enough: fn(F64) -> Bool) -> F64 {
@@ -113,13 +114,7 @@ pub fn CouplingLanes.of(couplings: [Coupling]) -> CouplingLanes {
   fitted
 }
 
-pub fn CouplingLanes.copy_lane(edit self, lane: Int, from: CouplingLanes, k: Int) {
-  @compliance[lane] = from.compliance[k]
-  @input_inertia[lane] = from.input_inertia[k]
-  @output_inertia[lane] = from.output_inertia[k]
-}
-
-fn CouplingLanes.set(edit self, lane: Int, coupling: Coupling) {
+pub fn CouplingLanes.set(edit self, lane: Int, coupling: Coupling) {
   @compliance[lane] = 1.0 / coupling.stiffness
   @input_inertia[lane] = coupling.input_inertia
   @output_inertia[lane] = coupling.output_inertia
@@ -130,11 +125,11 @@ fn CouplingLanes.set(edit self, lane: Int, coupling: Coupling) {
 simd fn bisect(chain: OpenChain, fitted: CouplingLanes, wanted: [Int; lanes]) -> Row {
   var below = [search_start; lanes], trial = [0.0; lanes]
   for bit in reverse last_search_bit..=first_search_bit {
-    step = u64(1) << bit
-    for k in 0..lanes { trial[k] = F64.from_bits(below[k] +% step) }
+    rise = u64(1) << bit
+    for k in 0..lanes { trial[k] = F64.from_bits(below[k] +% rise) }
     passed = count_modes_below(chain, fitted, trial)
     for k in 0..lanes {
-      below[k] = if passed[k] < wanted[k] { below[k] +% step } else { below[k] }
+      below[k] = if passed[k] < wanted[k] { below[k] +% rise } else { below[k] }
     }
   }
 
@@ -263,6 +258,29 @@ pub simd fn count_modes_below_one(
   count_modes_below(chain, fitted, [omega_squared; lanes])
 }
 
+// Counts the modes below each lane's trial in every gear. It leaves out the rescaling where it can,
+// so a mode that's within rounding of the trial may be counted on its other side.
+pub simd fn count_in_every_gear(
+  driveline: Driveline,
+  fitted: CouplingLanes,
+  omega_squared: Row,
+  edit counts: [[Int; lanes]],
+) {
+  var to_coupling = Sweep {}
+  to_coupling.pass_engine_side(driveline.gears[0].chain.engine_side, fitted, omega_squared)
+  for g, gear in driveline.gears {
+    var sweep = copy to_coupling
+    wheel_side = gear.chain.wheel_side
+    sweep.pass_driven_mass(wheel_side, fitted, omega_squared)
+    sweep.pass_shafts(wheel_side, 0, wheel_side.shafts.size, omega_squared)
+    counts[g] = if sweep.is_in_range() {
+      sweep.modes_below()
+    } else {
+      count_modes_below(gear.chain, fitted, omega_squared)
+    }
+  }
+}
+
 // Makes one sweep down the whole chain.
 inline fn count_modes_below(
   chain: OpenChain,
@@ -270,26 +288,11 @@ inline fn count_modes_below(
   omega_squared: Row,
 ) -> [Int; lanes] {
   var sweep = Sweep {}
-  (first_mass, driven_mass) = (chain.engine_side.inertias[0], chain.wheel_side.inertias[0])
-  for k in 0..lanes { sweep.pass_mass(k, omega_squared[k] * first_mass) }
-  sweep.pass_chain(chain.engine_side, omega_squared)
-  for k in 0..lanes {
-    sweep.pass_mass(k, omega_squared[k] * fitted.input_inertia[k])
-    sweep.pass_shaft(k, fitted.compliance[k])
-    sweep.pass_mass(k, omega_squared[k] * (fitted.output_inertia[k] + driven_mass))
-  }
-
+  sweep.pass_engine_side(chain.engine_side, fitted, omega_squared)
+  sweep.pass_driven_mass(chain.wheel_side, fitted, omega_squared)
   sweep.rescale()
   sweep.pass_chain(chain.wheel_side, omega_squared)
-
-  // Each mode comes after one more node has appeared, when the leftover torque passes through zero
-  // and takes the sign of the last twist.
-  var modes = [0; lanes]
-  for k in 0..lanes {
-    modes[k] = sweep.nodes[k] -% Int(signs_differ(sweep.twist[k], sweep.torque[k]))
-  }
-
-  modes
+  sweep.modes_below()
 }
 
 // The last line of Holzer's table for one side of the coupling.
@@ -319,19 +322,77 @@ type Sweep {
   nodes: [Int; lanes] = [0; lanes],
 }
 
+// Goes from the start to just after the coupling's spring.
+inline fn Sweep.pass_engine_side(
+  edit self,
+  side: Chain,
+  fitted: CouplingLanes,
+  omega_squared: Row,
+) {
+  first_mass = side.inertias[0]
+  for k in 0..lanes { @pass_mass(k, omega_squared[k] * first_mass) }
+  @pass_chain(side, omega_squared)
+  for k in 0..lanes {
+    @pass_mass(k, omega_squared[k] * fitted.input_inertia[k])
+    @pass_shaft(k, fitted.compliance[k])
+  }
+}
+
+inline fn Sweep.pass_driven_mass(
+  edit self,
+  side: Chain,
+  fitted: CouplingLanes,
+  omega_squared: Row,
+) {
+  driven_mass = side.inertias[0]
+  for k in 0..lanes {
+    @pass_mass(k, omega_squared[k] * (fitted.output_inertia[k] + driven_mass))
+  }
+}
+
 // Goes from just after the chain's first mass to just after its last.
 inline fn Sweep.pass_chain(edit self, chain: Chain, omega_squared: Row) {
   for first in 0..chain.shafts.size by shafts_between_rescales {
-    for i in first..min(first + shafts_between_rescales, chain.shafts.size) {
-      (compliance, inertia) = (chain.shafts[i].compliance, chain.inertias[i + 1])
-      for k in 0..lanes {
-        @pass_shaft(k, compliance)
-        @pass_mass(k, omega_squared[k] * inertia)
-      }
-    }
-
+    @pass_shafts(
+      chain,
+      first,
+      min(first + shafts_between_rescales, chain.shafts.size),
+      omega_squared,
+    )
     @rescale()
   }
+}
+
+inline fn Sweep.pass_shafts(edit self, chain: Chain, first: Size, end: Size, omega_squared: Row) {
+  for i in first..end {
+    (compliance, inertia) = (chain.shafts[i].compliance, chain.inertias[i + 1])
+    for k in 0..lanes {
+      @pass_shaft(k, compliance)
+      @pass_mass(k, omega_squared[k] * inertia)
+    }
+  }
+}
+
+// Each mode comes after one more node has appeared, when the leftover torque passes through zero
+// and takes the sign of the last twist.
+inline fn Sweep.modes_below(self) -> [Int; lanes] {
+  var modes = [0; lanes]
+  for k in 0..lanes {
+    modes[k] = @nodes[k] -% Int(signs_differ(@twist[k], @torque[k]))
+  }
+
+  modes
+}
+
+// Returns false if any lane has overflowed, or come near to vanishing.
+inline fn Sweep.is_in_range(self) -> Bool {
+  var all_are = 1
+  for k in 0..lanes {
+    size = @twist[k].abs() + @torque[k].abs()
+    all_are &= Int((size > 1e-100) & (size < 1e300))
+  }
+
+  all_are == 1
 }
 
 inline fn Sweep.pass_mass(edit self, lane: Int, torque_per_radian: F64) {

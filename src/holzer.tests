@@ -1,6 +1,8 @@
 import random
 import ./plain
-import ./samples { agrees, chain_of, random_catalog, random_open_chain, spread, spring }
+import ./samples {
+  agrees, chain_of, odd_driveline, random_catalog, random_open_chain, spread, spring,
+}
 
 // Solves a chain whose spring number `gap` is the coupling.
 fn solve(inertias: [F64], stiffnesses: [F64], gap: Int) -> Spectrum {
@@ -117,4 +119,14 @@ test "closing in gives the bisection's answers, however good or bad the range is
 
   found = close_in(open, searches, couplings.size)
   for k, spectrum in expected { expect found[k] == spectrum[searches.wanted[k] - 1] }
+}
+
+test "sweeping every gear at once counts the same modes, even where it would overflow" (seed: u32) {
+  var rng = random.new(seed)
+  driveline = odd_driveline(edit rng)
+  fitted = CouplingLanes.of(random_catalog(edit rng, lanes))
+  trial = spread(edit rng, 1e-3, 1e33)
+  var counts = List.filled(driveline.gears.size, [0; lanes])
+  count_in_every_gear(driveline, fitted, [trial; lanes], edit counts)
+  expect counts == driveline.gears.map(gear => count_modes_below_one(gear.chain, fitted, trial))
 }

@@ -4,14 +4,18 @@
 // So the speeds within any given margin are a window around each center. A ladder has a rung for
 // each of a rising series of margins, with sweeps kept at both ends of each window. A search of the
 // rungs finds the first whose windows hold a mode in any gear, and just those modes are solved.
+//
+// Where many gears have nearly the same mode, only the likeliest is solved at first. One more sweep
+// of each gear then shows which of the others could still match it.
 import math { tau }
 import cpu/simd512
 import ./catalog { Coupling }
 import ./driveline { Driveline }
 import ./engine { CriticalSpeed, Engine, critical_speed }
-import ./holzer { CouplingLanes, Searches, lanes }
+import ./holzer { CouplingLanes, lanes }
 import ./resonance { Approach, Resonance }
-import ./trials { Question, Trials, width }
+import ./solver { Search, Solver }
+import ./trials { Lane, Question, Trials, width }
 
 // In a row of trials, each order has an even lane for its window's lower end, and the next lane for
 // its upper end.
@@ -42,7 +46,8 @@ pub fn Ladder.new(driveline: Driveline, height: Size) -> Ladder {
         low = trial_at(engine.min_rpm * (1.0 - margin), order)
         high = if rung == 0 { low } else { trial_at(engine.max_rpm * (1.0 + margin), order) }
         (row[2 * i], row[2 * i + 1]) = (low, high)
-        narrowest = min(narrowest, margin_outside(engine, order, low, high))
+        narrowest = min(narrowest, margin_below(engine, order, low))
+        narrowest = min(narrowest, margin_above(engine, order, high))
       }
 
       rows.push(row)
@@ -68,12 +73,14 @@ fn rung_margin(engine: Engine, part_of_height: F64) -> F64 {
 
 fn trial_at(rpm: F64, order: F64) -> F64 { holzer.on_grid((rpm * order / 60.0 * tau).powi(2)) }
 
-// Rounding may count a mode as outside a window when it's just inside, so this allows for a step of
-// the grid at each end.
-fn margin_outside(engine: Engine, order: F64, low: F64, high: F64) -> F64 {
-  slowest = critical_speed(holzer.to_hertz(low), order).rpm
-  fastest = critical_speed(holzer.to_hertz(holzer.step_down(high)), order).rpm
-  min(engine.margin_below(slowest), engine.margin_above(fastest))
+// These two give the narrowest margin of any mode that's counted as beyond one end of a window.
+// Rounding may count one that's just inside, so they allow for a step of the grid.
+fn margin_below(engine: Engine, order: F64, low: F64) -> F64 {
+  engine.margin_below(critical_speed(holzer.to_hertz(low), order).rpm)
+}
+
+fn margin_above(engine: Engine, order: F64, high: F64) -> F64 {
+  engine.margin_above(critical_speed(holzer.to_hertz(holzer.step(high, -1)), order).rpm)
 }
 
 // Returns what `resonance.closest_approach` would for each coupling, except where `is_unsure`.
@@ -82,19 +89,27 @@ pub fn Ladder.closest_approaches(
   driveline: Driveline,
   couplings: [Coupling],
 ) -> List<Approach> {
-  var solver = Solver { queues: List.filled(driveline.gears.size, Queue {}), closest: [] }
+  var solver = Solver.new(driveline), crowds = List<Crowd>()
   solver.closest.reserve_exact(couplings.size)
   var climbs = List.filled(@rows_per_rung, Climb {})
   for batch in couplings.chunks(lanes) {
     fitted = CouplingLanes.of(batch)
     @count_to_centers(fitted, edit climbs)
     clear = @last_clear_rungs(fitted, batch.size, edit climbs)
-    first = solver.closest.size
-    for rung in clear[..batch.size] { solver.closest.push(to_beat(@narrowest_outside[rung + 1])) }
-    @queue_modes(driveline, fitted, clear[..batch.size], climbs, first, edit solver)
+    @queue_modes(
+      driveline,
+      couplings,
+      fitted,
+      clear[..batch.size],
+      climbs,
+      edit solver,
+      edit crowds,
+    )
   }
 
-  for gear in 0..driveline.gears.size { solver.solve_queue(driveline, gear) }
+  solver.finish(driveline)
+  for batch in crowds.chunks(lanes) { @queue_rivals(driveline, couplings, batch, edit solver) }
+  solver.finish(driveline)
   take solver.closest
 }
 
@@ -177,74 +192,118 @@ inline fn Ladder.ends(self, rung: Int, row: Int) -> read Trials {
   @rows[rung * @rows_per_rung + row]
 }
 
-// Queues every mode that lies between each coupling's last clear rung and the next one.
+// Solving this many modes takes longer than solving one and sweeping every gear.
+fn crowd_size(gears: Size) -> Size { 3 + min(gears, 64) / 9 }
+
+// One end of one window, where a coupling has modes in many gears just beyond its last clear rung.
+type Crowd { coupling: Size, rung: Size, row: Size, lane: Lane }
+
+// For the next batch of couplings, queues the modes between each one's last clear rung and the
+// next.
 simd fn Ladder.queue_modes(
   self,
   driveline: Driveline,
+  couplings: [Coupling],
   fitted: CouplingLanes,
   clear: [Int],
   climbs: [Climb],
-  first_coupling: Size,
   edit solver: Solver,
+  edit crowds: List<Crowd>,
 ) {
   simd512.enable()
-  for row, climb in climbs {
-    for k, rung in clear {
+  crowd = crowd_size(driveline.gears.size)
+  for k, rung in clear {
+    coupling = solver.closest.size
+    solver.closest.push(to_beat(@narrowest_outside[rung + 1]))
+    for row, climb in climbs {
+      inner = @ends(rung, row)
+      outer = @ends(rung + 1, row)
       var left = climb.occupied[k]
       while left != 0 {
         lane = left.trailing_zeros()
         left &= left - 1
-        low = @ends(rung + 1 - lane % 2, row)
-        high = @ends(rung + lane % 2, row)
-        trials.each_mode_between(low, high, lane, fitted, k, (gear, mode) => {
-          edit queue = solver.queues[gear]
-          at = queue.size
-          queue.searches.fitted.copy_lane(at, fitted, k)
-          queue.searches.wanted[at] = mode
-          queue.searches.low[at] = low.omega_squared[lane]
-          queue.searches.high[at] = high.omega_squared[lane]
-          queue.couplings[at] = first_coupling + k
-          queue.orders[at] = driveline.engine.orders[row * orders_per_row + lane / 2]
-          queue.size += 1
-          if queue.size == lanes { solver.solve_queue(driveline, gear) }
-        })
+        queued_all = trials.each_mode_between(
+          inner,
+          outer,
+          lane,
+          fitted,
+          k,
+          crowd,
+          (gear, mode) => {
+            solver.add(driveline, couplings, Search {
+              coupling,
+              resonance: Resonance { gear, mode },
+              order: order_in(driveline.engine, row, lane),
+              from: inner.omega_squared[lane],
+              to: outer.omega_squared[lane],
+            })
+          },
+        )
+
+        if not queued_all { crowds.push(Crowd { coupling, rung, row, lane }) }
       }
     }
   }
 }
 
-// Gathers each gear's searches until they fill the lanes, and keeps each coupling's closest answer.
-type Solver { queues: List<Queue>, closest: List<Approach> }
-
-type Queue {
-  size: Size = 0,
-  searches: Searches = Searches {},
-  couplings: [Int; lanes] = [0; lanes],
-  orders: [F64; lanes] = [1.0; lanes],
+inline fn order_in(engine: Engine, row: Size, lane: Lane) -> F64 {
+  engine.orders[row * orders_per_row + lane / 2]
 }
 
-fn Solver.solve_queue(edit self, driveline: Driveline, gear: Size) {
-  edit queue = @queues[gear]
-  if queue.size == 0 { return }
-
-  hertz = holzer.close_in(driveline.gears[gear].chain, queue.searches, queue.size)
-  for k in 0..queue.size {
-    speed = critical_speed(hertz[k], queue.orders[k])
-    approach = Approach {
-      resonance: Resonance { gear, mode: queue.searches.wanted[k] },
-      speed,
-      margin: driveline.engine.margin_at(speed.rpm),
-    }
-
-    edit closest = @closest[queue.couplings[k]]
-    if comes_first(approach, closest) { closest = approach }
+// Queues each crowd's modes that could be as close as the closest so far.
+fn Ladder.queue_rivals(
+  self,
+  driveline: Driveline,
+  couplings: [Coupling],
+  crowds: [Crowd],
+  edit solver: Solver,
+) {
+  var fitted = CouplingLanes {}, limits = [1.0; lanes]
+  for k, crowd in crowds {
+    fitted.set(k, couplings[crowd.coupling])
+    limits[k] = @limit_of_rivals(driveline.engine, crowd, solver.closest[crowd.coupling].margin)
   }
 
-  queue.size = 0
+  var at_limits = List.filled(driveline.gears.size, [0; lanes])
+  var at_rung = List.filled(driveline.gears.size, 0)
+  holzer.count_in_every_gear(driveline, fitted, limits, edit at_limits)
+  for k, Crowd { coupling, rung, row, lane } in crowds {
+    inner = @ends(rung, row)
+    inner.count_by_gear(lane, fitted, k, edit at_rung)
+    (order, leader) = (order_in(driveline.engine, row, lane), solver.closest[coupling])
+    for gear, count in at_rung {
+      other = at_limits[gear][k]
+      if other == count { continue }
+
+      (before, last) = if lane % 2 == 0 { (other, count) } else { (count, other) }
+      for mode in before + 1..=last {
+        rival = Resonance { gear, mode }
+        if rival == leader.resonance and order == leader.speed.order { continue }
+        search = Search {
+          coupling,
+          resonance: rival,
+          order,
+          from: inner.omega_squared[lane],
+          to: limits[k],
+        }
+
+        solver.add(driveline, couplings, search)
+      }
+    }
+  }
 }
 
-// A tie goes to the first gear, then the lowest mode, and then the lowest order.
-fn comes_first(a: Approach, b: Approach) -> Bool {
-  (a.margin, a.resonance.gear, a.resonance.mode, a.speed.order)
-    < (b.margin, b.resonance.gear, b.resonance.mode, b.speed.order)
+// Returns a trial beyond which no mode of the crowd can match this margin. That's the next rung's,
+// if rounding leaves any doubt about a nearer one.
+fn Ladder.limit_of_rivals(self, engine: Engine, crowd: Crowd, margin: F64) -> F64 {
+  order = order_in(engine, crowd.row, crowd.lane)
+  if crowd.lane % 2 == 0 {
+    low = holzer.step(trial_at(engine.min_rpm * (1.0 - margin), order), -1)
+    if margin_below(engine, order, low) > margin { return low }
+  } else {
+    high = holzer.step(trial_at(engine.max_rpm * (1.0 + margin), order), 3)
+    if margin_above(engine, order, high) > margin { return high }
+  }
+
+  @ends(crowd.rung + 1, crowd.row).omega_squared[crowd.lane]
 }

@@ -1,7 +1,9 @@
 import random
 import ./chain { OpenChain }
 import ./driveline { Gear }
-import ./samples { all_spectra, chain_of, odd_driveline, random_catalog, random_driveline, spring }
+import ./samples {
+  all_spectra, chain_of, odd_driveline, random_catalog, random_driveline, spread, spring,
+}
 
 fn solving_every_mode(driveline: Driveline, coupling: Coupling) -> Approach {
   resonance.closest_approach(driveline.engine, all_spectra(driveline, coupling))
@@ -36,6 +38,24 @@ test "a mode that's right on a rung gets the right answer, or is called unsure" 
   trial = ladder.rows[each(0..8)].omega_squared[each(0..4)]
   couplings = [-1e-9, -1e-10, -2e-16, 0.0, 2e-16, 1e-10].map(off => spring(trial * (1.0 + off)))
   for i, found in ladder.closest_approaches(driveline, couplings) {
+    if not is_unsure(found) { expect found == solving_every_mode(driveline, couplings[i]) }
+  }
+}
+
+test "the closest of a crowd is found, down to gears that tie" (seed: u32) {
+  var rng = random.new(seed)
+  Driveline { engine, gears: [model, ..] } = odd_driveline(edit rng) else panic("there's a gear")
+  scatter = spread(edit rng, 1e-11, 0.1)
+  gears = List.filled_by(if rng.chance(0.1) { 70 } else { 6 }, i => {
+    var chain = copy model.chain
+    for edit inertia in chain.wheel_side.inertias { inertia *= 1.0 + scatter * rng.float() }
+    Gear { name: "G{i}", chain }
+  })
+
+  driveline = Driveline { engine, gears }
+  couplings = random_catalog(edit rng, 2)
+  for i, found in Ladder.new(driveline, 1 << rng.below(4))
+      .closest_approaches(driveline, couplings) {
     if not is_unsure(found) { expect found == solving_every_mode(driveline, couplings[i]) }
   }
 }

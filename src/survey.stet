@@ -24,7 +24,7 @@ pub fn Survey.new(take driveline: Driveline, couplings: Size) -> Survey {
 
 // More rungs leave fewer modes to solve for each coupling, but take longer to prepare and to
 // search.
-const most_rungs = 64
+const most_rungs = 256
 const most_kept_sweeps = 1 << 20
 
 fn ladder_height(driveline: Driveline, couplings: Size) -> Size {

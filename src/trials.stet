@@ -153,40 +153,80 @@ pub inline fn Trials.answer(self, question: Question) -> u8 {
 }
 
 // With coupling k, passes `found` the gear and the number of each mode that lies between a lane's
-// trial in `low` and its trial in `high`.
+// trial in `inner` and its trial in `outer`. But where `crowd` gears or more have one, it passes
+// only those of the gear that's likeliest to be nearest `inner`, and returns false.
 pub inline fn each_mode_between(
-  low: Trials,
-  high: Trials,
+  inner: Trials,
+  outer: Trials,
   lane: Lane,
   fitted: CouplingLanes,
   k: Int,
+  crowd: Int,
   found: fn(Size, Int),
-) {
-  (at_low, at_high) = (low.cross(lane, fitted, k), high.cross(lane, fitted, k))
-  for first in 0..low.gears by 64 {
-    start = lane * low.stride + first
-    count = min(low.gears - first, 64)
+) -> Bool {
+  (at_inner, at_outer) = (inner.cross(lane, fitted, k), outer.cross(lane, fitted, k))
+  var passed_all = true
+  for first in 0..inner.gears by 64 {
+    start = lane * inner.stride + first
+    count = min(inner.gears - first, 64)
     var differing: u64 = 0
     for offset in 0..count by width {
-      (below_low, below_high) =
-        (low.counts(at_low, start + offset), high.counts(at_high, start + offset))
+      below_inner = inner.counts(at_inner, start + offset)
+      below_outer = outer.counts(at_outer, start + offset)
       var bits: u8 = 0
       for i in 0..width {
-        bits |= if below_low[i] != below_high[i] { u8(1) << i } else { 0 }
+        bits |= if below_inner[i] != below_outer[i] { u8(1) << i } else { 0 }
       }
 
       differing |= u64(bits) << offset
     }
 
     differing &= u64.max_value() >> (64 - count)
+    if differing.count_ones() >= crowd {
+      is_upward = outer.omega_squared[lane] > inner.omega_squared[lane]
+      differing = next_reached(inner.thresholds[start..], differing, at_inner.torque, is_upward)
+      passed_all = false
+    }
+
     while differing != 0 {
       i = differing.trailing_zeros()
       differing &= differing - 1
-      for mode in low.count(at_low, start + i)..high.count(at_high, start + i) {
-        found(first + i, mode + 1)
-      }
+      (a, b) = (inner.count(at_inner, start + i), outer.count(at_outer, start + i))
+      for mode in min(a, b)..max(a, b) { found(first + i, mode + 1) }
     }
   }
+
+  passed_all
+}
+
+// Of the gears in a mask, returns the bit of the one whose threshold the torque will meet first.
+// The torque rises with the frequency, and comes round again from below after each node.
+fn next_reached(thresholds: [F64], gears: u64, torque: F64, is_upward: Bool) -> u64 {
+  var left = gears, least = u64.max_value(), nearest = gears.trailing_zeros()
+  while left != 0 {
+    i = left.trailing_zeros()
+    left &= left - 1
+    above = thresholds[i].ordered_bits() -% torque.ordered_bits()
+    distance = if is_upward { above } else { 0 -% above }
+    nearest = if distance < least { i } else { nearest }
+    least = min(least, distance)
+  }
+
+  u64(1) << nearest
+}
+
+// With coupling k, counts each gear's modes below one of the trials.
+pub simd fn Trials.count_by_gear(
+  self,
+  lane: Lane,
+  fitted: CouplingLanes,
+  k: Int,
+  edit counts: [Int],
+) {
+  arrival = @cross(lane, fitted, k)
+  thresholds = @thresholds.chunk(lane, @stride)[..counts.size]
+  fewest = @fewest_modes.chunk(lane, @stride)[..counts.size]
+  for gear, edit count in counts { count = modes_below(arrival, thresholds[gear], fewest[gear]) }
 }
 
 inline fn Trials.counts(self, arrival: Arrival, start: Size) -> [Int; width] {

@@ -27,12 +27,24 @@ test "kept sweeps count the same modes as whole ones" (seed: u32, many_gears: Bo
     }
 
     var found = List<(Int, Int)>(), expected = List<(Int, Int)>()
-    each_mode_between(low, high, lane, fitted, k, (gear, mode) => found.push((gear, mode)))
+    expect each_mode_between(
+      low,
+      high,
+      lane,
+      fitted,
+      k,
+      65,
+      (gear, mode) => found.push((gear, mode)),
+    )
     for gear in 0..below.size {
       for mode in below[gear][k]..up_to[gear][k] { expected.push((gear, mode + 1)) }
     }
 
     expect found == expected
+
+    var by_gear = List.filled(below.size, 0)
+    low.count_by_gear(lane, fitted, k, edit by_gear)
+    expect by_gear == below.map(counts => counts[k])
   }
 }
 
