@@ -71,6 +71,12 @@ fn rung_margin(engine: Engine, part_of_height: F64) -> F64 {
   at_center + (1.0 - at_center) * part_of_height.powi(3)
 }
 
+// If the working range is very wide for the number of rungs, even the first one's windows hold so
+// many modes that it's quicker to solve them all.
+pub fn helps(engine: Engine, height: Size) -> Bool {
+  F64(height).powi(3) >= 16.0 * engine.max_rpm / engine.min_rpm
+}
+
 fn trial_at(rpm: F64, order: F64) -> F64 { holzer.on_grid((rpm * order / 60.0 * tau).powi(2)) }
 
 // These two give the narrowest margin of any mode that's counted as beyond one end of a window.

@@ -11,13 +11,18 @@ import ./resonance { Approach, Resonance }
 pub data Outcome { coupling: Coupling, closest: Approach, excited: List<Resonance> }
 
 // The sweeps that all of a catalog's couplings share.
-pub type Survey { pub readonly driveline: Driveline, pub readonly bands: Bands, ladder: Ladder }
+pub type Survey { pub readonly driveline: Driveline, pub readonly bands: Bands, ladder: Ladder? }
 
 // The number of couplings only has to be roughly right.
 pub fn Survey.new(take driveline: Driveline, couplings: Size) -> Survey {
+  height = ladder_height(driveline, couplings)
   Survey {
     bands: Bands.new(driveline),
-    ladder: Ladder.new(driveline, ladder_height(driveline, couplings)),
+    ladder: if ladder.helps(driveline.engine, height) {
+      Ladder.new(driveline, height)
+    } else {
+      none
+    },
     driveline,
   }
 }
@@ -36,7 +41,10 @@ fn ladder_height(driveline: Driveline, couplings: Size) -> Size {
 }
 
 pub fn Survey.closest_approaches(self, couplings: [Coupling]) -> List<Approach> {
-  var approaches = @ladder.closest_approaches(@driveline, couplings), unsure = List<Size>()
+  some(rungs) = @ladder else return couplings.chunks(holzer.lanes)
+    .list()
+    .flat_map(batch => solve_in_full(@driveline, batch))
+  var approaches = rungs.closest_approaches(@driveline, couplings), unsure = List<Size>()
   for i, approach in approaches {
     if ladder.is_unsure(approach) { unsure.push(i) }
   }
