@@ -19,6 +19,8 @@ pub fn parse(text: Str) -> Driveline {
   }
 
   if gears.is_empty() { fail missing("gear") }
+
+  // allow(slow-guard): the gears are compared just once, here.
   Driveline { engine: read_engine(engines[0]), gears }
 }
 

@@ -1,5 +1,6 @@
 import random
 import ./catalog { Coupling }
+import ./description
 import ./mode_table
 import ./plain
 import ./plain_report
@@ -10,7 +11,7 @@ import ./samples {
 
 // Returns the summary, and the coupling that the last table is for.
 fn summarize(driveline: Driveline, couplings: [Coupling], block_size: Size) -> (Text, Coupling) {
-  survey = Survey.new(driveline, 100)
+  survey = Survey.new(driveline, 1000)
   surveyed = results_of(survey, couplings, 2)
   winner = surveyed.winner(survey)
   summary = Summary.new(survey, surveyed, choice.decide(winner, driveline.engine.torque))
@@ -99,6 +100,16 @@ test "the whole report is the plain one's, byte for byte" (seed: u32) {
   }
 
   (summary, shown) = summarize(driveline, couplings, rng.between(1, 500))
+  expect summary + mode_table.text(driveline, shown).utf8_lossy()
+    == plain_report.text(driveline, couplings)
+}
+
+const tractor: Str = embed "../examples/tractor.txt"
+
+test "so is the example tractor's, with a larger catalog" {
+  var rng = random.new(1)
+  (driveline, couplings) = (description.parse(tractor), random_catalog(edit rng, 100))
+  (summary, shown) = summarize(driveline, couplings, 4096)
   expect summary + mode_table.text(driveline, shown).utf8_lossy()
     == plain_report.text(driveline, couplings)
 }

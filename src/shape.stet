@@ -3,7 +3,6 @@
 // Holzer's table from one end isn't enough. Where a mode dies away along the chain, the rounding in
 // its frequency grows instead, and the last shaft would seem to twist most. So this fills in a
 // table from each end, and joins them at the mass that moves with the most energy.
-import arrays
 import math { tau }
 import ./chain { Chain, Shaft }
 
@@ -55,7 +54,11 @@ simd fn twists(chain: Chain, hertz: Row) -> List<Row> {
   for k in 0..lanes { omega_squared[k] = (hertz[k] * tau) * (hertz[k] * tau) }
 
   // The torque that each mass passes on, for each radian that it swings, starts as its own load.
-  var from_engine = inertias.map(inertia => arrays.map(omega_squared, each => each * inertia))
+  var from_engine = List.filled(inertias.size, omega_squared)
+  for i, edit loads in from_engine {
+    for k in 0..lanes { loads[k] *= inertias[i] }
+  }
+
   var from_wheels = copy from_engine
   for i in 0..last {
     add_passed_on(edit from_engine, i, i + 1, shafts[i].compliance)

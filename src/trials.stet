@@ -128,6 +128,9 @@ pub inline fn Trials.ask(self, fitted: CouplingLanes, k: Int, wanted: [Int; widt
   gears = @gears
   for lane in 0..width {
     arrival = @cross(lane, fitted, k)
+
+    // These are all counts of modes, so nothing wraps. Lacking too few or too many picks a spare
+    // row.
     lacking = wanted[lane] -% @fewest_in_all[lane] -% if arrival.has_node { gears } else { 0 }
     question.torques[lane] = arrival.torque
     question.places[lane] = min(max(lacking, 0), gears + 1) * width + lane

@@ -31,3 +31,21 @@ check() {
 
 check 30 48 5000
 check 2000 8 100
+
+# A large file is streamed in pieces, while a pipe is read whole. Both give the same report.
+check 30 48 200000
+test "$(cat catalog.csv | "$PROGRAM" driveline.txt /dev/stdin | cksum)" = "$(cksum < report.txt)"
+
+# So does a file that can't be streamed, because a quoted cell's lines run over several pieces.
+awk 'NR == 1 { print $0 ",notes"; next }
+  NR == 9 { printf "%s,\"", $0; for (i = 0; i < 99999; i++) print "note"; print "\""; next }
+  { print $0 "," }' catalog.csv > notes.csv
+test "$("$PROGRAM" driveline.txt notes.csv | cksum)" = "$(cksum < report.txt)"
+
+# A mistake at the very end still stops the report from starting.
+echo "C7,1,1,0,0" >> catalog.csv
+code=0
+"$PROGRAM" driveline.txt catalog.csv > report.txt 2> error.txt || code=$?
+test "$code" -eq 2
+test ! -s report.txt
+test "$(cat error.txt)" = "driveline: catalog.csv:200002: the name C7 is used twice"
