@@ -63,20 +63,35 @@ The [catalog](examples/couplings.csv) is CSV, with the columns `name`, `stiffnes
 
 Holzer's sweep runs in 32 SIMD lanes, each with its own trial frequency and coupling ([src/holzer.stet](src/holzer.stet)). A sweep also counts the modes below its trial, so each mode is found by its number, and two close ones can't be mistaken for none.
 
-On four cores with AVX-512, 5,000 couplings in 48 gears of a 30-shaft driveline take about 0.2 s and 55 MB.
+Comparing couplings needs few of those modes:
+- The sweeps from each end of the chain up to the coupling are the same for every coupling, so they're made once, at shared trial frequencies ([src/trials.stet](src/trials.stet)).
+- Counting the modes at the edges of the excited frequencies says which resonances are in the working range ([src/bands.stet](src/bands.stet)).
+- A search of wider and wider margins finds the one or two modes that could set a coupling's margin, and only those are solved ([src/ladder.stet](src/ladder.stet)). Any coupling that's too close to call is solved in full.
+
+The catalog is read and surveyed in pieces on all cores, and about 50 bytes are kept for each coupling. The report is written as it's made.
+
+These are for the tractor that [bench/load.py](bench/load.py) writes, with 26 shafts and 49 gears, on four cores with AVX-512. More than half of a large run goes on writing the report to its file.
+
+| Couplings | Report | Time | Memory |
+|-|-|-|-|
+| 5,000 | 5 MB | 7 ms | 6 MB |
+| 100,000 | 104 MB | 60 ms | 13 MB |
+| 1,000,000 | 1 GB | 0.5 s | 65 MB |
 
 ## What's proved, and what's tested
 
-Proved, given the frequencies that the solver finds:
-- The coupling that's picked is never rated below the engine's torque, and one is picked whenever any is strong enough.
-- No coupling that's strong enough has a wider margin, and a coupling's margin is no wider than that of any of its resonances at any order.
-- A coupling's list of resonances in the working range has all that were found there, and no others. The pick is recommended exactly when its list is empty.
+Proved:
+- A coupling that's rated below the engine's torque is never recommended, or called the least bad.
+- Given the margins, the best of a page of the catalog is strong enough if any there is, and none there that's strong enough has a wider margin. The same function then picks among the pages' best.
+- A pick that's strong enough is recommended exactly when its list of resonances in the working range is empty.
 - A gear's full list of frequencies has exactly one entry for each shaft, counting the coupling.
+- Given a coupling's frequencies, the plain functions in [src/resonance.stet](src/resonance.stet) find a margin that's no wider than that of any resonance at any order, and list all the resonances in the working range and no others. The program lists resonances, and finds most margins, by the faster ways above, which are only tested against these.
 
-Checked on every run: frequencies never fall from one mode to the next.
+Checked on every run: in the last table, frequencies never fall from one mode to the next.
 
 Only tested:
 - Frequencies agree to one part in a billion with a plain matrix solver and with textbook formulas, with none skipped or repeated.
+- Each coupling's margin, and its resonances in the working range, are exactly those that solving every mode gives.
 - The shaft that twists most agrees with the plain solver's.
-- The formula for a margin, and that the high modes which are left out when couplings are compared can't change one.
-- Reading the files, referring parts through gears, passing results from step to step, and the report's text. [test/exact.py](test/exact.py) checks the printed table against a separate model in exact fractions.
+- The formula for a margin.
+- Reading the files, referring parts through gears, passing results from page to page and step to step, ranking, and the report's text. The whole report is compared with a plain version's, and [test/exact.py](test/exact.py) checks the printed table against a separate model in exact fractions.

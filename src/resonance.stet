@@ -1,4 +1,7 @@
 // What one coupling's frequencies mean for the engine: which are excited, and which comes closest.
+//
+// These need every frequency, so ladder.stet and bands.stet get the same answers another way, and
+// are tested against them.
 import ./engine { CriticalSpeed, Engine }
 import ./holzer { Spectrum }
 
