@@ -65,13 +65,22 @@ fn print_report(survey: Survey, take results: Results, verdict: Verdict, shown: 
       () => blocks.pipeline(
         Int.max_value(),
         (_, edit block) => summary.next_block(edit progress, block_size, edit block),
-        (_, edit block) => Stdout.write(block),
+        (_, edit block) => write_block(block),
       ),
       () => mode_table.text(survey.driveline, shown),
     )
 
     Stdout.write(last_table)
   })
+}
+
+// Stops at the first block that's lost. The runtime would otherwise end the program itself, with
+// another exit code, once it had lost 64 MB. `busy` only means that the reader is slow.
+fn write_block(block: [u8]) {
+  Stdout.write(block)
+  if Stdout.flush() is :failed(reason) and reason is not :busy {
+    fail io.Error { path: "standard output", reason }
+  }
 }
 
 fn load<T: Owned>(file: cli.File, parse: fn(Path) -> T fails Mistake | io.Error) -> T {
