@@ -22,8 +22,21 @@ pub fn Engine.critical_speeds(self, hertz: F64) -> List<CriticalSpeed> {
   @orders.map(order => critical_speed(hertz, order))
 }
 
-// The highest frequency that any working speed excites.
-pub fn Engine.top_hertz(self) -> F64 { @orders[@orders.size - 1] * @max_rpm / 60.0 }
+// The highest frequency that any working speed excites, and a little more to allow for rounding.
+pub fn Engine.top_hertz(self) -> F64 {
+  claim every hertz: F64 {
+    every order in @orders {
+      if hertz > result { 60.0 * hertz / order > @max_rpm }
+    }
+  }
+
+  highest = @orders[@orders.size - 1]
+  top = 1.000000001 * highest * @max_rpm / 60.0
+  prove 60.0 * top / highest > @max_rpm
+  prove every order in @orders { order <= highest }
+  prove every order in @orders { 60.0 * top / order >= 60.0 * top / highest }
+  top
+}
 
 pub fn Engine.works_at(self, rpm: F64) -> Bool { @min_rpm <= rpm <= @max_rpm }
 
@@ -38,9 +51,18 @@ pub fn Engine.excites(self, hertz: F64) -> Bool {
 // Inside the range it's negative, and says how far the speed would have to move to get out.
 pub fn Engine.margin_at(self, rpm: F64) -> F64 {
   claim if @works_at(rpm) { result <= 0.0 }
-  tested claim if rpm < @min_rpm or rpm > @max_rpm { result > 0.0 }
+  claim if rpm < @min_rpm or rpm > @max_rpm { result > 0.0 }
 
-  max(@margin_below(rpm), @margin_above(rpm))
+  margin = max(@margin_below(rpm), @margin_above(rpm))
+
+  // Floats are too far apart to come near this floor, but the prover doesn't know their spacing.
+  if (rpm < @min_rpm) | (rpm > @max_rpm) { max(margin, F64.smallest_normal()) } else { margin }
+}
+
+// Of two frequencies above `top_hertz`, the higher never has the narrower margin.
+pub proof fn higher_is_no_closer(engine: Engine, order: Quantity, lower: F64, higher: F64) {
+  require 60.0 * lower / order > engine.max_rpm, lower <= higher
+  claim engine.margin_at(60.0 * lower / order) <= engine.margin_at(60.0 * higher / order)
 }
 
 pub fn Engine.margin_below(self, rpm: F64) -> F64 { (@min_rpm - rpm) / @min_rpm }

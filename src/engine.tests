@@ -16,3 +16,12 @@ test "both ends of the working range are inside it, for any order" {
 test "a resonance can lie between two orders' reach" {
   expect not Engine { ..four_cylinder, min_rpm: 1800.0 }.excites(100.0)
 }
+
+test "the speeds just outside the range have the formula's margin, far above its floor" {
+  end = each(1e-15, 1.0, 850.0, 1024.0, 1e15)
+  engine = Engine { ..four_cylinder, min_rpm: end, max_rpm: end }
+  rpm = end.nextafter(each(0.0, 1e99))
+  expect engine.margin_at(rpm) == (rpm - end).abs() / end and engine.margin_at(rpm) > 1e-16
+}
+
+expect four_cylinder.top_hertz().is_near(160.0, 1e-6)
