@@ -40,6 +40,17 @@ pub fn finalist(couplings: [Coupling], closest: [Approach], engine_torque: F64) 
     }
   }
 
+  claim every i in 0..result {
+    if couplings[i].rated_torque >= engine_torque { closest[i].margin < closest[result].margin }
+  }
+
+  claim if couplings[result].rated_torque < engine_torque {
+    every i, other in couplings {
+      other.rated_torque <= couplings[result].rated_torque
+        and if i < result { other.rated_torque < couplings[result].rated_torque }
+    }
+  }
+
   var best: Size = 0
   for i in 1..couplings.size {
     is_better = if is_strong_enough(couplings[best].rated_torque, engine_torque) {
