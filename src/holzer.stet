@@ -6,6 +6,8 @@
 // twist changes sign. By Sturm's theorem, that count and the sign of the leftover torque say
 // exactly how many modes lie below the trial. So each mode can be found by its number, in a lane of
 // its own.
+part one_lane
+
 import math { tau }
 import ./catalog { Coupling }
 import ./chain { Chain, OpenChain }
@@ -55,11 +57,19 @@ const shafts_between_rescales = 4
 // A chain's natural frequencies in Hz, from mode 1 up.
 pub type Spectrum = List<F64> where it.is_sorted()
 
+// The list has modes 1, 2, 3 and so on, each as it would be found by itself.
+pub spec fn are_lowest_modes(spectrum: [F64], chain: OpenChain, coupling: Coupling) -> Bool {
+  every i, hertz in spectrum {
+    identical(hertz, mode_hertz(chain, fitting(coupling), i + 1))
+  }
+}
+
 // Returns the chain's frequencies with each of the couplings. A lane's answer doesn't depend on
 // what the other lanes hold.
 pub fn spectra(chain: OpenChain, couplings: [Coupling]) -> List<Spectrum> {
   claim result.size == couplings.size
   claim every spectrum in result { spectrum.size == chain.mode_count() }
+  claim every i, spectrum in result { are_lowest_modes(spectrum, chain, couplings[i]) }
 
   lowest_modes(chain, couplings, chain.mode_count())
 }
@@ -79,18 +89,42 @@ pub fn spectra_up_to(chain: OpenChain, couplings: [Coupling], ceiling: F64) -> L
 }
 
 fn lowest_modes(chain: OpenChain, couplings: [Coupling], modes: Size) -> List<Spectrum> {
+  claim result.size == couplings.size
+  claim every spectrum in result { spectrum.size == modes }
+  claim every i, spectrum in result { are_lowest_modes(spectrum, chain, couplings[i]) }
+
   total = couplings.size * modes
   var hertz = List<F64>()
   for first in 0..total by lanes {
+    invariant hertz.size == first
+    invariant every search in 0..min(hertz.size, total) {
+      identical(hertz[search], searched_for(chain, couplings, modes, search))
+    }
+
     // Spare lanes in the last batch repeat the last search.
     var fitted = CouplingLanes {}, wanted = [0; lanes]
     for k in 0..lanes {
+      invariant every j in 0..min(k, total - first) {
+        identical(
+          mode_hertz(chain, fitted.lane(j), wanted[j]),
+          searched_for(chain, couplings, modes, first + j),
+        )
+      }
+
       search = min(first + k, total - 1)
       fitted.set(k, couplings[search / modes])
       wanted[k] = search % modes + 1
     }
 
     hertz.extend(bisect(chain, fitted, wanted))
+  }
+
+  prove every i, coupling in couplings {
+    every m in 0..modes {
+      identical(hertz[i * modes + m], mode_hertz(chain, fitting(coupling), m + 1))
+    }
+  } by {
+    search_number(chain, couplings, modes, i, m)
   }
 
   // Two searches with one coupling make the same trials until the lower mode's goes down and the
@@ -108,6 +142,7 @@ pub data CouplingLanes {
 
 pub fn CouplingLanes.of(couplings: [Coupling]) -> CouplingLanes {
   require couplings.size <= lanes
+  claim every k, coupling in couplings { identical(result.lane(k), fitting(coupling)) }
 
   var fitted = CouplingLanes {}
   for k, coupling in couplings { fitted.set(k, coupling) }
@@ -123,8 +158,14 @@ pub fn CouplingLanes.set(edit self, lane: Int, coupling: Coupling) {
 // Returns the frequency of each lane's wanted mode. Positive floats are in the same order as their
 // bits, so this settles one bit of the answer with each sweep, and all the lanes finish together.
 simd fn bisect(chain: OpenChain, fitted: CouplingLanes, wanted: [Int; lanes]) -> Row {
+  claim every k in 0..lanes {
+    identical(result[k], mode_hertz(chain, fitted.lane(k), wanted[k]))
+  }
+
   var below = [search_start; lanes], trial = [0.0; lanes]
-  for bit in reverse last_search_bit..=first_search_bit {
+  for bit in reverse last_search_bit..first_search_bit + 1 {
+    invariant every k in 0..lanes { below[k] == bisected(chain, fitted.lane(k), wanted[k], bit) }
+
     rise = u64(1) << bit
     for k in 0..lanes { trial[k] = F64.from_bits(below[k] +% rise) }
     passed = count_modes_below(chain, fitted, trial)
@@ -255,6 +296,10 @@ pub simd fn count_modes_below_one(
   fitted: CouplingLanes,
   omega_squared: F64,
 ) -> [Int; lanes] {
+  claim every k in 0..lanes {
+    result[k] == modes_below(chain, fitted.lane(k), omega_squared)
+  }
+
   count_modes_below(chain, fitted, [omega_squared; lanes])
 }
 
@@ -287,6 +332,10 @@ inline fn count_modes_below(
   fitted: CouplingLanes,
   omega_squared: Row,
 ) -> [Int; lanes] {
+  claim every k in 0..lanes {
+    result[k] == modes_below(chain, fitted.lane(k), omega_squared[k])
+  }
+
   var sweep = Sweep {}
   sweep.pass_engine_side(chain.engine_side, fitted, omega_squared)
   sweep.pass_driven_mass(chain.wheel_side, fitted, omega_squared)
@@ -352,19 +401,41 @@ inline fn Sweep.pass_driven_mass(
 
 // Goes from just after the chain's first mass to just after its last.
 inline fn Sweep.pass_chain(edit self, chain: Chain, omega_squared: Row) {
+  claim every k in 0..lanes {
+    identical(@line(k), (old self).line(k).past_chain(chain, chain.shafts.size, omega_squared[k]))
+  }
+
   for first in 0..chain.shafts.size by shafts_between_rescales {
-    @pass_shafts(
-      chain,
-      first,
-      min(first + shafts_between_rescales, chain.shafts.size),
-      omega_squared,
-    )
+    invariant every k in 0..lanes {
+      identical(@line(k), (old self).line(k).past_chain(chain, first, omega_squared[k]))
+    }
+
+    end = min(first + shafts_between_rescales, chain.shafts.size)
+    prove every k in 0..lanes {
+      identical(
+        (old self).line(k).past_chain(chain, end, omega_squared[k]),
+        @line(k).past_shafts(chain, first, end, omega_squared[k]).rescaled(),
+      )
+    } by {
+      next_rescaling((old self).line(k), chain, first, end, omega_squared[k])
+    }
+
+    @pass_shafts(chain, first, end, omega_squared)
     @rescale()
   }
 }
 
 inline fn Sweep.pass_shafts(edit self, chain: Chain, first: Size, end: Size, omega_squared: Row) {
+  claim every k in 0..lanes {
+    identical(@line(k), (old self).line(k).past_shafts(chain, first, end, omega_squared[k]))
+  }
+
   for i in first..end {
+    invariant i == first or i <= chain.shafts.size
+    invariant every k in 0..lanes {
+      identical(@line(k), (old self).line(k).past_shafts(chain, first, i, omega_squared[k]))
+    }
+
     (compliance, inertia) = (chain.shafts[i].compliance, chain.inertias[i + 1])
     for k in 0..lanes {
       @pass_shaft(k, compliance)
@@ -409,6 +480,8 @@ inline fn Sweep.pass_shaft(edit self, lane: Int, compliance: F64) {
 
 // Only the ratio of twist to torque matters, and their signs.
 inline fn Sweep.rescale(edit self) {
+  claim every k in 0..lanes { identical(@line(k), (old self).line(k).rescaled()) }
+
   for k in 0..lanes {
     scale = 1.0 / (@twist[k].abs() + @torque[k].abs())
     @twist[k] *= scale

@@ -1,0 +1,136 @@
+// What one of Holzer's lanes works out, written for one coupling and one trial at a time. It rounds
+// just as the lanes do. Only claims use it.
+part of holzer
+
+// What one lane has in the chain's gap.
+pub data Fitting { compliance: F64, input_inertia: F64, output_inertia: F64 }
+
+pub spec fn fitting(coupling: Coupling) -> Fitting {
+  Fitting {
+    compliance: 1.0 / coupling.stiffness,
+    input_inertia: coupling.input_inertia,
+    output_inertia: coupling.output_inertia,
+  }
+}
+
+pub spec fn CouplingLanes.lane(self, k: Int) -> Fitting {
+  require 0 <= k < lanes
+
+  Fitting {
+    compliance: @compliance[k],
+    input_inertia: @input_inertia[k],
+    output_inertia: @output_inertia[k],
+  }
+}
+
+// One line of Holzer's table.
+data Line { twist: F64 = 1.0, torque: F64 = 0.0, nodes: Int = 0 }
+
+spec fn Sweep.line(self, k: Int) -> Line {
+  require 0 <= k < lanes
+
+  Line { twist: @twist[k], torque: @torque[k], nodes: @nodes[k] }
+}
+
+spec fn Line.past_mass(self, load: F64) -> Line {
+  Line { ..self, torque: load.mul_add(@twist, @torque) }
+}
+
+spec fn Line.past_shaft(self, compliance: F64) -> Line {
+  twist = (-compliance).mul_add(@torque, @twist)
+  Line { ..self, twist, nodes: @nodes +% Int((@twist < 0.0) != (twist < 0.0)) }
+}
+
+spec fn Line.rescaled(self) -> Line {
+  opaque
+
+  scale = 1.0 / (@twist.abs() + @torque.abs())
+  Line { ..self, twist: @twist * scale, torque: @torque * scale }
+}
+
+// Passes the shafts from `first` up to `end`, and the mass after each.
+spec fn Line.past_shafts(self, chain: Chain, first: Int, end: Int, trial: F64) -> Line {
+  opaque
+
+  decreases end
+
+  if first < 0 or end <= first or end > chain.shafts.size { return self }
+  @past_shafts(chain, first, end - 1, trial)
+    .past_shaft(chain.shafts[end - 1].compliance)
+    .past_mass(trial * chain.inertias[end])
+}
+
+// The same from the chain's start, with a rescaling after every few.
+spec fn Line.past_chain(self, chain: Chain, end: Int, trial: F64) -> Line {
+  opaque
+
+  decreases end
+
+  if end <= 0 { return self }
+  first = (end - 1) / shafts_between_rescales * shafts_between_rescales
+  @past_chain(chain, first, trial).past_shafts(chain, first, end, trial).rescaled()
+}
+
+proof fn next_rescaling(start: Line, chain: Chain, first: Int, end: Int, trial: F64) {
+  require first % shafts_between_rescales == 0, 0 <= first < end <= first + shafts_between_rescales
+  claim identical(
+    start.past_chain(chain, end, trial),
+    start.past_chain(chain, first, trial).past_shafts(chain, first, end, trial).rescaled(),
+  )
+}
+
+// How many modes a sweep counts below a squared frequency.
+pub spec fn modes_below(chain: OpenChain, fitted: Fitting, trial: F64) -> Int {
+  opaque
+
+  (ahead, behind) = (chain.engine_side, chain.wheel_side)
+  last = Line {}.past_mass(trial * ahead.inertias[0])
+    .past_chain(ahead, ahead.shafts.size, trial)
+    .past_mass(trial * fitted.input_inertia)
+    .past_shaft(fitted.compliance)
+    .past_mass(trial * (fitted.output_inertia + behind.inertias[0]))
+    .rescaled()
+    .past_chain(behind, behind.shafts.size, trial)
+  last.nodes -% Int((last.twist < 0.0) != (last.torque < 0.0))
+}
+
+// The bits of the squared frequency that bisection has reached, once it has settled `bit`. The mode
+// is counted as above that, and as below the next number that ends in as many zeros.
+spec fn bisected(chain: OpenChain, fitted: Fitting, mode: Int, bit: Int) -> u64 {
+  require last_search_bit <= bit <= first_search_bit + 1
+  decreases first_search_bit + 1 - bit
+  claim search_start <= result, result + (1 << bit) <= search_end, result % grid_step == 0
+  claim result == search_start or modes_below(chain, fitted, F64.from_bits(result)) < mode
+  claim result + (1 << bit) == search_end
+    or modes_below(chain, fitted, F64.from_bits(u64(result + (1 << bit)))) >= mode
+
+  if bit > first_search_bit { return search_start }
+  below = bisected(chain, fitted, mode, bit + 1)
+  trial = u64(below + (1 << bit))
+  if modes_below(chain, fitted, F64.from_bits(trial)) < mode { trial } else { below }
+}
+
+// A mode's frequency.
+pub spec fn mode_hertz(chain: OpenChain, fitted: Fitting, mode: Int) -> F64 {
+  opaque
+
+  to_hertz(F64.from_bits(bisected(chain, fitted, mode, last_search_bit)))
+}
+
+// `lowest_modes` numbers its searches by coupling, and then by mode.
+spec fn searched_for(chain: OpenChain, couplings: [Coupling], modes: Int, search: Int) -> F64 {
+  if modes <= 0 or not 0 <= search / modes < couplings.size { return 0.0 }
+  mode_hertz(chain, fitting(couplings[search / modes]), search % modes + 1)
+}
+
+proof fn search_number(chain: OpenChain, couplings: [Coupling], modes: Int, i: Int, m: Int) {
+  require 0 <= i < couplings.size, 0 <= m < modes
+  claim 0 <= i * modes + m < couplings.size * modes
+  claim identical(
+    searched_for(chain, couplings, modes, i * modes + m),
+    mode_hertz(chain, fitting(couplings[i]), m + 1),
+  )
+
+  prove (i * modes + m) / modes == i
+  prove (i * modes + m) % modes == m
+}
