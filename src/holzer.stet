@@ -76,6 +76,9 @@ pub fn spectra(chain: OpenChain, couplings: [Coupling]) -> List<Spectrum> {
 
 // Like `spectra`, but may leave out any mode after the first one that's above `ceiling`, in Hz.
 pub fn spectra_up_to(chain: OpenChain, couplings: [Coupling], ceiling: F64) -> List<Spectrum> {
+  claim result.size == couplings.size
+  claim every i, spectrum in result { is_cut_above(spectrum, chain, couplings[i], ceiling) }
+
   // The trial is a little high, so that a mode above it can't be rounded down to the ceiling. No
   // mode lies beyond the search's range, where a sweep could overflow.
   trial = min((1.000001 * ceiling * tau).powi(2), F64.from_bits(search_end))
@@ -85,7 +88,24 @@ pub fn spectra_up_to(chain: OpenChain, couplings: [Coupling], ceiling: F64) -> L
     for count in counts[..batch.size] { most_below = max(most_below, count) }
   }
 
-  lowest_modes(chain, couplings, min(most_below + 1, chain.mode_count()))
+  modes = min(most_below + 1, chain.mode_count())
+  found = lowest_modes(chain, couplings, modes)
+
+  // The counts only propose where to stop, so that the claim needn't rest on them.
+  is_enough = modes == chain.mode_count() or found.all(spectrum => spectrum[modes - 1] > ceiling)
+  if is_enough { found } else { spectra(chain, couplings) }
+}
+
+// The list has all of the modes, or else the lowest ones through one that's above the ceiling.
+pub spec fn is_cut_above(
+  spectrum: [F64],
+  chain: OpenChain,
+  coupling: Coupling,
+  ceiling: F64,
+) -> Bool {
+  1 <= spectrum.size <= chain.mode_count()
+    and are_lowest_modes(spectrum, chain, coupling)
+    and (spectrum.size == chain.mode_count() or spectrum[spectrum.size - 1] > ceiling)
 }
 
 fn lowest_modes(chain: OpenChain, couplings: [Coupling], modes: Size) -> List<Spectrum> {

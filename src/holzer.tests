@@ -130,3 +130,10 @@ test "sweeping every gear at once counts the same modes, even where it would ove
   count_in_every_gear(driveline, fitted, [trial; lanes], edit counts)
   expect counts == driveline.gears.map(gear => count_modes_below_one(gear.chain, fitted, trial))
 }
+
+// Proofs take this for granted, as `roots_rise`.
+test "a larger float never has a smaller root" (a: F64, b: F64) {
+  for larger in [b, a.nextafter(F64.infinity())] {
+    if 0.0 <= a <= larger { expect a.sqrt() <= larger.sqrt() }
+  }
+}

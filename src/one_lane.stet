@@ -117,6 +117,44 @@ pub spec fn mode_hertz(chain: OpenChain, fitted: Fitting, mode: Int) -> F64 {
   to_hertz(F64.from_bits(bisected(chain, fitted, mode, last_search_bit)))
 }
 
+// A larger float never has a smaller root. IEEE 754 says so, but the prover doesn't know it, so
+// it's a condition of the claims that need it.
+pub spec fn roots_rise() -> Bool {
+  every a: F64 {
+    every b: F64 {
+      if 0.0 <= a <= b { a.sqrt() <= b.sqrt() }
+    }
+  }
+}
+
+pub proof fn modes_rise(chain: OpenChain, fitted: Fitting, lower: Int, higher: Int) {
+  require roots_rise(), lower <= higher
+  claim mode_hertz(chain, fitted, lower) <= mode_hertz(chain, fitted, higher)
+
+  searches_keep_order(chain, fitted, lower, higher, last_search_bit)
+  hertz_rise(
+    bisected(chain, fitted, lower, last_search_bit),
+    bisected(chain, fitted, higher, last_search_bit),
+  )
+}
+
+// Two searches make the same trials until the lower mode's goes down and the higher one's goes up.
+proof fn searches_keep_order(chain: OpenChain, fitted: Fitting, lower: Int, higher: Int, bit: Int) {
+  require lower <= higher, last_search_bit <= bit <= first_search_bit + 1
+  decreases first_search_bit + 1 - bit
+  claim bisected(chain, fitted, lower, bit) == bisected(chain, fitted, higher, bit)
+    or bisected(chain, fitted, lower, bit) + (1 << bit) <= bisected(chain, fitted, higher, bit)
+
+  if bit <= first_search_bit { searches_keep_order(chain, fitted, lower, higher, bit + 1) }
+}
+
+proof fn hertz_rise(a: u64, b: u64) {
+  require roots_rise(), search_start <= a <= b <= search_end
+  claim to_hertz(F64.from_bits(a)) <= to_hertz(F64.from_bits(b))
+
+  prove 0.0 <= F64.from_bits(a) <= F64.from_bits(b)
+}
+
 // `lowest_modes` numbers its searches by coupling, and then by mode.
 spec fn searched_for(chain: OpenChain, couplings: [Coupling], modes: Int, search: Int) -> F64 {
   if modes <= 0 or not 0 <= search / modes < couplings.size { return 0.0 }

@@ -1,9 +1,11 @@
 // What one coupling's frequencies mean for the engine: which are excited, and which comes closest.
 //
-// These need every frequency, so ladder.stet and bands.stet get the same answers another way, and
-// are tested against them.
+// These need the frequencies solved, so ladder.stet and bands.stet get the same answers another
+// way.
+import ./catalog { Coupling }
+import ./driveline { Driveline }
 import ./engine { CriticalSpeed, Engine }
-import ./holzer { Spectrum }
+import ./holzer { Spectrum, fitting }
 
 // `gear` is a position among the driveline's gears, and modes count from 1.
 pub data Resonance { gear: Size, mode: Int }
@@ -13,9 +15,45 @@ pub type Margin = F64 where it.is_finite()
 // How near one critical speed comes to the working range.
 pub data Approach { resonance: Resonance, speed: CriticalSpeed, margin: Margin }
 
+pub spec fn has_mode(driveline: Driveline, resonance: Resonance) -> Bool {
+  driveline.gears.get(resonance.gear) is some(gear)
+    and 1 <= resonance.mode <= gear.chain.mode_count()
+}
+
+// The frequency that bisection finds for a resonance, whether or not the program solves for it.
+pub spec fn hertz_of(driveline: Driveline, coupling: Coupling, resonance: Resonance) -> F64 {
+  gear = driveline.gears.get(resonance.gear) else return 0.0
+  holzer.mode_hertz(gear.chain, fitting(coupling), resonance.mode)
+}
+
+// No resonance of the coupling's, in any gear and at any order, has a narrower margin than this.
+pub spec fn keeps_margin(driveline: Driveline, coupling: Coupling, margin: F64) -> Bool {
+  every resonance: Resonance {
+    every order in driveline.engine.orders {
+      if has_mode(driveline, resonance) {
+        margin
+          <= driveline.engine.margin_at(60.0 * hertz_of(driveline, coupling, resonance) / order)
+      }
+    }
+  }
+}
+
+// The list has each of the coupling's resonances that a working speed excites, and no others.
+pub spec fn lists_excited(driveline: Driveline, coupling: Coupling, list: [Resonance]) -> Bool {
+  every resonance: Resonance {
+    list.has(resonance)
+      == (has_mode(driveline, resonance)
+        and driveline.engine.excites(hertz_of(driveline, coupling, resonance)))
+  }
+}
+
 // `spectra` has one coupling's frequencies in each gear.
 pub fn closest_approach(engine: Engine, spectra: [Spectrum]) -> Approach {
   claim result.margin == engine.margin_at(result.speed.rpm)
+  claim engine.orders.has(result.speed.order)
+  claim spectra.get(result.resonance.gear) is some(spectrum)
+    and spectrum.get(result.resonance.mode - 1) is some(hertz)
+    and result.speed.rpm == 60.0 * hertz / result.speed.order
   claim every spectrum in spectra {
     every hertz in spectrum {
       every order in engine.orders { result.margin <= engine.margin_at(60.0 * hertz / order) }

@@ -1,9 +1,9 @@
 // Tries every coupling in every gear.
-import parallel
 import ./bands { Bands }
 import ./catalog { Coupling }
 import ./driveline { Driveline }
 import ./holzer
+import ./in_full
 import ./ladder { Ladder }
 import ./resonance { Approach, Resonance }
 
@@ -43,26 +43,16 @@ fn ladder_height(driveline: Driveline, couplings: Size) -> Size {
 pub fn Survey.closest_approaches(self, couplings: [Coupling]) -> List<Approach> {
   some(rungs) = @ladder else return couplings.chunks(holzer.lanes)
     .list()
-    .flat_map(batch => solve_in_full(@driveline, batch))
+    .flat_map(batch => in_full.closest_approaches(@driveline, batch))
   var approaches = rungs.closest_approaches(@driveline, couplings), unsure = List<Size>()
   for i, approach in approaches {
     if ladder.is_unsure(approach) { unsure.push(i) }
   }
 
   for batch in unsure.chunks(holzer.lanes) {
-    solved = solve_in_full(@driveline, batch.map(i => couplings[i]))
+    solved = in_full.closest_approaches(@driveline, batch.map(i => couplings[i]))
     for k, i in batch { approaches[i] = solved[k] }
   }
 
   approaches
-}
-
-fn solve_in_full(driveline: Driveline, couplings: [Coupling]) -> List<Approach> {
-  // Of the modes that are too high to be excited, only the first can set a margin.
-  ceiling = driveline.engine.top_hertz()
-  by_gear =
-    parallel.map(driveline.gears, gear => holzer.spectra_up_to(gear.chain, couplings, ceiling))
-  List.filled_by(couplings.size, i => {
-    resonance.closest_approach(driveline.engine, by_gear.map(in_gear => in_gear[i]))
-  })
 }

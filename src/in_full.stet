@@ -1,0 +1,84 @@
+// Solves couplings in full, which means every mode that could be excited or set a margin.
+import parallel
+import ./catalog { Coupling }
+import ./driveline { Driveline }
+import ./engine
+import ./holzer { Spectrum, fitting, roots_rise }
+import ./quantity { Quantity }
+import ./resonance { Approach, Resonance, has_mode, hertz_of, keeps_margin }
+
+pub fn closest_approaches(driveline: Driveline, couplings: [Coupling]) -> List<Approach> {
+  claim result.size == couplings.size
+  claim if roots_rise() {
+    every i, closest in result { keeps_margin(driveline, couplings[i], closest.margin) }
+  }
+
+  spectra = spectra_in_reach(driveline, couplings)
+  List.filled_by(couplings.size, i => closest_of(driveline, couplings[i], spectra[i]))
+}
+
+// Returns each coupling's frequencies in each gear. Of the modes that are too high to be excited,
+// only the first can set a margin, so the rest may be left out.
+fn spectra_in_reach(driveline: Driveline, couplings: [Coupling]) -> List<List<Spectrum>> {
+  claim result.size == couplings.size
+  claim every i, spectra in result { are_in_reach(driveline, couplings[i], spectra) }
+
+  ceiling = driveline.engine.top_hertz()
+  by_gear =
+    parallel.map(driveline.gears, gear => holzer.spectra_up_to(gear.chain, couplings, ceiling))
+  List.filled_by(couplings.size, i => by_gear.map(in_gear => in_gear[i]))
+}
+
+spec fn are_in_reach(driveline: Driveline, coupling: Coupling, spectra: [Spectrum]) -> Bool {
+  spectra.size == driveline.gears.size and every g, gear in driveline.gears {
+    holzer.is_cut_above(spectra[g], gear.chain, coupling, driveline.engine.top_hertz())
+  }
+}
+
+fn closest_of(driveline: Driveline, _coupling: Coupling, spectra: [Spectrum]) -> Approach {
+  proved require are_in_reach(driveline, _coupling, spectra)
+  claim if roots_rise() { keeps_margin(driveline, _coupling, result.margin) }
+
+  closest = resonance.closest_approach(driveline.engine, spectra)
+  prove every found: Resonance {
+    every order in driveline.engine.orders {
+      if roots_rise() and has_mode(driveline, found) {
+        closest.margin
+          <= driveline.engine.margin_at(60.0 * hertz_of(driveline, _coupling, found) / order)
+      }
+    }
+  } by {
+    if roots_rise() and has_mode(driveline, found) {
+      left_out_is_further(driveline, _coupling, spectra, found, order)
+    }
+  }
+
+  closest
+}
+
+// A mode that's left out isn't excited, and is no closer than the last one that's kept.
+proof fn left_out_is_further(
+  driveline: Driveline,
+  coupling: Coupling,
+  spectra: [Spectrum],
+  found: Resonance,
+  order: Quantity,
+) {
+  require roots_rise(), are_in_reach(driveline, coupling, spectra)
+  require has_mode(driveline, found), driveline.engine.orders.has(order)
+
+  spec kept = spectra[found.gear]
+  spec hertz = hertz_of(driveline, coupling, found)
+  spec last = kept[kept.size - 1]
+  claim if found.mode <= kept.size { identical(hertz, kept[found.mode - 1]) }
+  claim if found.mode > kept.size {
+    60.0 * hertz / order > driveline.engine.max_rpm
+      and driveline.engine.margin_at(60.0 * last / order)
+        <= driveline.engine.margin_at(60.0 * hertz / order)
+  }
+
+  if found.mode > kept.size {
+    holzer.modes_rise(driveline.gears[found.gear].chain, fitting(coupling), kept.size, found.mode)
+    engine.higher_is_no_closer(driveline.engine, order, last, hertz)
+  }
+}
