@@ -208,11 +208,24 @@ pub data Searches {
   high: Row = [1.0; lanes],
 }
 
+// Each of the first `used` lanes has the frequency of its wanted mode.
+pub spec fn Searches.are_answered(self, chain: OpenChain, used: Int, hertz: Row) -> Bool {
+  every k in 0..min(used, lanes) {
+    if counts_rise(chain, @fitted.lane(k)) {
+      identical(hertz[k], mode_hertz(chain, @fitted.lane(k), @wanted[k]))
+    }
+  }
+}
+
 // Gives the same answers as `bisect` in the first `used` lanes, in far fewer sweeps. It guesses
 // each one, and counts the modes on both sides of the guess. So a poor range only costs time.
 pub simd fn close_in(chain: OpenChain, searches: Searches, used: Int) -> Row {
+  claim searches.are_answered(chain, used, result)
+
   var narrowed = searches
   for _ in 0..most_guesses {
+    invariant identical(narrowed.fitted, searches.fitted) and narrowed.wanted == searches.wanted
+
     if confirm(chain, narrowed, used, guess(chain, narrowed, used)) is some(hertz) { return hertz }
 
     // A guess goes astray when another mode is near, so narrow the ranges to leave that out.
@@ -227,18 +240,24 @@ const halvings_between_guesses = 4
 
 // It's none unless every guess is in the same step of the grid as its mode.
 inline fn confirm(chain: OpenChain, searches: Searches, used: Int, guesses: Row) -> Row? {
-  var below = [0.0; lanes], above = [0.0; lanes]
+  claim if result is some(hertz) { searches.are_answered(chain, used, hertz) }
+
+  var points = [u64(0); lanes], below = [0.0; lanes], above = [0.0; lanes]
   for k in 0..lanes {
-    point = guesses[k].bits() & ~(grid_step - 1)
-    (below[k], above[k]) = (F64.from_bits(point), F64.from_bits(point +% grid_step))
+    points[k] = guesses[k].bits().clamp(search_start, search_end - 1) & ~(grid_step - 1)
+    (below[k], above[k]) = (F64.from_bits(points[k]), F64.from_bits(points[k] +% grid_step))
   }
 
+  prove every k in 0..lanes { is_on_grid(points[k]) and points[k] < search_end }
   passed_below = count_modes_below(chain, searches.fitted, below)
   passed_above = count_modes_below(chain, searches.fitted, above)
   var hertz = [0.0; lanes], misses = 0
   for k in 0..lanes {
+    invariant if misses == 0 { searches.are_answered(chain, min(k, used), hertz) }
+
     hertz[k] = to_hertz(below[k])
     wanted = searches.wanted[k]
+    proof only_step(chain, searches.fitted.lane(k), wanted, points[k])
     misses |= Int((k < used) & ((passed_below[k] >= wanted) | (passed_above[k] < wanted)))
   }
 

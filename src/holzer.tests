@@ -1,7 +1,8 @@
 import random
 import ./plain
 import ./samples {
-  agrees, chain_of, odd_driveline, random_catalog, random_open_chain, spread, spring,
+  agrees, chain_of, extreme_coupling, odd_driveline, random_catalog, random_open_chain, spread,
+  spring,
 }
 
 // Solves a chain whose spring number `gap` is the coupling.
@@ -136,4 +137,24 @@ test "a larger float never has a smaller root" (a: F64, b: F64) {
   for larger in [b, a.nextafter(F64.infinity())] {
     if 0.0 <= a <= larger { expect a.sqrt() <= larger.sqrt() }
   }
+}
+
+fn count_at(chain: OpenChain, coupling: Coupling, omega_squared: F64) -> Int {
+  count_modes_below_one(chain, CouplingLanes.of([coupling]), omega_squared)[0]
+}
+
+// Proofs take this for granted, as `counts_rise`. Rounding could only make a count fall near a
+// mode.
+test "counts rise along the grid, from no modes to all of them" (seed: u32, is_extreme: Bool) {
+  var rng = random.new(seed)
+  open = odd_driveline(edit rng).gears[0].chain
+  coupling = if is_extreme { extreme_coupling(edit rng) } else { random_catalog(edit rng, 1)[0] }
+  var points = List.filled_by(20, _ => on_grid(spread(edit rng, 1e-43, 1e33)))
+  for hertz in spectra(open, [coupling])[0] {
+    for steps in -3..=3 { points.push(step(on_grid((hertz * tau).powi(2)), steps)) }
+  }
+
+  points += [F64.from_bits(search_start), F64.from_bits(search_end)]
+  counts = points.sorted_by(point => point).map(point => count_at(open, coupling, point))
+  expect counts.is_sorted() and counts.first() == 0 and counts.last() == open.mode_count()
 }

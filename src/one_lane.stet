@@ -155,6 +155,61 @@ proof fn hertz_rise(a: u64, b: u64) {
   prove 0.0 <= F64.from_bits(a) <= F64.from_bits(b)
 }
 
+pub spec fn is_on_grid(bits: u64) -> Bool {
+  search_start <= bits <= search_end and bits % grid_step == 0
+}
+
+// Along the grid, the count goes from no modes to all of them, and never falls. In exact arithmetic
+// that's Sturm's theorem, and the grid is far coarser than a sweep's rounding. It's only tested,
+// so it's a condition of the claims that need it.
+pub spec fn counts_rise(chain: OpenChain, fitted: Fitting) -> Bool {
+  opaque
+
+  modes_below(chain, fitted, F64.from_bits(search_start)) == 0
+    and modes_below(chain, fitted, F64.from_bits(search_end)) == chain.mode_count()
+    and every a: u64 {
+      every b: u64 {
+        if is_on_grid(a) and is_on_grid(b) and a <= b {
+          modes_below(chain, fitted, F64.from_bits(a))
+            <= modes_below(chain, fitted, F64.from_bits(b))
+        }
+      }
+    }
+}
+
+// A mode is counted at just those points that are above where bisection finds it.
+proof fn counted_above_found(chain: OpenChain, fitted: Fitting, mode: Int, point: u64) {
+  require counts_rise(chain, fitted), is_on_grid(point)
+
+  spec count = modes_below(chain, fitted, F64.from_bits(point))
+  claim 0 <= count <= chain.mode_count()
+  claim if 1 <= mode <= chain.mode_count() {
+    (mode <= count) == (bisected(chain, fitted, mode, last_search_bit) < point)
+  }
+
+  found = bisected(chain, fitted, mode, last_search_bit)
+  prove is_on_grid(search_start) and is_on_grid(search_end)
+  prove is_on_grid(found) and is_on_grid(u64(found + grid_step))
+  unfold counts_rise(chain, fitted)
+}
+
+// So only one step of the grid can hold it.
+proof fn only_step(chain: OpenChain, fitted: Fitting, mode: Int, point: u64) {
+  claim if counts_rise(chain, fitted)
+      and is_on_grid(point)
+      and point < search_end
+      and modes_below(chain, fitted, F64.from_bits(point))
+        < mode
+        <= modes_below(chain, fitted, F64.from_bits(point +% grid_step)) {
+    identical(to_hertz(F64.from_bits(point)), mode_hertz(chain, fitted, mode))
+  }
+
+  if counts_rise(chain, fitted) and is_on_grid(point) and point < search_end {
+    counted_above_found(chain, fitted, mode, point)
+    counted_above_found(chain, fitted, mode, point +% grid_step)
+  }
+}
+
 // `lowest_modes` numbers its searches by coupling, and then by mode.
 spec fn searched_for(chain: OpenChain, couplings: [Coupling], modes: Int, search: Int) -> F64 {
   if modes <= 0 or not 0 <= search / modes < couplings.size { return 0.0 }

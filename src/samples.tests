@@ -53,6 +53,16 @@ pub fn random_catalog(edit rng: random.Rng, size: Int) -> List<Coupling> {
   })
 }
 
+// Has values from anywhere in the range that a catalog allows.
+pub fn extreme_coupling(edit rng: random.Rng) -> Coupling {
+  hubs = List.filled_by(2, _ => if rng.chance(0.3) { 0.0 } else { spread(edit rng, 1e-30, 1e15) })
+  Coupling {
+    ..spring(spread(edit rng, 1e-15, 1e15)),
+    input_inertia: hubs[0],
+    output_inertia: hubs[1],
+  }
+}
+
 pub fn random_driveline(edit rng: random.Rng, most_gears: Int = 3) -> Driveline {
   min_rpm = spread(edit rng, 600.0, 2000.0)
   max_rpm = min_rpm + spread(edit rng, 1.0, 2000.0)
