@@ -18,6 +18,10 @@ pub inline fn critical_speed(hertz: F64, order: F64) -> CriticalSpeed {
   CriticalSpeed { order, rpm: 60.0 * hertz / order }
 }
 
+pub spec fn Engine.has_order(self, order: F64) -> Bool {
+  any listed in @orders { listed == order }
+}
+
 pub fn Engine.critical_speeds(self, hertz: F64) -> List<CriticalSpeed> {
   @orders.map(order => critical_speed(hertz, order))
 }

@@ -5,10 +5,11 @@ import ./driveline { Driveline }
 import ./engine
 import ./holzer { Spectrum, fitting, roots_rise }
 import ./quantity { Quantity }
-import ./resonance { Approach, Resonance, has_mode, hertz_of, keeps_margin }
+import ./resonance { Approach, Resonance, has_mode, hertz_of, is_real, keeps_margin }
 
 pub fn closest_approaches(driveline: Driveline, couplings: [Coupling]) -> List<Approach> {
   claim result.size == couplings.size
+  claim every i, closest in result { is_real(driveline, couplings[i], closest) }
   claim if roots_rise() {
     every i, closest in result { keeps_margin(driveline, couplings[i], closest.margin) }
   }
@@ -37,6 +38,7 @@ spec fn are_in_reach(driveline: Driveline, coupling: Coupling, spectra: [Spectru
 
 fn closest_of(driveline: Driveline, _coupling: Coupling, spectra: [Spectrum]) -> Approach {
   proved require are_in_reach(driveline, _coupling, spectra)
+  claim is_real(driveline, _coupling, result)
   claim if roots_rise() { keeps_margin(driveline, _coupling, result.margin) }
 
   closest = resonance.closest_approach(driveline.engine, spectra)

@@ -11,10 +11,10 @@ import math { tau }
 import cpu/simd512
 import ./catalog { Coupling }
 import ./driveline { Driveline }
-import ./engine { CriticalSpeed, Engine, critical_speed }
+import ./engine { Engine, critical_speed }
 import ./holzer { CouplingLanes, lanes }
-import ./resonance { Approach, Resonance }
-import ./solver { Search, Solver }
+import ./resonance { Approach, Resonance, is_real }
+import ./solver { Search, Solver, is_unsure }
 import ./trials { Lane, Question, Trials, width }
 
 // In a row of trials, each order has an even lane for its window's lower end, and the next lane for
@@ -90,46 +90,33 @@ fn margin_above(engine: Engine, order: F64, high: F64) -> F64 {
 }
 
 // Returns what `resonance.closest_approach` would for each coupling, except where `is_unsure`.
+// There the margin is off the top of the ladder, or so near a rung that a mode beyond it might tie.
 pub fn Ladder.closest_approaches(
   self,
   driveline: Driveline,
   couplings: [Coupling],
 ) -> List<Approach> {
-  var solver = Solver.new(driveline), crowds = List<Crowd>()
-  solver.closest.reserve_exact(couplings.size)
+  claim result.size == couplings.size
+
+  // That no other mode is closer is only tested.
+  claim every i, closest in result {
+    is_unsure(closest) or is_real(driveline, couplings[i], closest)
+  }
+
+  var solver = Solver.new(driveline, couplings), crowds = List<Crowd>()
   var climbs = List.filled(@rows_per_rung, Climb {})
   for batch in couplings.chunks(lanes) {
     fitted = CouplingLanes.of(batch)
     @count_to_centers(fitted, edit climbs)
     clear = @last_clear_rungs(fitted, batch.size, edit climbs)
-    @queue_modes(
-      driveline,
-      couplings,
-      fitted,
-      clear[..batch.size],
-      climbs,
-      edit solver,
-      edit crowds,
-    )
+    @queue_modes(fitted, clear[..batch.size], climbs, edit solver, edit crowds)
   }
 
-  solver.finish(driveline)
-  for batch in crowds.chunks(lanes) { @queue_rivals(driveline, couplings, batch, edit solver) }
-  solver.finish(driveline)
-  take solver.closest
+  solver.finish()
+  for batch in crowds.chunks(lanes) { @queue_rivals(batch, edit solver) }
+  solver.finish()
+  solver.closest
 }
-
-// Stands for all the modes that won't be solved. There's no mode 0, so it wins any tie.
-fn to_beat(margin: F64) -> Approach {
-  Approach {
-    resonance: Resonance { gear: 0, mode: 0 },
-    speed: CriticalSpeed { order: 0.0, rpm: 0.0 },
-    margin,
-  }
-}
-
-// The margin is off the top of the ladder, or so near a rung that a mode beyond it might tie.
-pub fn is_unsure(approach: Approach) -> Bool { approach.resonance.mode == 0 }
 
 // A batch of couplings on its way up one row of the ladder.
 type Climb {
@@ -208,19 +195,18 @@ type Crowd { coupling: Size, rung: Size, row: Size, lane: Lane }
 // next.
 simd fn Ladder.queue_modes(
   self,
-  driveline: Driveline,
-  couplings: [Coupling],
   fitted: CouplingLanes,
   clear: [Int],
   climbs: [Climb],
   edit solver: Solver,
   edit crowds: List<Crowd>,
 ) {
+  claim solver.closest.size == old solver.closest.size + clear.size
+
   simd512.enable()
-  crowd = crowd_size(driveline.gears.size)
+  crowd = crowd_size(solver.driveline.gears.size)
   for k, rung in clear {
-    coupling = solver.closest.size
-    solver.closest.push(to_beat(@narrowest_outside[rung + 1]))
+    coupling = solver.begin(@narrowest_outside[rung + 1])
     for row, climb in climbs {
       inner = @ends(rung, row)
       outer = @ends(rung + 1, row)
@@ -236,10 +222,10 @@ simd fn Ladder.queue_modes(
           k,
           crowd,
           (gear, mode) => {
-            solver.add(driveline, couplings, Search {
+            solver.add(Search {
               coupling,
               resonance: Resonance { gear, mode },
-              order: order_in(driveline.engine, row, lane),
+              order: order_in(solver.driveline.engine, row, lane),
               from: inner.omega_squared[lane],
               to: outer.omega_squared[lane],
             })
@@ -257,16 +243,11 @@ inline fn order_in(engine: Engine, row: Size, lane: Lane) -> F64 {
 }
 
 // Queues each crowd's modes that could be as close as the closest so far.
-fn Ladder.queue_rivals(
-  self,
-  driveline: Driveline,
-  couplings: [Coupling],
-  crowds: [Crowd],
-  edit solver: Solver,
-) {
+fn Ladder.queue_rivals(self, crowds: [Crowd], edit solver: Solver) {
+  driveline = solver.driveline
   var fitted = CouplingLanes {}, limits = [1.0; lanes]
   for k, crowd in crowds {
-    fitted.set(k, couplings[crowd.coupling])
+    fitted.set(k, solver.couplings[crowd.coupling])
     limits[k] = @limit_of_rivals(driveline.engine, crowd, solver.closest[crowd.coupling].margin)
   }
 
@@ -293,7 +274,7 @@ fn Ladder.queue_rivals(
           to: limits[k],
         }
 
-        solver.add(driveline, couplings, search)
+        solver.add(search)
       }
     }
   }

@@ -2,21 +2,32 @@ import random
 import ./chain { OpenChain }
 import ./driveline { Gear }
 import ./samples {
-  all_spectra, chain_of, odd_driveline, random_catalog, random_driveline, spread, spring,
+  all_spectra, chain_of, extreme_coupling, odd_driveline, random_catalog, random_driveline, spread,
+  spring,
 }
 
 fn solving_every_mode(driveline: Driveline, coupling: Coupling) -> Approach {
   resonance.closest_approach(driveline.engine, all_spectra(driveline, coupling))
 }
 
+// An unsure answer is only allowed for a margin that's off the top of the ladder, or on a rung.
+fn check_answers(ladder: Ladder, driveline: Driveline, couplings: [Coupling]) {
+  for i, found in ladder.closest_approaches(driveline, couplings) {
+    expected = solving_every_mode(driveline, couplings[i])
+    if is_unsure(found) {
+      expect expected.margin >= ladder.narrowest_outside[ladder.height]
+        or ladder.narrowest_outside.any(rung => rung.is_near(expected.margin, 1e-9))
+    } else {
+      expect found == expected
+    }
+  }
+}
+
 test "any answer is exactly that of solving every mode" (seed: u32) {
   var rng = random.new(seed)
   driveline = odd_driveline(edit rng)
-  couplings = random_catalog(edit rng, 3)
-  ladder = Ladder.new(driveline, 1 << rng.below(6))
-  for i, found in ladder.closest_approaches(driveline, couplings) {
-    if not is_unsure(found) { expect found == solving_every_mode(driveline, couplings[i]) }
-  }
+  couplings = random_catalog(edit rng, 3) + [extreme_coupling(edit rng)]
+  check_answers(Ladder.new(driveline, 1 << rng.below(6)), driveline, couplings)
 }
 
 test "every margin under 100% is found, in a catalog that overflows the queues" {
@@ -37,9 +48,7 @@ test "a mode that's right on a rung gets the right answer, or is called unsure" 
   ladder = Ladder.new(driveline, 8)
   trial = ladder.rows[each(0..8)].omega_squared[each(0..4)]
   couplings = [-1e-9, -1e-10, -2e-16, 0.0, 2e-16, 1e-10].map(off => spring(trial * (1.0 + off)))
-  for i, found in ladder.closest_approaches(driveline, couplings) {
-    if not is_unsure(found) { expect found == solving_every_mode(driveline, couplings[i]) }
-  }
+  check_answers(ladder, driveline, couplings)
 }
 
 test "the closest of a crowd is found, down to gears that tie" (seed: u32) {
@@ -54,8 +63,5 @@ test "the closest of a crowd is found, down to gears that tie" (seed: u32) {
 
   driveline = Driveline { engine, gears }
   couplings = random_catalog(edit rng, 2)
-  for i, found in Ladder.new(driveline, 1 << rng.below(4))
-      .closest_approaches(driveline, couplings) {
-    if not is_unsure(found) { expect found == solving_every_mode(driveline, couplings[i]) }
-  }
+  check_answers(Ladder.new(driveline, 1 << rng.below(4)), driveline, couplings)
 }

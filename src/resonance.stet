@@ -5,7 +5,7 @@
 import ./catalog { Coupling }
 import ./driveline { Driveline }
 import ./engine { CriticalSpeed, Engine }
-import ./holzer { Spectrum, fitting }
+import ./holzer { Spectrum, counts_rise, fitting }
 
 // `gear` is a position among the driveline's gears, and modes count from 1.
 pub data Resonance { gear: Size, mode: Int }
@@ -24,6 +24,22 @@ pub spec fn has_mode(driveline: Driveline, resonance: Resonance) -> Bool {
 pub spec fn hertz_of(driveline: Driveline, coupling: Coupling, resonance: Resonance) -> F64 {
   gear = driveline.gears.get(resonance.gear) else return 0.0
   holzer.mode_hertz(gear.chain, fitting(coupling), resonance.mode)
+}
+
+// In every gear, the coupling meets the condition that `holzer.counts_rise` states.
+pub spec fn is_counted_soundly(driveline: Driveline, coupling: Coupling) -> Bool {
+  every gear in driveline.gears { counts_rise(gear.chain, fitting(coupling)) }
+}
+
+// The approach is that of one of the coupling's own resonances, at one of the engine's orders.
+pub spec fn is_real(driveline: Driveline, coupling: Coupling, approach: Approach) -> Bool {
+  Approach { resonance, speed, margin } = approach
+  has_mode(driveline, resonance)
+    and driveline.engine.has_order(speed.order)
+    and margin == driveline.engine.margin_at(speed.rpm)
+    and if is_counted_soundly(driveline, coupling) {
+      speed.rpm == 60.0 * hertz_of(driveline, coupling, resonance) / speed.order
+    }
 }
 
 // No resonance of the coupling's, in any gear and at any order, has a narrower margin than this.
@@ -50,7 +66,7 @@ pub spec fn lists_excited(driveline: Driveline, coupling: Coupling, list: [Reson
 // `spectra` has one coupling's frequencies in each gear.
 pub fn closest_approach(engine: Engine, spectra: [Spectrum]) -> Approach {
   claim result.margin == engine.margin_at(result.speed.rpm)
-  claim engine.orders.has(result.speed.order)
+  claim engine.has_order(result.speed.order)
   claim spectra.get(result.resonance.gear) is some(spectrum)
     and spectrum.get(result.resonance.mode - 1) is some(hertz)
     and result.speed.rpm == 60.0 * hertz / result.speed.order

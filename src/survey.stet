@@ -5,7 +5,8 @@ import ./driveline { Driveline }
 import ./holzer
 import ./in_full
 import ./ladder { Ladder }
-import ./resonance { Approach, Resonance }
+import ./resonance { Approach, Resonance, is_real }
+import ./solver
 
 // How a coupling does over all the gears. `excited` has the resonances that working speeds excite.
 pub data Outcome { coupling: Coupling, closest: Approach, excited: List<Resonance> }
@@ -41,17 +42,40 @@ fn ladder_height(driveline: Driveline, couplings: Size) -> Size {
 }
 
 pub fn Survey.closest_approaches(self, couplings: [Coupling]) -> List<Approach> {
-  some(rungs) = @ladder else return couplings.chunks(holzer.lanes)
-    .list()
-    .flat_map(batch => in_full.closest_approaches(@driveline, batch))
-  var approaches = rungs.closest_approaches(@driveline, couplings), unsure = List<Size>()
-  for i, approach in approaches {
-    if ladder.is_unsure(approach) { unsure.push(i) }
+  claim result.size == couplings.size
+
+  // There's no mode 0, so none of the ladder's unsure answers is left.
+  claim every i, closest in result { is_real(@driveline, couplings[i], closest) }
+
+  var approaches = if @ladder is some(rungs) {
+    rungs.closest_approaches(@driveline, couplings)
+  } else {
+    List.filled(couplings.size, solver.to_beat(0.0))
   }
 
-  for batch in unsure.chunks(holzer.lanes) {
+  var unsure = List<Size>()
+  for i, approach in approaches {
+    invariant every j in 0..i {
+      unsure.has(j) or is_real(@driveline, couplings[j], approaches[j])
+    }
+
+    if solver.is_unsure(approach) { unsure.push(i) }
+  }
+
+  for first in 0..unsure.size by holzer.lanes {
+    invariant every j, approach in approaches {
+      unsure[first..].has(j) or is_real(@driveline, couplings[j], approach)
+    }
+
+    batch = unsure[first..min(first + holzer.lanes, unsure.size)]
     solved = in_full.closest_approaches(@driveline, batch.map(i => couplings[i]))
-    for k, i in batch { approaches[i] = solved[k] }
+    for k, i in batch {
+      invariant every j, approach in approaches {
+        unsure[first + k..].has(j) or is_real(@driveline, couplings[j], approach)
+      }
+
+      approaches[i] = solved[k]
+    }
   }
 
   approaches

@@ -1,6 +1,8 @@
 import random
 import ./plain
-import ./samples { agrees, random_catalog, random_driveline }
+import ./samples {
+  agrees, all_spectra, extreme_coupling, odd_driveline, random_catalog, random_driveline,
+}
 import ./bands { Groups }
 import ./engine { Engine }
 
@@ -50,4 +52,14 @@ test "a catalog that needs several pages keeps its order, and no outcome depends
   found = outcomes(driveline, couplings)
   expect found.map(outcome => outcome.coupling) == couplings
   expect found == outcomes(driveline, couplings.reversed()).reversed()
+}
+
+test "a coupling that the ladder is unsure of is solved in full, and keeps its place" (seed: u32) {
+  var rng = random.new(seed)
+  driveline = odd_driveline(edit rng)
+  couplings = List.filled_by(6, _ => extreme_coupling(edit rng)) + random_catalog(edit rng, 2)
+  for i, found in Survey.new(driveline, 1000).closest_approaches(couplings) {
+    expect found
+      == resonance.closest_approach(driveline.engine, all_spectra(driveline, couplings[i]))
+  }
 }
