@@ -8,6 +8,33 @@ pub type Verdict =
   | least_bad(Outcome)  // Even the best coupling leaves a resonance in the working range.
   | all_too_weak
 
+pub data Candidate { coupling: Coupling, closest: Approach }
+
+// The rule for picking. The pick is strong enough if any is, and none that's strong enough has a
+// wider margin. If all are too weak, it's the strongest. Either way the first wins a tie.
+pub spec fn is_pick(all: [Candidate], engine_torque: F64, at: Int) -> Bool {
+  all.get(at) is some(pick) and every i, other in all {
+    if pick.coupling.rated_torque >= engine_torque {
+      other.coupling.rated_torque < engine_torque
+        or other.closest.margin < pick.closest.margin
+        or (other.closest.margin == pick.closest.margin and at <= i)
+    } else {
+      other.coupling.rated_torque < pick.coupling.rated_torque
+        or (other.coupling.rated_torque == pick.coupling.rated_torque and at <= i)
+    }
+  }
+}
+
+pub spec fn candidates(couplings: [Coupling], closest: [Approach]) -> List<Candidate> {
+  require closest.size == couplings.size
+  claim result.size == couplings.size
+  claim every i, each in result {
+    identical(each, Candidate { coupling: couplings[i], closest: closest[i] })
+  }
+
+  range_list(0, couplings.size).map(i => Candidate { coupling: couplings[i], closest: closest[i] })
+}
+
 // `best` is the finalist of the whole catalog.
 pub fn decide(best: Outcome, engine_torque: F64) -> Verdict {
   claim match result {
@@ -64,4 +91,9 @@ pub fn finalist(couplings: [Coupling], closest: [Approach], engine_torque: F64) 
   }
 
   best
+}
+
+// Returns true if a coupling takes the lead from one that's earlier in the catalog.
+pub fn beats(later: Candidate, earlier: Candidate, engine_torque: F64) -> Bool {
+  finalist([earlier.coupling, later.coupling], [earlier.closest, later.closest], engine_torque) == 1
 }

@@ -23,9 +23,14 @@ const couplings_per_page = 2048
 // Below this size, starting the cores that can read costs more than it saves.
 const smallest_to_stream = 512 * 1024
 
+// A page keeps its own groups until it's added to the results, so only this many are made at once.
+const pieces_at_once = 64
+
 // A large file is never held whole, unless it has a mistake. A pipe can't be read again to find the
 // mistake, so it always is.
 pub fn file(driveline: Driveline, path: Path, requested: Str?) -> Scanned {
+  claim if succeeds { result.results.are_from(result.survey) }
+
   size = size_on_disk(path)
   if size < smallest_to_stream { return text(driveline, io.read_text(path), requested) }
 
@@ -41,30 +46,46 @@ fn size_on_disk(path: Path) -> Size {
 }
 
 fn streamed(survey: Survey, path: Path, size: Size, requested: Str?) -> Results? {
-  opened = io.open(path)
-  opened.fail_if_changed(() => {
-    end = opened.size()
-    header = try Header.read(bytes_between(opened, 0, line_start(opened, 1, end)))
-    starts =
-      List.filled_by((end - header.line.size).ceil_div(size), i => header.line.size + i * size)
-    results = cores.fold(
-      starts,
-      :in_order,
-      Results.new(),
-      start => {
-        piece = bytes_between(
-          opened,
-          line_start(opened, start, end),
-          line_start(opened, start + size, end),
-        )
-        page_of(survey, header, piece, requested)
-      },
-      (edit so_far, take page) => {
-        if take page is some(surveyed) { so_far.add(surveyed) }
-      },
-    )
+  claim if succeeds and result is some(found) { found.are_from(survey) }
 
-    if is_whole_catalog(results) { results } else { none }
+  opened = io.open(path)
+  opened.fail_if_changed(() => read_in_pieces(survey, opened, size, requested))
+}
+
+fn read_in_pieces(survey: Survey, opened: io.File, size: Size, requested: Str?) -> Results? {
+  claim if succeeds and result is some(found) { found.are_from(survey) }
+
+  end = opened.size()
+  header = try Header.read(bytes_between(opened, 0, line_start(opened, 1, end)))
+  starts = List.filled_by((end - header.line.size).ceil_div(size), i => header.line.size + i * size)
+  var results = Results.new(survey)
+  for batch in starts.chunks(pieces_at_once) {
+    invariant results.are_from(survey)
+
+    results.add_pages(pages_at(survey, header, opened, batch, size, end, requested))
+  }
+
+  if is_whole_catalog(results) { results } else { none }
+}
+
+// Each page has the lines that begin within `size` bytes of its start.
+fn pages_at(
+  survey: Survey,
+  header: Header,
+  opened: io.File,
+  starts: [Int],
+  size: Size,
+  end: Size,
+  requested: Str?,
+) -> List<Page> {
+  claim if succeeds {
+    every page in result { identical(page.contest.survey, survey) }
+  }
+
+  cores.map(starts, start => {
+    piece =
+      bytes_between(opened, line_start(opened, start, end), line_start(opened, start + size, end))
+    page_of(survey, header, piece, requested)
   })
 }
 
@@ -83,6 +104,8 @@ fn bytes_between(opened: io.File, start: Size, end: Size) -> List<u8> {
 
 // `requested` is the name of a coupling to keep whole.
 fn text(driveline: Driveline, whole: Str, requested: Str?) -> Scanned {
+  claim if succeeds { result.results.are_from(result.survey) }
+
   survey = Survey.new(driveline, whole.size / usual_row_size)
   results = in_pieces(survey, whole.bytes, piece_size(whole.size), requested)
     else plainly(survey, whole, requested)
@@ -90,6 +113,8 @@ fn text(driveline: Driveline, whole: Str, requested: Str?) -> Scanned {
 }
 
 fn in_pieces(survey: Survey, whole: [u8], size: Size, requested: Str?) -> Results? {
+  claim if result is some(found) { found.are_from(survey) }
+
   header = try Header.read(whole)
   rows = whole[header.line.size..]
   bounds = [0] + split.split_offsets(rows, size) + [rows.size]
@@ -100,36 +125,45 @@ fn in_pieces(survey: Survey, whole: [u8], size: Size, requested: Str?) -> Result
     return none
   }
 
-  var results = Results.new()
-  for page in take pages {
-    if take page is some(surveyed) { results.add(surveyed) }
-  }
-
+  var results = Results.new(survey)
+  results.add_pages(pages)
   if is_whole_catalog(results) { results } else { none }
 }
 
 // A piece has a mistake, or can't be read apart from the others.
 type Unreadable {}
 
-// It's none if the piece has only blank lines.
-fn page_of(survey: Survey, header: Header, piece: [u8], requested: Str?) -> Page? {
+fn page_of(survey: Survey, header: Header, piece: [u8], requested: Str?) -> Page {
+  claim if succeeds { identical(result.contest.survey, survey) }
+  claim if succeeds {
+    header.couplings_in(piece) is some(all) and identical(result.contest.couplings(), all)
+  }
+
   couplings = header.couplings_in(piece) else fail Unreadable {}
-  if couplings.is_empty() { none } else { Page.new(survey, couplings, requested) }
+  Page.new(survey, couplings, requested)
 }
 
 // Checks the rules that no piece can check by itself.
 fn is_whole_catalog(results: Results) -> Bool {
-  not results.names.is_empty() and names.are_surely_distinct(results.names)
+  results.contest.leader is not none and names.are_surely_distinct(results.names)
 }
 
 // This is what finds a catalog's first mistake.
 fn plainly(survey: Survey, whole: Str, requested: Str?) -> Results {
+  claim if succeeds { result.are_from(survey) }
+  claim if succeeds { identical(result.contest.couplings(), catalog.parse(whole)) }
+
   couplings = catalog.parse(whole)
-  pages = parallel.map(
-    couplings.chunks(couplings_per_page).list(),
-    page => Page.new(survey, page, requested),
-  )
-  var results = Results.new()
-  for page in take pages { results.add(page) }
+  chunks = couplings.chunks(couplings_per_page).list()
+  pages = parallel.map(chunks, chunk => Page.new(survey, chunk, requested))
+  prove identical(
+    pages.flat_map(page => page.contest.couplings()),
+    chunks.flat_map(chunk => chunk),
+  ) by {
+    flat_map_same(pages, page => page.contest.couplings(), chunks, chunk => chunk)
+  }
+
+  var results = Results.new(survey)
+  results.add_pages(pages)
   results
 }

@@ -3,7 +3,7 @@
 import parallel
 import ./bands { Groups }
 import ./catalog { Coupling }
-import ./choice
+import ./contest { Contest }
 import ./driveline { Driveline }
 import ./engine { Engine }
 import ./keys
@@ -34,26 +34,23 @@ fn cause_number(driveline: Driveline, closest: Approach) -> u32 {
   u32(row * orders.size + orders.count(order => order < closest.speed.order))
 }
 
-// The one coupling of a page that the report may be about.
-type Finalist { coupling: Coupling, closest: Approach }
-
 // A page that has been surveyed. Its entries' groups are numbered by its own `groups`.
 pub type Page {
   names: Names,
   entries: List<Entry>,
   groups: Groups,
-  finalist: Finalist,
+  pub readonly contest: Contest,
   requested: Coupling?,
 }
 
 // `requested` is the name of a coupling to keep whole, if it's on this page.
 pub fn Page.new(survey: Survey, couplings: [Coupling], requested: Str?) -> Page {
-  require couplings.size > 0
+  claim identical(result.contest.survey, survey)
+    and identical(result.contest.couplings(), couplings)
 
   var groups = Groups.new()
   numbers = survey.bands.sort_into(edit groups, couplings)
   approaches = survey.closest_approaches(couplings)
-  best = choice.finalist(couplings, approaches, survey.driveline.engine.torque)
   Page {
     names: Names.of(couplings),
     entries: List.filled_by(couplings.size, i => Entry {
@@ -63,7 +60,7 @@ pub fn Page.new(survey: Survey, couplings: [Coupling], requested: Str?) -> Page 
       group: numbers[i],
     }),
     groups,
-    finalist: Finalist { coupling: couplings[best], closest: approaches[best] },
+    contest: Contest.of(survey, couplings, approaches),
     requested: if requested is some(name) {
       couplings.first_where(each => each.name == name)
     } else {
@@ -76,30 +73,59 @@ pub type Results {
   // These have an item for each page, in the catalog's order.
   pub readonly names: List<Names> = [],
   pub readonly entries: List<List<Entry>> = [],
-  finalists: List<Finalist> = [],
+  pub readonly contest: Contest,
   pub readonly groups: Groups = Groups.new(),
   pub readonly requested: Coupling? = none,
 }
 
-pub fn Results.new() -> Results { Results {} }
+pub spec fn Results.are_from(self, survey: Survey) -> Bool { identical(@contest.survey, survey) }
 
-pub fn Results.add(edit self, take page: Page) {
+pub fn Results.new(survey: Survey) -> Results {
+  claim result.are_from(survey) and result.contest.couplings().is_empty()
+
+  Results { contest: Contest.empty(survey) }
+}
+
+// Adds the pages that come next in the catalog.
+pub fn Results.add_pages(edit self, take pages: List<Page>) {
+  proved require every page in pages { identical(page.contest.survey, @contest.survey) }
+  claim identical(@contest.survey, old @contest.survey)
+  claim identical(@contest.couplings(), old @contest.couplings() + couplings_on(old pages))
+
+  for done, page in take pages {
+    invariant identical(@contest.survey, old @contest.survey)
+    invariant identical(
+      @contest.couplings(),
+      old @contest.couplings() + couplings_on((old pages)[..done]),
+    )
+
+    @add(page)
+  }
+}
+
+pub spec fn couplings_on(pages: [Page]) -> List<Coupling> {
+  pages.flat_map(page => page.contest.couplings())
+}
+
+fn Results.add(edit self, take page: Page) {
+  proved require identical(page.contest.survey, @contest.survey)
+  claim identical(@contest.survey, old @contest.survey)
+  claim identical(@contest.couplings(), old @contest.couplings() + old page.contest.couplings())
+
   numbers = @groups.merge(page.groups)
   var entries = take page.entries
   for edit entry in entries { entry.group = numbers[entry.group] }
   @entries.push(entries)
   @names.push(take page.names)
-  @finalists.push(take page.finalist)
+  @contest.join(page.contest)
   if page.requested is not none { @requested = take page.requested }
 }
 
 // Returns the outcome of the coupling that's picked, or of the strongest if all are too weak.
 pub fn Results.winner(self, survey: Survey) -> Outcome {
-  couplings = @finalists.map(finalist => finalist.coupling)
-  approaches = @finalists.map(finalist => finalist.closest)
-  best = choice.finalist(couplings, approaches, survey.driveline.engine.torque)
-  excited = survey.bands.excited(survey.driveline, [couplings[best]], found => copy found)
-  Outcome { coupling: couplings[best], closest: approaches[best], excited: excited[0] }
+  leader = @contest.leader else panic("a catalog isn't empty")
+  excited = survey.bands.excited(survey.driveline, [leader.coupling], found => copy found)
+  Outcome { coupling: leader.coupling, closest: leader.closest, excited: excited[0] }
 }
 
 pub data Place { page: Size, row: Size }

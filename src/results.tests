@@ -30,6 +30,7 @@ test "margins that differ only in the bits that a key drops are still ranked" {
   entries = speeds.map(rpm => Entry { rated_torque: 1.0, rpm, cause: 0, group: 0 })
   ranking = Results {
     entries: [entries, entries[2..3].list(), entries[2..3].list(), entries[..1].list()],
+    contest: Contest.empty(Survey.new(samples.small_driveline(), 1)),
   }.ranking(engine)
 
   places = List.filled_by(9, rank => (ranking.place(rank).page, ranking.place(rank).row))

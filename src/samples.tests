@@ -112,8 +112,8 @@ pub fn all_spectra(driveline: Driveline, coupling: Coupling) -> List<Spectrum> {
 }
 
 pub fn results_of(survey: Survey, couplings: [Coupling], per_page: Int) -> Results {
-  var results = Results.new()
-  for page in couplings.chunks(per_page) { results.add(Page.new(survey, page, none)) }
+  var results = Results.new(survey)
+  results.add_pages(couplings.chunks(per_page).map(page => Page.new(survey, page, none)))
   results
 }
 
