@@ -1,8 +1,10 @@
 // Follows the pick from page to page of a catalog.
 import ./catalog { Coupling }
-import ./choice { Candidate, candidates, is_pick }
-import ./resonance { Approach, is_real }
-import ./survey { Survey }
+import ./choice { Candidate, Verdict, candidates, is_pick }
+import ./holzer { roots_rise }
+import ./in_full
+import ./resonance { Approach, is_counted_soundly, is_real, keeps_margin, lists_excited }
+import ./survey { Outcome, Survey }
 
 spec data Position { index: Int }
 
@@ -67,4 +69,69 @@ pub fn Contest.join(edit self, later: Contest) {
   }
 
   @all = proof_only(@all + later.all)
+}
+
+// The coupling that's picked, or the strongest if all are too weak.
+pub fn Contest.winner(self) -> read Candidate { @leader else panic("a catalog isn't empty") }
+
+// What a verdict tells the reader about the whole catalog.
+pub spec fn Contest.bears_out(self, verdict: Verdict) -> Bool {
+  match verdict {
+    :recommended(pick) => @is_best(pick) and pick.closest.margin > 0.0 and pick.excited.is_empty()
+    :least_bad(pick) =>
+      @is_best(pick) and pick.closest.margin <= 0.0 and not pick.excited.is_empty()
+    :all_too_weak => every each in @all {
+      each.coupling.rated_torque < @survey.driveline.engine.torque
+    }
+  }
+}
+
+spec fn Contest.is_best(self, pick: Outcome) -> Bool {
+  driveline = @survey.driveline
+  pick.coupling.rated_torque >= driveline.engine.torque
+    and (any each in @all { identical(each.coupling, pick.coupling) })
+    and (every other in @all {
+      if other.coupling.rated_torque >= driveline.engine.torque {
+        other.closest.margin <= pick.closest.margin
+      }
+    })
+    and if roots_rise() {
+      keeps_margin(driveline, pick.coupling, pick.closest.margin)
+        and lists_excited(driveline, pick.coupling, pick.excited)
+    }
+}
+
+// The winner is solved again in full, so a verdict never rests on the survey's shortcuts for it.
+pub fn Contest.verdict(self, survey: Survey) -> Verdict {
+  proved require identical(survey, @survey)
+  claim @bears_out(result)
+
+  winner = @winner()
+  solved = in_full.outcome(survey.driveline, winner.coupling)
+  if solved.closest.margin != winner.closest.margin {
+    panic("the survey's margin for its winner is that of solving in full")
+  }
+
+  choice.decide(solved, @engine_torque)
+}
+
+// Whatever modes the survey passed over, no coupling that's strong enough really keeps a wider
+// margin than the pick's. And if the pick is only the least bad, each of them really resonates.
+pub proof fn none_is_really_better(
+  contest: Contest,
+  verdict: Verdict,
+  other: Candidate,
+  wider: F64,
+) {
+  spec driveline = contest.survey.driveline
+
+  require contest.bears_out(verdict), any each in contest.all { identical(each, other) }
+  require other.coupling.rated_torque >= driveline.engine.torque,
+    is_counted_soundly(driveline, other.coupling)
+
+  claim verdict is :recommended(pick) | :least_bad(pick)
+    and if wider > pick.closest.margin { not keeps_margin(driveline, other.coupling, wider) }
+  claim if verdict is :least_bad(_) { not lists_excited(driveline, other.coupling, []) }
+
+  resonance.limits_margin(driveline, other.coupling, other.closest, wider)
 }

@@ -19,7 +19,7 @@ pub inline fn critical_speed(hertz: F64, order: F64) -> CriticalSpeed {
 }
 
 pub spec fn Engine.has_order(self, order: F64) -> Bool {
-  any listed in @orders { listed == order }
+  any listed in @orders { identical(F64(listed), order) }
 }
 
 pub fn Engine.critical_speeds(self, hertz: F64) -> List<CriticalSpeed> {

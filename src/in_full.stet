@@ -5,7 +5,8 @@ import ./driveline { Driveline }
 import ./engine
 import ./holzer { Spectrum, fitting, roots_rise }
 import ./quantity { Quantity }
-import ./resonance { Approach, Resonance, has_mode, hertz_of, is_real, keeps_margin }
+import ./resonance { Approach, Resonance, has_mode, hertz_of, is_real, keeps_margin, lists_excited }
+import ./survey { Outcome }
 
 pub fn closest_approaches(driveline: Driveline, couplings: [Coupling]) -> List<Approach> {
   claim result.size == couplings.size
@@ -16,6 +17,31 @@ pub fn closest_approaches(driveline: Driveline, couplings: [Coupling]) -> List<A
 
   spectra = spectra_in_reach(driveline, couplings)
   List.filled_by(couplings.size, i => closest_of(driveline, couplings[i], spectra[i]))
+}
+
+pub fn outcome(driveline: Driveline, coupling: Coupling) -> Outcome {
+  claim identical(result.coupling, coupling) and is_real(driveline, coupling, result.closest)
+  claim (result.closest.margin > 0.0) == result.excited.is_empty()
+  claim if roots_rise() { keeps_margin(driveline, coupling, result.closest.margin) }
+  claim if roots_rise() { lists_excited(driveline, coupling, result.excited) }
+
+  spectra = spectra_in_reach(driveline, [coupling])[0]
+  excited = resonance.excited_resonances(driveline.engine, spectra)
+  prove every found: Resonance {
+    if roots_rise() and has_mode(driveline, found) and found.mode > spectra[found.gear].size {
+      every order in driveline.engine.orders {
+        60.0 * hertz_of(driveline, coupling, found) / order > driveline.engine.max_rpm
+      }
+    }
+  } by {
+    prove every order in driveline.engine.orders {
+      60.0 * hertz_of(driveline, coupling, found) / order > driveline.engine.max_rpm
+    } by {
+      left_out_is_further(driveline, coupling, spectra, found, order)
+    }
+  }
+
+  Outcome { coupling, closest: closest_of(driveline, coupling, spectra), excited }
 }
 
 // Returns each coupling's frequencies in each gear. Of the modes that are too high to be excited,
@@ -39,6 +65,7 @@ spec fn are_in_reach(driveline: Driveline, coupling: Coupling, spectra: [Spectru
 fn closest_of(driveline: Driveline, _coupling: Coupling, spectra: [Spectrum]) -> Approach {
   proved require are_in_reach(driveline, _coupling, spectra)
   claim is_real(driveline, _coupling, result)
+  claim (result.margin > 0.0) == resonance.are_clear(driveline.engine, spectra)
   claim if roots_rise() { keeps_margin(driveline, _coupling, result.margin) }
 
   closest = resonance.closest_approach(driveline.engine, spectra)

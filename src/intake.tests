@@ -24,7 +24,7 @@ test "pieces of any size give what the plain reader does" {
   expected = plainly(survey, whole, "C7")
   found = in_pieces(survey, whole.bytes, each(1, 50, 5000), "C7") else panic("there's no mistake")
   expect ranked_names(found, survey) == ranked_names(expected, survey)
-  expect found.winner(survey) == expected.winner(survey) and found.requested?.name == "C7"
+  expect found.contest.winner() == expected.contest.winner() and found.requested?.name == "C7"
 }
 
 test "so does a file that's streamed, wherever its lines fall among the pieces" {

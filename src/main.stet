@@ -32,9 +32,8 @@ fn main() -> u8 {
     return io.report(2, "driveline: {system.unquoted_line(e.message)}")
   }
 
-  winner = results.winner(survey)
-  verdict = choice.decide(winner, survey.driveline.engine.torque)
-  shown = results.requested else winner.coupling
+  verdict = results.contest.verdict(survey)
+  shown = results.requested else results.contest.winner().coupling
   print_report(survey, results, verdict, shown) catch e {
     return io.report(3, "driveline: the report is incomplete: {e}")
   }
@@ -43,6 +42,8 @@ fn main() -> u8 {
 }
 
 fn survey_files(options: Options) -> (Survey, Results) {
+  claim if succeeds { result.1.are_from(result.0) }
+
   driveline = load(options.driveline, path => description.parse(io.read_text(path)))
   Scanned { survey, results } =
     load(options.catalog, path => intake.file(driveline, path, options.show))
@@ -58,6 +59,8 @@ const block_size = 256 * 1024
 
 // One core writes each block while another makes the next, and the rest make the last table.
 fn print_report(survey: Survey, take results: Results, verdict: Verdict, shown: Coupling) {
+  proved require results.are_from(survey) and results.contest.bears_out(verdict)
+
   summary = Summary.new(survey, results, verdict)
   var blocks = List.filled(2, List<u8>()), progress = Progress.new()
   io.with_stdout(_ => {

@@ -23,6 +23,8 @@ pub type Summary {
 }
 
 pub fn Summary.new(survey: Survey, take results: Results, verdict: Verdict) -> Summary {
+  proved require results.are_from(survey) and results.contest.bears_out(verdict)
+
   driveline = survey.driveline
   engine = driveline.engine
   ranking = results.ranking(engine)

@@ -13,8 +13,8 @@ import ./samples {
 fn summarize(driveline: Driveline, couplings: [Coupling], block_size: Size) -> (Text, Coupling) {
   survey = Survey.new(driveline, 1000)
   surveyed = results_of(survey, couplings, 2)
-  winner = surveyed.winner(survey)
-  summary = Summary.new(survey, surveyed, choice.decide(winner, driveline.engine.torque))
+  winner = surveyed.contest.winner()
+  summary = Summary.new(survey, surveyed, surveyed.contest.verdict(survey))
   var progress = Progress.new(), block = List<u8>(), bytes = List<u8>()
   while summary.next_block(edit progress, block_size, edit block) {
     expect bytes.size % block_size == 0 and block.size <= block_size

@@ -38,7 +38,7 @@ pub spec fn is_real(driveline: Driveline, coupling: Coupling, approach: Approach
     and driveline.engine.has_order(speed.order)
     and margin == driveline.engine.margin_at(speed.rpm)
     and if is_counted_soundly(driveline, coupling) {
-      speed.rpm == 60.0 * hertz_of(driveline, coupling, resonance) / speed.order
+      identical(speed.rpm, 60.0 * hertz_of(driveline, coupling, resonance) / speed.order)
     }
 }
 
@@ -63,13 +63,40 @@ pub spec fn lists_excited(driveline: Driveline, coupling: Coupling, list: [Reson
   }
 }
 
+// One real approach is enough to limit a coupling's margin.
+pub proof fn limits_margin(
+  driveline: Driveline,
+  coupling: Coupling,
+  approach: Approach,
+  margin: F64,
+) {
+  require is_real(driveline, coupling, approach), is_counted_soundly(driveline, coupling)
+  claim if margin > approach.margin { not keeps_margin(driveline, coupling, margin) }
+  claim if approach.margin <= 0.0 { not lists_excited(driveline, coupling, []) }
+
+  hertz = hertz_of(driveline, coupling, approach.resonance)
+  prove any order in driveline.engine.orders {
+    approach.margin == driveline.engine.margin_at(60.0 * hertz / order)
+  }
+
+  prove if approach.margin <= 0.0 { driveline.engine.works_at(approach.speed.rpm) }
+  prove if approach.margin <= 0.0 { driveline.engine.excites(hertz) }
+}
+
+pub spec fn are_clear(engine: Engine, spectra: [Spectrum]) -> Bool {
+  every spectrum in spectra {
+    every hertz in spectrum { not engine.excites(hertz) }
+  }
+}
+
 // `spectra` has one coupling's frequencies in each gear.
 pub fn closest_approach(engine: Engine, spectra: [Spectrum]) -> Approach {
   claim result.margin == engine.margin_at(result.speed.rpm)
+  claim (result.margin > 0.0) == are_clear(engine, spectra)
   claim engine.has_order(result.speed.order)
   claim spectra.get(result.resonance.gear) is some(spectrum)
     and spectrum.get(result.resonance.mode - 1) is some(hertz)
-    and result.speed.rpm == 60.0 * hertz / result.speed.order
+    and identical(result.speed.rpm, 60.0 * hertz / result.speed.order)
   claim every spectrum in spectra {
     every hertz in spectrum {
       every order in engine.orders { result.margin <= engine.margin_at(60.0 * hertz / order) }
@@ -98,6 +125,7 @@ fn narrowest(approaches: [Approach]) -> Approach {
 }
 
 pub fn excited_resonances(engine: Engine, spectra: [Spectrum]) -> List<Resonance> {
+  claim result.is_empty() == are_clear(engine, spectra)
   claim every gear, spectrum in spectra {
     every i, hertz in spectrum {
       if engine.excites(hertz) { result.has(Resonance { gear, mode: i + 1 }) }

@@ -9,7 +9,7 @@ import ./engine { Engine }
 import ./keys
 import ./names { Names }
 import ./resonance { Approach, Resonance }
-import ./survey { Outcome, Survey }
+import ./survey { Survey }
 
 // `rpm` and `cause` are the coupling's closest approach, and `group` says which resonances it has.
 pub data Entry { rated_torque: F64, rpm: F64, cause: u32, group: u32 }
@@ -119,13 +119,6 @@ fn Results.add(edit self, take page: Page) {
   @names.push(take page.names)
   @contest.join(page.contest)
   if page.requested is not none { @requested = take page.requested }
-}
-
-// Returns the outcome of the coupling that's picked, or of the strongest if all are too weak.
-pub fn Results.winner(self, survey: Survey) -> Outcome {
-  leader = @contest.leader else panic("a catalog isn't empty")
-  excited = survey.bands.excited(survey.driveline, [leader.coupling], found => copy found)
-  Outcome { coupling: leader.coupling, closest: leader.closest, excited: excited[0] }
 }
 
 pub data Place { page: Size, row: Size }

@@ -1,4 +1,6 @@
 import random
+import ./choice
+import ./in_full
 import ./plain_survey
 import ./samples { odd_driveline, random_catalog, results_of }
 
@@ -12,7 +14,9 @@ test "pages keep what the plain survey finds, and rank and pick as it does" (see
   expected = plain_survey.outcomes(driveline, couplings)
   ranking = results.ranking(driveline.engine)
   expect ranking.count() == couplings.size
-  for rank, Outcome { coupling, closest, .. } in expected.sorted_by(each => -each.closest.margin) {
+  for rank, survey.Outcome { coupling, closest, .. } in expected.sorted_by(
+    each => -each.closest.margin
+  ) {
     place = ranking.place(rank)
     entry = results.entry(place)
     expect results.names[place.page].at(place.row) == coupling.name.bytes
@@ -21,7 +25,11 @@ test "pages keep what the plain survey finds, and rank and pick as it does" (see
       == Cause { resonance: closest.resonance, order: closest.speed.order }
   }
 
-  expect results.winner(survey) == plain_survey.winner(expected, driveline.engine.torque)
+  winner = plain_survey.winner(expected, driveline.engine.torque)
+  expect results.contest.winner()
+    == choice.Candidate { coupling: winner.coupling, closest: winner.closest }
+  expect in_full.outcome(driveline, winner.coupling) == winner
+  expect results.contest.verdict(survey) == choice.decide(winner, driveline.engine.torque)
 }
 
 test "margins that differ only in the bits that a key drops are still ranked" {
