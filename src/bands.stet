@@ -4,24 +4,53 @@
 // edges. At one frequency the gears' thresholds are always reached in the same order, so the total
 // over all the gears settles each gear's count. Couplings with the same totals therefore have the
 // same resonances, and only one of each such group has to be looked at gear by gear.
-import parallel
+part proofs/bands
+
 import ./catalog { Coupling }
 import ./driveline { Driveline, Gear }
 import ./engine { Engine, critical_speed }
-import ./holzer { CouplingLanes, lanes }
-import ./resonance { Resonance }
+import ./holzer {
+  CouplingLanes, can_be_mode, fitting, is_on_grid, lanes, modes_below, point_hertz, roots_rise,
+}
+import ./quantity { Quantity }
+import ./resonance { Resonance, has_mode, hertz_of, is_counted_soundly, lists_excited }
 import ./trials { Trials, width }
 
+// The squared frequency at which a band starts, and the one just past its end.
+data Band { start: F64, end: F64 }
+
+spec fn Band.holds(self, point: u64) -> Bool { @start.bits() <= point < @end.bits() }
+
+spec fn Band.is_on_grid(self) -> Bool { is_on_grid(@start.bits()) and is_on_grid(@end.bits()) }
+
+spec fn rpm_at(point: u64, order: F64) -> F64 { 60.0 * point_hertz(point) / order }
+
+// The bands hold just those points that a working speed excites, at one of the first `orders`
+// orders.
+spec fn cover(bands: [Band], engine: Engine, orders: Int) -> Bool {
+  every point: u64 {
+    if can_be_mode(point) {
+      (any band in bands { band.holds(point) }) == any i in 0..min(orders, engine.orders.size) {
+        engine.works_at(rpm_at(point, engine.orders[i]))
+      }
+    }
+  }
+}
+
 pub type Bands {
-  // The squared frequency at which each band starts, and then the one just past its end.
-  edges: List<F64>,
+  pub readonly engine: ProofOnly<Engine>,
+  bands: List<Band>,
   // Each edge has two lanes, which are a step of the grid below it and a step above.
   rows: List<Trials>,
 }
+  claim every band in @bands { band.is_on_grid() }
+  claim if roots_rise() { cover(@bands, @engine, @engine.orders.size) }
 
 pub fn Bands.new(driveline: Driveline) -> Bands {
-  edges = edges_of(driveline.engine)
-  rows = edges.chunks(width / 2).map(in_row => {
+  claim identical(result.engine, driveline.engine)
+
+  bands = bands_of(driveline.engine)
+  rows = edges_of(bands).chunks(width / 2).map(in_row => {
     var row = [1.0; width]
     for i, edge in in_row {
       (row[2 * i], row[2 * i + 1]) = (holzer.step(edge, -1), holzer.step(edge, 1))
@@ -30,25 +59,65 @@ pub fn Bands.new(driveline: Driveline) -> Bands {
     row
   })
 
-  Bands { edges, rows: trials.prepare(driveline, rows) }
+  Bands { engine: proof_only(driveline.engine), bands, rows: trials.prepare(driveline, rows) }
 }
 
+fn edges_of(bands: [Band]) -> List<F64> { bands.flat_map(band => [band.start, band.end]) }
+
 // Orders rise, and so do their bands. Those that overlap are joined.
-fn edges_of(engine: Engine) -> List<F64> {
-  var edges = List<F64>()
-  for order in engine.orders {
-    start = holzer.first_on_grid(hertz => critical_speed(hertz, order).rpm >= engine.min_rpm)
-    end = holzer.first_on_grid(hertz => critical_speed(hertz, order).rpm > engine.max_rpm)
-    if edges.last() is some(last_end) and start <= last_end {
-      edges.pop()
-    } else {
-      edges.push(start)
+fn bands_of(engine: Engine) -> List<Band> {
+  claim every band in result { band.is_on_grid() }
+  claim if roots_rise() { cover(result, engine, engine.orders.size) }
+
+  var bands = [band_of(engine, engine.orders[0])].list()
+  for i in 1..engine.orders.size {
+    invariant bands.size > 0 and every band in bands { band.is_on_grid() }
+    invariant if roots_rise() {
+      cover(bands, engine, i)
+        and ends_with_order(bands[bands.size - 1], engine, engine.orders[i - 1])
     }
 
-    edges.push(end)
+    next = band_of(engine, engine.orders[i])
+    prove every point: u64 {
+      if can_be_mode(point) {
+        rpm_at(point, engine.orders[i]) <= rpm_at(point, engine.orders[i - 1])
+      }
+    }
+
+    spec before = bands
+    last = bands[bands.size - 1]
+    if next.start.bits() <= last.end.bits() {
+      bands[bands.size - 1].end = next.end
+    } else {
+      bands.push(next)
+    }
+
+    prove every point: u64 {
+      if roots_rise() and can_be_mode(point) {
+        (any band in bands { band.holds(point) })
+          == (next.holds(point) or any band in before { band.holds(point) })
+      }
+    }
   }
 
-  edges
+  bands
+}
+
+fn band_of(engine: Engine, order: Quantity) -> Band {
+  claim result.is_on_grid()
+  claim every point: u64 {
+    if roots_rise() and can_be_mode(point) {
+      (point >= result.start.bits()) == (rpm_at(point, order) >= engine.min_rpm)
+        and (point >= result.end.bits()) == (rpm_at(point, order) > engine.max_rpm)
+    }
+  }
+
+  prove holzer.holds_upward(hertz => critical_speed(hertz, order).rpm >= engine.min_rpm)
+  prove holzer.holds_upward(hertz => critical_speed(hertz, order).rpm > engine.max_rpm)
+  Band {
+    start: holzer.first_on_grid(hertz => critical_speed(hertz, order).rpm >= engine.min_rpm),
+    end: holzer.first_on_grid(hertz => critical_speed(hertz, order).rpm > engine.max_rpm),
+  }
 }
 
 // Groups of couplings that have the same resonances, numbered from 0, with an example of each.
@@ -72,7 +141,7 @@ pub fn Groups.merge(edit self, other: Groups) -> List<u32> {
 
 // Returns the number of each coupling's group.
 pub fn Bands.sort_into(self, edit groups: Groups, couplings: [Coupling]) -> List<u32> {
-  edges = @edges.size
+  edges = 2 * @bands.size
   var numbers = List<u32>(), keys = List.filled(lanes * edges, 0)
   for batch in couplings.chunks(lanes) {
     fitted = CouplingLanes.of(batch)
@@ -107,30 +176,72 @@ fn own_key(coupling: Coupling) -> List<Int> {
   values.map(value => Int.wrap(value.bits()))
 }
 
-// Passes `use` what `resonance.excited_resonances` would return for each coupling.
-pub fn Bands.excited<T: Owned>(
-  self,
-  driveline: Driveline,
-  couplings: [Coupling],
-  use: pure fn([Resonance]) -> T,
-) -> List<T> {
-  batches = parallel.map(couplings.chunks(lanes).list(), batch => {
-    fitted = CouplingLanes.of(batch)
-    var excited = List.filled(batch.size, List<Resonance>())
-    for gear, Gear { chain, .. } in driveline.gears {
-      for band in @edges.chunks(2) {
-        before = holzer.count_modes_below_one(chain, fitted, band[0])
-        through = holzer.count_modes_below_one(chain, fitted, band[1])
-        for k, edit found in excited {
-          for mode in before[k] + 1..=through[k] { found.push(Resonance { gear, mode }) }
-        }
+// Returns what `resonance.excited_resonances` would for each of a batch of couplings.
+pub fn Bands.excited(self, driveline: Driveline, batch: [Coupling]) -> List<List<Resonance>> {
+  require batch.size <= lanes
+  proved require identical(@engine, driveline.engine)
+  claim result.size == batch.size
+  claim every k, coupling in batch {
+    if roots_rise() and is_counted_soundly(driveline, coupling) {
+      lists_excited(driveline, coupling, result[k])
+    }
+  }
+
+  fitted = CouplingLanes.of(batch)
+  var excited = List.filled(batch.size, List<Resonance>())
+  for gear, Gear { chain, .. } in driveline.gears {
+    invariant excited.size == batch.size and every k, list in excited {
+      every found: Resonance {
+        list.has(found) == (found.gear < gear and is_counted(driveline, batch[k], @bands, found))
       }
     }
 
-    excited.map(found => use(found))
-  })
+    for done, band in @bands {
+      invariant excited.size == batch.size and every k, list in excited {
+        every found: Resonance {
+          list.has(found)
+            == ((found.gear < gear and is_counted(driveline, batch[k], @bands, found))
+              or (found.gear == gear and is_counted(driveline, batch[k], @bands[..done], found)))
+        }
+      }
 
-  var results = List<T>()
-  for batch in take batches { results.append(batch) }
-  results
+      before = holzer.count_modes_below_one(chain, fitted, band.start)
+      through = holzer.count_modes_below_one(chain, fitted, band.end)
+      add_modes(edit excited, gear, before, through)
+    }
+  }
+
+  prove every coupling in batch {
+    every found: Resonance {
+      if roots_rise() and is_counted_soundly(driveline, coupling) {
+        is_counted(driveline, coupling, @bands, found)
+          == (has_mode(driveline, found)
+            and driveline.engine.excites(hertz_of(driveline, coupling, found)))
+      }
+    }
+  } by {
+    counted_is_excited(self, driveline, coupling)
+  }
+
+  excited
+}
+
+inline fn add_modes(
+  edit lists: [List<Resonance>],
+  gear: Size,
+  before: [Int; lanes],
+  through: [Int; lanes],
+) {
+  require lists.size <= lanes
+  claim every k, list in lists {
+    every found: Resonance {
+      list.has(found)
+        == ((old lists)[k].has(found)
+          or (found.gear == gear and before[k] < found.mode <= through[k]))
+    }
+  }
+
+  for k, edit list in lists {
+    for mode in before[k]..through[k] { list.push(Resonance { gear, mode: mode + 1 }) }
+  }
 }

@@ -12,7 +12,7 @@ fn check_groups(driveline: Driveline, couplings: [Coupling]) {
   renumbered = groups.merge(later)
   for number in in_later { numbers.push(renumbered[number]) }
 
-  excited = bands.excited(driveline, groups.examples, found => copy found)
+  excited = groups.examples.chunks(lanes).list().flat_map(batch => bands.excited(driveline, batch))
   for i, coupling in couplings {
     spectra = all_spectra(driveline, coupling)
     expect excited[numbers[i]] == resonance.excited_resonances(driveline.engine, spectra)
@@ -33,13 +33,13 @@ fn two_masses(orders: List<F64>) -> Driveline {
 }
 
 test "bands that meet or overlap are joined" {
-  edges = edges_of(two_masses([1.0, 1.5, 3.0, 10.0]).engine)
+  edges = edges_of(bands_of(two_masses([1.0, 1.5, 3.0, 10.0]).engine))
   expect edges.map(edge => (edge.sqrt() / tau).round_to(6)) == [10.0, 60.0, 100.0, 200.0]
 }
 
 test "modes that are a hair to either side of an edge are told apart" {
   driveline = two_masses([1.0, 3.0, 9.0])
-  edge = edges_of(driveline.engine)[each(0..6)]
+  edge = edges_of(bands_of(driveline.engine))[each(0..6)]
   offsets = List.filled_by(2 * lanes + 9, i => F64(i % 9 - 4) * [1e-16, 1e-10, 1e-3][i % 4 % 3])
   check_groups(driveline, offsets.map(offset => spring(edge * (1.0 + offset))))
 }

@@ -38,14 +38,53 @@ pub fn step(point: F64, steps: Int) -> F64 {
 
 // Returns the first point on the grid whose frequency is high enough, or else the grid's end.
 pub fn first_on_grid(is_high_enough: fn(F64) -> Bool) -> F64 {
+  claim is_on_grid(result.bits())
+  claim if roots_rise() and holds_upward(is_high_enough) {
+    every point: u64 {
+      if can_be_mode(point) {
+        is_high_enough(point_hertz(point)) == (point >= result.bits())
+      }
+    }
+  }
+
   var low = search_start / grid_step, high = search_end / grid_step
   while low < high {
+    invariant search_start / grid_step <= low <= high <= search_end / grid_step
+    invariant high * grid_step == search_end or is_high_enough(point_hertz(u64(high * grid_step)))
+    invariant low * grid_step == search_start
+      or not is_high_enough(point_hertz(u64((low - 1) * grid_step)))
+
     middle = (low + high) / 2
     hertz = to_hertz(F64.from_bits(middle * grid_step))
     if is_high_enough(hertz) { high = middle } else { low = middle + 1 }
   }
 
-  F64.from_bits(low * grid_step)
+  first = low * grid_step
+  prove every point: u64 {
+    if roots_rise() and can_be_mode(point) {
+      if point >= first {
+        point_hertz(first) <= point_hertz(point)
+      } else {
+        point_hertz(point) <= point_hertz(u64(first - grid_step))
+      }
+    }
+  } by {
+    if point >= first {
+      hertz_rise(first, point)
+    } else {
+      hertz_rise(point, u64(first - grid_step))
+    }
+  }
+
+  F64.from_bits(first)
+}
+
+pub spec fn holds_upward(test: fn(F64) -> Bool) -> Bool {
+  every lower: F64 {
+    every higher: F64 {
+      if lower <= higher and test(lower) { test(higher) }
+    }
+  }
 }
 
 pub inline fn to_hertz(omega_squared: F64) -> F64 { omega_squared.sqrt() / tau }

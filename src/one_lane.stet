@@ -159,6 +159,11 @@ pub spec fn is_on_grid(bits: u64) -> Bool {
   search_start <= bits <= search_end and bits % grid_step == 0
 }
 
+// Bisection finds each mode at one of these.
+pub spec fn can_be_mode(bits: u64) -> Bool { is_on_grid(bits) and bits < search_end }
+
+pub spec fn point_hertz(bits: u64) -> F64 { to_hertz(F64.from_bits(bits)) }
+
 // Along the grid, the count goes from no modes to all of them, and never falls. In exact arithmetic
 // that's Sturm's theorem, and the grid is far coarser than a sweep's rounding. It's only tested,
 // so it's a condition of the claims that need it.
@@ -178,19 +183,27 @@ pub spec fn counts_rise(chain: OpenChain, fitted: Fitting) -> Bool {
 }
 
 // A mode is counted at just those points that are above where bisection finds it.
-proof fn counted_above_found(chain: OpenChain, fitted: Fitting, mode: Int, point: u64) {
+pub proof fn counted_above_found(chain: OpenChain, fitted: Fitting, mode: Int, point: u64) {
   require counts_rise(chain, fitted), is_on_grid(point)
 
   spec count = modes_below(chain, fitted, F64.from_bits(point))
   claim 0 <= count <= chain.mode_count()
   claim if 1 <= mode <= chain.mode_count() {
-    (mode <= count) == (bisected(chain, fitted, mode, last_search_bit) < point)
+    (mode <= count) == (mode_point(chain, fitted, mode) < point)
   }
 
   found = bisected(chain, fitted, mode, last_search_bit)
   prove is_on_grid(search_start) and is_on_grid(search_end)
   prove is_on_grid(found) and is_on_grid(u64(found + grid_step))
   unfold counts_rise(chain, fitted)
+}
+
+pub spec fn mode_point(chain: OpenChain, fitted: Fitting, mode: Int) -> u64 {
+  opaque
+
+  claim can_be_mode(result) and identical(point_hertz(result), mode_hertz(chain, fitted, mode))
+
+  bisected(chain, fitted, mode, last_search_bit)
 }
 
 // So only one step of the grid can hold it.

@@ -1,10 +1,12 @@
 // The report's text, up to its last table. It can be far larger than the catalog, so it's made a
 // block at a time.
 import parallel
+import ./catalog { Coupling }
 import ./choice { Verdict }
 import ./digits
 import ./driveline { Driveline, Gear }
 import ./engine { Engine }
+import ./holzer { lanes }
 import ./resonance { Resonance }
 import ./results { Entry, Ranking, Results, cause_numbered }
 import ./survey { Survey }
@@ -48,11 +50,7 @@ pub fn Summary.new(survey: Survey, take results: Results, verdict: Verdict) -> S
     opening: opening_text(engine, verdict, widths),
     widths,
     causes: List.filled_by(Int(last_cause) + 1, number => cause_text(driveline, number)),
-    excited: survey.bands.excited(
-      driveline,
-      results.groups.examples,
-      found => excited_lines(driveline.gears, found),
-    ),
+    excited: lines_by_group(survey, results.groups.examples),
     ranking,
     results,
   }
@@ -109,6 +107,17 @@ fn cause_text(driveline: Driveline, number: Size) -> Text {
   cause = cause_numbered(driveline, number)
   gear = driveline.gears[cause.resonance.gear].name
   "mode {cause.resonance.mode} in {gear}, order {cause.order} at "
+}
+
+fn lines_by_group(survey: Survey, examples: [Coupling]) -> List<List<Text>> {
+  batches = parallel.map(examples.chunks(lanes).list(), batch => {
+    survey.bands.excited(survey.driveline, batch)
+      .map(found => excited_lines(survey.driveline.gears, found))
+  })
+
+  var lines = List<List<Text>>()
+  for batch in take batches { lines.append(batch) }
+  lines
 }
 
 fn excited_lines(gears: [Gear], excited: [Resonance]) -> List<Text> {

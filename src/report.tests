@@ -1,5 +1,4 @@
 import random
-import ./catalog { Coupling }
 import ./description
 import ./mode_table
 import ./plain

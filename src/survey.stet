@@ -13,6 +13,7 @@ pub data Outcome { coupling: Coupling, closest: Approach, excited: List<Resonanc
 
 // The sweeps that all of a catalog's couplings share.
 pub type Survey { pub readonly driveline: Driveline, pub readonly bands: Bands, ladder: Ladder? }
+  claim identical(@bands.engine, @driveline.engine)
 
 // The number of couplings only has to be roughly right.
 pub fn Survey.new(take driveline: Driveline, couplings: Size) -> Survey {

@@ -14,7 +14,7 @@ fn outcomes(driveline: Driveline, couplings: [Coupling]) -> List<Outcome> {
   pages = couplings.chunks(couplings_per_page).list()
   numbers = pages.flat_map(page => survey.bands.sort_into(edit groups, page))
   approaches = pages.flat_map(page => survey.closest_approaches(page))
-  excited = survey.bands.excited(driveline, groups.examples, found => copy found)
+  excited = groups.examples.flat_map(example => survey.bands.excited(driveline, [example]))
   List.filled_by(couplings.size, i => Outcome {
     coupling: couplings[i],
     closest: approaches[i],
