@@ -9,6 +9,7 @@ part proofs/bands
 import ./catalog { Coupling }
 import ./driveline { Driveline, Gear }
 import ./engine { Engine, critical_speed }
+import ./groups { Groups }
 import ./holzer {
   CouplingLanes, can_be_mode, fitting, is_on_grid, lanes, modes_below, point_hertz, roots_rise,
 }
@@ -120,47 +121,55 @@ fn band_of(engine: Engine, order: Quantity) -> Band {
   }
 }
 
-// Groups of couplings that have the same resonances, numbered from 0, with an example of each.
-pub type Groups { numbers: Map<List<Int>, u32> = Map(), pub readonly examples: List<Coupling> = [] }
+// Couplings that have the same key are taken to have the same resonances. That's only tested.
+pub spec fn Bands.key_of(self, coupling: Coupling) -> List<Int> {
+  opaque
 
-pub fn Groups.new() -> Groups { Groups {} }
-
-fn Groups.number_of(edit self, key: [Int], coupling: Coupling) -> u32 {
-  if @numbers.get(key) is some(number) { return number }
-
-  number = u32(@examples.size)
-  @numbers[key] = number
-  @examples.push(coupling)
-  number
+  edges = 2 * @bands.size
+  if any edge in 0..edges { @total(2 * edge, coupling) != @total(2 * edge + 1, coupling) } {
+    own_key(coupling)
+  } else {
+    range_list(0, edges).map(edge => @total(2 * edge, coupling))
+  }
 }
 
-// Adds any of the other groups that are new, and returns the number that each of them has here.
-pub fn Groups.merge(edit self, other: Groups) -> List<u32> {
-  other.numbers.map((key, number) => @number_of(key, other.examples[number]))
+spec fn Bands.total(self, trial: Int, coupling: Coupling) -> Int {
+  row = @rows.get(trial / width) else return 0
+  if trial < 0 { 0 } else { row.total(trial % width, fitting(coupling), row.gears) }
 }
 
 // Returns the number of each coupling's group.
 pub fn Bands.sort_into(self, edit groups: Groups, couplings: [Coupling]) -> List<u32> {
-  edges = 2 * @bands.size
-  var numbers = List<u32>(), keys = List.filled(lanes * edges, 0)
-  for batch in couplings.chunks(lanes) {
-    fitted = CouplingLanes.of(batch)
-    var is_on_edge = [false; lanes]
-    for edge in 0..edges {
-      (row, lane) = (@rows[2 * edge / width], 2 * edge % width)
-      (below, above) = (row.totals(lane, fitted), row.totals(lane + 1, fitted))
-      for k in 0..lanes {
-        keys[k * edges + edge] = below[k]
-        is_on_edge[k] |= below[k] != above[k]
-      }
-    }
+  proved require identical(groups.bands, self)
+  claim identical(groups.bands, self) and result.size == couplings.size
+  claim every i, number in result { groups.has(number, couplings[i]) }
 
+  edges = 2 * @bands.size
+  var numbers = List<u32>(), keys = List.filled(edges, [0; lanes]), key = List.filled(edges, 0)
+  for first in 0..couplings.size by lanes {
+    invariant identical(groups.bands, self) and numbers.size == min(first, couplings.size)
+    invariant every i, number in numbers { groups.has(number, couplings[i]) }
+
+    batch = couplings[first..min(first + lanes, couplings.size)]
+    is_on_edge = @count_at_edges(batch, edit keys)
     for k, coupling in batch {
+      invariant identical(groups.bands, self) and numbers.size == first + k
+      invariant every i, number in numbers { groups.has(number, couplings[i]) }
+
+      for edge, edit total in key { total = keys[edge][k] }
+      prove if is_on_edge[k] {
+        @key_of(coupling) == own_key(coupling)
+      } else {
+        @key_of(coupling) == key
+      } by {
+        unfold @key_of(coupling)
+      }
+
       numbers.push(
         if is_on_edge[k] {
           groups.number_of(own_key(coupling), coupling)
         } else {
-          groups.number_of(keys.chunk(k, edges), coupling)
+          groups.number_of(key, coupling)
         }
       )
     }
@@ -169,11 +178,52 @@ pub fn Bands.sort_into(self, edit groups: Groups, couplings: [Coupling]) -> List
   numbers
 }
 
+// Fills in each coupling's total at each edge, and returns whether any of its modes is right on
+// one.
+inline fn Bands.count_at_edges(
+  self,
+  batch: [Coupling],
+  edit totals: [[Int; lanes]],
+) -> [Bool; lanes] {
+  claim every edge, row in totals {
+    every k in 0..min(batch.size, lanes) { row[k] == @total(2 * edge, batch[k]) }
+  }
+
+  claim every k in 0..min(batch.size, lanes) {
+    result[k]
+      == any edge in 0..totals.size { @total(2 * edge, batch[k]) != @total(2 * edge + 1, batch[k]) }
+  }
+
+  fitted = CouplingLanes.of(batch)
+  var is_on_edge = [false; lanes]
+  for edge in 0..totals.size {
+    invariant every done in 0..edge {
+      every k in 0..batch.size { totals[done][k] == @total(2 * done, batch[k]) }
+    }
+
+    invariant every k in 0..batch.size {
+      is_on_edge[k]
+        == any done in 0..edge { @total(2 * done, batch[k]) != @total(2 * done + 1, batch[k]) }
+    }
+
+    (row, lane) = (@rows[2 * edge / width], 2 * edge % width)
+    (below, above) = (row.totals(lane, fitted), row.totals(lane + 1, fitted))
+    prove every k, coupling in batch {
+      below[k] == @total(2 * edge, coupling) and above[k] == @total(2 * edge + 1, coupling)
+    }
+
+    totals[edge] = below
+    for k in 0..lanes { is_on_edge[k] |= below[k] != above[k] }
+  }
+
+  is_on_edge
+}
+
 // If a mode is so near an edge that rounding could move it across, the totals can't be trusted, and
 // only the very same coupling may share a group. Other keys have an even size.
-fn own_key(coupling: Coupling) -> List<Int> {
-  values = [coupling.stiffness, coupling.input_inertia, coupling.output_inertia]
-  values.map(value => Int.wrap(value.bits()))
+fn own_key(coupling: Coupling) -> [Int; 3] {
+  Coupling { stiffness, input_inertia, output_inertia, .. } = coupling
+  [Int.wrap(stiffness.bits()), Int.wrap(input_inertia.bits()), Int.wrap(output_inertia.bits())]
 }
 
 // Returns what `resonance.excited_resonances` would for each of a batch of couplings.

@@ -6,7 +6,7 @@ import ./samples { all_spectra, chain_of, odd_driveline, random_catalog, spring 
 // Sorts the catalog in two halves, as if they were pages, and checks every coupling's group.
 fn check_groups(driveline: Driveline, couplings: [Coupling]) {
   bands = Bands.new(driveline)
-  var groups = Groups.new(), later = Groups.new()
+  var groups = Groups.new(bands), later = Groups.new(bands)
   var numbers = bands.sort_into(edit groups, couplings[..couplings.size / 2])
   in_later = bands.sort_into(edit later, couplings[couplings.size / 2..])
   renumbered = groups.merge(later)

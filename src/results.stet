@@ -1,11 +1,11 @@
 // What's kept of the survey. A catalog is surveyed a page at a time, and only what the report
 // prints is kept of most couplings.
 import parallel
-import ./bands { Groups }
 import ./catalog { Coupling }
 import ./contest { Contest }
 import ./driveline { Driveline }
 import ./engine { Engine }
+import ./groups { Groups }
 import ./keys
 import ./names { Names }
 import ./resonance { Approach, Resonance }
@@ -42,13 +42,14 @@ pub type Page {
   pub readonly contest: Contest,
   requested: Coupling?,
 }
+  claim identical(@groups.bands, @contest.survey.bands)
 
 // `requested` is the name of a coupling to keep whole, if it's on this page.
 pub fn Page.new(survey: Survey, couplings: [Coupling], requested: Str?) -> Page {
   claim identical(result.contest.survey, survey)
     and identical(result.contest.couplings(), couplings)
 
-  var groups = Groups.new()
+  var groups = Groups.new(survey.bands)
   numbers = survey.bands.sort_into(edit groups, couplings)
   approaches = survey.closest_approaches(couplings)
   Page {
@@ -74,16 +75,17 @@ pub type Results {
   pub readonly names: List<Names> = [],
   pub readonly entries: List<List<Entry>> = [],
   pub readonly contest: Contest,
-  pub readonly groups: Groups = Groups.new(),
+  pub readonly groups: Groups,
   pub readonly requested: Coupling? = none,
 }
+  claim identical(@groups.bands, @contest.survey.bands)
 
 pub spec fn Results.are_from(self, survey: Survey) -> Bool { identical(@contest.survey, survey) }
 
 pub fn Results.new(survey: Survey) -> Results {
   claim result.are_from(survey) and result.contest.couplings().is_empty()
 
-  Results { contest: Contest.empty(survey) }
+  Results { contest: Contest.empty(survey), groups: Groups.new(survey.bands) }
 }
 
 // Adds the pages that come next in the catalog.

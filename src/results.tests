@@ -37,8 +37,8 @@ test "margins that differ only in the bits that a key drops are still ranked" {
   speeds = [3.0, 3.0 + 4e-15, 1.5, 3.0 + 2e-15, 3.0, 1e9]
   entries = speeds.map(rpm => Entry { rated_torque: 1.0, rpm, cause: 0, group: 0 })
   ranking = Results {
+    ..Results.new(Survey.new(samples.small_driveline(), 1)),
     entries: [entries, entries[2..3].list(), entries[2..3].list(), entries[..1].list()],
-    contest: Contest.empty(Survey.new(samples.small_driveline(), 1)),
   }.ranking(engine)
 
   places = List.filled_by(9, rank => (ranking.place(rank).page, ranking.place(rank).row))

@@ -3,14 +3,14 @@ import ./plain
 import ./samples {
   agrees, all_spectra, extreme_coupling, odd_driveline, random_catalog, random_driveline,
 }
-import ./bands { Groups }
+import ./groups { Groups }
 import ./engine { Engine }
 
 const couplings_per_page = 2 * holzer.lanes
 
 fn outcomes(driveline: Driveline, couplings: [Coupling]) -> List<Outcome> {
   survey = Survey.new(driveline, 1000)
-  var groups = Groups.new()
+  var groups = Groups.new(survey.bands)
   pages = couplings.chunks(couplings_per_page).list()
   numbers = pages.flat_map(page => survey.bands.sort_into(edit groups, page))
   approaches = pages.flat_map(page => survey.closest_approaches(page))

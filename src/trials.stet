@@ -9,7 +9,7 @@ import parallel
 import cpu/simd
 import sorted/numbers
 import ./driveline { Driveline }
-import ./holzer { CouplingLanes, HalfSweep, lanes }
+import ./holzer { CouplingLanes, Fitting, HalfSweep, lanes }
 
 // The number of trial frequencies that are kept side by side.
 pub const width = 8
@@ -20,7 +20,7 @@ pub type Lane = Int where 0 <= it < width
 pub type Trials {
   pub readonly omega_squared: [F64; width],
   engine_torque: [F64; width],
-  gears: Size,
+  pub readonly gears: Size,
   // Each lane has `stride` places in these two, one for each gear and then some spare.
   stride: Size,
   thresholds: List<F64>,
@@ -92,17 +92,40 @@ fn keep(
 type Arrival { torque: F64, has_node: Bool }
 
 inline fn Trials.cross(self, lane: Lane, fitted: CouplingLanes, k: Int) -> Arrival {
+  @arrival(lane, Fitting {
+    compliance: fitted.compliance[k],
+    input_inertia: fitted.input_inertia[k],
+    output_inertia: fitted.output_inertia[k],
+  })
+}
+
+inline fn Trials.arrival(self, lane: Lane, fitted: Fitting) -> Arrival {
   omega_squared = @omega_squared[lane]
-  torque = omega_squared.mul_add(fitted.input_inertia[k], @engine_torque[lane])
-  swing = (-fitted.compliance[k]).mul_add(torque, 1.0)
+  torque = omega_squared.mul_add(fitted.input_inertia, @engine_torque[lane])
+  swing = (-fitted.compliance).mul_add(torque, 1.0)
   Arrival {
-    torque: omega_squared.mul_add(fitted.output_inertia[k], torque / swing),
+    torque: omega_squared.mul_add(fitted.output_inertia, torque / swing),
     has_node: swing < 0.0,
   }
 }
 
+// One coupling's total, once its torque has been compared with this many thresholds.
+pub spec fn Trials.total(self, lane: Lane, fitted: Fitting, compared: Int) -> Int {
+  decreases compared
+
+  arrival = @arrival(lane, fitted)
+  if compared <= 0 {
+    return @fewest_in_all[lane] + if arrival.has_node { @gears } else { 0 }
+  }
+
+  threshold = @thresholds.get(lane * @stride + compared - 1) else return 0
+  Int.wrap(@total(lane, fitted, compared - 1) + Int(arrival.torque >= threshold))
+}
+
 // For each coupling, counts the modes below one of the trials, in all the gears together.
 pub simd fn Trials.totals(self, lane: Lane, fitted: CouplingLanes) -> [Int; lanes] {
+  claim every k in 0..lanes { result[k] == @total(lane, fitted.lane(k), @gears) }
+
   var torques = [0.0; lanes], totals = [0; lanes]
   (fewest, with_node) = (@fewest_in_all[lane], @fewest_in_all[lane] + @gears)
   for k in 0..lanes {
@@ -112,7 +135,9 @@ pub simd fn Trials.totals(self, lane: Lane, fitted: CouplingLanes) -> [Int; lane
   }
 
   // A total is at most the number of modes, so it never wraps.
-  for threshold in @thresholds.chunk(lane, @stride)[..@gears] {
+  for gear, threshold in @thresholds.chunk(lane, @stride)[..@gears] {
+    invariant every k in 0..lanes { totals[k] == @total(lane, fitted.lane(k), gear) }
+
     for k in 0..lanes { totals[k] = totals[k] +% Int(torques[k] >= threshold) }
   }
 
