@@ -13,11 +13,19 @@ pub type Names {
 }
 
 pub fn Names.of(couplings: [Coupling]) -> Names {
+  claim every i, coupling in couplings { result.name(i) == coupling.name.bytes }
+
   var bytes = List<u8>(), bounds = List<u32>()
   bytes.reserve_exact(couplings.sum(coupling => coupling.name.size))
   bounds.reserve_exact(couplings.size + 1)
   bounds.push(0)
-  for coupling in couplings {
+  for done, coupling in couplings {
+    invariant bounds.size == done + 1 and bounds[done] == bytes.size
+    invariant every i in 0..done {
+      bounds[i] <= bounds[i + 1] <= bytes.size
+        and bytes[bounds[i]..bounds[i + 1]] == couplings[i].name.bytes
+    }
+
     bytes.extend(coupling.name)
     bounds.push(u32(bytes.size))
   }
@@ -27,7 +35,22 @@ pub fn Names.of(couplings: [Coupling]) -> Names {
 
 pub fn Names.count(self) -> Size { @bounds.size - 1 }
 
-pub inline fn Names.at(self, i: Size) -> [u8] { @bytes[@bounds[i]..@bounds[i + 1]] }
+pub inline fn Names.at(self, i: Size) -> [u8] {
+  claim result == @name(i)
+
+  @bytes[@bounds[i]..@bounds[i + 1]]
+}
+
+// The same for claims, which need an answer for any position.
+pub spec fn Names.name(self, i: Int) -> [u8] {
+  if @bounds.get(i) is some(start)
+      and @bounds.get(i + 1) is some(end)
+      and start <= end <= @bytes.size {
+    @bytes[start..end]
+  } else {
+    []
+  }
+}
 
 // The columns that a name takes in a terminal.
 pub inline fn Names.width(self, i: Size) -> Size {

@@ -2,13 +2,14 @@
 // prints is kept of most couplings.
 import parallel
 import ./catalog { Coupling }
+import ./choice { Candidate }
 import ./contest { Contest }
 import ./driveline { Driveline }
 import ./engine { Engine }
 import ./groups { Groups }
 import ./keys
 import ./names { Names }
-import ./resonance { Approach, Resonance }
+import ./resonance { Approach, Resonance, has_mode }
 import ./survey { Survey }
 
 // `rpm` and `cause` are the coupling's closest approach, and `group` says which resonances it has.
@@ -29,9 +30,50 @@ pub fn cause_numbered(driveline: Driveline, number: Size) -> Cause {
 }
 
 fn cause_number(driveline: Driveline, closest: Approach) -> u32 {
-  orders = driveline.engine.orders
-  row = (closest.resonance.mode - 1) * driveline.gears.size + closest.resonance.gear
-  u32(row * orders.size + orders.count(order => order < closest.speed.order))
+  claim if has_mode(driveline, closest.resonance) { is_cause(driveline, result, closest) }
+
+  (gears, orders) = (driveline.gears.size, driveline.engine.orders)
+  order =
+    orders.find_where(each => each == closest.speed.order) else panic("it's one of the engine's")
+  row = (closest.resonance.mode - 1) * gears + closest.resonance.gear
+  proof digits_come_back(row, orders.size, order)
+  proof if has_mode(driveline, closest.resonance) {
+    digits_come_back(closest.resonance.mode - 1, gears, closest.resonance.gear)
+  }
+
+  u32(row * orders.size + order)
+}
+
+proof fn digits_come_back(high: Int, base: Int, low: Int) {
+  require 0 <= low < base
+  claim if high >= 0 {
+    (high * base + low) / base == high and (high * base + low) % base == low
+  }
+}
+
+spec fn is_cause(driveline: Driveline, number: u32, closest: Approach) -> Bool {
+  opaque
+
+  cause = cause_numbered(driveline, number)
+  cause.resonance == closest.resonance and cause.order == closest.speed.order
+}
+
+// Each row has its own coupling's name, rating, closest approach and group.
+pub spec fn are_rows_of(
+  all: [Candidate],
+  driveline: Driveline,
+  names: Names,
+  entries: [Entry],
+  groups: Groups,
+) -> Bool {
+  entries.size == all.size and every row, each in all {
+    Candidate { coupling, closest } = each
+    names.name(row) == coupling.name.bytes
+      and entries[row].rated_torque == coupling.rated_torque
+      and identical(entries[row].rpm, closest.speed.rpm)
+      and is_cause(driveline, entries[row].cause, closest)
+      and groups.has(entries[row].group, coupling)
+  }
 }
 
 // A page that has been surveyed. Its entries' groups are numbered by its own `groups`.
@@ -43,6 +85,7 @@ pub type Page {
   requested: Coupling?,
 }
   claim identical(@groups.bands, @contest.survey.bands)
+  claim are_rows_of(@contest.all, @contest.survey.driveline, @names, @entries, @groups)
 
 // `requested` is the name of a coupling to keep whole, if it's on this page.
 pub fn Page.new(survey: Survey, couplings: [Coupling], requested: Str?) -> Page {
@@ -72,6 +115,7 @@ pub fn Page.new(survey: Survey, couplings: [Coupling], requested: Str?) -> Page 
 
 pub type Results {
   // These have an item for each page, in the catalog's order.
+  pub readonly pages: ProofOnly<List<List<Candidate>>> = proof_only([]),
   pub readonly names: List<Names> = [],
   pub readonly entries: List<List<Entry>> = [],
   pub readonly contest: Contest,
@@ -79,6 +123,10 @@ pub type Results {
   pub readonly requested: Coupling? = none,
 }
   claim identical(@groups.bands, @contest.survey.bands)
+  claim identical(@pages.flat_map(page => page), @contest.all)
+  claim @names.size == @pages.size and @entries.size == @pages.size and every p, page in @pages {
+    are_rows_of(page, @contest.survey.driveline, @names[p], @entries[p], @groups)
+  }
 
 pub spec fn Results.are_from(self, survey: Survey) -> Bool { identical(@contest.survey, survey) }
 
@@ -114,13 +162,25 @@ fn Results.add(edit self, take page: Page) {
   claim identical(@contest.survey, old @contest.survey)
   claim identical(@contest.couplings(), old @contest.couplings() + old page.contest.couplings())
 
-  numbers = @groups.merge(page.groups)
-  var entries = take page.entries
+  Page { names, entries: kept, groups, contest, requested } = take page
+  numbers = @groups.merge(groups)
+  var entries = take kept
+  spec before = entries
   for edit entry in entries { entry.group = numbers[entry.group] }
+  prove every row, entry in entries {
+    identical(entry, Entry { ..before[row], group: numbers[before[row].group] })
+  }
+
+  prove are_rows_of(contest.all, contest.survey.driveline, names, entries, @groups)
+  prove every p, earlier in @pages {
+    are_rows_of(earlier, contest.survey.driveline, @names[p], @entries[p], @groups)
+  }
+
   @entries.push(entries)
-  @names.push(take page.names)
-  @contest.join(page.contest)
-  if page.requested is not none { @requested = take page.requested }
+  @names.push(names)
+  @pages = proof_only(@pages + [contest.all])
+  @contest.join(contest)
+  if requested is not none { @requested = requested }
 }
 
 pub data Place { page: Size, row: Size }
