@@ -1,5 +1,6 @@
 import system { FakeDisk }
 import ./input { Mistake }
+import ./ranking { Ranking }
 import ./samples { small_driveline }
 
 with Fs, Disk, FileInfo, FileControl = FakeDisk.new()
@@ -11,7 +12,7 @@ fn rows(count: Int) -> Text {
 }
 
 fn ranked_names(results: Results, survey: Survey) -> List<Text> {
-  ranking = results.ranking(survey.driveline.engine)
+  ranking = Ranking.of(results.entries, survey.driveline.engine)
   List.filled_by(ranking.count(), rank => {
     place = ranking.place(rank)
     results.names[place.page].at(place.row).utf8_lossy()

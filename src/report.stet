@@ -7,8 +7,9 @@ import ./digits
 import ./driveline { Driveline, Gear }
 import ./engine { Engine }
 import ./holzer { lanes }
+import ./ranking { Ranking }
 import ./resonance { Resonance }
-import ./results { Entry, Ranking, Results, cause_numbered }
+import ./results { Entry, Results, cause_numbered }
 import ./survey { Survey }
 
 // Gives the verdict, compares the couplings, and names each resonance in the working range.
@@ -29,7 +30,7 @@ pub fn Summary.new(survey: Survey, take results: Results, verdict: Verdict) -> S
 
   driveline = survey.driveline
   engine = driveline.engine
-  ranking = results.ranking(engine)
+  ranking = Ranking.of(results.entries, engine)
   extents = parallel.filled_by(results.entries.size, page => extent_of(results, page))
   margins =
     [0, ranking.count() - 1].map(rank => engine.margin_at(results.entry(ranking.place(rank)).rpm))

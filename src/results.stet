@@ -1,14 +1,12 @@
 // What's kept of the survey. A catalog is surveyed a page at a time, and only what the report
 // prints is kept of most couplings.
-import parallel
 import ./catalog { Coupling }
 import ./choice { Candidate }
 import ./contest { Contest }
 import ./driveline { Driveline }
-import ./engine { Engine }
 import ./groups { Groups }
-import ./keys
 import ./names { Names }
+import ./ranking { Place }
 import ./resonance { Approach, Resonance, has_mode }
 import ./survey { Survey }
 
@@ -181,76 +179,6 @@ fn Results.add(edit self, take page: Page) {
   @pages = proof_only(@pages + [contest.all])
   @contest.join(contest)
   if requested is not none { @requested = requested }
-}
-
-pub data Place { page: Size, row: Size }
-
-// Every coupling's place, with the widest margin first, and ties in the catalog's order.
-pub type Ranking { keys: List<u64>, row_bits: Bits, place_bits: Bits }
-
-type Bits = Int where 0 <= it < 64
-
-pub fn Ranking.count(self) -> Size { @keys.size }
-
-pub inline fn Ranking.place(self, rank: Size) -> Place { @place_in(@keys[rank]) }
-
-inline fn Ranking.place_in(self, key: u64) -> Place {
-  place = key & ((u64(1) << @place_bits) - 1)
-  Place { page: Int(place >> @row_bits), row: Int(place & ((u64(1) << @row_bits) - 1)) }
-}
-
-// A key has a coupling's place in its low bits, and as much of its margin as fits above them.
-pub fn Results.ranking(self, engine: Engine) -> Ranking {
-  var bounds: List<Int> = [0], most_rows = 0
-  for entries in @entries {
-    bounds.push(bounds[bounds.size - 1] + entries.size)
-    most_rows = max(most_rows, entries.size)
-  }
-
-  row_bits = u64(most_rows).bit_width()
-  place_bits = row_bits + u64(@entries.size).bit_width()
-  var packed = List.filled(bounds[@entries.size], u64(0))
-  spans = parallel.map_parts(edit packed, bounds, (page, edit part) => {
-    for row, entry in @entries[page] { part[row] = narrowness(engine, entry) }
-    (part.min() else u64.max_value(), part.max() else 0)
-  })
-
-  least = spans.map(span => span.0).min() else 0
-  most = spans.map(span => span.1).max() else 0
-  dropped_bits = max((most - least).bit_width() + place_bits - 64, 0)
-  parallel.parts(edit packed, bounds, (page, edit part) => {
-    for row, edit key in part {
-      key = ((key - least) >> dropped_bits << place_bits) | (u64(page) << row_bits) | u64(row)
-    }
-  })
-
-  keys.sort(edit packed)
-  var ranking = Ranking { keys: packed, row_bits, place_bits }
-  if dropped_bits > 0 { @settle_near_ties(engine, edit ranking) }
-  ranking
-}
-
-// A number that rises as the margin narrows.
-inline fn narrowness(engine: Engine, entry: Entry) -> u64 {
-  ~engine.margin_at(entry.rpm).ordered_bits()
-}
-
-// Sorts each run of couplings whose keys hold the same part of their margins, by the whole margin.
-fn Results.settle_near_ties(self, engine: Engine, edit ranking: Ranking) {
-  layout = Ranking { ..ranking, keys: [] }
-  var start = 0
-  for end in 1..=ranking.keys.size {
-    if end < ranking.keys.size
-        and (ranking.keys[end] ^ ranking.keys[start]) >> layout.place_bits == 0 {
-      continue
-    }
-
-    if end - start > 1 {
-      ranking.keys[start..end].sort_by(key => narrowness(engine, @entry(layout.place_in(key))))
-    }
-
-    start = end
-  }
 }
 
 pub inline fn Results.entry(self, place: Place) -> Entry { @entries[place.page][place.row] }
