@@ -1,14 +1,12 @@
 // The report's text, up to its last table. It can be far larger than the catalog, so it's made a
 // block at a time.
 import parallel
-import ./catalog { Coupling }
 import ./choice { Verdict }
 import ./digits
-import ./driveline { Driveline, Gear }
+import ./driveline { Driveline }
 import ./engine { Engine }
-import ./holzer { lanes }
+import ./excited_lines { name_all }
 import ./ranking { Ranking }
-import ./resonance { Resonance }
 import ./results { Entry, Results, cause_numbered }
 import ./survey { Survey }
 
@@ -24,6 +22,10 @@ pub type Summary {
   // By a group's number, what follows a coupling's name on each of its lines.
   excited: List<List<Text>>,
 }
+  claim @ranking.has_each_once(@results.entries)
+  claim @excited.size == @results.groups.examples.size and every group, lines in @excited {
+    name_all(lines, @results.contest.survey.driveline, @results.groups.examples[group])
+  }
 
 pub fn Summary.new(survey: Survey, take results: Results, verdict: Verdict) -> Summary {
   proved require results.are_from(survey) and results.contest.bears_out(verdict)
@@ -51,7 +53,7 @@ pub fn Summary.new(survey: Survey, take results: Results, verdict: Verdict) -> S
     opening: opening_text(engine, verdict, widths),
     widths,
     causes: List.filled_by(Int(last_cause) + 1, number => cause_text(driveline, number)),
-    excited: lines_by_group(survey, results.groups.examples),
+    excited: excited_lines.for_each(survey, results.groups.examples),
     ranking,
     results,
   }
@@ -108,35 +110,6 @@ fn cause_text(driveline: Driveline, number: Size) -> Text {
   cause = cause_numbered(driveline, number)
   gear = driveline.gears[cause.resonance.gear].name
   "mode {cause.resonance.mode} in {gear}, order {cause.order} at "
-}
-
-fn lines_by_group(survey: Survey, examples: [Coupling]) -> List<List<Text>> {
-  batches = parallel.map(examples.chunks(lanes).list(), batch => {
-    survey.bands.excited(survey.driveline, batch)
-      .map(found => excited_lines(survey.driveline.gears, found))
-  })
-
-  var lines = List<List<Text>>()
-  for batch in take batches { lines.append(batch) }
-  lines
-}
-
-fn excited_lines(gears: [Gear], excited: [Resonance]) -> List<Text> {
-  by_mode = excited.sorted_by(found => found.mode)
-  by_mode.chunks_by(found => found.mode).map(same_mode => {
-    var line = ": mode {same_mode[0].mode} in "
-    if same_mode.size == gears.size {
-      line.add("every gear")
-    } else {
-      for i, found in same_mode {
-        if i > 0 { line.add(", ") }
-        line.add(gears[found.gear].name)
-      }
-    }
-
-    line.push('\n')
-    line
-  })
 }
 
 // How much of a summary has been handed out. `spill` is text that didn't fit in the last block.

@@ -1,4 +1,5 @@
 import random
+import ./catalog { Coupling }
 import ./description
 import ./mode_table
 import ./plain
