@@ -25,13 +25,17 @@ spec fn has_item(line: [u8], name: [u8], at: Int) -> Bool {
     and line.get(at + name.size) is none | some(',' | '\n')
 }
 
-// Each of the coupling's resonances that a working speed excites is named on one of the lines.
+// A working speed excites this resonance of the coupling's, and the bands' two conditions hold.
+pub spec fn must_be_named(driveline: Driveline, coupling: Coupling, found: Resonance) -> Bool {
+  has_mode(driveline, found)
+    and driveline.engine.excites(hertz_of(driveline, coupling, found))
+    and roots_rise()
+    and is_counted_soundly(driveline, coupling)
+}
+
 pub spec fn name_all(lines: [Text], driveline: Driveline, coupling: Coupling) -> Bool {
   every found: Resonance {
-    if roots_rise()
-        and is_counted_soundly(driveline, coupling)
-        and has_mode(driveline, found)
-        and driveline.engine.excites(hertz_of(driveline, coupling, found)) {
+    if must_be_named(driveline, coupling, found) {
       any line in lines { names(line, driveline.gears, found) }
     }
   }

@@ -62,12 +62,12 @@ fn print_report(survey: Survey, take results: Results, verdict: Verdict, shown: 
   proved require results.are_from(survey) and results.contest.bears_out(verdict)
 
   summary = Summary.new(survey, results, verdict)
-  var blocks = List.filled(2, List<u8>()), progress = Progress.new()
+  var blocks = List.filled(2, List<u8>()), progress = Progress.new(summary)
   io.with_stdout(_ => {
     (_, last_table) = parallel.both_complete(
       () => blocks.pipeline(
         Int.max_value(),
-        (_, edit block) => summary.next_block(edit progress, block_size, edit block),
+        (_, edit block) => progress.next_block(block_size, edit block),
         (_, edit block) => write_block(block),
       ),
       () => mode_table.text(survey.driveline, shown),

@@ -17,7 +17,12 @@ type Bits = Int where 0 <= it <= 56
 
 pub fn Ranking.count(self) -> Size { @keys.size }
 
-pub inline fn Ranking.place(self, rank: Size) -> Place { @layout.place_in(@keys[rank]) }
+pub inline fn Ranking.place(self, rank: Size) -> Place {
+  require rank < @count()
+  claim never panics
+
+  @layout.place_in(@keys[rank])
+}
 
 inline fn Layout.place_in(self, key: u64) -> Place {
   claim never panics

@@ -1,19 +1,22 @@
 // The report's text, up to its last table. It can be far larger than the catalog, so it's made a
 // block at a time.
+part proofs/report
+
 import parallel
 import ./choice { Verdict }
 import ./digits
 import ./driveline { Driveline }
 import ./engine { Engine }
-import ./excited_lines { name_all }
-import ./ranking { Ranking }
+import ./excited_lines { must_be_named, name_all }
+import ./ranking { Place, Ranking }
+import ./resonance { Resonance }
 import ./results { Entry, Results, cause_numbered }
 import ./survey { Survey }
 
 // Gives the verdict, compares the couplings, and names each resonance in the working range.
 pub type Summary {
   engine: Engine,
-  results: Results,
+  pub readonly results: Results,
   ranking: Ranking,
   opening: Text,
   widths: Widths,
@@ -29,6 +32,7 @@ pub type Summary {
 
 pub fn Summary.new(survey: Survey, take results: Results, verdict: Verdict) -> Summary {
   proved require results.are_from(survey) and results.contest.bears_out(verdict)
+  claim identical(result.results, old results)
 
   driveline = survey.driveline
   engine = driveline.engine
@@ -112,33 +116,127 @@ fn cause_text(driveline: Driveline, number: Size) -> Text {
   "mode {cause.resonance.mode} in {gear}, order {cause.order} at "
 }
 
-// How much of a summary has been handed out. `spill` is text that didn't fit in the last block.
-pub type Progress { next: Part = :opening, spill: List<u8> = [] }
+// The lines that name one coupling's resonances.
+spec fn Summary.lines_of(self, place: Place) -> [u8] {
+  names = @results.names.get(place.page) else return []
+  entry = @results.entries.get(place.page)?.get(place.row) else return []
+  lines = @excited.get(entry.group) else return []
+  lines.flat_map(line => names.name(place.row) + line.bytes)
+}
+
+// The same for all the couplings that rank above this.
+spec fn Summary.lines_above(self, rank: Int) -> [u8] {
+  opaque
+
+  decreases rank
+
+  if rank <= 0 or rank > @ranking.count() { return [] }
+  @lines_above(rank - 1) + @lines_of(@ranking.place(rank - 1))
+}
 
 type Part = opening | couplings(rank: Size) | excited(rank: Size) | finished
 
-pub fn Progress.new() -> Progress { Progress {} }
+// The text has all the resonances that come before this part, at its end.
+spec fn Summary.has_reached(self, part: Part, text: [u8]) -> Bool {
+  match part {
+    :opening | :couplings(_) => true
+    :excited(rank) => rank <= @ranking.count() and is_suffix(@lines_above(rank), text)
+    :finished => is_suffix(@lines_above(@ranking.count()) + "\n", text)
+  }
+}
+
+spec fn is_suffix(end: [u8], text: [u8]) -> Bool {
+  end.size <= text.size and text[text.size - end.size..] == end
+}
+
+// How much of a summary has been handed out. `spill` is text that didn't fit in the last block.
+pub type Progress {
+  pub readonly summary: read Summary,
+  pub readonly handed_out: ProofOnly<List<u8>> = proof_only([]),
+  next: Part = :opening,
+  spill: List<u8> = [],
+}
+  claim @summary.has_reached(@next, @handed_out + @spill)
+
+pub fn Progress.new(summary: Summary) -> Progress { Progress { summary } }
 
 // Puts the next `size` bytes in `block`, or all that are left. Returns false if there were none.
-pub fn Summary.next_block(self, edit progress: Progress, size: Size, edit block: List<u8>) -> Bool {
+pub fn Progress.next_block(edit self, size: Size, edit block: List<u8>) -> Bool {
+  require size > 0
+  claim @handed_out == old @handed_out + block and result == (block.size > 0)
+  claim if not result { @summary.has_reached(:finished, @handed_out) }
+
   block.clear()
-  block.extend(progress.spill)
-  progress.spill.clear()
-  while block.size < size and progress.next is not :finished {
-    progress.next = @add_part(progress.next, size, edit block)
+  block.extend(@spill)
+  @spill.clear()
+  while block.size < size and @next is not :finished {
+    invariant @summary.has_reached(@next, @handed_out + block)
+
+    @next = @summary.add_part(@next, size, edit block, @handed_out)
   }
 
+  spec made = block
   if block.size > size {
-    progress.spill.extend(block[size..])
+    @spill.extend(block[size..])
     block.truncate(size)
   }
 
+  prove @handed_out + block + @spill == @handed_out + made
+  @handed_out = proof_only(@handed_out + block)
   not block.is_empty()
+}
+
+// Once the last block is out, the text names every resonance of every coupling's group, after that
+// coupling's own name. That the group's example resonates as the coupling does is only tested.
+pub proof fn every_resonance_is_named(
+  summary: Summary,
+  text: [u8],
+  place: Place,
+  found: Resonance,
+) {
+  spec results = summary.results
+  spec driveline = results.contest.survey.driveline
+
+  require summary.has_reached(:finished, text)
+  require place.page < results.pages.size, place.row < results.pages[place.page].size
+
+  spec coupling = results.pages[place.page][place.row].coupling
+  spec group = results.entries[place.page][place.row].group
+  claim results.groups.has(group, coupling)
+  claim if must_be_named(driveline, results.groups.examples[group], found) {
+    any line in summary.excited[group] {
+      excited_lines.names(line, driveline.gears, found)
+        and has_part(text, coupling.name.bytes + line.bytes)
+    }
+  }
+
+  has_each_coupling(summary, text, place)
+  prove results.groups.has(group, coupling)
+    and results.names[place.page].name(place.row) == coupling.name.bytes
+  prove every i, line in summary.excited[group] {
+    has_part(text, coupling.name.bytes + line.bytes)
+  } by {
+    has_each_line(summary.excited[group], coupling.name.bytes, i)
+    part_of_part(
+      text,
+      summary.lines_of(place),
+      coupling.name.bytes + summary.excited[group][i].bytes,
+    )
+  }
 }
 
 // Adds to `out`, stopping near `size` bytes or at the end of the part, and returns where to go on
 // from.
-fn Summary.add_part(self, part: Part, size: Size, edit out: List<u8>) -> Part {
+fn Summary.add_part(
+  self,
+  part: Part,
+  size: Size,
+  edit out: List<u8>,
+  _before: ProofOnly<List<u8>>,
+) -> Part {
+  proved require @has_reached(part, _before + out)
+  claim @has_reached(result, _before + out)
+
   match part {
     :opening => {
       out.extend(@opening)
@@ -161,10 +259,14 @@ fn Summary.add_part(self, part: Part, size: Size, edit out: List<u8>) -> Part {
     }
     :excited(first) => {
       for rank in first..@ranking.count() {
+        invariant is_suffix(@lines_above(rank), _before + out)
+
         if out.size >= size { return :excited(rank) }
+        proof suffix_grows(@lines_above(rank), _before, out, @lines_of(@ranking.place(rank)))
         @add_excited_lines(rank, edit out)
       }
 
+      proof suffix_grows(@lines_above(@ranking.count()), _before, out, "\n")
       out.push('\n')
       :finished
     }
@@ -219,6 +321,8 @@ inline fn Summary.add_coupling_row(self, rank: Size, edit out: List<u8>) {
 }
 
 inline fn Summary.add_excited_lines(self, rank: Size, edit out: List<u8>) {
+  claim out == old out + @lines_of(@ranking.place(rank))
+
   @look_ahead(rank)
   place = @ranking.place(rank)
   name = @results.names[place.page].at(place.row)

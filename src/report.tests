@@ -15,8 +15,8 @@ fn summarize(driveline: Driveline, couplings: [Coupling], block_size: Size) -> (
   surveyed = results_of(survey, couplings, 2)
   winner = surveyed.contest.winner()
   summary = Summary.new(survey, surveyed, surveyed.contest.verdict(survey))
-  var progress = Progress.new(), block = List<u8>(), bytes = List<u8>()
-  while summary.next_block(edit progress, block_size, edit block) {
+  var progress = Progress.new(summary), block = List<u8>(), bytes = List<u8>()
+  while progress.next_block(block_size, edit block) {
     expect bytes.size % block_size == 0 and block.size <= block_size
     bytes.extend(block)
   }
