@@ -30,6 +30,7 @@ pub fn OpenChain.shaft_name(self, shaft: Size) -> Str {
 
 pub fn OpenChain.closed_by(self, coupling: Coupling) -> Chain {
   claim result.shafts.size == @mode_count()
+  claim every i, shaft in result.shafts { shaft.name == @shaft_name(i) }
 
   var inertias = @engine_side.inertias + @wheel_side.inertias
   gap = @engine_side.shafts.size

@@ -5,6 +5,7 @@ import parallel
 import system
 import ./catalog { Coupling }
 import ./choice { Verdict }
+import ./contest { Contest }
 import ./description
 import ./input { Mistake }
 import ./intake { Scanned }
@@ -27,6 +28,13 @@ Options is cli.Cli {
 type BadInput { message: Text }
 
 fn main() -> u8 {
+  // Without a recommendation that was written out, only --help exits with 0.
+  claim if result == 0 {
+    survey_files never called
+      or (print_report returned _
+        and any Contest.verdict returned verdict { verdict is :recommended(_) })
+  }
+
   options = cli.read<Options>("driveline") catch e { return cli.report(e) }
   (survey, results) = survey_files(options) catch e {
     return io.report(2, "driveline: {system.unquoted_line(e.message)}")

@@ -32,10 +32,23 @@ pub fn most_twisted(chain: Chain, spectrum: [F64]) -> List<MostTwisted> {
   found
 }
 
+// In lane k, none of the first `count` shafts has a larger angle than this one.
+spec fn is_largest(angles: [Row], k: Int, shaft: Int, count: Int) -> Bool {
+  0 <= k < lanes
+    and 0 <= shaft < angles.size
+    and every i, row in angles { i >= count or not row[k] > angles[shaft][k] }
+}
+
 // Returns the position of each lane's largest angle, and its share of their sum.
 simd fn largest(angles: [Row]) -> ([Int; lanes], Row) {
+  claim every k, shaft in result.0 { is_largest(angles, k, shaft, angles.size) }
+
   var most = angles[0], shafts = [0; lanes], sums = [0.0; lanes]
   for i, row in angles {
+    invariant every k, shaft in shafts {
+      is_largest(angles, k, shaft, i) and identical(most[k], angles[shaft][k])
+    }
+
     for k in 0..lanes {
       shafts[k] = if row[k] > most[k] { i } else { shafts[k] }
       most[k] = if row[k] > most[k] { row[k] } else { most[k] }
