@@ -1,7 +1,7 @@
 import math { tau }
 import random
 import ./chain { OpenChain }
-import ./samples { all_spectra, chain_of, odd_driveline, random_catalog, spring }
+import ./samples { all_spectra, chain_of, extreme_coupling, odd_driveline, random_catalog, spring }
 
 // Sorts the catalog in two halves, as if they were pages, and checks every coupling's group.
 fn check_groups(driveline: Driveline, couplings: [Coupling]) {
@@ -23,6 +23,30 @@ test "a group's resonances are exactly those of solving every mode" (seed: u32) 
   var rng = random.new(seed)
   driveline = odd_driveline(edit rng)
   check_groups(driveline, random_catalog(edit rng, 6))
+}
+
+// Unrelated couplings seldom share a group, so these close in on a stiffness that changes the list.
+test "couplings on each side of a change in any gear are kept apart" (seed: u32, is_extreme: Bool) {
+  var rng = random.new(seed)
+  driveline = odd_driveline(edit rng)
+  bands = Bands.new(driveline)
+  model = if is_extreme { extreme_coupling(edit rng) } else { random_catalog(edit rng, 1)[0] }
+  var soft = Coupling { ..model, stiffness: 1e-15 }, stiff = Coupling { ..model, stiffness: 1e15 }
+  var tried = List<Coupling>()
+  for _ in 0..60 {
+    middle = Coupling { ..model, stiffness: (soft.stiffness * stiff.stiffness).sqrt() }
+    [at_soft, at_middle] = bands.excited(driveline, [soft, middle]) else panic("there are two")
+    if at_middle == at_soft { soft = middle } else { stiff = middle }
+    tried.push(middle)
+  }
+
+  check_groups(driveline, [soft, stiff])
+  var groups = Groups.new(bands)
+  for i, number in bands.sort_into(edit groups, tried) {
+    [own, shared] =
+      bands.excited(driveline, [tried[i], groups.examples[number]]) else panic("there are two")
+    expect own == shared
+  }
 }
 
 // Two masses of 2 have one mode, whose squared frequency is the coupling's stiffness.

@@ -33,8 +33,26 @@ test "so does a file that's streamed, wherever its lines fall among the pieces" 
   io.save("c.csv", whole)
   survey = Survey.new(small_driveline(), 100)
   found =
-    streamed(survey, "c.csv", each(19, 20, 21, 64, 5000), none) else panic("there's no mistake")
+    streamed(survey, "c.csv", each(3, 19, 20, 21, 64, 5000), none) else panic("there's no mistake")
   expect ranked_names(found, survey) == ranked_names(plainly(survey, whole, none), survey)
+}
+
+test "a streamed file needs a coupling, and no name twice, however far apart" {
+  io.save("c.csv", columns + each("\n\n", rows(2 * pieces_at_once) + "C0,1,1,0,0,\n"))
+  expect streamed(Survey.new(small_driveline(), 1), "c.csv", 20, none) is none
+}
+
+test "the first of the best wins, whichever batch of pieces it's in" {
+  // A stiffness of 1000 does best here, and a very soft coupling beats a rigid one.
+  var lines = List.filled_by(3 * pieces_at_once, i => "C{i},1e9,100,0,0,\n")
+  first = each(0, pieces_at_once, 2 * pieces_at_once + 1)
+  lines[1] = "weak,1000,99,0,0,\n"
+  lines[first] = "first,1e-3,100,0,0,\n"
+  lines.push("tied,1e-3,200,0,0,\n")
+  io.save("c.csv", columns + lines.join(""))
+  survey = Survey.new(small_driveline(), 100)
+  found = streamed(survey, "c.csv", 20, "first") else panic("there's no mistake")
+  expect found.contest.winner().coupling.name == "first" and found.requested?.name == "first"
 }
 
 test "a quoted cell that looks like rows isn't streamed as rows" {

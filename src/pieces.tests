@@ -10,6 +10,10 @@ test "the usual ways to write a catalog don't need the CSV reader" {
     == [Coupling { name: "A", stiffness: 1.5, rated_torque: 2.0, output_inertia: 0.25 }]
 }
 
+test "a row that's a cell short isn't made up from the next one" {
+  expect header_of(columns).couplings_in("A,1,1,0\n0,B,1,1,0,0\n") is none
+}
+
 test "a header has to be whole, and have every column once" {
   expect Header.read(each("", "\n", "name\n", columns.trim(), "Name," + columns).bytes) is none
 }

@@ -2,13 +2,14 @@ import random
 import ./choice
 import ./in_full
 import ./plain_survey
-import ./samples { odd_driveline, random_catalog, results_of }
+import ./samples { extreme_coupling, odd_driveline, random_catalog, results_of }
 
 test "pages keep what the plain survey finds, and rank and pick as it does" (seed: u32) {
   var rng = random.new(seed)
   driveline = odd_driveline(edit rng)
   var couplings = random_catalog(edit rng, rng.between(1, 6))
   couplings.push(Coupling { ..couplings[0], name: "twin" })
+  couplings.push(Coupling { ..extreme_coupling(edit rng), rated_torque: 500.0 })
   survey = Survey.new(driveline, 1 << rng.below(10))
   results = results_of(survey, couplings, rng.between(1, 4))
   expected = plain_survey.outcomes(driveline, couplings)
