@@ -81,7 +81,7 @@ fn print_report(survey: Survey, take results: Results, verdict: Verdict, shown: 
       () => mode_table.text(survey.driveline, shown),
     )
 
-    Stdout.write(last_table)
+    for block in last_table.chunks(block_size) { write_block(block) }
   })
 }
 

@@ -50,3 +50,17 @@ test "$(cat code.txt)" -eq 1
 run | head -1 > /dev/null
 test "$(cat code.txt)" -eq 141
 test ! -s error.txt
+
+# The disk can also fill in the last table, which a long name makes 100 MB here.
+write_files 1
+awk 'BEGIN {
+  print "engine six min_rpm=800 max_rpm=2300 torque=900 orders=3\nmass flywheel inertia=1"
+  printf "coupling "
+  for (i = 0; i < 10000; i++) printf "long-name-"
+  print "\nmass load inertia=1"
+  for (i = 0; i < 1000; i++) print "gear G" i
+}' > driveline.txt
+(trap '' XFSZ; ulimit -f 2000; run > report.txt)
+test "$(cat code.txt)" -eq 3
+grep -q '^Resonances with ' report.txt
+grep -q '^driveline: the report is incomplete: ' error.txt
