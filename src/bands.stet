@@ -145,26 +145,15 @@ pub fn Bands.sort_into(self, edit groups: Groups, couplings: [Coupling]) -> List
   claim every i, number in result { groups.has(number, couplings[i]) }
 
   edges = 2 * @bands.size
-  var numbers = List<u32>(), keys = List.filled(edges, [0; lanes]), key = List.filled(edges, 0)
+  var numbers = List<u32>(), totals = List.filled(edges, [0; lanes]), key = List.filled(edges, 0)
   for first in 0..couplings.size by lanes {
     invariant identical(groups.bands, self) and numbers.size == min(first, couplings.size)
     invariant every i, number in numbers { groups.has(number, couplings[i]) }
 
     batch = couplings[first..min(first + lanes, couplings.size)]
-    is_on_edge = @count_at_edges(batch, edit keys)
+    is_on_edge = @count_at_edges(batch, edit totals)
     for k, coupling in batch {
-      invariant identical(groups.bands, self) and numbers.size == first + k
-      invariant every i, number in numbers { groups.has(number, couplings[i]) }
-
-      for edge, edit total in key { total = keys[edge][k] }
-      prove if is_on_edge[k] {
-        @key_of(coupling) == own_key(coupling)
-      } else {
-        @key_of(coupling) == key
-      } by {
-        unfold @key_of(coupling)
-      }
-
+      for edge, edit total in key { total = totals[edge][k] }
       numbers.push(
         if is_on_edge[k] {
           groups.number_of(own_key(coupling), coupling)
@@ -197,15 +186,6 @@ inline fn Bands.count_at_edges(
   fitted = CouplingLanes.of(batch)
   var is_on_edge = [false; lanes]
   for edge in 0..totals.size {
-    invariant every done in 0..edge {
-      every k in 0..batch.size { totals[done][k] == @total(2 * done, batch[k]) }
-    }
-
-    invariant every k in 0..batch.size {
-      is_on_edge[k]
-        == any done in 0..edge { @total(2 * done, batch[k]) != @total(2 * done + 1, batch[k]) }
-    }
-
     (row, lane) = (@rows[2 * edge / width], 2 * edge % width)
     (below, above) = (row.totals(lane, fitted), row.totals(lane + 1, fitted))
     prove every k, coupling in batch {

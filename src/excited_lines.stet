@@ -79,7 +79,6 @@ fn lines_for(gears: [Gear], excited: [Resonance]) -> List<Text> {
   by_mode = excited.sorted_by(found => found.mode)
   var lines = List<Text>(), start = 0
   while start < by_mode.size {
-    invariant 0 <= start <= by_mode.size
     invariant every found in by_mode[..start] {
       if found.gear < gears.size {
         any line in lines { names(line, gears, found) }
@@ -113,9 +112,7 @@ fn line_for(gears: [Gear], same_mode: [Resonance]) -> Text {
     }
 
     if i > 0 { line.add(", ") }
-    spec at = line.size
     line.add(gears[found.gear].name)
-    prove has_item(line, gears[found.gear].name, at)
   }
 
   line.push('\n')

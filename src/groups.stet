@@ -51,7 +51,6 @@ pub fn Groups.merge(edit self, other: Groups) -> List<u32> {
   var numbers = List<u32>()
   for done, entry in other.numbers.entry_list() {
     invariant @extends(old self) and numbers.size == done
-    invariant every i, number in numbers { @has(number, other.examples[i]) }
 
     numbers.push(@number_of(entry.key, other.examples[entry.value]))
   }

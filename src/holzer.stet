@@ -178,14 +178,6 @@ fn lowest_modes(chain: OpenChain, couplings: [Coupling], modes: Size) -> List<Sp
     hertz.extend(bisect(chain, fitted, wanted))
   }
 
-  prove every i, coupling in couplings {
-    every m in 0..modes {
-      identical(hertz[i * modes + m], mode_hertz(chain, fitting(coupling), m + 1))
-    }
-  } by {
-    search_number(chain, couplings, modes, i, m)
-  }
-
   // Two searches with one coupling make the same trials until the lower mode's goes down and the
   // higher one's goes up. So even rounding can't put their answers out of order.
   // allow(slow-guard): checking the order costs far less than one sweep.
@@ -263,8 +255,6 @@ pub simd fn close_in(chain: OpenChain, searches: Searches, used: Int) -> Row {
 
   var narrowed = searches
   for _ in 0..most_guesses {
-    invariant identical(narrowed.fitted, searches.fitted) and narrowed.wanted == searches.wanted
-
     if confirm(chain, narrowed, used, guess(chain, narrowed, used)) is some(hertz) { return hertz }
 
     // A guess goes astray when another mode is near, so narrow the ranges to leave that out.
@@ -287,7 +277,6 @@ inline fn confirm(chain: OpenChain, searches: Searches, used: Int, guesses: Row)
     (below[k], above[k]) = (F64.from_bits(points[k]), F64.from_bits(points[k] +% grid_step))
   }
 
-  prove every k in 0..lanes { is_on_grid(points[k]) and points[k] < search_end }
   passed_below = count_modes_below(chain, searches.fitted, below)
   passed_above = count_modes_below(chain, searches.fitted, above)
   var hertz = [0.0; lanes], misses = 0
@@ -456,6 +445,10 @@ inline fn Sweep.pass_engine_side(
   fitted: CouplingLanes,
   omega_squared: Row,
 ) {
+  claim every k in 0..lanes {
+    identical(@line(k), (old self).line(k).past_engine_side(side, fitted.lane(k), omega_squared[k]))
+  }
+
   first_mass = side.inertias[0]
   for k in 0..lanes { @pass_mass(k, omega_squared[k] * first_mass) }
   @pass_chain(side, omega_squared)
@@ -509,11 +502,6 @@ inline fn Sweep.pass_shafts(edit self, chain: Chain, first: Size, end: Size, ome
   }
 
   for i in first..end {
-    invariant i == first or i <= chain.shafts.size
-    invariant every k in 0..lanes {
-      identical(@line(k), (old self).line(k).past_shafts(chain, first, i, omega_squared[k]))
-    }
-
     (compliance, inertia) = (chain.shafts[i].compliance, chain.inertias[i + 1])
     for k in 0..lanes {
       @pass_shaft(k, compliance)

@@ -60,8 +60,6 @@ fn read_in_pieces(survey: Survey, opened: io.File, size: Size, requested: Str?) 
   starts = List.filled_by((end - header.line.size).ceil_div(size), i => header.line.size + i * size)
   var results = Results.new(survey)
   for batch in starts.chunks(pieces_at_once) {
-    invariant results.are_from(survey)
-
     results.add_pages(pages_at(survey, header, opened, batch, size, end, requested))
   }
 
@@ -78,9 +76,7 @@ fn pages_at(
   end: Size,
   requested: Str?,
 ) -> List<Page> {
-  claim if succeeds {
-    every page in result { identical(page.contest.survey, survey) }
-  }
+  claim if succeeds { are_pages_from(survey, result) }
 
   cores.map(starts, start => {
     piece =
@@ -116,18 +112,27 @@ fn in_pieces(survey: Survey, whole: [u8], size: Size, requested: Str?) -> Result
   claim if result is some(found) { found.are_from(survey) }
 
   header = try Header.read(whole)
-  rows = whole[header.line.size..]
-  bounds = [0] + split.split_offsets(rows, size) + [rows.size]
-  pages = parallel.filled_by(
-    bounds.size - 1,
-    i => page_of(survey, header, rows[bounds[i]..bounds[i + 1]], requested),
-  ) catch _ {
+  pages = pages_in(survey, header, whole[header.line.size..], size, requested) catch _ {
     return none
   }
 
   var results = Results.new(survey)
   results.add_pages(pages)
   if is_whole_catalog(results) { results } else { none }
+}
+
+fn pages_in(survey: Survey, header: Header, rows: [u8], size: Size, requested: Str?) -> List<Page> {
+  claim if succeeds { are_pages_from(survey, result) }
+
+  bounds = [0] + split.split_offsets(rows, size) + [rows.size]
+  parallel.filled_by(
+    bounds.size - 1,
+    i => page_of(survey, header, rows[bounds[i]..bounds[i + 1]], requested),
+  )
+}
+
+spec fn are_pages_from(survey: Survey, pages: [Page]) -> Bool {
+  every page in pages { identical(page.contest.survey, survey) }
 }
 
 // A piece has a mistake, or can't be read apart from the others.

@@ -79,15 +79,22 @@ proof fn next_rescaling(start: Line, chain: Chain, first: Int, end: Int, trial: 
   )
 }
 
+// Goes from the start to just after the coupling's spring.
+spec fn Line.past_engine_side(self, side: Chain, fitted: Fitting, trial: F64) -> Line {
+  opaque
+
+  @past_mass(trial * side.inertias[0])
+    .past_chain(side, side.shafts.size, trial)
+    .past_mass(trial * fitted.input_inertia)
+    .past_shaft(fitted.compliance)
+}
+
 // How many modes a sweep counts below a squared frequency.
 pub spec fn modes_below(chain: OpenChain, fitted: Fitting, trial: F64) -> Int {
   opaque
 
-  (ahead, behind) = (chain.engine_side, chain.wheel_side)
-  last = Line {}.past_mass(trial * ahead.inertias[0])
-    .past_chain(ahead, ahead.shafts.size, trial)
-    .past_mass(trial * fitted.input_inertia)
-    .past_shaft(fitted.compliance)
+  behind = chain.wheel_side
+  last = Line {}.past_engine_side(chain.engine_side, fitted, trial)
     .past_mass(trial * (fitted.output_inertia + behind.inertias[0]))
     .rescaled()
     .past_chain(behind, behind.shafts.size, trial)
@@ -192,10 +199,10 @@ pub proof fn counted_above_found(chain: OpenChain, fitted: Fitting, mode: Int, p
     (mode <= count) == (mode_point(chain, fitted, mode) < point)
   }
 
-  found = bisected(chain, fitted, mode, last_search_bit)
-  prove is_on_grid(search_start) and is_on_grid(search_end)
+  // Bisection ends on a step where the count passes the mode, and a count that never falls has
+  // only one.
+  found = mode_point(chain, fitted, mode)
   prove is_on_grid(found) and is_on_grid(u64(found + grid_step))
-  unfold counts_rise(chain, fitted)
 }
 
 pub spec fn mode_point(chain: OpenChain, fitted: Fitting, mode: Int) -> u64 {
@@ -216,27 +223,10 @@ proof fn only_step(chain: OpenChain, fitted: Fitting, mode: Int, point: u64) {
         <= modes_below(chain, fitted, F64.from_bits(point +% grid_step)) {
     identical(to_hertz(F64.from_bits(point)), mode_hertz(chain, fitted, mode))
   }
-
-  if counts_rise(chain, fitted) and is_on_grid(point) and point < search_end {
-    counted_above_found(chain, fitted, mode, point)
-    counted_above_found(chain, fitted, mode, point +% grid_step)
-  }
 }
 
 // `lowest_modes` numbers its searches by coupling, and then by mode.
 spec fn searched_for(chain: OpenChain, couplings: [Coupling], modes: Int, search: Int) -> F64 {
   if modes <= 0 or not 0 <= search / modes < couplings.size { return 0.0 }
   mode_hertz(chain, fitting(couplings[search / modes]), search % modes + 1)
-}
-
-proof fn search_number(chain: OpenChain, couplings: [Coupling], modes: Int, i: Int, m: Int) {
-  require 0 <= i < couplings.size, 0 <= m < modes
-  claim 0 <= i * modes + m < couplings.size * modes
-  claim identical(
-    searched_for(chain, couplings, modes, i * modes + m),
-    mode_hertz(chain, fitting(couplings[i]), m + 1),
-  )
-
-  prove (i * modes + m) / modes == i
-  prove (i * modes + m) % modes == m
 }

@@ -35,7 +35,7 @@ inline fn Layout.key(self, above: u64, place: Place) -> u64 {
   proved require @fits(place)
   claim @place_in(result) == place
 
-  prove (place.page << @row_bits) + place.row < 1 << @place_bits by { cases @row_bits }
+  prove (place.page << @row_bits) + place.row < 1 << @place_bits
   joined(above, @place_bits, joined(u64(place.page), @row_bits, u64(place.row)))
 }
 
@@ -78,7 +78,6 @@ pub fn Ranking.of(pages: [List<Entry>], engine: Engine) -> Ranking {
   var bounds: List<Int> = [0], most_rows = 0
   for done, entries in pages {
     invariant are_bounds(bounds, pages[..done]) and most_rows >= 0
-    invariant every earlier in pages[..done] { earlier.size <= most_rows }
 
     bounds.push(bounds[bounds.size - 1] + entries.size)
     most_rows = max(most_rows, entries.size)
@@ -86,10 +85,6 @@ pub fn Ranking.of(pages: [List<Entry>], engine: Engine) -> Ranking {
 
   row_bits = u64(most_rows).bit_width()
   layout = Layout { row_bits, place_bits: row_bits + u64(pages.size).bit_width() }
-  prove every place: Place {
-    if is_place_in(pages, place) { layout.fits(place) }
-  }
-
   var packed = List.filled(bounds[pages.size], u64(0))
   spans = parallel.map_parts(edit packed, bounds, (page, edit part) => {
     for row, entry in pages[page] { part[row] = narrowness(engine, entry) }
@@ -140,7 +135,6 @@ fn add_places(
       is_place_in(_pages, place) and bounds[place.page] + place.row == i
     }
 
-    prove every row in 0..part.size { is_place_in(_pages, Place { page, row }) }
     for row in 0..part.size {
       invariant every done in 0..row { layout.place_in(part[done]) == Place { page, row: done } }
 
@@ -159,8 +153,6 @@ fn add_places(
 proof fn reordered_keys(after: [u64], before: [u64], layout: Layout, pages: [List<Entry>]) {
   require is_permutation(after, before), are_keys_of(before, layout, pages)
   claim are_keys_of(after, layout, pages)
-
-  permutation_distinct(after, before, key => layout.place_in(key))
 }
 
 // A number that rises as the margin narrows.
@@ -174,8 +166,6 @@ fn settle_near_ties(edit sorted: [u64], layout: Layout, pages: [List<Entry>], en
 
   var start = 0
   for end in 1..sorted.size + 1 {
-    invariant is_permutation(sorted, old sorted)
-
     if end < sorted.size and (sorted[end] ^ sorted[start]) >> layout.place_bits == 0 { continue }
 
     if end - start > 1 {

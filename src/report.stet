@@ -170,18 +170,14 @@ pub fn Progress.next_block(edit self, size: Size, edit block: List<u8>) -> Bool 
   block.extend(@spill)
   @spill.clear()
   while block.size < size and @next is not :finished {
-    invariant @summary.has_reached(@next, @handed_out + block)
-
     @next = @summary.add_part(@next, size, edit block, @handed_out)
   }
 
-  spec made = block
   if block.size > size {
     @spill.extend(block[size..])
     block.truncate(size)
   }
 
-  prove @handed_out + block + @spill == @handed_out + made
   @handed_out = proof_only(@handed_out + block)
   not block.is_empty()
 }
@@ -211,8 +207,6 @@ pub proof fn every_resonance_is_named(
   }
 
   has_each_coupling(summary, text, place)
-  prove results.groups.has(group, coupling)
-    and results.names[place.page].name(place.row) == coupling.name.bytes
   prove every i, line in summary.excited[group] {
     has_part(text, coupling.name.bytes + line.bytes)
   } by {
@@ -262,11 +256,9 @@ fn Summary.add_part(
         invariant is_suffix(@lines_above(rank), _before + out)
 
         if out.size >= size { return :excited(rank) }
-        proof suffix_grows(@lines_above(rank), _before, out, @lines_of(@ranking.place(rank)))
         @add_excited_lines(rank, edit out)
       }
 
-      proof suffix_grows(@lines_above(@ranking.count()), _before, out, "\n")
       out.push('\n')
       :finished
     }

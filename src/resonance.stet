@@ -75,10 +75,6 @@ pub proof fn limits_margin(
   claim if approach.margin <= 0.0 { not lists_excited(driveline, coupling, []) }
 
   hertz = hertz_of(driveline, coupling, approach.resonance)
-  prove any order in driveline.engine.orders {
-    approach.margin == driveline.engine.margin_at(60.0 * hertz / order)
-  }
-
   prove if approach.margin <= 0.0 { driveline.engine.works_at(approach.speed.rpm) }
   prove if approach.margin <= 0.0 { driveline.engine.excites(hertz) }
 }

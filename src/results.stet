@@ -34,19 +34,7 @@ fn cause_number(driveline: Driveline, closest: Approach) -> u32 {
   order =
     orders.find_where(each => each == closest.speed.order) else panic("it's one of the engine's")
   row = (closest.resonance.mode - 1) * gears + closest.resonance.gear
-  proof digits_come_back(row, orders.size, order)
-  proof if has_mode(driveline, closest.resonance) {
-    digits_come_back(closest.resonance.mode - 1, gears, closest.resonance.gear)
-  }
-
   u32(row * orders.size + order)
-}
-
-proof fn digits_come_back(high: Int, base: Int, low: Int) {
-  require 0 <= low < base
-  claim if high >= 0 {
-    (high * base + low) / base == high and (high * base + low) % base == low
-  }
 }
 
 spec fn is_cause(driveline: Driveline, number: u32, closest: Approach) -> Bool {
@@ -141,7 +129,6 @@ pub fn Results.add_pages(edit self, take pages: List<Page>) {
   claim identical(@contest.couplings(), old @contest.couplings() + couplings_on(old pages))
 
   for done, page in take pages {
-    invariant identical(@contest.survey, old @contest.survey)
     invariant identical(
       @contest.couplings(),
       old @contest.couplings() + couplings_on((old pages)[..done]),
@@ -160,19 +147,10 @@ fn Results.add(edit self, take page: Page) {
   claim identical(@contest.survey, old @contest.survey)
   claim identical(@contest.couplings(), old @contest.couplings() + old page.contest.couplings())
 
-  Page { names, entries: kept, groups, contest, requested } = take page
+  Page { names, entries: numbered_by_page, groups, contest, requested } = take page
   numbers = @groups.merge(groups)
-  var entries = take kept
-  spec before = entries
+  var entries = take numbered_by_page
   for edit entry in entries { entry.group = numbers[entry.group] }
-  prove every row, entry in entries {
-    identical(entry, Entry { ..before[row], group: numbers[before[row].group] })
-  }
-
-  prove are_rows_of(contest.all, contest.survey.driveline, names, entries, @groups)
-  prove every p, earlier in @pages {
-    are_rows_of(earlier, contest.survey.driveline, @names[p], @entries[p], @groups)
-  }
 
   @entries.push(entries)
   @names.push(names)

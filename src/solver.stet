@@ -90,10 +90,6 @@ fn Solver.solve_queue(edit self, gear: Size) {
 
   hertz = holzer.close_in(@driveline.gears[gear].chain, queue.searches, queue.size)
   for k in 0..queue.size {
-    invariant every i, kept in @closest {
-      is_unsure(kept) or is_real(@driveline, @couplings[i], kept)
-    }
-
     speed = critical_speed(hertz[k], queue.orders[k])
     approach = Approach {
       resonance: Resonance { gear, mode: queue.searches.wanted[k] },

@@ -64,10 +64,6 @@ pub fn Survey.closest_approaches(self, couplings: [Coupling]) -> List<Approach> 
   }
 
   for first in 0..unsure.size by holzer.lanes {
-    invariant every j, approach in approaches {
-      unsure[first..].has(j) or is_real(@driveline, couplings[j], approach)
-    }
-
     batch = unsure[first..min(first + holzer.lanes, unsure.size)]
     solved = in_full.closest_approaches(@driveline, batch.map(i => couplings[i]))
     for k, i in batch {

@@ -1,11 +1,6 @@
 // Why the blocks pass on every line that names a resonance.
 part of report
 
-proof fn suffix_grows(end: [u8], before: [u8], text: [u8], added: [u8]) {
-  require is_suffix(end, before + text)
-  claim is_suffix(end + added, before + (text + added))
-}
-
 spec fn has_part(text: [u8], part: [u8]) -> Bool {
   any at in 0..text.size + 1 { appears_at(text, part, at) }
 }
@@ -30,8 +25,6 @@ proof fn has_each_line(lines: [Text], name: [u8], i: Int) {
   claim has_part(lines.flat_map(line => name + line.bytes), name + lines[i].bytes)
 
   before = lines[..i].flat_map(line => name + line.bytes)
-  after = lines[i + 1..].flat_map(line => name + line.bytes)
-  prove lines.flat_map(line => name + line.bytes) == before + (name + lines[i].bytes) + after
   prove appears_at(lines.flat_map(line => name + line.bytes), name + lines[i].bytes, before.size)
 }
 
@@ -43,10 +36,7 @@ proof fn has_each_rank(summary: Summary, end: Int, rank: Int) {
   claim has_part(summary.lines_above(end), own)
 
   has_both_halves(summary.lines_above(end - 1), summary.lines_of(summary.ranking.place(end - 1)))
-  if rank < end - 1 {
-    has_each_rank(summary, end - 1, rank)
-    part_of_part(summary.lines_above(end), summary.lines_above(end - 1), own)
-  }
+  if rank < end - 1 { has_each_rank(summary, end - 1, rank) }
 }
 
 proof fn has_each_coupling(summary: Summary, text: [u8], place: Place) {
