@@ -72,7 +72,13 @@ pub fn Contest.join(edit self, later: Contest) {
 }
 
 // The coupling that's picked, or the strongest if all are too weak.
-pub fn Contest.winner(self) -> read Candidate { @leader else panic("a catalog isn't empty") }
+pub fn Contest.winner(self) -> read Candidate {
+  claim any at, each in @all {
+    identical(each, result) and is_pick(@all, @survey.driveline.engine.torque, at)
+  }
+
+  @leader else panic("a catalog isn't empty")
+}
 
 // What a verdict tells the reader about the whole catalog.
 pub spec fn Contest.bears_out(self, verdict: Verdict) -> Bool {
@@ -105,6 +111,9 @@ spec fn Contest.is_best(self, pick: Outcome) -> Bool {
 pub fn Contest.verdict(self, survey: Survey) -> Verdict {
   proved require identical(survey, @survey)
   claim @bears_out(result)
+  claim if result is :recommended(pick) | :least_bad(pick) {
+    identical(pick.coupling, @winner().coupling)
+  }
 
   winner = @winner()
   solved = in_full.outcome(survey.driveline, winner.coupling)

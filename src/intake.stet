@@ -12,6 +12,10 @@ import ./survey { Survey }
 
 pub data Scanned { survey: Survey, results: Results }
 
+pub spec fn Scanned.is_for(self, driveline: Driveline) -> Bool {
+  identical(@survey.driveline, driveline) and @results.are_from(@survey)
+}
+
 // Only the ladder's height depends on this guess.
 const usual_row_size = 40
 
@@ -29,7 +33,7 @@ const pieces_at_once = 64
 // A large file is never held whole, unless it has a mistake. A pipe can't be read again to find the
 // mistake, so it always is.
 pub fn file(driveline: Driveline, path: Path, requested: Str?) -> Scanned {
-  claim if succeeds { result.results.are_from(result.survey) }
+  claim if succeeds { result.is_for(driveline) }
 
   size = size_on_disk(path)
   if size < smallest_to_stream { return text(driveline, io.read_text(path), requested) }
@@ -100,7 +104,7 @@ fn bytes_between(opened: io.File, start: Size, end: Size) -> List<u8> {
 
 // `requested` is the name of a coupling to keep whole.
 fn text(driveline: Driveline, whole: Str, requested: Str?) -> Scanned {
-  claim if succeeds { result.results.are_from(result.survey) }
+  claim if succeeds { result.is_for(driveline) }
 
   survey = Survey.new(driveline, whole.size / usual_row_size)
   results = in_pieces(survey, whole.bytes, piece_size(whole.size), requested)

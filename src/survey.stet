@@ -17,6 +17,8 @@ pub type Survey { pub readonly driveline: Driveline, pub readonly bands: Bands, 
 
 // The number of couplings only has to be roughly right.
 pub fn Survey.new(take driveline: Driveline, couplings: Size) -> Survey {
+  claim identical(result.driveline, old driveline)
+
   height = ladder_height(driveline, couplings)
   Survey {
     bands: Bands.new(driveline),
