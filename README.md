@@ -37,7 +37,7 @@ The last table goes on through every gear. To see it for another coupling, add `
 - A speed's **margin** is how far it lies below `min_rpm` or above `max_rpm`, as a share of that limit. Inside the range it's negative, and says how far the speed has to move to get out. A coupling's margin is the narrowest over all gears, modes and orders.
 - **Twists most** names the shaft or coupling with the largest angle between its two ends, and gives its share of all those angles.
 
-The exit code is 0 if a coupling is recommended, 1 if none is both strong enough and clear of the working range, 2 for bad input, and 3 if the report couldn't be written.
+The exit code is 0 if a coupling is recommended, 1 if none is both strong enough and clear of the working range, 2 for bad input, and 3 if the report couldn't be written. If the report's reader goes away, as `head` does, it's 141.
 
 ## Input
 
@@ -67,6 +67,7 @@ Comparing couplings needs few of those modes:
 - The sweeps from each end of the chain up to the coupling are the same for every coupling, so they're made once, at shared trial frequencies ([src/trials.stet](src/trials.stet)).
 - Counting the modes at the edges of the excited frequencies says which resonances are in the working range ([src/bands.stet](src/bands.stet)).
 - A search of wider and wider margins finds the one or two modes that could set a coupling's margin, and only those are solved ([src/ladder.stet](src/ladder.stet)). Any coupling that's too close to call is solved in full.
+- The winner is then solved in full, and the verdict goes by that ([src/contest.stet](src/contest.stet)).
 
 The catalog is read and surveyed in pieces on all cores, and about 50 bytes are kept for each coupling. The report is written as it's made.
 
@@ -80,18 +81,45 @@ These are for the tractor that [bench/load.py](bench/load.py) writes, with 26 sh
 
 ## What's proved, and what's tested
 
-Proved:
-- A coupling that's rated below the engine's torque is never recommended, or called the least bad.
-- Given the margins, the best of a page of the catalog is strong enough if any there is, and none there that's strong enough has a wider margin. The same function then picks among the pages' best.
-- A pick that's strong enough is recommended exactly when its list of resonances in the working range is empty.
-- A gear's full list of frequencies has exactly one entry for each shaft, counting the coupling.
-- Given a coupling's frequencies, the plain functions in [src/resonance.stet](src/resonance.stet) find a margin that's no wider than that of any resonance at any order, and list all the resonances in the working range and no others. The program lists resonances, and finds most margins, by the faster ways above, which are only tested against these.
+The proofs start from the driveline and the couplings as they were read. In them, a mode's frequency is the one that bisection finds, which [src/one_lane.stet](src/one_lane.stet) defines. That it's the true frequency is only tested. Some proofs also take one or both of these for granted, and each has a test:
+- **(R)** A larger float never has a smaller square root. IEEE 754 says so, but the prover doesn't know it.
+- **(S)** As the trial frequency rises, a sweep's count goes from no modes to all of them, and never falls. That's Sturm's theorem, with rounding.
 
-Checked on every run: in the last table, frequencies never fall from one mode to the next.
+### Proved
 
-Only tested:
+The verdict ([src/contest.stet](src/contest.stet)):
+- A coupling that's rated below the engine's torque is never recommended, or called the least bad. The verdict that none is rated for that torque is given just when that's so of the whole catalog.
+- The pick is from the catalog, and none that's strong enough has a wider margin in the survey. The first wins a tie. If all are too weak, the winner is the first of the strongest.
+- The pick is recommended exactly when its margin is positive, which is exactly when its list of resonances in the working range is empty. That list has all of them and no others, and no mode is closer than the margin, counting the high ones that aren't solved (R).
+- Every margin in the survey is set by a mode that the gear has, at one of the engine's orders, so none of the ladder's unsure answers is left. The speed is that mode's own (S).
+- So even if the survey missed a coupling's closest mode, none that's strong enough really has a wider margin than the pick. If the pick is only the least bad, all of those really resonate (S).
+- Apart from `--help`, the exit code is 0 only if a coupling is recommended, and writing the report didn't fail.
+
+The resonances in the working range ([src/bands.stet](src/bands.stet), [src/report.stet](src/report.stet)):
+- The bands find all of a coupling's, and no others (R, S).
+- As pages are joined, each coupling keeps its own name, rating, closest approach and group, and the ranking has each coupling once.
+- Couplings share a group only if they have the same key, which is made from their counts of modes at the bands' edges. For each coupling, the blocks of the report name every resonance of its group's example, after the coupling's own name (R, S). That the same key means the same resonances is only tested.
+
+The last table:
+- A gear's list of frequencies has exactly one entry for each shaft, counting the coupling. Each is what a search for that mode alone would find, whatever the other lanes hold.
+- Given the shafts' angles, the search for the largest passes over none that's larger.
+
+And a speed's margin is positive outside the working range, and not inside it.
+
+### Checked on every run
+
+A failed check stops the program, with exit code 101.
+- The winner's margin in the survey is the one that solving it in full gives. The comparisons of the pick's margin above rest on this.
+- The solver is only asked for modes that a gear has.
+- In each list of frequencies, none is below the one before.
+
+### Only tested
+
 - Frequencies agree to one part in a billion with a plain matrix solver and with textbook formulas, with none skipped or repeated.
-- Each coupling's margin, and its resonances in the working range, are exactly those that solving every mode gives.
-- The shaft that twists most agrees with the plain solver's.
-- The formula for a margin.
-- Reading the files, referring parts through gears, passing results from page to page and step to step, ranking, and the report's text. The whole report is compared with a plain version's, and [test/exact.py](test/exact.py) checks the printed table against a separate model in exact fractions.
+- The ladder finds each coupling's closest mode, so that the margins of those that aren't picked are exact.
+- Couplings with the same key have the same resonances, even right at the edge of the range.
+- The shafts' angles, and so the shaft that twists most, agree with the plain solver's.
+- The formula for a margin, and the order of the ranking.
+- Reading the files, cutting a catalog into pieces without losing a row, and referring parts through gears.
+- The rest of the report's text, including the verdict's wording, both tables, and that no other resonance is named. The whole report is compared with a plain version's, and [test/exact.py](test/exact.py) checks the printed table against a separate model in exact fractions.
+- Writing the blocks out, and the other exit codes. [test/output.sh](test/output.sh) tries a full disk, with a small report and with ones of 100 MB.
