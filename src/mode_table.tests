@@ -1,4 +1,6 @@
-import ./samples { small_driveline, small_stiffness, spring }
+import ./chain { Chain }
+import ./driveline { Gear }
+import ./samples { chain_of, small_driveline, small_stiffness, spring }
 
 test "the table has each mode of each gear, and marks the working speeds" {
   expect text(small_driveline(), spring(small_stiffness)).utf8_lossy() == """
@@ -9,4 +11,36 @@ test "the table has each mode of each gear, and marks the working speeds" {
     N        1  17.321     1039       *693  damper (100%)
 
     """
+}
+
+// By exact arithmetic, these modes are 8e-13 apart. Each has 99.8% of its twist in one end's shaft.
+test "like parts at the two ends each get a row, though their frequencies are almost the same" {
+  chain = OpenChain {
+    engine_side: named(chain_of([0.01, 5.0, 0.1], [1e6, 2000.0]), "front"),
+    wheel_side: named(chain_of([5.0, 5.0, 0.01], [2000.0, 1e6]), "rear"),
+  }
+
+  expect last_rows(chain, spring(1e4), 2) == ["1593.140 rear1 (100%)", "1593.140 front0 (100%)"]
+}
+
+// These modes are more than the tolerance apart, and each has 49.8% of its twist at each end. It's
+// a tie, so both end shafts are called s0.
+test "a mirror image's ends share the twist evenly" {
+  side = chain_of([0.02, 5.0, 2.0], [5e4, 1e5])
+  chain = OpenChain { engine_side: side, wheel_side: side.reversed() }
+  expect last_rows(chain, spring(1e4), 2) == ["252.153 s0 (50%)", "252.153 s0 (50%)"]
+}
+
+fn named(take chain: Chain, prefix: Str) -> Chain {
+  for i, edit shaft in chain.shafts { shaft.name = "{prefix}{i}" }
+  chain
+}
+
+// Returns the frequency, the shaft and its share from each of the table's last rows.
+fn last_rows(chain: OpenChain, coupling: Coupling, count: Size) -> List<Text> {
+  driveline = Driveline { ..small_driveline(), gears: [Gear { name: "G", chain }] }
+  text(driveline, coupling).utf8_lossy().lines().last_items(count).map(line => {
+    cells = line.words().list()
+    "{cells[2]} {cells.last_items(2).join(" ")}"
+  })
 }
