@@ -61,7 +61,7 @@ The [catalog](examples/couplings.csv) is CSV, with the columns `name`, `stiffnes
 
 ## How it works
 
-Holzer's sweep runs in 32 SIMD lanes, each with its own trial frequency and coupling ([src/holzer.stet](src/holzer.stet)). A sweep also counts the modes below its trial, so each mode is found by its number, and two close ones can't be mistaken for none.
+Holzer's sweep runs in 32 SIMD lanes, each with its own trial frequency and coupling ([src/holzer.stet](src/holzer.stet)). A sweep also counts the modes below its trial, so each mode is found by its number, and two close ones can't be mistaken for none. Close modes are solved to the last bit before their shapes are worked out ([src/close_modes.stet](src/close_modes.stet)).
 
 Comparing couplings needs few of those modes:
 - The sweeps from each end of the chain up to the coupling are the same for every coupling, so they're made once, at shared trial frequencies ([src/trials.stet](src/trials.stet)).
@@ -118,7 +118,7 @@ A failed check stops the program, with exit code 101.
 - Frequencies agree to one part in a billion with a plain matrix solver and with textbook formulas, with none skipped or repeated.
 - The ladder finds each coupling's closest mode, so that the margins of those that aren't picked are exact.
 - Couplings with the same key have the same resonances, even right at the edge of the range.
-- The shafts' angles, and so the shaft that twists most, agree with the plain solver's.
+- The shafts' angles, and so the shaft that twists most, agree with the plain solver's, even where like parts have almost the same frequency.
 - The formula for a margin, and the order of the ranking.
 - Reading the files, cutting a catalog into pieces without losing a row, and referring parts through gears.
 - The rest of the report's text, including the verdict's wording, both tables, and that no other resonance is named. The whole report is compared with a plain version's, and [test/exact.py](test/exact.py) checks the printed table against a separate model in exact fractions.

@@ -3,6 +3,7 @@ import parallel
 import unicode
 import ./catalog { Coupling }
 import ./chain { OpenChain }
+import ./close_modes
 import ./digits { Places }
 import ./driveline { Driveline }
 import ./engine { Engine, critical_speed }
@@ -51,7 +52,7 @@ pub fn text(driveline: Driveline, coupling: Coupling) -> List<u8> {
 
 fn modes_of(chain: OpenChain, coupling: Coupling) -> Modes {
   spectrum = holzer.spectra(chain, [coupling])[0]
-  Modes { twisted: shape.most_twisted(chain.closed_by(coupling), spectrum), spectrum }
+  Modes { twisted: close_modes.most_twisted(chain.closed_by(coupling), spectrum), spectrum }
 }
 
 fn widths_of(driveline: Driveline, by_gear: [Modes]) -> Widths {
