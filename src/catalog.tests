@@ -7,6 +7,12 @@ test "columns are found by name, as a spreadsheet writes them" {
     == [Coupling { name: "Flex, 40", stiffness: 1200.0, rated_torque: 650.0, output_inertia: 0.02 }]
 }
 
+test "columns that aren't read may share a heading" {
+  text = "name,stiffness,unit,rated_torque,unit,input_inertia,output_inertia\n"
+    + "A,1300,Nm/rad,650,Nm,0,0\n"
+  expect parse(text) == [Coupling { name: "A", stiffness: 1300.0, rated_torque: 650.0 }]
+}
+
 fn mistake_in(text: Str) -> Text {
   _ = parse(text) catch e { return "{e.line else 0}: {e.message}" }
   "no mistake"
