@@ -76,6 +76,23 @@ test "a piece is read just as the CSV reader reads it, even if it's damaged" (se
   }
 }
 
+test "other columns make no difference to either reader, whatever is in them" (seed: u32) {
+  var rng = random.new(seed)
+  var headings = columns.trim().split(',').map(heading => "{heading}")
+  var cells: List<Text> = ["A", "1.5", "2", "0", "0.25"]
+  others = ["", "unit", "Unit", " unit ", "7", "names", "stiffness 2", "é", "\"a,\"\"b\"\"\""]
+  for _ in 0..rng.below(6) {
+    at = rng.below(cells.size + 1)
+    headings.insert(at, others[rng.below(others.size)])
+    cells.insert(at, others[rng.below(others.size)])
+  }
+
+  (line, row) = (headings.join(",") + "\n", cells.join(",") + "\n")
+  expected = Coupling { name: "A", stiffness: 1.5, rated_torque: 2.0, output_inertia: 0.25 }
+  expect catalog.parse(line + row) == [expected]
+  expect header_of(line).couplings_in(row.bytes) == [expected]
+}
+
 fn plain_rows(text: Str) -> List<Coupling>? {
   catalog.read_rows(text) catch _ { return none }
 }
