@@ -25,4 +25,5 @@
 - If every coupling is too weak, the table of resonances is for the strongest.
 - Two modes that are closer than the tolerance each get a row, and may show the same frequency. Each row has a shape of its own, but rounding may swap or blend the two.
 - Numbers must be from 1e-15 to 1e15, both as written and once they're referred to engine speed. A hub's inertia may be smaller.
+- A catalog is refused if it has one of its five columns twice. Headings are matched whatever their case.
 - No two parts, gears or catalog couplings may share a name. A setting that a statement doesn't take is refused.

@@ -23,28 +23,60 @@ pub fn parse(text: Str) -> Catalog {
   Catalog.of(couplings) else fail Mistake { line: none, message: "there are no couplings" }
 }
 
-pub fn reader(text: Str) -> csv.Reader {
-  var rows = csv.named_reader(text, ',')
-  rows.rename_columns(name => name.trim().lower_ascii())
-  rows
+// How many cells a row has, and which of them holds each of a coupling's fields.
+pub data Columns {
+  count: Size,
+  name: Size,
+  stiffness: Size,
+  rated_torque: Size,
+  input_inertia: Size,
+  output_inertia: Size,
+}
+
+// Reads the row of headings, or returns none if there are no rows.
+pub fn Columns.read(edit rows: csv.Reader) -> Columns? {
+  if not rows.next() { return none }
+
+  Columns {
+    count: rows.row.size,
+    name: column_headed(rows, "name"),
+    stiffness: column_headed(rows, "stiffness"),
+    rated_torque: column_headed(rows, "rated_torque"),
+    input_inertia: column_headed(rows, "input_inertia"),
+    output_inertia: column_headed(rows, "output_inertia"),
+  }
+}
+
+// Only a column that's read needs a heading of its own, which is why this isn't `csv.named_reader`.
+fn column_headed(rows: csv.Reader, wanted: Str) -> Size {
+  headings = rows.row.map(heading => heading.trim().lower_ascii())
+  if headings.count(heading => heading == wanted) > 1 {
+    fail Mistake { line: rows.line, message: "there's more than one {wanted} column" }
+  }
+
+  headings.find(wanted) else fail Mistake { line: none, message: "there's no {wanted} column" }
 }
 
 pub fn read_rows(text: Str) -> List<Coupling> {
-  var rows = reader(text), names = Set<Text>(), couplings = List<Coupling>()
+  var rows = csv.reader(text, ','), names = Set<Text>(), couplings = List<Coupling>()
+  columns = Columns.read(edit rows) else return []
   while rows.next() {
+    if rows.row.size != columns.count {
+      fail csv.ParseError { line: rows.line, kind: :wrong_cell_count }
+    }
+
     couplings.push(Coupling {
-      name: cell(rows, "name").new_name(edit names),
-      stiffness: cell(rows, "stiffness").quantity(),
-      rated_torque: cell(rows, "rated_torque").quantity(),
-      input_inertia: cell(rows, "input_inertia").quantity_or_zero(),
-      output_inertia: cell(rows, "output_inertia").quantity_or_zero(),
+      name: cell(rows, columns.name, "name").new_name(edit names),
+      stiffness: cell(rows, columns.stiffness, "stiffness").quantity(),
+      rated_torque: cell(rows, columns.rated_torque, "rated_torque").quantity(),
+      input_inertia: cell(rows, columns.input_inertia, "input_inertia").quantity_or_zero(),
+      output_inertia: cell(rows, columns.output_inertia, "output_inertia").quantity_or_zero(),
     })
   }
 
   couplings
 }
 
-fn cell(rows: csv.Reader, column: Str) -> Field {
-  text = rows.get(column) else fail Mistake { line: none, message: "there's no {column} column" }
-  Field { line: rows.line, key: column, text: text.trim() }
+fn cell(rows: csv.Reader, column: Size, key: Str) -> Field {
+  Field { line: rows.line, key, text: rows.row[column].trim() }
 }

@@ -26,7 +26,10 @@ test "a mistake is reported with its line" {
   expect mistake_in(header + "\"A\nB\",1,1,0,0").starts_with("2: name must be printable text")
   expect mistake_in(header + "A,1,1,-1,0")
     == `2: input_inertia must be a number from 0 to 1e15, not "-1"`
-  expect mistake_in(header + "A,1,1").starts_with("2: ")
+  expect mistake_in(header + each("A,1,1", "A,1,300,1,0,0"))
+    == "2: a row has a different number of cells than the header"
+  expect mistake_in("\n Stiffness," + header + "1,A,2,1,0,0")
+    == "2: there's more than one stiffness column"
 }
 
 test "a rating has to be a number in range" {

@@ -2,35 +2,21 @@
 //
 // Nothing here says what's wrong with a catalog. It only returns none, and then `catalog.parse` has
 // to read the whole of it. Nor does it look for a name that's used twice.
+import csv
 import masks
-import ./catalog { Coupling }
+import ./catalog { Columns, Coupling }
 import ./input
 import ./quantity { Quantity, QuantityOrZero }
 
 // A catalog's first line, and the column that each of a coupling's fields is in.
-pub type Header {
-  pub readonly line: Text,
-  columns: Size,
-  name: Size,
-  stiffness: Size,
-  rated_torque: Size,
-  input_inertia: Size,
-  output_inertia: Size,
-}
+pub type Header { pub readonly line: Text, columns: Columns }
 
 // `start` is some of the start of the catalog.
 pub fn Header.read(start: [u8]) -> Header? {
   line = try start[..try start.find('\n') + 1].utf8()
-  names = catalog.reader(line).names catch _ { return none }
-  Header {
-    line,
-    columns: names.size,
-    name: try names.find("name"),
-    stiffness: try names.find("stiffness"),
-    rated_torque: try names.find("rated_torque"),
-    input_inertia: try names.find("input_inertia"),
-    output_inertia: try names.find("output_inertia"),
-  }
+  var rows = csv.reader(line, ',')
+  columns = Columns.read(edit rows) catch _ { return none }
+  Header { columns: try columns, line }
 }
 
 // A piece that ends inside a quoted cell is refused, so the next one can't be misread unnoticed.
@@ -44,11 +30,14 @@ pub fn Header.couplings_in(self, piece: [u8]) -> List<Coupling>? {
 // or any control characters or quotes that aren't just a line's ending or around a cell.
 fn Header.simple_rows(self, text: Str) -> List<Coupling>? {
   Marks { ends, lines, special, is_ascii } = marks_in(text.bytes)
-  if ends.size != lines * @columns { return none }
+  if ends.size != lines * @columns.count { return none }
 
-  var couplings = List<Coupling>(), cells = List.filled(@columns, (0, 0)), start = 0, explained = 0
+  var couplings = List<Coupling>()
+  var cells = List.filled(@columns.count, (0, 0))
+  var start = 0
+  var explained = 0
   couplings.reserve_exact(lines)
-  for row in ends.chunks(@columns) {
+  for row in ends.chunks(@columns.count) {
     for column, end in row {
       cells[column] = (start, end)
       start = end + 1
@@ -59,14 +48,18 @@ fn Header.simple_rows(self, text: Str) -> List<Coupling>? {
       explained += strip_special(text.bytes, edit cells, start <= text.size)
     }
 
-    name = text[cells[@name].0..cells[@name].1].trim()
+    name = text[cells[@columns.name].0..cells[@columns.name].1].trim()
     if name.is_empty() or (not is_ascii and not input.is_printable(name)) { return none }
     couplings.push(Coupling {
       name,
-      stiffness: try Quantity.of(try number_in(text.bytes, cells[@stiffness])),
-      rated_torque: try Quantity.of(try number_in(text.bytes, cells[@rated_torque])),
-      input_inertia: try QuantityOrZero.of(try number_in(text.bytes, cells[@input_inertia])),
-      output_inertia: try QuantityOrZero.of(try number_in(text.bytes, cells[@output_inertia])),
+      stiffness: try Quantity.of(try number_in(text.bytes, cells[@columns.stiffness])),
+      rated_torque: try Quantity.of(try number_in(text.bytes, cells[@columns.rated_torque])),
+      input_inertia: try QuantityOrZero.of(
+        try number_in(text.bytes, cells[@columns.input_inertia])
+      ),
+      output_inertia: try QuantityOrZero.of(
+        try number_in(text.bytes, cells[@columns.output_inertia])
+      ),
     })
   }
 
