@@ -28,9 +28,10 @@ Options is cli.Cli {
 type BadInput { message: Text }
 
 fn main() -> u8 {
-  // Without a recommendation that was written out, only --help exits with 0.
+  // Without a recommendation that was written out, only --help exits with 0. That's the one case in
+  // which `cli.report` returns 0.
   claim if result == 0 {
-    survey_files never called
+    (survey_files never called and cli.report returned 0)
       or (print_report returned _
         and any Contest.verdict returned verdict { verdict is :recommended(_) })
   }
