@@ -2,10 +2,12 @@
 
 ## Open questions
 - **Should a coupling's rating need a safety factor?** The spec only rules out a rating below the engine's torque, so an equal one passes. To apply a factor, raise `torque`.
+- **Should a recommendation need a least margin?** Any positive one will do. With `max_rpm=3097`, the example says "Recommended: Flex-65, with a margin of 0.0%" and exits with 0, though it resonates at 3098 rpm. To keep a distance, widen the working range.
 - **What if no coupling avoids every resonance?** None is recommended. The strong enough one with the widest (negative) margin is called "least bad". That goes by its worst resonance, and not by how many it has.
 - **Do all resonances matter equally?** The spec has no damping or pulse strengths, so every listed order and every mode counts the same, even a mode that the engine barely moves in.
 - **Are branches needed, such as a power take-off or a driven front axle?** The spec speaks of a chain, so there are none. Add a stiff branch's inertia to the mass that drives it.
 - **Is "twists most" an angle or a stress?** It's the real shaft's angle, and the coupling counts as a shaft. Stress would need the shafts' sizes.
+- **Should names that only look alike be refused?** They're compared exactly, once ordinary spaces are trimmed. So a catalog may have a weak `A`, and a strong `A` with a no-break space after it, and the report then seems to recommend both.
 
 ## Rules that must always hold
 1. Each gear's resonances are listed in rising order, each once. None is skipped, however close it is to the next.

@@ -89,8 +89,8 @@ The proofs start from the driveline and the couplings as they were read. In them
 
 The verdict ([src/contest.stet](src/contest.stet)):
 - A coupling that's rated below the engine's torque is never recommended, or called the least bad. The verdict that none is rated for that torque is given just when that's so of the whole catalog.
-- The pick is from the catalog, and none that's strong enough has a wider margin in the survey. The first wins a tie. If all are too weak, the winner is the first of the strongest.
-- The pick is recommended exactly when its margin is positive, which is exactly when its list of resonances in the working range is empty. That list has all of them and no others, and no mode is closer than the margin, counting the high ones that aren't solved (R).
+- The pick is from the catalog, and none that's strong enough has a wider margin in the survey, which is the quick comparison that fills the table of couplings. The first wins a tie. If all are too weak, the first of the strongest stands in for it.
+- The pick is recommended exactly when its margin is positive, which is exactly when it has no resonance in the working range. None of its modes is closer than that margin, counting the high ones that aren't solved (R). The resonances that the report names are found another way, as below.
 - Every margin in the survey is set by a mode that the gear has, at one of the engine's orders, so none of the ladder's unsure answers is left. The speed is that mode's own (S).
 - So even if the survey missed a coupling's closest mode, none that's strong enough really has a wider margin than the pick. If the pick is only the least bad, all of those really resonate (S).
 - Apart from `--help`, the exit code is 0 only if a coupling is recommended, and writing the report didn't fail.
@@ -121,5 +121,5 @@ A failed check stops the program, with exit code 101.
 - The shafts' angles, and so the shaft that twists most, agree with the plain solver's, even where like parts have almost the same frequency.
 - The formula for a margin, and the order of the ranking.
 - Reading the files, cutting a catalog into pieces without losing a row, and referring parts through gears.
-- The rest of the report's text, including the verdict's wording, both tables, and that no other resonance is named. The whole report is compared with a plain version's, and [test/exact.py](test/exact.py) checks the printed table against a separate model in exact fractions.
+- The rest of the report's text, including the verdict's wording, both tables, which coupling the last one is for, and that no other resonance is named. The whole report is compared with a plain version's, and [test/exact.py](test/exact.py) checks the printed table against a separate model in exact fractions.
 - Writing the blocks out, and the other exit codes. [test/output.sh](test/output.sh) tries a full disk, with a small report and with ones of 100 MB.
