@@ -3,7 +3,6 @@
 //
 // A shape is worked out from its frequency. So any error in that has to be far less than the gap to
 // the next mode, or some of that mode's shape gets in.
-import arrays
 import math { tau }
 import ./chain { Chain }
 import ./holzer { Spectrum, lanes }
@@ -59,9 +58,13 @@ fn sharpened(chain: Chain, rough: [F64]) -> List<F64> {
     }
 
     for _ in 0..halvings {
-      var middle = [0.0; lanes]
-      for k in 0..lanes { middle[k] = (low[k] + high[k]) / 2.0 }
-      sweep = holzer.half_sweep(chain, arrays.map(middle, hertz => (hertz * tau).powi(2)))
+      var middle = [0.0; lanes], omega_squared = [0.0; lanes]
+      for k in 0..lanes {
+        middle[k] = (low[k] + high[k]) / 2.0
+        omega_squared[k] = (middle[k] * tau).powi(2)
+      }
+
+      sweep = holzer.half_sweep(chain, omega_squared)
       for k in 0..batch.size {
         passed = sweep.nodes[k] - Int(sweep.torque_per_radian[k] < 0.0)
         if passed <= sharp.size + k { low[k] = middle[k] } else { high[k] = middle[k] }
