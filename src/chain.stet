@@ -1,11 +1,15 @@
 // A driveline in one gear, as the solver sees it: a row of masses and springs with no gears.
-// Every value in it is referred to the engine, which means scaled as if it turned at engine speed.
+// Its inertias and compliances are referred to the engine, which means scaled as if they turned at
+// engine speed.
 import ./catalog { Coupling }
+import ./quantity { LossFactor, Quantity, usual_loss_factor }
 
 pub data Shaft {
   name: Text,
   compliance: F64,       // rad/N m, the inverse of its stiffness
   reduction: F64 = 1.0,  // turns of the engine for each turn of the real shaft
+  loss_factor: LossFactor = usual_loss_factor,
+  vibratory_limit: Quantity? = none,  // N m, in the real shaft
 }
 
 // Shaft i joins mass i to mass i + 1.

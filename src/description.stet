@@ -1,6 +1,6 @@
 // Reads a driveline file, whose format README.md gives.
 import ./chain { Chain, Shaft }
-import ./driveline { Driveline, Gear, Layout, Link, Selection, Stage }
+import ./driveline { Driveline, Gear, Layout, Link, Selection, Spring, Stage }
 import ./engine { Engine }
 import ./input { Field, Mistake }
 import ./quantity { Quantity }
@@ -27,18 +27,36 @@ pub fn parse(text: Str) -> Driveline {
 fn missing(keyword: Str) -> Mistake { Mistake { line: none, message: "there's no {keyword} line" } }
 
 fn read_engine(line: Statement) -> Engine {
-  line.allow_only(["min_rpm", "max_rpm", "torque", "orders"])
+  line.allow_only(["min_rpm", "max_rpm", "torque", "orders", "pulses"])
   (min_rpm, max_rpm) = (line.setting("min_rpm").quantity(), line.setting("max_rpm").quantity())
   if min_rpm > max_rpm { fail line.mistake("has min_rpm above max_rpm") }
 
-  listed = line.setting("orders")
-  var orders =
-    listed.text.split(',').map(text => Field { ..listed, key: "an order", text }.quantity())
+  var orders = read_list(line.setting("orders"), "an order")
+  pulses = read_pulses(line, orders)
   orders.sort_by(order => order)
   orders.dedup()
 
   // allow(slow-guard): the orders are checked just once, here.
-  Engine { min_rpm, max_rpm, torque: line.setting("torque").quantity(), orders }
+  Engine { min_rpm, max_rpm, torque: line.setting("torque").quantity(), orders, pulses }
+}
+
+fn read_list(listed: Field, key: Str) -> List<Quantity> {
+  listed.text.split(',').map(text => Field { ..listed, key, text }.quantity())
+}
+
+// Pairs any pulses with the orders as they're written, and returns them from the lowest order up.
+fn read_pulses(line: Statement, orders: [Quantity]) -> List<Quantity> {
+  listed = line.optional_setting("pulses") else return []
+  pulses = read_list(listed, "each of the pulses")
+  if pulses.size != orders.size { fail line.mistake("needs as many pulses as orders") }
+
+  rising = List.filled_by(orders.size, i => i).sorted_by(i => orders[i])
+  for k in 1..rising.size {
+    order = orders[rising[k]]
+    if order == orders[rising[k - 1]] { fail line.mistake("has two pulses for order {order}") }
+  }
+
+  rising.map(i => pulses[i])
 }
 
 fn read_layout(parts: [Statement]) -> Layout {
@@ -47,9 +65,15 @@ fn read_layout(parts: [Statement]) -> Layout {
 
   var inertias: List<F64> = [read_inertia(parts[0])], shafts = List<Shaft>()
   for i in 1..gap by 2 {
-    :shaft(stiffness) =
+    :shaft(Spring { stiffness, loss_factor, vibratory_limit }) =
       read_link(parts[i]) else fail parts[i].mistake("must come after the coupling")
-    shafts.push(Shaft { name: parts[i].name.text, compliance: 1.0 / stiffness })
+    shafts.push(Shaft {
+      name: parts[i].name.text,
+      compliance: 1.0 / stiffness,
+      loss_factor,
+      vibratory_limit,
+    })
+
     inertias.push(read_inertia(parts[i + 1]))
   }
 
@@ -92,7 +116,7 @@ fn read_inertia(mass: Statement) -> Quantity { mass.only_setting("inertia").quan
 
 fn read_link(part: Statement) -> Link {
   match part.keyword {
-    :shaft => :shaft(part.only_setting("stiffness").quantity())
+    :shaft => :shaft(read_spring(part))
     :mesh => :mesh(read_ratio(part.only_setting("ratio")))
     :gearbox => {
       part.allow_only([])
@@ -101,6 +125,20 @@ fn read_link(part: Statement) -> Link {
     :coupling => fail part.mistake("is a second coupling, so write it as a shaft")
     :engine | :mass | :gear => panic("only links lie between masses")
   }
+}
+
+fn read_spring(shaft: Statement) -> Spring {
+  shaft.allow_only(["stiffness", "loss_factor", "vibratory_limit"])
+  var spring = Spring { stiffness: shaft.setting("stiffness").quantity() }
+  if shaft.optional_setting("loss_factor") is some(field) {
+    spring.loss_factor = field.loss_factor()
+  }
+
+  if shaft.optional_setting("vibratory_limit") is some(field) {
+    spring.vibratory_limit = field.quantity()
+  }
+
+  spring
 }
 
 // A reverse gear's ratio may be negative, but the direction makes no difference to a resonance.

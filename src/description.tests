@@ -58,3 +58,40 @@ test mistake_after {
 
 expect mistake_after("mesh", "belt").starts_with("9: the first word must be one of engine, mass, ")
 expect mistake_after("main=2", "main=1e9").starts_with("13: gear first takes wheel outside 1e-15 ")
+
+test "pulses are paired with the orders as they're written" {
+  diesel = parse(sample.replace("4,2,4", "4,1.5,6,2 pulses=40,15,60,20")).engine
+  expect diesel.orders == [1.5, 2.0, 4.0, 6.0] and diesel.pulses == [15.0, 20.0, 40.0, 60.0]
+}
+
+test "a mistake in the pulses is refused by name" {
+  expect mistake_after("4,2,4", each("4,2,4.0 pulses=1,2,3", "4,4 pulses=1,1"))
+    == "1: engine diesel has two pulses for order 4"
+  expect mistake_after("4,2,4", each("4,2,4 pulses=1,2", "2 pulses=1,2"))
+    == "1: engine diesel needs as many pulses as orders"
+
+  pulse = each("", "0", "-1", "nan")
+  expect mistake_after("4,2,4", "2 pulses={pulse}")
+    == "1: each of the pulses must be a number from 1e-15 to 1e15, not \"{pulse}\""
+}
+
+test "a shaft on either side of the coupling keeps its own loss factor and limit" {
+  text = sample
+    .replace("stiffness=64", "stiffness=64 loss_factor=1 vibratory_limit=70")
+    .replace("stiffness=128", "vibratory_limit=90.5 loss_factor=0.001 stiffness=128")
+  first = parse(text).gears[0].chain
+  shafts = first.engine_side.shafts + first.wheel_side.shafts
+  expect shafts.map(shaft => shaft.loss_factor) == [1.0, 0.001]
+  expect shafts[0].vibratory_limit == 70.0 and shafts[1].vibratory_limit == 90.5
+
+  usual = parse(sample).gears[0].chain.wheel_side.shafts[0]
+  expect usual.loss_factor == 0.02 and usual.vibratory_limit is none
+}
+
+test "a shaft's loss factor and limit have to be in range" {
+  factor = each("", "0", "0.00099", "1.001", "nan")
+  expect mistake_after("=128", "=128 loss_factor={factor}")
+    == "11: loss_factor must be a number from 0.001 to 1, not \"{factor}\""
+  expect mistake_after("=128", "=128 vibratory_limit=0")
+    == `11: vibratory_limit must be a number from 1e-15 to 1e15, not "0"`
+}

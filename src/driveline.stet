@@ -1,7 +1,7 @@
 // A driveline as an engineer describes it, and the chain that it becomes in each gear.
 import ./chain { Chain, OpenChain, Shaft }
 import ./engine { Engine }
-import ./quantity { Quantity }
+import ./quantity { LossFactor, Quantity, usual_loss_factor }
 
 // The coupling is ahead of any gears, so the engine's side is the same in all of them.
 pub data Driveline { engine: Engine, gears: List<Gear> }
@@ -9,9 +9,16 @@ pub data Driveline { engine: Engine, gears: List<Gear> }
 
 pub data Gear { name: Text, chain: OpenChain }
 
+// A shaft's own values.
+pub data Spring {
+  stiffness: Quantity,
+  loss_factor: LossFactor = usual_loss_factor,
+  vibratory_limit: Quantity? = none,
+}
+
 // A ratio is the turns that go in for each turn that comes out. A mesh always has the same one,
 // while a gearbox's depends on the gear.
-pub type Link = shaft(stiffness: Quantity) | mesh(ratio: Quantity) | gearbox
+pub type Link = shaft(Spring) | mesh(ratio: Quantity) | gearbox
 pub type Selection = engaged(ratio: Quantity) | neutral
 
 // A link, and the mass that it drives.
@@ -35,9 +42,16 @@ pub fn Layout.chain_with(self, selections: Map<Text, Selection>) -> OpenChain {
   var inertias: List<F64> = [@driven_inertia], shafts = List<Shaft>(), reduction = 1.0
   for stage in @stages {
     match stage.link {
-      :shaft(stiffness) => {
+      :shaft(Spring { stiffness, loss_factor, vibratory_limit }) => {
         compliance = 1.0 / referred(stage.link_name, stiffness, reduction)
-        shafts.push(Shaft { name: stage.link_name, compliance, reduction })
+        shafts.push(Shaft {
+          name: stage.link_name,
+          compliance,
+          reduction,
+          loss_factor,
+          vibratory_limit,
+        })
+
         inertias.push(0.0)
       }
       :mesh(ratio) => reduction *= ratio

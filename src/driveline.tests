@@ -1,16 +1,18 @@
 import ./samples { chain_of }
 
+fn shaft(stiffness: Quantity) -> Link { :shaft(Spring { stiffness }) }
+
 fn chain_in(selection: Selection) -> Chain {
   layout = Layout {
     engine_side: chain_of([1.0], []),
     gap_name: "damper",
     driven_inertia: 2.0,
     stages: [
-      Stage { link_name: "input", link: :shaft(8.0), mass_name: "pinion", inertia: 3.0 },
+      Stage { link_name: "input", link: shaft(8.0), mass_name: "pinion", inertia: 3.0 },
       Stage { link_name: "box", link: :gearbox, mass_name: "wheel", inertia: 4.0 },
-      Stage { link_name: "output", link: :shaft(16.0), mass_name: "sun", inertia: 20.0 },
+      Stage { link_name: "output", link: shaft(16.0), mass_name: "sun", inertia: 20.0 },
       Stage { link_name: "final", link: :mesh(4.0), mass_name: "carrier", inertia: 64.0 },
-      Stage { link_name: "axle", link: :shaft(128.0), mass_name: "tires", inertia: 640.0 },
+      Stage { link_name: "axle", link: shaft(128.0), mass_name: "tires", inertia: 640.0 },
     ],
   }
 

@@ -9,7 +9,10 @@ pub data Engine {
   max_rpm: Quantity,
   torque: Quantity,  // N m, at its peak
   orders: Orders,
-} where min_rpm <= max_rpm
+  pulses: List<Quantity> = [],  // N m, each order's amplitude, if they're known
+} where min_rpm <= max_rpm and (pulses.is_empty() or pulses.size == orders.size)
+
+pub fn Engine.has_pulses(self) -> Bool { not @pulses.is_empty() }
 
 // An engine speed at which one order's pulses arrive at a resonance's frequency.
 pub data CriticalSpeed { order: F64, rpm: F64 }

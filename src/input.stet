@@ -1,5 +1,5 @@
 // What the readers of driveline files and catalogs share: values, and the mistakes in them.
-import ./quantity { Quantity, QuantityOrZero }
+import ./quantity { LossFactor, Quantity, QuantityOrZero }
 
 // `line` is none if the mistake is something that the whole file lacks.
 pub data Mistake { line: Int?, message: Text }
@@ -18,6 +18,11 @@ pub fn Field.quantity_or_zero(self) -> QuantityOrZero {
   }
 
   fail @must_be("a number from 0 to 1e15")
+}
+
+pub fn Field.loss_factor(self) -> LossFactor {
+  if @text.to_float() is some(number) and LossFactor.of(number) is some(factor) { return factor }
+  fail @must_be("a number from 0.001 to 1")
 }
 
 // Returns a name that's safe to print and isn't among those taken, and adds it to them.

@@ -39,8 +39,11 @@ fn parse(line: Int, words: [Str]) -> Statement {
 }
 
 pub fn Statement.setting(self, key: Str) -> Field {
-  text = @settings.get(key) else fail @mistake("needs {key}=")
-  Field { line: @line, key, text }
+  @optional_setting(key) else fail @mistake("needs {key}=")
+}
+
+pub fn Statement.optional_setting(self, key: Str) -> Field? {
+  Field { line: @line, key, text: try @settings.get(key) }
 }
 
 // Refuses any other setting, so that one which is misspelled or unsupported can't go unnoticed.
