@@ -1,7 +1,7 @@
 // The couplings to choose from.
 import csv
 import ./input { Field, Mistake }
-import ./quantity { Quantity, QuantityOrZero }
+import ./quantity { LossFactor, Quantity, QuantityOrZero, usual_loss_factor }
 
 // A spring between two hubs, each of which is bolted to the mass beside it.
 pub data Coupling {
@@ -10,13 +10,16 @@ pub data Coupling {
   rated_torque: Quantity,               // N m
   input_inertia: QuantityOrZero = 0.0,  // kg m^2, of the hub on the engine's side
   output_inertia: QuantityOrZero = 0.0,
+  // These two are only read if the engine has pulses, and then every coupling has a limit.
+  loss_factor: LossFactor = usual_loss_factor,
+  vibratory_limit: Quantity? = none,  // N m
 }
 
 pub type Catalog = List<Coupling> where it.size > 0
 
 // Reads CSV that has a column for each of Coupling's fields. Other columns are ignored.
-pub fn parse(text: Str) -> Catalog {
-  couplings = read_rows(text) catch csv.ParseError(e) {
+pub fn parse(text: Str, with_pulses: Bool) -> Catalog {
+  couplings = read_rows(text, with_pulses) catch csv.ParseError(e) {
     fail Mistake { line: e.line, message: "{e.kind.message()}" }
   }
 
@@ -31,10 +34,13 @@ pub data Columns {
   rated_torque: Size,
   input_inertia: Size,
   output_inertia: Size,
+  vibration: VibrationColumns?,
 }
 
+pub data VibrationColumns { loss_factor: Size, vibratory_limit: Size }
+
 // Reads the row of headings, or returns none if there are no rows.
-pub fn Columns.read(edit rows: csv.Reader) -> Columns? {
+pub fn Columns.read(edit rows: csv.Reader, with_pulses: Bool) -> Columns? {
   if not rows.next() { return none }
 
   Columns {
@@ -44,6 +50,14 @@ pub fn Columns.read(edit rows: csv.Reader) -> Columns? {
     rated_torque: column_headed(rows, "rated_torque"),
     input_inertia: column_headed(rows, "input_inertia"),
     output_inertia: column_headed(rows, "output_inertia"),
+    vibration: if with_pulses {
+      VibrationColumns {
+        loss_factor: column_headed(rows, "loss_factor"),
+        vibratory_limit: column_headed(rows, "vibratory_limit"),
+      }
+    } else {
+      none
+    },
   }
 }
 
@@ -57,21 +71,28 @@ fn column_headed(rows: csv.Reader, wanted: Str) -> Size {
   headings.find(wanted) else fail Mistake { line: none, message: "there's no {wanted} column" }
 }
 
-pub fn read_rows(text: Str) -> List<Coupling> {
+pub fn read_rows(text: Str, with_pulses: Bool) -> List<Coupling> {
   var rows = csv.reader(text, ','), names = Set<Text>(), couplings = List<Coupling>()
-  columns = Columns.read(edit rows) else return []
+  columns = Columns.read(edit rows, with_pulses) else return []
   while rows.next() {
     if rows.row.size != columns.count {
       fail csv.ParseError { line: rows.line, kind: :wrong_cell_count }
     }
 
-    couplings.push(Coupling {
+    var coupling = Coupling {
       name: cell(rows, columns.name, "name").new_name(edit names),
       stiffness: cell(rows, columns.stiffness, "stiffness").quantity(),
       rated_torque: cell(rows, columns.rated_torque, "rated_torque").quantity(),
       input_inertia: cell(rows, columns.input_inertia, "input_inertia").quantity_or_zero(),
       output_inertia: cell(rows, columns.output_inertia, "output_inertia").quantity_or_zero(),
-    })
+    }
+
+    if columns.vibration is some(at) {
+      coupling.loss_factor = cell(rows, at.loss_factor, "loss_factor").loss_factor()
+      coupling.vibratory_limit = cell(rows, at.vibratory_limit, "vibratory_limit").quantity()
+    }
+
+    couplings.push(coupling)
   }
 
   couplings

@@ -3,18 +3,19 @@ const header = "name,stiffness,rated_torque,input_inertia,output_inertia\n"
 test "columns are found by name, as a spreadsheet writes them" {
   text = "\u{feff}Price, Name,output_inertia,input_inertia,rated_torque,stiffness\r\n"
     + "9,\"Flex, 40\",0.02,0, 650 ,1.2e3\r\n\r\n"
-  expect parse(text)
+  expect parse(text, with_pulses: false)
     == [Coupling { name: "Flex, 40", stiffness: 1200.0, rated_torque: 650.0, output_inertia: 0.02 }]
 }
 
 test "columns that aren't read may share a heading" {
   text = "name,stiffness,unit,rated_torque,unit,input_inertia,output_inertia\n"
     + "A,1300,Nm/rad,650,Nm,0,0\n"
-  expect parse(text) == [Coupling { name: "A", stiffness: 1300.0, rated_torque: 650.0 }]
+  expect parse(text, with_pulses: false)
+    == [Coupling { name: "A", stiffness: 1300.0, rated_torque: 650.0 }]
 }
 
-fn mistake_in(text: Str) -> Text {
-  _ = parse(text) catch e { return "{e.line else 0}: {e.message}" }
+fn mistake_in(text: Str, with_pulses: Bool = false) -> Text {
+  _ = parse(text, with_pulses) catch e { return "{e.line else 0}: {e.message}" }
   "no mistake"
 }
 
@@ -36,4 +37,33 @@ test "a rating has to be a number in range" {
   rating = each("", "0", "-5", "1e16", "1e999", "nan", "inf", "600Nm")
   expect mistake_in(header + "A,1,{rating},0,0")
     == "2: rated_torque must be a number from 1e-15 to 1e15, not \"{rating}\""
+}
+
+const full_header = header.trim() + ",Vibratory_Limit,loss_factor\n"
+
+const bare = Coupling { name: "A", stiffness: 1.0, rated_torque: 2.0 }
+
+test "with pulses, a coupling has a loss factor and a limit" {
+  factor = each(0.001, 0.18, 1.0)
+  expect parse(full_header + "A,1,2,0,0, 160.5 ,{factor}", with_pulses: true)
+    == [Coupling { ..bare, loss_factor: factor, vibratory_limit: 160.5 }]
+}
+
+test "without pulses, those columns are ignored" {
+  expect parse(full_header + "A,1,2,0,0," + each("160,0.18", ",n/a"), with_pulses: false) == [bare]
+  expect parse("loss_factor," + full_header + "1,A,1,2,0,0,1,1", with_pulses: false) == [bare]
+}
+
+test "with pulses, they're read as strictly as the rest" {
+  expect mistake_in(header, with_pulses: true) == "0: there's no loss_factor column"
+  expect mistake_in("loss_factor," + header, with_pulses: true)
+    == "0: there's no vibratory_limit column"
+  expect mistake_in("loss_factor," + full_header, with_pulses: true)
+    == "1: there's more than one loss_factor column"
+
+  cell = each("", "0", "-1", "1e16", "nan")
+  expect mistake_in(full_header + "A,1,2,0,0,1,{cell}", with_pulses: true)
+    == "2: loss_factor must be a number from 0.001 to 1, not \"{cell}\""
+  expect mistake_in(full_header + "A,1,2,0,0,{cell},1", with_pulses: true)
+    == "2: vibratory_limit must be a number from 1e-15 to 1e15, not \"{cell}\""
 }

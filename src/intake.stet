@@ -60,7 +60,8 @@ fn read_in_pieces(survey: Survey, opened: io.File, size: Size, requested: Str?) 
   claim if succeeds and result is some(found) { found.are_from(survey) }
 
   end = opened.size()
-  header = try Header.read(bytes_between(opened, 0, line_start(opened, 1, end)))
+  first_line = bytes_between(opened, 0, line_start(opened, 1, end))
+  header = try Header.read(first_line, survey.has_pulses())
   starts = List.filled_by((end - header.line.size).ceil_div(size), i => header.line.size + i * size)
   var results = Results.new(survey)
   for batch in starts.chunks(pieces_at_once) {
@@ -115,7 +116,7 @@ fn text(driveline: Driveline, whole: Str, requested: Str?) -> Scanned {
 fn in_pieces(survey: Survey, whole: [u8], size: Size, requested: Str?) -> Results? {
   claim if result is some(found) { found.are_from(survey) }
 
-  header = try Header.read(whole)
+  header = try Header.read(whole, survey.has_pulses())
   pages = pages_in(survey, header, whole[header.line.size..], size, requested) catch _ {
     return none
   }
@@ -160,9 +161,11 @@ fn is_whole_catalog(results: Results) -> Bool {
 // This is what finds a catalog's first mistake.
 fn plainly(survey: Survey, whole: Str, requested: Str?) -> Results {
   claim if succeeds { result.are_from(survey) }
-  claim if succeeds { identical(result.contest.couplings(), catalog.parse(whole)) }
+  claim if succeeds {
+    identical(result.contest.couplings(), catalog.parse(whole, survey.has_pulses()))
+  }
 
-  couplings = catalog.parse(whole)
+  couplings = catalog.parse(whole, survey.has_pulses())
   chunks = couplings.chunks(couplings_per_page).list()
   pages = parallel.map(chunks, chunk => Page.new(survey, chunk, requested))
   prove identical(

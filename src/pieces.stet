@@ -6,16 +6,16 @@ import csv
 import masks
 import ./catalog { Columns, Coupling }
 import ./input
-import ./quantity { Quantity, QuantityOrZero }
+import ./quantity { LossFactor, Quantity, QuantityOrZero }
 
 // A catalog's first line, and the column that each of a coupling's fields is in.
 pub type Header { pub readonly line: Text, columns: Columns }
 
 // `start` is some of the start of the catalog.
-pub fn Header.read(start: [u8]) -> Header? {
+pub fn Header.read(start: [u8], with_pulses: Bool) -> Header? {
   line = try start[..try start.find('\n') + 1].utf8()
   var rows = csv.reader(line, ',')
-  columns = Columns.read(edit rows) catch _ { return none }
+  columns = Columns.read(edit rows, with_pulses) catch _ { return none }
   Header { columns: try columns, line }
 }
 
@@ -23,7 +23,9 @@ pub fn Header.read(start: [u8]) -> Header? {
 pub fn Header.couplings_in(self, piece: [u8]) -> List<Coupling>? {
   text = if piece.ascii() is some(ascii) { ascii.as_str() } else { try piece.utf8() }
   if @simple_rows(text) is some(couplings) { return couplings }
-  catalog.read_rows(@line + text) catch _ { return none }
+  catalog.read_rows(@line + text, with_pulses: @columns.vibration is not none) catch _ {
+    return none
+  }
 }
 
 // Reads rows in which every comma and newline ends a cell. It's none if there are any blank lines,
@@ -50,7 +52,7 @@ fn Header.simple_rows(self, text: Str) -> List<Coupling>? {
 
     name = text[cells[@columns.name].0..cells[@columns.name].1].trim()
     if name.is_empty() or (not is_ascii and not input.is_printable(name)) { return none }
-    couplings.push(Coupling {
+    var coupling = Coupling {
       name,
       stiffness: try Quantity.of(try number_in(text.bytes, cells[@columns.stiffness])),
       rated_torque: try Quantity.of(try number_in(text.bytes, cells[@columns.rated_torque])),
@@ -60,7 +62,15 @@ fn Header.simple_rows(self, text: Str) -> List<Coupling>? {
       output_inertia: try QuantityOrZero.of(
         try number_in(text.bytes, cells[@columns.output_inertia])
       ),
-    })
+    }
+
+    if @columns.vibration is some(at) {
+      coupling.loss_factor = try LossFactor.of(try number_in(text.bytes, cells[at.loss_factor]))
+      limit = try Quantity.of(try number_in(text.bytes, cells[at.vibratory_limit]))
+      coupling.vibratory_limit = limit
+    }
+
+    couplings.push(coupling)
   }
 
   if explained == special { couplings } else { none }

@@ -2,7 +2,9 @@ import random
 
 const columns = "name,stiffness,rated_torque,input_inertia,output_inertia\n"
 
-fn header_of(text: Str) -> Header { Header.read(text.bytes) else panic("it's a header") }
+fn header_of(text: Str, with_pulses: Bool = false) -> Header {
+  Header.read(text.bytes, with_pulses) else panic("it's a header")
+}
 
 test "the usual ways to write a catalog don't need the CSV reader" {
   row = each("A,1.5,2,0,.25", "\"A\",\"1.5\",2,0,\"0.25\"", " A , 1.5e0 ,+2,0.0,0.25 ")
@@ -15,7 +17,10 @@ test "a row that's a cell short isn't made up from the next one" {
 }
 
 test "a header has to be whole, and have every column once" {
-  expect Header.read(each("", "\n", "name\n", columns.trim(), "Name," + columns).bytes) is none
+  expect Header.read(
+    each("", "\n", "name\n", columns.trim(), "Name," + columns).bytes,
+    with_pulses: false,
+  ) is none
 }
 
 fn random_number(edit rng: random.Rng) -> Text {
@@ -49,16 +54,27 @@ const odd_bits = [
   "9999999999999999",
 ]
 
-test "a piece is read just as the CSV reader reads it, even if it's damaged" (seed: u32) {
+test "a piece is read just as the CSV reader reads it, even if it's damaged" (
+  seed: u32,
+  with_pulses: Bool,
+) {
   var rng = random.new(seed)
-  var names = ["Name", "stiffness", "rated_torque", "input_inertia", "output_inertia", "price"]
+  var names: List<Str> = [
+    "Name", "stiffness", "rated_torque", "input_inertia", "output_inertia", "price",
+  ]
+  if with_pulses or rng.chance(0.3) { names += ["loss_factor", "vibratory_limit"] }
   rng.shuffle(edit names)
   line = "\u{feff}{names.join(",")}\r\n"
   ending = if rng.chance(0.5) { "\n" } else { "\r\n" }
   var rows = ""
   for row in 0..rng.between(1, 5) {
     cells = names.map(name => {
-      cell = if name == "Name" { "Row{row}{"x".repeat(3 * row)}" } else { random_number(edit rng) }
+      cell = match name {
+        "Name" => "Row{row}{"x".repeat(3 * row)}"
+        "loss_factor" => "{F64(rng.below(1100)) / 1000.0}"
+        else => random_number(edit rng)
+      }
+
       if rng.chance(0.05) { "\"{cell}\"" } else { cell }
     })
 
@@ -72,7 +88,8 @@ test "a piece is read just as the CSV reader reads it, even if it's damaged" (se
       piece.insert(at, odd_bits[rng.below(odd_bits.size)])
     }
 
-    expect header_of(line).couplings_in(piece.bytes) == plain_rows(line + piece)
+    expect header_of(line, with_pulses).couplings_in(piece.bytes)
+      == plain_rows(line + piece, with_pulses)
   }
 }
 
@@ -89,12 +106,12 @@ test "other columns make no difference to either reader, whatever is in them" (s
 
   (line, row) = (headings.join(",") + "\n", cells.join(",") + "\n")
   expected = Coupling { name: "A", stiffness: 1.5, rated_torque: 2.0, output_inertia: 0.25 }
-  expect catalog.parse(line + row) == [expected]
+  expect catalog.parse(line + row, with_pulses: false) == [expected]
   expect header_of(line).couplings_in(row.bytes) == [expected]
 }
 
-fn plain_rows(text: Str) -> List<Coupling>? {
-  catalog.read_rows(text) catch _ { return none }
+fn plain_rows(text: Str, with_pulses: Bool) -> List<Coupling>? {
+  catalog.read_rows(text, with_pulses) catch _ { return none }
 }
 
 test "a short number is read as the library reads it, whatever byte is in it" (seed: u32, odd: u8) {

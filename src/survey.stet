@@ -31,6 +31,8 @@ pub fn Survey.new(take driveline: Driveline, couplings: Size) -> Survey {
   }
 }
 
+pub fn Survey.has_pulses(self) -> Bool { @driveline.engine.has_pulses() }
+
 // More rungs leave fewer modes to solve for each coupling, but take longer to prepare and to
 // search.
 const most_rungs = 256
