@@ -15,6 +15,11 @@ pub fn agrees(found: F64, expected: F64) -> Bool {
   (found - expected).abs() <= 1e-9 * expected.abs()
 }
 
+// And the one for vibratory torques.
+pub fn torque_agrees(found: F64, expected: F64) -> Bool {
+  (found - expected).abs() <= 1e-6 * expected
+}
+
 pub fn chain_of(inertias: [F64], stiffnesses: [F64]) -> Chain {
   shafts =
     List.filled_by(stiffnesses.size, i => Shaft { name: "s{i}", compliance: 1.0 / stiffnesses[i] })
@@ -33,6 +38,15 @@ pub fn spread(edit rng: random.Rng, low: F64, high: F64) -> F64 {
 pub fn random_chain(edit rng: random.Rng, shafts: Int) -> Chain {
   inertias = List.filled_by(shafts + 1, _ => spread(edit rng, 1e-3, 10.0))
   chain_of(inertias, List.filled_by(shafts, _ => spread(edit rng, 1.0, 1e7)))
+}
+
+// Gives each shaft a loss factor and a reduction, and some of them a limit.
+pub fn damp(edit rng: random.Rng, edit chain: Chain) {
+  for edit shaft in chain.shafts {
+    shaft.loss_factor = if rng.chance(0.3) { 0.001 } else { spread(edit rng, 0.001, 1.0) }
+    shaft.reduction = spread(edit rng, 0.5, 50.0)
+    if rng.chance(0.3) { shaft.vibratory_limit = spread(edit rng, 100.0, 1e6) }
+  }
 }
 
 pub fn random_open_chain(edit rng: random.Rng) -> OpenChain {

@@ -1,0 +1,66 @@
+// The torque in each shaft as the engine's pulses shake a damped chain, at many speeds at a time.
+//
+// A sweep from the wheels to the engine finds what share of the torque that reaches each mass goes
+// on into the next shaft. A shaft's torque is then the pulse times all the shares before it.
+// Damping keeps each share below about 1 / loss factor, so unlike Holzer's table this needs no
+// rescaling.
+import math { tau }
+import ./chain { Chain }
+import ./engine { Engine }
+import ./holzer { Row, lanes }
+
+// Returns each shaft's vibratory torque at each lane's speed, in the real shaft's N m.
+pub simd fn torques(chain: Chain, engine: Engine, rpm: Row) -> List<Row> {
+  require engine.has_pulses()
+
+  var sums = List.filled(chain.shafts.size, [0.0; lanes]), shares = copy sums
+  for i, order in engine.orders {
+    var omega_squared = [0.0; lanes]
+    for k in 0..lanes {
+      omega = rpm[k] * (order * tau / 60.0)
+      omega_squared[k] = omega * omega
+    }
+
+    find_shares(chain, omega_squared, edit shares)
+    add_pulse(chain, engine.pulses[i], shares, edit sums)
+  }
+
+  sums
+}
+
+inline fn find_shares(chain: Chain, omega_squared: Row, edit shares: [Row]) {
+  // How far all that's behind this point swings against each N m that drives it. It's complex.
+  var real = [0.0; lanes], imaginary = [0.0; lanes]
+  last_mass = chain.inertias[chain.shafts.size]
+  for k in 0..lanes { real[k] = 1.0 / (omega_squared[k] * last_mass) }
+
+  for i, shaft in reverse chain.shafts {
+    // The inverse of the shaft's complex stiffness is `elastic - i * lossy`.
+    elastic = shaft.compliance / (1.0 + shaft.loss_factor * shaft.loss_factor)
+    (lossy, inertia) = (elastic * shaft.loss_factor, chain.inertias[i])
+    edit share = shares[i]
+    for k in 0..lanes {
+      (swing_real, swing_imaginary) = (real[k] - elastic, imaginary[k] + lossy)
+
+      // What has to reach the mass for each N m in the shaft.
+      per_radian = omega_squared[k] * inertia
+      (in_real, in_imaginary) = (1.0 + per_radian * swing_real, per_radian * swing_imaginary)
+      share_squared = 1.0 / (in_real * in_real + in_imaginary * in_imaginary)
+      share[k] = share_squared.sqrt()
+      real[k] = (swing_real * in_real + swing_imaginary * in_imaginary) * share_squared
+      imaginary[k] = swing_imaginary * share_squared
+    }
+  }
+}
+
+inline fn add_pulse(chain: Chain, pulse: F64, shares: [Row], edit sums: [Row]) {
+  var referred = [pulse; lanes]
+  for i, shaft in chain.shafts {
+    (share, reduction) = (shares[i], shaft.reduction)
+    edit sum = sums[i]
+    for k in 0..lanes {
+      referred[k] *= share[k]
+      sum[k] += referred[k] * reduction
+    }
+  }
+}
