@@ -40,6 +40,12 @@ pub fn OpenChain.closed_by(self, coupling: Coupling) -> Chain {
   gap = @engine_side.shafts.size
   inertias[gap] += coupling.input_inertia
   inertias[gap + 1] += coupling.output_inertia
-  spring = Shaft { name: @gap_name, compliance: 1.0 / coupling.stiffness }
+  spring = Shaft {
+    name: @gap_name,
+    compliance: 1.0 / coupling.stiffness,
+    loss_factor: coupling.loss_factor,
+    vibratory_limit: coupling.vibratory_limit,
+  }
+
   Chain { inertias, shafts: @engine_side.shafts + [spring] + @wheel_side.shafts }
 }

@@ -54,6 +54,26 @@ pub fn Engine.excites(self, hertz: F64) -> Bool {
   @orders.any(order => @works_at(critical_speed(hertz, order).rpm))
 }
 
+// The speeds at which vibratory torque is worked out, in a gear that has these frequencies.
+pub fn Engine.checked_speeds(self, spectrum: [F64]) -> List<F64> {
+  var speeds = List.filled_by(even_steps + 1, step => @even_speed(step))
+  for hertz in spectrum {
+    for order in @orders {
+      rpm = critical_speed(hertz, order).rpm
+      if @works_at(rpm) { speeds.push(rpm) }
+    }
+  }
+
+  speeds
+}
+
+const even_steps = 100
+
+fn Engine.even_speed(self, step: Int) -> F64 {
+  if step == even_steps { return @max_rpm }
+  @min_rpm + (@max_rpm - @min_rpm) * F64(step) / F64(even_steps)
+}
+
 // How far a speed is outside the working range, as a fraction of the end that it's nearer to.
 // Inside the range it's negative, and says how far the speed would have to move to get out.
 pub fn Engine.margin_at(self, rpm: F64) -> F64 {

@@ -25,3 +25,9 @@ test "the speeds just outside the range have the formula's margin, far above its
 }
 
 expect four_cylinder.top_hertz().is_near(160.0, 1e-6)
+
+test "the checked speeds are 101 even ones, and the working speeds that excite a mode" {
+  speeds = four_cylinder.checked_speeds([20.0, 30.0, 70.0, 160.0, 161.0])
+  expect speeds[..101] == List.filled_by(101, i => F64(800 + 16 * i))
+  expect speeds[101..] == [900.0, 2100.0, 1050.0, 2400.0]
+}

@@ -4,6 +4,7 @@ import ./catalog { Coupling }
 import ./driveline { Driveline }
 import ./engine
 import ./holzer { Spectrum, fitting, roots_rise }
+import ./loads { Peak }
 import ./quantity { Quantity }
 import ./resonance { Approach, Resonance, has_mode, hertz_of, is_real, keeps_margin, lists_excited }
 import ./survey { Outcome }
@@ -42,6 +43,11 @@ pub fn outcome(driveline: Driveline, coupling: Coupling) -> Outcome {
   }
 
   Outcome { coupling, closest: closest_of(driveline, coupling, spectra), excited }
+}
+
+// Returns every part's largest vibratory torque, gear by gear.
+pub fn peaks(driveline: Driveline, coupling: Coupling) -> List<Peak> {
+  loads.peaks(driveline, coupling, spectra_in_reach(driveline, [coupling])[0])
 }
 
 // Returns each coupling's frequencies in each gear. Of the modes that are too high to be excited,

@@ -7,6 +7,7 @@ import ./description
 import ./driveline { Driveline, Gear }
 import ./engine { Engine }
 import ./holzer { Spectrum }
+import ./quantity { Quantity }
 import ./results { Page, Results }
 import ./survey { Survey }
 
@@ -118,6 +119,38 @@ pub fn odd_driveline(edit rng: random.Rng) -> Driveline {
   }
 
   Driveline { engine, gears }
+}
+
+// As in a real driveline, its gears share their shafts, and some stop short at a neutral.
+pub fn pulsing_driveline(edit rng: random.Rng) -> Driveline {
+  var engine = random_driveline(edit rng).engine
+  engine.pulses = engine.orders.map(_ => spread(edit rng, 10.0, 1000.0))
+  if rng.chance(0.1) { engine.max_rpm = engine.min_rpm }
+
+  var engine_side = random_chain(edit rng, rng.below(3)), whole = random_chain(edit rng, 4)
+  for i, edit shaft in engine_side.shafts { shaft.name = "front{i}" }
+  damp(edit rng, edit engine_side)
+  damp(edit rng, edit whole)
+  var gears = List.filled_by(rng.between(1, 3), i => {
+    shafts = rng.between(0, 4)
+    inertias = whole.inertias[..shafts + 1].map(inertia => inertia * spread(edit rng, 0.1, 10.0))
+    wheel_side = Chain { inertias, shafts: whole.shafts[..shafts] }
+    Gear { name: "G{i}", chain: OpenChain { engine_side, wheel_side } }
+  })
+
+  if rng.chance(0.3) {
+    gears.push(Gear { ..gears[rng.below(gears.size)], name: "twin" })
+  }
+
+  Driveline { engine, gears }
+}
+
+pub fn damped_catalog(edit rng: random.Rng, size: Int) -> List<Coupling> {
+  random_catalog(edit rng, size).map(coupling => Coupling {
+    ..coupling,
+    loss_factor: spread(edit rng, 0.001, 1.0),
+    vibratory_limit: Quantity(spread(edit rng, 10.0, 1e4)),
+  })
 }
 
 // One coupling's frequencies in each gear, with every mode solved by bisection.
