@@ -46,6 +46,8 @@ pub inline fn add_fixed(edit out: List<u8>, x: F64, places: Places) {
   put_fixed(edit out, x, places)
 }
 
+pub fn percent(fraction: F64) -> Text { "{(100.0 * fraction).to_fixed(1)}%" }
+
 // Writes "{x}" over the end of `out`.
 pub inline fn put_shortest(edit out: [u8], x: F64) {
   if as_whole(x) is some(whole) {

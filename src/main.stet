@@ -7,12 +7,14 @@ import ./catalog { Coupling }
 import ./choice { Verdict }
 import ./contest { Contest }
 import ./description
+import ./driveline { Driveline }
 import ./input { Mistake }
 import ./intake { Scanned }
 import ./mode_table
 import ./report { Progress, Summary }
 import ./results { Results }
 import ./survey { Survey }
+import ./torque_table
 
 // Finds a driveline's twisting resonances in every gear, and picks a coupling that avoids them.
 data Options {
@@ -66,24 +68,30 @@ fn survey_files(options: Options) -> (Survey, Results) {
 // A file is written fastest in large blocks of a power of two.
 const block_size = 256 * 1024
 
-// One core writes each block while another makes the next, and the rest make the last table.
+// One core writes each block while another makes the next, and the rest make the last tables.
 fn print_report(survey: Survey, take results: Results, verdict: Verdict, shown: Coupling) {
   proved require results.are_from(survey) and results.contest.bears_out(verdict)
 
   summary = Summary.new(survey, results, verdict)
   var blocks = List.filled(2, List<u8>()), progress = Progress.new(summary)
   io.with_stdout(_ => {
-    (_, last_table) = parallel.both_complete(
+    (_, tables) = parallel.both_complete(
       () => blocks.pipeline(
         Int.max_value(),
         (_, edit block) => progress.next_block(block_size, edit block),
         (_, edit block) => write_block(block),
       ),
-      () => mode_table.text(survey.driveline, shown),
+      () => last_tables(survey.driveline, shown),
     )
 
-    for block in last_table.chunks(block_size) { write_block(block) }
+    for block in tables.chunks(block_size) { write_block(block) }
   })
+}
+
+fn last_tables(driveline: Driveline, shown: Coupling) -> List<u8> {
+  var tables = mode_table.text(driveline, shown)
+  if driveline.engine.has_pulses() { tables.extend("\n" + torque_table.text(driveline, shown)) }
+  tables
 }
 
 // Stops at the first block that's lost. The runtime would otherwise end the program itself, with

@@ -2,6 +2,7 @@
 import server/scenarios { CommandResult, run_command, start_command, write_file }
 
 const tractor: Str = embed "../examples/tractor.txt"
+const pulsing: Str = embed "../examples/tractor-pulses.txt"
 const couplings: Str = embed "../examples/couplings.csv"
 
 fn with_examples(scene: fn()) {
@@ -66,5 +67,30 @@ test "a reader that goes away, as head does, ends the program with 141" with sce
     process = start_command("t.txt c.csv")
     process.close_output()
     expect process.wait_for_exit(1m) == 141
+  })
+}
+
+test "with pulses, the report ends with each part's torque, for the coupling that's shown"
+    with scenarios {
+  with_examples(() => {
+    write_file("t.txt", pulsing)
+    expect run_command("t.txt c.csv").stdout.ends_with("""
+      pinion-shaft (54%)
+
+      Vibratory torque with Flex-65:
+      part           N m  limit   load  worst in
+      crankshaft    1673      -      -  H2 at 2350 rpm
+      coupling        52    160  32.5%  N at 850 rpm
+      input-shaft     20      -      -  H2 at 850 rpm
+      countershaft     5      -      -  H2 at 895 rpm
+      pinion-shaft     7      -      -  H2 at 850 rpm
+      axles          239   1500  15.9%  H2 at 850 rpm
+      tires           10      -      -  H2 at 850 rpm
+
+      """)
+
+    shown = run_command("t.txt c.csv --show Disc-120").stdout
+    expect shown.contains("Vibratory torque with Disc-120:")
+    expect shown.contains("coupling      2002    300  667.4%  H2 at 1170 rpm")
   })
 }

@@ -1,4 +1,4 @@
-// The report's last table, which lists every resonance in every gear, with one coupling fitted.
+// The table of resonances, which lists every resonance in every gear, with one coupling fitted.
 import parallel
 import unicode
 import ./catalog { Coupling }

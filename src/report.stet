@@ -1,10 +1,10 @@
-// The report's text, up to its last table. It can be far larger than the catalog, so it's made a
-// block at a time.
+// The report's text, up to the table of resonances. It can be far larger than the catalog, so it's
+// made a block at a time.
 part proofs/report
 
 import parallel
 import ./choice { Verdict }
-import ./digits
+import ./digits { percent }
 import ./driveline { Driveline }
 import ./engine { Engine }
 import ./excited_lines { must_be_named, name_all }
@@ -107,8 +107,6 @@ fn verdict_text(verdict: Verdict) -> Text {
     :all_too_weak => "No coupling in the catalog is rated for that torque.\n"
   }
 }
-
-fn percent(fraction: F64) -> Text { "{(100.0 * fraction).to_fixed(1)}%" }
 
 fn cause_text(driveline: Driveline, number: Size) -> Text {
   cause = cause_numbered(driveline, number)
