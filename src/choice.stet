@@ -55,6 +55,13 @@ pub fn is_strong_enough(rated_torque: F64, engine_torque: F64) -> Bool {
   rated_torque >= engine_torque
 }
 
+pub const too_weak = "too weak"
+
+// What the report's tables say of a coupling's strength.
+pub inline fn rating(rated_torque: F64, engine_torque: F64) -> Str {
+  if is_strong_enough(rated_torque, engine_torque) { "ok" } else { too_weak }
+}
+
 // Returns the position of the only one of these couplings that a report could be about. That's the
 // strong enough one with the widest margin, or else the strongest. The first wins a tie.
 pub fn finalist(couplings: [Coupling], closest: [Approach], engine_torque: F64) -> Size {

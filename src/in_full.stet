@@ -3,8 +3,8 @@ import parallel
 import ./catalog { Coupling }
 import ./driveline { Driveline }
 import ./engine
-import ./holzer { Spectrum, fitting, roots_rise }
-import ./loads { Peak }
+import ./holzer { Spectrum, fitting, lanes, roots_rise }
+import ./loads { Load, Peak }
 import ./quantity { Quantity }
 import ./resonance { Approach, Resonance, has_mode, hertz_of, is_real, keeps_margin, lists_excited }
 import ./survey { Outcome }
@@ -43,6 +43,24 @@ pub fn outcome(driveline: Driveline, coupling: Coupling) -> Outcome {
   }
 
   Outcome { coupling, closest: closest_of(driveline, coupling, spectra), excited }
+}
+
+// Returns each coupling's load, or an empty list if the engine has no pulses.
+pub fn loads_of(driveline: Driveline, couplings: [Coupling]) -> List<Load> {
+  var found = List<Load>()
+  if not driveline.engine.has_pulses() { return found }
+
+  for batch in couplings.chunks(lanes) {
+    spectra = spectra_in_reach(driveline, batch)
+    found.append(
+      parallel.filled_by(
+        batch.size,
+        i => loads.heaviest(loads.peaks(driveline, batch[i], spectra[i])),
+      )
+    )
+  }
+
+  found
 }
 
 // Returns every part's largest vibratory torque, gear by gear.

@@ -94,3 +94,21 @@ test "with pulses, the report ends with each part's torque, for the coupling tha
     expect shown.contains("coupling      2002    300  667.4%  H2 at 1170 rpm")
   })
 }
+
+test "with pulses, every coupling's load follows the table of couplings" with scenarios {
+  with_examples(() => {
+    write_file("t.txt", pulsing)
+    expect run_command("t.txt c.csv").stdout.contains("""
+      order 2 at 1254 rpm
+
+      Loads, lightest first:
+      coupling  rating      load  set by
+      Flex-40   too weak   22.4%  coupling in N, 22 N m at 850 rpm
+      Flex-65   ok         32.5%  coupling in N, 52 N m at 850 rpm
+      Flex-90   ok         69.3%  coupling in N, 156 N m at 850 rpm
+      Disc-120  ok        667.4%  coupling in H2, 2002 N m at 1170 rpm
+
+      Resonances inside the working range:
+      """)
+  })
+}

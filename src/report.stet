@@ -3,11 +3,12 @@
 part proofs/report
 
 import parallel
-import ./choice { Verdict }
+import ./choice { Verdict, too_weak }
 import ./digits { percent }
 import ./driveline { Driveline }
 import ./engine { Engine }
 import ./excited_lines { must_be_named, name_all }
+import ./load_table { LoadTable }
 import ./ranking { Place, Ranking }
 import ./resonance { Resonance }
 import ./results { Entry, Results, cause_numbered }
@@ -22,6 +23,7 @@ pub type Summary {
   widths: Widths,
   // By a cause's number, its text up to the speed.
   causes: List<Text>,
+  loads: LoadTable,
   // By a group's number, what follows a coupling's name on each of its lines.
   excited: List<List<Text>>,
 }
@@ -57,13 +59,12 @@ pub fn Summary.new(survey: Survey, take results: Results, verdict: Verdict) -> S
     opening: opening_text(engine, verdict, widths),
     widths,
     causes: List.filled_by(Int(last_cause) + 1, number => cause_text(driveline, number)),
+    loads: LoadTable.new(driveline, results, widths.name, widths.rating),
     excited: excited_lines.for_each(survey, results.groups.examples),
     ranking,
     results,
   }
 }
-
-const too_weak = "too weak"
 
 // The columns of the table of couplings, which are two spaces apart.
 type Widths { name: Size, torque: Size, rating: Size, margin: Size }
@@ -132,12 +133,12 @@ spec fn Summary.lines_above(self, rank: Int) -> [u8] {
   @lines_above(rank - 1) + @lines_of(@ranking.place(rank - 1))
 }
 
-type Part = opening | couplings(rank: Size) | excited(rank: Size) | finished
+type Part = opening | couplings(rank: Size) | loads(rank: Size) | excited(rank: Size) | finished
 
 // The text has all the resonances that come before this part, at its end.
 spec fn Summary.has_reached(self, part: Part, text: [u8]) -> Bool {
   match part {
-    :opening | :couplings(_) => true
+    :opening | :couplings(_) | :loads(_) => true
     :excited(rank) => rank <= @ranking.count() and is_suffix(@lines_above(rank), text)
     :finished => is_suffix(@lines_above(@ranking.count()) + "\n", text)
   }
@@ -244,7 +245,12 @@ fn Summary.add_part(
       for rows in parts { out.extend(rows) }
       :couplings(end)
     }
-    :couplings(_) => {
+    :couplings(_) => :loads(0)
+    :loads(rank) if rank < @loads.count() => {
+      out.extend(@loads.row(@results, rank))
+      :loads(rank + 1)
+    }
+    :loads(_) => {
       out.extend("\nResonances inside the working range:\n")
       if @excited.all(lines => lines.is_empty()) { out.extend("none\n") }
       :excited(0)
@@ -300,7 +306,7 @@ inline fn Summary.add_coupling_row(self, rank: Size, edit out: List<u8>) {
   margin_end = torque_end + 2 + @widths.rating + 2 + @widths.margin
   out.grow_to(margin_end + 2, ' ')
   digits.put_shortest(edit out[..torque_end], entry.rated_torque)
-  rating = if choice.is_strong_enough(entry.rated_torque, @engine.torque) { "ok" } else { too_weak }
+  rating = choice.rating(entry.rated_torque, @engine.torque)
   out[torque_end + 2..torque_end + 2 + rating.size].copy_from(rating)
   digits.put_fixed(edit out[..margin_end - 1], 100.0 * @engine.margin_at(entry.rpm), 1)
   out[margin_end - 1] = '%'

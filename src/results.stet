@@ -5,6 +5,8 @@ import ./choice { Candidate }
 import ./contest { Contest }
 import ./driveline { Driveline }
 import ./groups { Groups }
+import ./in_full
+import ./loads { Load }
 import ./names { Names }
 import ./ranking { Place }
 import ./resonance { Approach, Resonance, has_mode }
@@ -66,6 +68,7 @@ pub spec fn are_rows_of(
 pub type Page {
   names: Names,
   entries: List<Entry>,
+  loads: List<Load>,  // empty without pulses
   groups: Groups,
   pub readonly contest: Contest,
   requested: Coupling?,
@@ -81,6 +84,7 @@ pub fn Page.new(survey: Survey, couplings: [Coupling], requested: Str?) -> Page 
   var groups = Groups.new(survey.bands)
   numbers = survey.bands.sort_into(edit groups, couplings)
   approaches = survey.closest_approaches(couplings)
+  loads = in_full.loads_of(survey.driveline, couplings)
   Page {
     names: Names.of(couplings),
     entries: List.filled_by(couplings.size, i => Entry {
@@ -89,6 +93,7 @@ pub fn Page.new(survey: Survey, couplings: [Coupling], requested: Str?) -> Page 
       cause: cause_number(survey.driveline, approaches[i]),
       group: numbers[i],
     }),
+    loads,
     groups,
     contest: Contest.of(survey, couplings, approaches),
     requested: if requested is some(name) {
@@ -104,6 +109,7 @@ pub type Results {
   pub readonly pages: ProofOnly<List<List<Candidate>>> = proof_only([]),
   pub readonly names: List<Names> = [],
   pub readonly entries: List<List<Entry>> = [],
+  pub readonly loads: List<List<Load>> = [],
   pub readonly contest: Contest,
   pub readonly groups: Groups,
   pub readonly requested: Coupling? = none,
@@ -147,12 +153,13 @@ fn Results.add(edit self, take page: Page) {
   claim identical(@contest.survey, old @contest.survey)
   claim identical(@contest.couplings(), old @contest.couplings() + old page.contest.couplings())
 
-  Page { names, entries: numbered_by_page, groups, contest, requested } = take page
+  Page { names, entries: numbered_by_page, loads, groups, contest, requested } = take page
   numbers = @groups.merge(groups)
   var entries = take numbered_by_page
   for edit entry in entries { entry.group = numbers[entry.group] }
 
   @entries.push(entries)
+  @loads.push(loads)
   @names.push(names)
   @pages = proof_only(@pages + [contest.all])
   @contest.join(contest)

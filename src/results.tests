@@ -1,8 +1,11 @@
 import random
 import ./choice
 import ./in_full
+import ./loads
 import ./plain_survey
-import ./samples { extreme_coupling, odd_driveline, random_catalog, results_of }
+import ./samples {
+  damped_catalog, extreme_coupling, odd_driveline, pulsing_driveline, random_catalog, results_of,
+}
 
 test "pages keep what the plain survey finds, and rank and pick as it does" (seed: u32) {
   var rng = random.new(seed)
@@ -31,4 +34,12 @@ test "pages keep what the plain survey finds, and rank and pick as it does" (see
     == choice.Candidate { coupling: winner.coupling, closest: winner.closest }
   expect in_full.outcome(driveline, winner.coupling) == winner
   expect results.contest.verdict(survey) == choice.decide(winner, driveline.engine.torque)
+}
+
+test "each coupling keeps its own load, whichever page and batch it's in" {
+  var rng = random.new(1)
+  (driveline, couplings) = (pulsing_driveline(edit rng), damped_catalog(edit rng, 50))
+  results = results_of(Survey.new(driveline, 50), couplings, 40)
+  expect results.loads.flat_map(page => page)
+    == couplings.map(coupling => loads.heaviest(in_full.peaks(driveline, coupling)))
 }
