@@ -1,54 +1,79 @@
 // Picks a coupling.
 import ./catalog { Coupling }
+import ./loads { Share }
 import ./resonance { Approach }
 import ./survey { Outcome }
 
 pub type Verdict =
   | recommended(Outcome)
-  | least_bad(Outcome)  // Even the best coupling leaves a resonance in the working range.
+  // Even the best coupling overloads a part, or without pulses, resonates in the working range.
+  | least_bad(Outcome)
   | all_too_weak
 
-pub data Candidate { coupling: Coupling, closest: Approach }
+// `load` is none if the engine has no pulses.
+pub data Candidate { coupling: Coupling, closest: Approach, load: Share? = none }
 
-// The rule for picking. The pick is strong enough if any is, and none that's strong enough has a
-// wider margin. If all are too weak, it's the strongest. Either way the first wins a tie.
+// The rule for picking. The pick is strong enough if any is. Of those, it has the widest margin of
+// any that are judged by margin, or if there are none, the lightest load. If all are too weak, it's
+// the strongest. The first always wins a tie.
 pub spec fn is_pick(all: [Candidate], engine_torque: F64, at: Int) -> Bool {
   all.get(at) is some(pick) and every i, other in all {
-    if pick.coupling.rated_torque >= engine_torque {
-      other.coupling.rated_torque < engine_torque
-        or other.closest.margin < pick.closest.margin
-        or (other.closest.margin == pick.closest.margin and at <= i)
-    } else {
+    if pick.coupling.rated_torque < engine_torque {
       other.coupling.rated_torque < pick.coupling.rated_torque
         or (other.coupling.rated_torque == pick.coupling.rated_torque and at <= i)
+    } else if other.coupling.rated_torque < engine_torque {
+      true
+    } else if is_judged_by_margin(other) {
+      is_judged_by_margin(pick)
+        and (other.closest.margin < pick.closest.margin
+          or (other.closest.margin == pick.closest.margin and at <= i))
+    } else {
+      is_judged_by_margin(pick)
+        or (pick.load is some(own)
+          and other.load is some(rival)
+          and (own < rival or (own == rival and at <= i)))
     }
   }
 }
 
-pub spec fn candidates(couplings: [Coupling], closest: [Approach]) -> List<Candidate> {
+// With pulses, that takes a load of at most 100% and a positive margin.
+spec fn is_judged_by_margin(each: Candidate) -> Bool {
+  if each.load is some(load) { load <= 1.0 and each.closest.margin > 0.0 }
+}
+
+pub spec fn candidates(
+  couplings: [Coupling],
+  closest: [Approach],
+  loads: [Share],
+) -> List<Candidate> {
   require closest.size == couplings.size
   claim result.size == couplings.size
   claim every i, each in result {
-    identical(each, Candidate { coupling: couplings[i], closest: closest[i] })
+    identical(each, Candidate { coupling: couplings[i], closest: closest[i], load: loads.get(i) })
   }
 
-  range_list(0, couplings.size).map(i => Candidate { coupling: couplings[i], closest: closest[i] })
+  range_list(0, couplings.size)
+    .map(i => Candidate { coupling: couplings[i], closest: closest[i], load: loads.get(i) })
+}
+
+// Apart from its rating, the coupling is fit to recommend.
+pub spec fn is_fit(outcome: Outcome) -> Bool {
+  if outcome.load is some(load) { load <= 1.0 } else { outcome.excited.is_empty() }
 }
 
 // `best` is the finalist of the whole catalog.
 pub fn decide(best: Outcome, engine_torque: F64) -> Verdict {
   claim match result {
-    :recommended(picked) =>
-      picked.coupling.rated_torque >= engine_torque and picked.excited.is_empty()
-    :least_bad(picked) =>
-      picked.coupling.rated_torque >= engine_torque and not picked.excited.is_empty()
+    :recommended(picked) => picked.coupling.rated_torque >= engine_torque and is_fit(picked)
+    :least_bad(picked) => picked.coupling.rated_torque >= engine_torque and not is_fit(picked)
     :all_too_weak => not best.coupling.rated_torque >= engine_torque
   }
 
   claim if result is :recommended(picked) | :least_bad(picked) { identical(picked, best) }
 
   if not is_strong_enough(best.coupling.rated_torque, engine_torque) { return :all_too_weak }
-  if best.excited.is_empty() { :recommended(best) } else { :least_bad(best) }
+  passes = if best.load is some(load) { is_bearable(load) } else { best.excited.is_empty() }
+  if passes { :recommended(best) } else { :least_bad(best) }
 }
 
 pub fn is_strong_enough(rated_torque: F64, engine_torque: F64) -> Bool {
@@ -62,39 +87,21 @@ pub inline fn rating(rated_torque: F64, engine_torque: F64) -> Str {
   if is_strong_enough(rated_torque, engine_torque) { "ok" } else { too_weak }
 }
 
-// Returns the position of the only one of these couplings that a report could be about. That's the
-// strong enough one with the widest margin, or else the strongest. The first wins a tie.
-pub fn finalist(couplings: [Coupling], closest: [Approach], engine_torque: F64) -> Size {
+// Returns the position of the only one of these couplings that a report could be about. `loads` is
+// empty if the engine has no pulses.
+pub fn finalist(
+  couplings: [Coupling],
+  closest: [Approach],
+  loads: [Share],
+  engine_torque: F64,
+) -> Size {
   require couplings.size > 0, closest.size == couplings.size
-  claim result < couplings.size
-  claim every i, other in couplings {
-    if other.rated_torque >= engine_torque {
-      couplings[result].rated_torque >= engine_torque
-        and closest[i].margin <= closest[result].margin
-    }
-  }
+  claim is_pick(candidates(couplings, closest, loads), engine_torque, result)
 
-  claim every i in 0..result {
-    if couplings[i].rated_torque >= engine_torque { closest[i].margin < closest[result].margin }
-  }
-
-  claim if couplings[result].rated_torque < engine_torque {
-    every i, other in couplings {
-      other.rated_torque <= couplings[result].rated_torque
-        and if i < result { other.rated_torque < couplings[result].rated_torque }
-    }
-  }
-
-  var best: Size = 0
+  var best: Size = 0, to_beat = standing(couplings[0], closest[0], loads.get(0), engine_torque)
   for i in 1..couplings.size {
-    is_better = if is_strong_enough(couplings[best].rated_torque, engine_torque) {
-      is_strong_enough(couplings[i].rated_torque, engine_torque)
-        & (closest[i].margin > closest[best].margin)
-    } else {
-      couplings[i].rated_torque > couplings[best].rated_torque
-    }
-
-    if is_better { best = i }
+    next = standing(couplings[i], closest[i], loads.get(i), engine_torque)
+    if next > to_beat { (best, to_beat) = (i, next) }
   }
 
   best
@@ -102,5 +109,26 @@ pub fn finalist(couplings: [Coupling], closest: [Approach], engine_torque: F64) 
 
 // Returns true if a coupling takes the lead from one that's earlier in the catalog.
 pub fn beats(later: Candidate, earlier: Candidate, engine_torque: F64) -> Bool {
-  finalist([earlier.coupling, later.coupling], [earlier.closest, later.closest], engine_torque) == 1
+  standing(later.coupling, later.closest, later.load, engine_torque)
+    > standing(earlier.coupling, earlier.closest, earlier.load, engine_torque)
 }
+
+// A coupling's class, and then how it does within that class. Higher is better.
+inline fn standing(
+  coupling: Coupling,
+  closest: Approach,
+  load: Share?,
+  engine_torque: F64,
+) -> (Int, F64) {
+  if not is_strong_enough(coupling.rated_torque, engine_torque) {
+    return (0, coupling.rated_torque)
+  }
+
+  if load is some(share) and not (is_bearable(share) and closest.margin > 0.0) {
+    return (1, -share)
+  }
+
+  (2, closest.margin)
+}
+
+fn is_bearable(load: Share) -> Bool { load <= 1.0 }

@@ -3,6 +3,7 @@ import ./catalog { Coupling }
 import ./choice { Candidate, Verdict, candidates, is_pick }
 import ./holzer { roots_rise }
 import ./in_full
+import ./loads { Share }
 import ./resonance { Approach, is_counted_soundly, is_real, keeps_margin, lists_excited }
 import ./survey { Outcome, Survey }
 
@@ -19,6 +20,7 @@ pub type Contest {
 }
   claim @engine_torque == @survey.driveline.engine.torque
   claim every each in @all { is_real(@survey.driveline, each.coupling, each.closest) }
+  claim every each in @all { (each.load is not none) == @survey.has_pulses() }
   claim match @leader {
     some(leader) =>
       is_pick(@all, @engine_torque, @leader_at.index) and identical(leader, @all[@leader_at.index])
@@ -39,19 +41,26 @@ pub fn Contest.empty(survey: Survey) -> Contest {
   }
 }
 
-pub fn Contest.of(survey: Survey, couplings: [Coupling], closest: [Approach]) -> Contest {
+pub fn Contest.of(
+  survey: Survey,
+  couplings: [Coupling],
+  closest: [Approach],
+  loads: [Share],
+) -> Contest {
   require closest.size == couplings.size
+  require loads.size == if survey.has_pulses() { couplings.size } else { 0 }
   proved require every i, approach in closest { is_real(survey.driveline, couplings[i], approach) }
-  claim identical(result.survey, survey) and identical(result.all, candidates(couplings, closest))
+  claim identical(result.survey, survey)
+    and identical(result.all, candidates(couplings, closest, loads))
 
   if couplings.is_empty() { return Contest.empty(survey) }
   engine_torque = survey.driveline.engine.torque
-  best = choice.finalist(couplings, closest, engine_torque)
+  best = choice.finalist(couplings, closest, loads, engine_torque)
   Contest {
     survey: proof_only(survey),
-    all: proof_only(candidates(couplings, closest)),
+    all: proof_only(candidates(couplings, closest, loads)),
     leader_at: proof_only(Position { index: best }),
-    leader: Candidate { coupling: couplings[best], closest: closest[best] },
+    leader: Candidate { coupling: couplings[best], closest: closest[best], load: loads.get(best) },
     engine_torque,
   }
 }
@@ -83,9 +92,14 @@ pub fn Contest.winner(self) -> read Candidate {
 // What a verdict tells the reader about the whole catalog.
 pub spec fn Contest.bears_out(self, verdict: Verdict) -> Bool {
   match verdict {
-    :recommended(pick) => @is_best(pick) and pick.closest.margin > 0.0 and pick.excited.is_empty()
-    :least_bad(pick) =>
-      @is_best(pick) and pick.closest.margin <= 0.0 and not pick.excited.is_empty()
+    :recommended(pick) => @is_best(pick) and match pick.load {
+      some(load) => load <= 1.0
+      none => pick.closest.margin > 0.0 and pick.excited.is_empty()
+    }
+    :least_bad(pick) => @is_best(pick) and match pick.load {
+      some(load) => load > 1.0
+      none => pick.closest.margin <= 0.0 and not pick.excited.is_empty()
+    }
     :all_too_weak => every each in @all {
       each.coupling.rated_torque < @survey.driveline.engine.torque
     }
@@ -96,14 +110,24 @@ spec fn Contest.is_best(self, pick: Outcome) -> Bool {
   driveline = @survey.driveline
   pick.coupling.rated_torque >= driveline.engine.torque
     and (any each in @all { identical(each.coupling, pick.coupling) })
+    and (pick.load is not none) == driveline.engine.has_pulses()
     and (every other in @all {
-      if other.coupling.rated_torque >= driveline.engine.torque {
-        other.closest.margin <= pick.closest.margin
-      }
+      if other.coupling.rated_torque >= driveline.engine.torque { is_no_better(other, pick) }
     })
     and if roots_rise() {
       keeps_margin(driveline, pick.coupling, pick.closest.margin)
         and lists_excited(driveline, pick.coupling, pick.excited)
+    }
+}
+
+// With pulses, only a coupling that's clear and within the limits can beat a lighter load.
+spec fn is_no_better(other: Candidate, pick: Outcome) -> Bool {
+  load = pick.load else return other.closest.margin <= pick.closest.margin
+  other.load is some(rival)
+    and if rival <= 1.0 and other.closest.margin > 0.0 {
+      load <= 1.0 and other.closest.margin <= pick.closest.margin
+    } else {
+      load <= rival or (load <= 1.0 and pick.closest.margin > 0.0)
     }
 }
 
@@ -117,15 +141,16 @@ pub fn Contest.verdict(self, survey: Survey) -> Verdict {
 
   winner = @winner()
   solved = in_full.outcome(survey.driveline, winner.coupling)
-  if solved.closest.margin != winner.closest.margin {
-    panic("the survey's margin for its winner is that of solving in full")
+  if solved.closest.margin != winner.closest.margin or solved.load != winner.load {
+    panic("the survey's margin and load for its winner are those of solving in full")
   }
 
   choice.decide(solved, @engine_torque)
 }
 
-// Whatever modes the survey passed over, no coupling that's strong enough really keeps a wider
-// margin than the pick's. And if the pick is only the least bad, each of them really resonates.
+// Without pulses, whatever modes the survey passed over, no coupling that's strong enough really
+// keeps a wider margin than the pick's. And if the pick is only the least bad, each of them really
+// resonates.
 pub proof fn none_is_really_better(
   contest: Contest,
   verdict: Verdict,
@@ -134,6 +159,7 @@ pub proof fn none_is_really_better(
 ) {
   spec driveline = contest.survey.driveline
 
+  require not driveline.engine.has_pulses()
   require contest.bears_out(verdict), any each in contest.all { identical(each, other) }
   require other.coupling.rated_torque >= driveline.engine.torque,
     is_counted_soundly(driveline, other.coupling)

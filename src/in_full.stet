@@ -4,7 +4,7 @@ import ./catalog { Coupling }
 import ./driveline { Driveline }
 import ./engine
 import ./holzer { Spectrum, fitting, lanes, roots_rise }
-import ./loads { Load, Peak }
+import ./loads { Load, Peak, Share }
 import ./quantity { Quantity }
 import ./resonance { Approach, Resonance, has_mode, hertz_of, is_real, keeps_margin, lists_excited }
 import ./survey { Outcome }
@@ -42,7 +42,13 @@ pub fn outcome(driveline: Driveline, coupling: Coupling) -> Outcome {
     }
   }
 
-  Outcome { coupling, closest: closest_of(driveline, coupling, spectra), excited }
+  load: Share? = if driveline.engine.has_pulses() {
+    load_of(driveline, coupling, spectra).share
+  } else {
+    none
+  }
+
+  Outcome { coupling, closest: closest_of(driveline, coupling, spectra), excited, load }
 }
 
 // Returns each coupling's load, or an empty list if the engine has no pulses.
@@ -52,15 +58,14 @@ pub fn loads_of(driveline: Driveline, couplings: [Coupling]) -> List<Load> {
 
   for batch in couplings.chunks(lanes) {
     spectra = spectra_in_reach(driveline, batch)
-    found.append(
-      parallel.filled_by(
-        batch.size,
-        i => loads.heaviest(loads.peaks(driveline, batch[i], spectra[i])),
-      )
-    )
+    found.append(parallel.filled_by(batch.size, i => load_of(driveline, batch[i], spectra[i])))
   }
 
   found
+}
+
+fn load_of(driveline: Driveline, coupling: Coupling, spectra: [Spectrum]) -> Load {
+  loads.heaviest(loads.peaks(driveline, coupling, spectra))
 }
 
 // Returns every part's largest vibratory torque, gear by gear.

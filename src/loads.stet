@@ -9,11 +9,13 @@ import ./vibration
 
 type Finite = F64 where it.is_finite()
 
+// A torque over its limit, so 1 is 100%.
+pub type Share = Finite
+
 // A part's largest torque in one gear, in its own N m. `part` is a position in the closed chain.
 pub data Peak { gear: Size, part: Size, limit: Quantity?, rpm: F64, torque: Finite }
 
-// A peak's torque, as a share of its limit.
-pub data Load { peak: Peak, share: Finite }
+pub data Load { peak: Peak, share: Share }
 
 // Returns every part's peak, gear by gear. `spectra` has the coupling's frequencies in each gear.
 pub fn peaks(driveline: Driveline, coupling: Coupling, spectra: [Spectrum]) -> List<Peak> {

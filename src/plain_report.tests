@@ -5,6 +5,7 @@ import ./choice { Verdict }
 import ./driveline { Driveline, Gear }
 import ./engine { Engine }
 import ./holzer
+import ./plain_loads
 import ./plain_shape
 import ./plain_survey
 import ./resonance { Approach }
@@ -15,6 +16,11 @@ pub fn text(driveline: Driveline, couplings: [Coupling]) -> Text {
   winner = plain_survey.winner(outcomes, driveline.engine.torque)
   verdict = choice.decide(winner, driveline.engine.torque)
   "{summary(driveline, outcomes, verdict)}\n{resonance_table(driveline, winner.coupling)}"
+    + if driveline.engine.has_pulses() {
+      "\n" + torque_table(driveline, winner.coupling)
+    } else {
+      ""
+    }
 }
 
 // Gives the verdict, compares the couplings, and names each resonance in the working range.
@@ -24,13 +30,21 @@ fn summary(driveline: Driveline, outcomes: [Outcome], verdict: Verdict) -> Text 
   [
     "The engine works from {engine.min_rpm} to {engine.max_rpm} rpm, with {engine.torque} N m.\n"
       + verdict_text(verdict),
-    coupling_table(driveline, ranked),
+    coupling_table(driveline, ranked)
+      + if engine.has_pulses() { "\n" + load_table(driveline, outcomes) } else { "" },
     excited_list(driveline.gears, ranked),
   ].join("\n")
 }
 
 fn verdict_text(verdict: Verdict) -> Text {
   match verdict {
+    :recommended(Outcome { coupling, closest, load: some(load), .. }) =>
+      "Recommended: {coupling.name}, with a load of {percent(load, 1)} "
+        + "and a margin of {percent(closest.margin, 1)}.\n"
+    :least_bad(Outcome { coupling, closest, load: some(load), .. }) =>
+      "No coupling that's strong enough stays within the vibratory limits.\n"
+        + "Least bad: {coupling.name}, with a load of {percent(load, 1)} "
+        + "and a margin of {percent(closest.margin, 1)}.\n"
     :recommended(best) =>
       "Recommended: {best.coupling.name}, with a margin of {percent(best.closest.margin, 1)}.\n"
     :least_bad(best) =>
@@ -50,6 +64,43 @@ fn coupling_table(driveline: Driveline, ranked: [Outcome]) -> Text {
   }
 
   "Couplings, widest margin first:\n" + unicode.format_table(rows, [:left, :right, :left, :right])
+}
+
+fn load_table(driveline: Driveline, outcomes: [Outcome]) -> Text {
+  var rows: List<List<Text>> = [["coupling", "rating", "load", "set by"]]
+  for Outcome { coupling, .. } in outcomes.sorted_by(outcome => outcome.load else 0.0) {
+    rating = if coupling.rated_torque >= driveline.engine.torque { "ok" } else { "too weak" }
+    load = plain_loads.heaviest(plain_loads.worst_by_part(driveline, coupling))
+    (peak, gear) = (load.peak, driveline.gears[load.peak.gear])
+    part = gear.chain.closed_by(coupling).shafts[peak.part].name
+    cause = "{part} in {gear.name}, {peak.torque.to_fixed(0)} N m at {peak.rpm.to_fixed(0)} rpm"
+    rows.push([coupling.name, rating, percent(load.share, 1), cause])
+  }
+
+  "Loads, lightest first:\n" + unicode.format_table(rows, [:left, :left, :right])
+}
+
+fn torque_table(driveline: Driveline, coupling: Coupling) -> Text {
+  var rows: List<List<Text>> = [["part", "N m", "limit", "load", "worst in"]]
+  for peak in plain_loads.worst_by_part(driveline, coupling) {
+    gear = driveline.gears[peak.gear]
+    part = gear.chain.closed_by(coupling).shafts[peak.part].name
+    var row: List<Text> = [
+      part,
+      peak.torque.to_fixed(0),
+      "-",
+      "-",
+      "{gear.name} at {peak.rpm.to_fixed(0)} rpm",
+    ]
+    if peak.limit is some(limit) {
+      (row[2], row[3]) = ("{limit}", percent(peak.torque / limit, 1))
+    }
+
+    rows.push(row)
+  }
+
+  "Vibratory torque with {coupling.name}:\n"
+    + unicode.format_table(rows, [:left, :right, :right, :right])
 }
 
 fn approach_text(gears: [Gear], approach: Approach) -> Text {

@@ -1,6 +1,7 @@
 // The plain survey, which solves every mode of every gear with every coupling.
 import ./catalog { Coupling }
 import ./driveline { Driveline }
+import ./plain_loads
 import ./resonance
 import ./samples { all_spectra }
 import ./survey { Outcome }
@@ -12,13 +13,27 @@ pub fn outcomes(driveline: Driveline, couplings: [Coupling]) -> List<Outcome> {
       coupling,
       closest: resonance.closest_approach(driveline.engine, spectra),
       excited: resonance.excited_resonances(driveline.engine, spectra),
+      load: if driveline.engine.has_pulses() {
+        plain_loads.heaviest(plain_loads.worst_by_part(driveline, coupling)).share
+      } else {
+        none
+      },
     }
   })
 }
 
 pub fn winner(all: [Outcome], engine_torque: F64) -> Outcome {
   strong = all.filter(each => each.coupling.rated_torque >= engine_torque)
-  strong.max_by(each => each.closest.margin)
-    else all.max_by(each => each.coupling.rated_torque)
-    else panic("a catalog isn't empty")
+  passing = strong.filter(each => each.load is some(load) and load <= 1.0)
+  best = if all[0].load is none {
+    strong.max_by(each => each.closest.margin)
+  } else if passing.any(each => each.closest.margin > 0.0) {
+    passing.max_by(each => each.closest.margin)
+  } else if not passing.is_empty() {
+    passing.min_by(each => each.load else 0.0)
+  } else {
+    strong.min_by(each => each.load else 0.0)
+  }
+
+  best else all.max_by(each => each.coupling.rated_torque) else panic("a catalog isn't empty")
 }

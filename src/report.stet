@@ -12,7 +12,7 @@ import ./load_table { LoadTable }
 import ./ranking { Place, Ranking }
 import ./resonance { Resonance }
 import ./results { Entry, Results, cause_numbered }
-import ./survey { Survey }
+import ./survey { Outcome, Survey }
 
 // Gives the verdict, compares the couplings, and names each resonance in the working range.
 pub type Summary {
@@ -100,13 +100,23 @@ fn opening_text(engine: Engine, verdict: Verdict, widths: Widths) -> Text {
 
 fn verdict_text(verdict: Verdict) -> Text {
   match verdict {
-    :recommended(best) =>
-      "Recommended: {best.coupling.name}, with a margin of {percent(best.closest.margin)}.\n"
-    :least_bad(best) =>
-      "No coupling that's strong enough keeps every resonance out of that range.\n"
-        + "Least bad: {best.coupling.name}, with a margin of {percent(best.closest.margin)}.\n"
+    :recommended(best) => "Recommended: {outcome_text(best)}.\n"
+    :least_bad(best) => {
+      aim = if best.load is none {
+        "keeps every resonance out of that range"
+      } else {
+        "stays within the vibratory limits"
+      }
+
+      "No coupling that's strong enough {aim}.\nLeast bad: {outcome_text(best)}.\n"
+    }
     :all_too_weak => "No coupling in the catalog is rated for that torque.\n"
   }
+}
+
+fn outcome_text(outcome: Outcome) -> Text {
+  load = outcome.load.map(share => "a load of {percent(share)} and ") else ""
+  "{outcome.coupling.name}, with {load}a margin of {percent(outcome.closest.margin)}"
 }
 
 fn cause_text(driveline: Driveline, number: Size) -> Text {

@@ -5,9 +5,10 @@ import ./mode_table
 import ./plain
 import ./plain_report
 import ./samples {
-  odd_driveline, random_catalog, random_driveline, results_of, small_driveline, small_stiffness,
-  spread,
+  damped_catalog, odd_driveline, random_catalog, random_driveline, results_of, small_driveline,
+  small_stiffness, spread,
 }
+import ./torque_table
 
 // Returns the summary, and the coupling that the last table is for.
 fn summarize(driveline: Driveline, couplings: [Coupling], block_size: Size) -> (Text, Coupling) {
@@ -112,4 +113,17 @@ test "so is the example tractor's, with a larger catalog" {
   (summary, shown) = summarize(driveline, couplings, 4096)
   expect summary + mode_table.text(driveline, shown).utf8_lossy()
     == plain_report.text(driveline, couplings)
+}
+
+const pulsing: Str = embed "../examples/tractor-pulses.txt"
+
+test "and so is its report with pulses, whether or not any coupling passes" {
+  var rng = random.new(1)
+  driveline = description.parse(pulsing.replace("limit=1500", each("limit=1500", "limit=0.5")))
+  var couplings = damped_catalog(edit rng, 6)
+  couplings.push(Coupling { ..couplings[0], name: "聯軸器-twin" })
+  (summary, shown) = summarize(driveline, couplings, 50)
+  tables =
+    mode_table.text(driveline, shown).utf8_lossy() + "\n" + torque_table.text(driveline, shown)
+  expect summary + tables == plain_report.text(driveline, couplings)
 }

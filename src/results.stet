@@ -46,20 +46,22 @@ spec fn is_cause(driveline: Driveline, number: u32, closest: Approach) -> Bool {
   cause.resonance == closest.resonance and cause.order == closest.speed.order
 }
 
-// Each row has its own coupling's name, rating, closest approach and group.
+// Each row has its own coupling's name, rating, closest approach, load and group.
 pub spec fn are_rows_of(
   all: [Candidate],
   driveline: Driveline,
   names: Names,
   entries: [Entry],
+  loads: [Load],
   groups: Groups,
 ) -> Bool {
   entries.size == all.size and every row, each in all {
-    Candidate { coupling, closest } = each
+    Candidate { coupling, closest, load } = each
     names.name(row) == coupling.name.bytes
       and entries[row].rated_torque == coupling.rated_torque
       and identical(entries[row].rpm, closest.speed.rpm)
       and is_cause(driveline, entries[row].cause, closest)
+      and loads.get(row)?.share == load
       and groups.has(entries[row].group, coupling)
   }
 }
@@ -74,7 +76,7 @@ pub type Page {
   requested: Coupling?,
 }
   claim identical(@groups.bands, @contest.survey.bands)
-  claim are_rows_of(@contest.all, @contest.survey.driveline, @names, @entries, @groups)
+  claim are_rows_of(@contest.all, @contest.survey.driveline, @names, @entries, @loads, @groups)
 
 // `requested` is the name of a coupling to keep whole, if it's on this page.
 pub fn Page.new(survey: Survey, couplings: [Coupling], requested: Str?) -> Page {
@@ -95,7 +97,7 @@ pub fn Page.new(survey: Survey, couplings: [Coupling], requested: Str?) -> Page 
     }),
     loads,
     groups,
-    contest: Contest.of(survey, couplings, approaches),
+    contest: Contest.of(survey, couplings, approaches, loads.map(load => load.share)),
     requested: if requested is some(name) {
       couplings.first_where(each => each.name == name)
     } else {
@@ -116,8 +118,9 @@ pub type Results {
 }
   claim identical(@groups.bands, @contest.survey.bands)
   claim identical(@pages.flat_map(page => page), @contest.all)
-  claim @names.size == @pages.size and @entries.size == @pages.size and every p, page in @pages {
-    are_rows_of(page, @contest.survey.driveline, @names[p], @entries[p], @groups)
+  claim @names.size == @pages.size and @entries.size == @pages.size and @loads.size == @pages.size
+  claim every p, page in @pages {
+    are_rows_of(page, @contest.survey.driveline, @names[p], @entries[p], @loads[p], @groups)
   }
 
 pub spec fn Results.are_from(self, survey: Survey) -> Bool { identical(@contest.survey, survey) }

@@ -43,3 +43,16 @@ test "each coupling keeps its own load, whichever page and batch it's in" {
   expect results.loads.flat_map(page => page)
     == couplings.map(coupling => loads.heaviest(in_full.peaks(driveline, coupling)))
 }
+
+test "with pulses, the verdict is the plain survey's, wherever the pages end" (seed: u32) {
+  var rng = random.new(seed)
+  driveline = pulsing_driveline(edit rng)
+  var couplings = damped_catalog(edit rng, rng.between(1, 3))
+  couplings.push(Coupling { ..couplings[0], name: "twin" })
+  survey = Survey.new(driveline, 100)
+  contest = results_of(survey, couplings, rng.between(1, 4)).contest
+  winner = plain_survey.winner(plain_survey.outcomes(driveline, couplings), 500.0)
+  expect contest.winner().coupling == winner.coupling
+  expect (contest.verdict(survey) is :recommended(_))
+    == (winner.coupling.rated_torque >= 500.0 and winner.load is some(load) and load <= 1.0)
+}

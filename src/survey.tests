@@ -26,7 +26,10 @@ test "margins and excited resonances agree with the plain solver" (seed: u32) {
   var rng = random.new(seed)
   driveline = random_driveline(edit rng)
   Engine { min_rpm, max_rpm, orders, .. } = driveline.engine
-  for Outcome { coupling, closest, excited } in outcomes(driveline, random_catalog(edit rng, 3)) {
+  for Outcome { coupling, closest, excited, .. } in outcomes(
+    driveline,
+    random_catalog(edit rng, 3),
+  ) {
     var margin = F64.infinity(), expected = List<Resonance>()
     modes = driveline.gears.map(gear => plain.modes(gear.chain.closed_by(coupling)))
     for gear, in_gear in modes {
