@@ -1,9 +1,10 @@
 """Writes the load that TICKET.md describes, as FOLDER/tractor.txt and FOLDER/COUNT.csv.
 
-    python3 bench/load.py FOLDER COUNT [STIFFNESS]
+    python3 bench/load.py FOLDER COUNT [STIFFNESS [PULSES]]
 
 STIFFNESS scales the shafts behind the coupling. At 1, they have resonances of their own in the
-working range, and at 30 only the coupling brings any in.
+working range, and at 30 only the coupling brings any in. PULSES has an amplitude for each of the
+four orders, such as 100,900,80,300, and adds the columns that they need.
 """
 import itertools
 import random
@@ -28,8 +29,9 @@ WHEEL_SIDE = [
 ]
 
 
-def tractor(scale):
-    yield "engine six min_rpm=800 max_rpm=2200 torque=900 orders=1.5,3,4.5,6"
+def tractor(scale, pulses):
+    engine = "engine six min_rpm=800 max_rpm=2200 torque=900 orders=1.5,3,4.5,6"
+    yield f"{engine} pulses={pulses}" if pulses else engine
     yield "mass pulley inertia=0.03"
     for i in range(1, 7):
         yield f"shaft throw{i} stiffness={2.1e6 + 4e4 * i:g}\nmass cylinder{i} inertia=0.055"
@@ -47,18 +49,21 @@ def tractor(scale):
         yield f"gear {''.join(name for name, _ in picks)} {ratios}"
 
 
-def catalog(count):
+def catalog(count, pulses):
     rng = random.Random(1)
-    yield "name,stiffness,rated_torque,input_inertia,output_inertia"
+    headings = "name,stiffness,rated_torque,input_inertia,output_inertia"
+    yield f"{headings},loss_factor,vibratory_limit" if pulses else headings
     for i in range(count):
         name = f"{rng.choice(['Flex', 'Disc', 'Jaw', 'Grid'])}-{i * 7919 % 10_000_019}"
         stiffness, rating = 500 * 100 ** rng.random(), rng.randrange(500, 2100, 10)
         hubs = f"{rng.uniform(0.02, 0.2):.4f},{rng.uniform(0.005, 0.08):.4f}"
-        yield f"{name},{stiffness:.1f},{rating},{hubs}"
+        row = f"{name},{stiffness:.1f},{rating},{hubs}"
+        yield f"{row},{rng.uniform(0.03, 0.3):.2f},{rating // 4}" if pulses else row
 
 
 folder, count = Path(sys.argv[1]), int(sys.argv[2])
 scale = float(sys.argv[3]) if len(sys.argv) > 3 else 1
+pulses = sys.argv[4] if len(sys.argv) > 4 else None
 folder.mkdir(parents=True, exist_ok=True)
-(folder / "tractor.txt").write_text("\n".join(tractor(scale)) + "\n")
-(folder / f"{count}.csv").write_text("\n".join(catalog(count)) + "\n")
+(folder / "tractor.txt").write_text("\n".join(tractor(scale, pulses)) + "\n")
+(folder / f"{count}.csv").write_text("\n".join(catalog(count, pulses)) + "\n")
