@@ -1,8 +1,8 @@
 #!/usr/bin/env python3
-"""Checks the built program's printed resonances on random geared drivelines.
+"""Checks the built program's printed resonances and vibratory torques on random geared drivelines.
 
 The model here refers nothing to engine speed. It writes the equations of motion in the real angles
-of the masses, and works on them in exact fractions.
+of the masses, and counts their modes in exact fractions.
 """
 import os
 import random
@@ -14,6 +14,8 @@ from pathlib import Path
 MIN_RPM, MAX_RPM, ORDER = 800, 2400, 3
 COUPLING, INPUT_HUB, OUTPUT_HUB = 1500, Fraction("0.06"), Fraction("0.02")
 ROUNDING = 0.00051  # Frequencies are printed to three places.
+PULSES = {ORDER: 4e14, 1: 1e14}  # These are huge, so that whole N m show many digits.
+LOSS_FACTORS, COUPLING_LOSS, COUPLING_LIMIT = [0.001, 0.02, 0.3, 1], 0.1, 3e14
 
 
 def number(rng, low, high):
@@ -107,23 +109,91 @@ def check_gear(rows, inertias, springs):
         assert abs(int(share.strip("(%)")) - 100 * angles[shaft] / sum(angles.values())) < 0.501, row
 
 
-def check_driveline(rng):
-    parts = random_parts(rng)
+def random_gears(rng, parts):
     boxes = [name for keyword, name, _ in parts if keyword == "gearbox"]
     choices = ["neutral", "-2.7", "0.8", "1", "1.9", "4.2"]
-    gears = {f"G{i}": {box: rng.choice(choices) for box in boxes} for i in range(3)}
-    Path("driveline.txt").write_text(file_text(parts, gears))
+    return {f"G{i}": {box: rng.choice(choices) for box in boxes} for i in range(3)}
+
+
+def run_on(text):
+    Path("driveline.txt").write_text(text)
     command = [os.environ["PROGRAM"], "driveline.txt", "catalog.csv"]
-    run = subprocess.run(command, capture_output=True, text=True)
+    return subprocess.run(command, capture_output=True, text=True)
+
+
+def check_driveline(rng):
+    parts = random_parts(rng)
+    gears = random_gears(rng, parts)
+    run = run_on(file_text(parts, gears))
     rows = [line.split() for line in run.stdout.splitlines() if line.startswith("G")]
     assert run.returncode == int(any("*" in row[3] for row in rows)), run
     for name, ratios in gears.items():
         check_gear([row for row in rows if row[0] == name], *equations(parts, ratios))
 
 
+def checked_speeds(inertias, springs):
+    speeds = [MIN_RPM + (MAX_RPM - MIN_RPM) * i / 100 for i in range(101)]
+    for order in PULSES:
+        ends = [MIN_RPM * order / 60, MAX_RPM * order / 60]
+        for below in range(*(modes_below(inertias, springs, end) for end in ends)):
+            low, high = ends
+            for _ in range(45):
+                middle = (low + high) / 2
+                is_passed = modes_below(inertias, springs, middle) > below
+                low, high = (low, middle) if is_passed else (middle, high)
+            speeds.append(60 * low / order)
+    return speeds
+
+
+def torques(inertias, springs, losses, rpm):
+    """Solves (K - omega^2 M) angles = pulses for each order, with complex stiffnesses."""
+    damped = [(name, k * complex(1, losses[name]), float(lever)) for name, k, lever in springs]
+    sums = {name: 0 for name, _, _ in springs}
+    for order, pulse in PULSES.items():
+        diagonal = [-((rpm * order * tau / 60) ** 2) * inertia for inertia in inertias]
+        angles = [pulse]
+        for i, (_, k, lever) in enumerate(damped):
+            diagonal[i] += k * lever**2
+            diagonal[i + 1] += k - (k * lever) ** 2 / diagonal[i]
+            angles.append(k * lever * angles[i] / diagonal[i])
+        angles[-1] /= diagonal[-1]
+        for i, (name, k, lever) in reversed(list(enumerate(damped))):
+            angles[i] = (angles[i] + k * lever * angles[i + 1]) / diagonal[i]
+            sums[name] += abs(k * (lever * angles[i] - angles[i + 1]))
+    return sums
+
+
+def check_torques(rng):
+    parts = random_parts(rng)
+    gears = random_gears(rng, parts)
+    listed = f"orders={','.join(map(str, PULSES))} pulses={','.join(map(str, PULSES.values()))}"
+    text = file_text(parts, gears).replace(f"orders={ORDER}", listed)
+    losses = {name: COUPLING_LOSS for keyword, name, _ in parts if keyword == "coupling"}
+    limits = {name: COUPLING_LIMIT for name in losses}
+    for name in (name for keyword, name, _ in parts if keyword == "shaft"):
+        losses[name], limits[name] = rng.choice(LOSS_FACTORS), float(number(rng, 1e14, 1e15))
+        settings = f"loss_factor={losses[name]} vibratory_limit={limits[name]}"
+        text = text.replace(f"shaft {name} ", f"shaft {name} {settings} ")
+
+    worst = {}
+    for ratios in gears.values():
+        inertias, springs = equations(parts, ratios)
+        for rpm in checked_speeds(inertias, springs):
+            for name, torque in torques(inertias, springs, losses, rpm).items():
+                worst[name] = max(worst.get(name, 0), torque)
+
+    run = run_on(text)
+    rows = [line.split() for line in run.stdout.split("Vibratory torque")[1].splitlines()[2:]]
+    assert [row[0] for row in rows] == list(worst), (rows, worst)
+    for name, torque, *_ in rows:
+        assert abs(float(torque) - worst[name]) <= 0.5 + 1e-6 * worst[name], (rows, worst)
+    assert run.returncode == int(any(worst[name] > limits[name] for name in worst)), run
+
+
 Path("catalog.csv").write_text(
-    "name,stiffness,rated_torque,input_inertia,output_inertia\n"
-    f"only,{COUPLING},500,{float(INPUT_HUB)},{float(OUTPUT_HUB)}\n"
+    "name,stiffness,rated_torque,input_inertia,output_inertia,loss_factor,vibratory_limit\n"
+    f"only,{COUPLING},500,{float(INPUT_HUB)},{float(OUTPUT_HUB)},{COUPLING_LOSS},{COUPLING_LIMIT}\n"
 )
 for seed in range(200):
     check_driveline(random.Random(seed))
+    check_torques(random.Random(seed))

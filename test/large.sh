@@ -29,8 +29,30 @@ check() {
   test "$(grep -ciE 'nan%|inf' report.txt)" -eq 0
 }
 
-check 30 48 5000
+# Runs the last check's files again with pulses. Takes the numbers of shafts and couplings.
+check_with_pulses() {
+  sed '1s/$/ pulses=100,900,80,300/' driveline.txt > pulses.txt
+  sed -e '1s/$/,loss_factor,vibratory_limit/' -e '2,$s/$/,0.1,400/' catalog.csv > damped.csv
+  "$PROGRAM" pulses.txt damped.csv > loads.txt
+  grep -q '^Recommended: .* with a load of ' loads.txt
+  test "$(grep -c '^C[0-9]* .* N m at ' loads.txt)" -eq "$2"
+  grep '^C[0-9]* .* N m at ' loads.txt | sed 's/%.*//; s/.* //' | LC_ALL=C sort -cn
+  test "$(grep -c '^s[0-9]* ' loads.txt)" -eq "$1"
+  test "$(grep -ciwE 'nan|inf|infinity' loads.txt)" -eq 0
+
+  # Pulses change nothing in the list of resonances.
+  test "$(grep ': mode ' loads.txt | cksum)" = "$(grep ': mode ' report.txt | cksum)"
+}
+
+check 30 50 5000
+check_with_pulses 30 5000
 check 2000 8 100
+check_with_pulses 2000 100
+
+# This catalog is large enough to be streamed, unless it's a pipe.
+check 3 2 30000
+check_with_pulses 3 30000
+test "$(cat damped.csv | "$PROGRAM" pulses.txt /dev/stdin | cksum)" = "$(cksum < loads.txt)"
 
 # A large file is streamed in pieces, while a pipe is read whole. Both give the same report.
 check 30 48 200000
