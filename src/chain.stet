@@ -35,6 +35,12 @@ pub fn OpenChain.shaft_name(self, shaft: Size) -> Str {
 pub fn OpenChain.closed_by(self, coupling: Coupling) -> Chain {
   claim result.shafts.size == @mode_count()
   claim every i, shaft in result.shafts { shaft.name == @shaft_name(i) }
+  claim identical(
+    result.shafts.map(shaft => shaft.vibratory_limit),
+    @engine_side.shafts.map(shaft => shaft.vibratory_limit)
+      + [coupling.vibratory_limit]
+      + @wheel_side.shafts.map(shaft => shaft.vibratory_limit),
+  )
 
   var inertias = @engine_side.inertias + @wheel_side.inertias
   gap = @engine_side.shafts.size

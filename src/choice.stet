@@ -18,7 +18,7 @@ pub data Candidate { coupling: Coupling, closest: Approach, load: Share? = none 
 // the strongest. The first always wins a tie.
 pub spec fn is_pick(all: [Candidate], engine_torque: F64, at: Int) -> Bool {
   all.get(at) is some(pick) and every i, other in all {
-    if pick.coupling.rated_torque < engine_torque {
+    if not pick.coupling.rated_torque >= engine_torque {
       other.coupling.rated_torque < pick.coupling.rated_torque
         or (other.coupling.rated_torque == pick.coupling.rated_torque and at <= i)
     } else if other.coupling.rated_torque < engine_torque {
@@ -100,6 +100,13 @@ pub fn finalist(
 
   var best: Size = 0, to_beat = standing(couplings[0], closest[0], loads.get(0), engine_torque)
   for i in 1..couplings.size {
+    invariant best < i
+      and identical(
+        to_beat,
+        standing(couplings[best], closest[best], loads.get(best), engine_torque),
+      )
+    invariant is_pick(candidates(couplings, closest, loads)[..i], engine_torque, best)
+
     next = standing(couplings[i], closest[i], loads.get(i), engine_torque)
     if next > to_beat { (best, to_beat) = (i, next) }
   }

@@ -3,7 +3,7 @@ import ./catalog { Coupling }
 import ./choice { Candidate, Verdict, candidates, is_pick }
 import ./holzer { roots_rise }
 import ./in_full
-import ./loads { Share }
+import ./loads { Share, keeps_load }
 import ./resonance { Approach, is_counted_soundly, is_real, keeps_margin, lists_excited }
 import ./survey { Outcome, Survey }
 
@@ -117,6 +117,7 @@ spec fn Contest.is_best(self, pick: Outcome) -> Bool {
     and if roots_rise() {
       keeps_margin(driveline, pick.coupling, pick.closest.margin)
         and lists_excited(driveline, pick.coupling, pick.excited)
+        and if pick.load is some(load) { keeps_load(driveline, pick.coupling, load) }
     }
 }
 
@@ -169,4 +170,17 @@ pub proof fn none_is_really_better(
   claim if verdict is :least_bad(_) { not lists_excited(driveline, other.coupling, []) }
 
   resonance.limits_margin(driveline, other.coupling, other.closest, wider)
+}
+
+// With pulses, the coupling that I'm told to fit is rated for my engine, and takes no part over its
+// limit in any gear at any checked speed.
+pub proof fn nothing_is_overloaded(contest: Contest, verdict: Verdict) {
+  spec driveline = contest.survey.driveline
+
+  require contest.bears_out(verdict), driveline.engine.has_pulses(), roots_rise()
+
+  claim if verdict is :recommended(pick) {
+    pick.coupling.rated_torque >= driveline.engine.torque
+      and keeps_load(driveline, pick.coupling, 1.0)
+  }
 }

@@ -56,6 +56,15 @@ pub fn Engine.excites(self, hertz: F64) -> Bool {
 
 // The speeds at which vibratory torque is worked out, in a gear that has these frequencies.
 pub fn Engine.checked_speeds(self, spectrum: [F64]) -> List<F64> {
+  claim result.size >= 101 and every step in 0..101 { identical(result[step], @stepped(step)) }
+  claim every hertz in spectrum {
+    every order in @orders {
+      if @min_rpm <= 60.0 * hertz / order <= @max_rpm {
+        any rpm in result { identical(rpm, 60.0 * hertz / order) }
+      }
+    }
+  }
+
   var speeds = List.filled_by(even_steps + 1, step => @even_speed(step))
   for hertz in spectrum {
     for order in @orders {
@@ -65,6 +74,11 @@ pub fn Engine.checked_speeds(self, spectrum: [F64]) -> List<F64> {
   }
 
   speeds
+}
+
+// The speed that's this many hundredths of the way up the working range.
+pub spec fn Engine.stepped(self, step: Size) -> F64 {
+  if step < 100 { @min_rpm + (@max_rpm - @min_rpm) * F64(step) / 100.0 } else { @max_rpm }
 }
 
 const even_steps = 100

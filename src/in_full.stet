@@ -4,7 +4,7 @@ import ./catalog { Coupling }
 import ./driveline { Driveline }
 import ./engine
 import ./holzer { Spectrum, fitting, lanes, roots_rise }
-import ./loads { Load, Peak, Share }
+import ./loads { Load, Peak, Share, keeps_load }
 import ./quantity { Quantity }
 import ./resonance { Approach, Resonance, has_mode, hertz_of, is_real, keeps_margin, lists_excited }
 import ./survey { Outcome }
@@ -25,6 +25,8 @@ pub fn outcome(driveline: Driveline, coupling: Coupling) -> Outcome {
   claim (result.closest.margin > 0.0) == result.excited.is_empty()
   claim if roots_rise() { keeps_margin(driveline, coupling, result.closest.margin) }
   claim if roots_rise() { lists_excited(driveline, coupling, result.excited) }
+  claim (result.load is not none) == driveline.engine.has_pulses()
+  claim if roots_rise() and result.load is some(load) { keeps_load(driveline, coupling, load) }
 
   spectra = spectra_in_reach(driveline, [coupling])[0]
   excited = resonance.excited_resonances(driveline.engine, spectra)
@@ -65,6 +67,33 @@ pub fn loads_of(driveline: Driveline, couplings: [Coupling]) -> List<Load> {
 }
 
 fn load_of(driveline: Driveline, coupling: Coupling, spectra: [Spectrum]) -> Load {
+  proved require are_in_reach(driveline, coupling, spectra)
+  claim if roots_rise() { keeps_load(driveline, coupling, result.share) }
+
+  prove every gear in 0..driveline.gears.size {
+    every mode in 1..driveline.gears[gear].chain.mode_count() + 1 {
+      hertz = hertz_of(driveline, coupling, Resonance { gear, mode })
+      if mode <= spectra[gear].size {
+        identical(hertz, spectra[gear][mode - 1])
+      } else {
+        every order in driveline.engine.orders {
+          if roots_rise() { 60.0 * hertz / order > driveline.engine.max_rpm }
+        }
+      }
+    }
+  } by {
+    prove every order in driveline.engine.orders {
+      if roots_rise() and mode > spectra[gear].size {
+        60.0 * hertz_of(driveline, coupling, Resonance { gear, mode }) / order
+          > driveline.engine.max_rpm
+      }
+    } by {
+      if roots_rise() {
+        left_out_is_further(driveline, coupling, spectra, Resonance { gear, mode }, order)
+      }
+    }
+  }
+
   loads.heaviest(loads.peaks(driveline, coupling, spectra))
 }
 

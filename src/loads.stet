@@ -3,9 +3,10 @@ import ./catalog { Coupling }
 import ./chain { Chain }
 import ./driveline { Driveline }
 import ./engine { Engine }
-import ./holzer { Spectrum, lanes }
+import ./holzer { Row, Spectrum, lanes }
 import ./quantity { Quantity }
-import ./vibration
+import ./resonance { Resonance, hertz_of }
+import ./vibration { torque_at }
 
 type Finite = F64 where it.is_finite()
 
@@ -17,12 +18,75 @@ pub data Peak { gear: Size, part: Size, limit: Quantity?, rpm: F64, torque: Fini
 
 pub data Load { peak: Peak, share: Share }
 
+// No part of the chain carries more than this share of its limit at this speed.
+pub spec fn is_within(chain: Chain, engine: Engine, rpm: F64, share: F64) -> Bool {
+  every part, shaft in chain.shafts {
+    if shaft.vibratory_limit is some(limit) { torque_at(chain, engine, part, rpm) / limit <= share }
+  }
+}
+
+// That holds at each of the even speeds, and at each working speed that excites these frequencies.
+spec fn is_within_when_checked(chain: Chain, engine: Engine, spectrum: [F64], share: F64) -> Bool {
+  (every step in 0..101 { is_within(chain, engine, engine.stepped(step), share) })
+    and every hertz in spectrum { is_within_when_excited(chain, engine, hertz, share) }
+}
+
+spec fn is_within_when_excited(chain: Chain, engine: Engine, hertz: F64, share: F64) -> Bool {
+  every order in engine.orders {
+    rpm = 60.0 * hertz / order
+    if engine.min_rpm <= rpm <= engine.max_rpm { is_within(chain, engine, rpm, share) }
+  }
+}
+
+// With this coupling, it holds in every gear and at every checked speed, counting every mode.
+pub spec fn keeps_load(driveline: Driveline, coupling: Coupling, share: F64) -> Bool {
+  engine = driveline.engine
+  every g, gear in driveline.gears {
+    chain = gear.chain.closed_by(coupling)
+    (every step in 0..101 { is_within(chain, engine, engine.stepped(step), share) })
+      and every mode in 1..gear.chain.mode_count() + 1 {
+        is_within_when_excited(
+          chain,
+          engine,
+          hertz_of(driveline, coupling, Resonance { gear: g, mode }),
+          share,
+        )
+      }
+  }
+}
+
+spec fn are_within(all: [Peak], share: F64) -> Bool {
+  every peak in all {
+    if peak.limit is some(limit) { peak.torque / limit <= share }
+  }
+}
+
 // Returns every part's peak, gear by gear. `spectra` has the coupling's frequencies in each gear.
 pub fn peaks(driveline: Driveline, coupling: Coupling, spectra: [Spectrum]) -> List<Peak> {
   require coupling.vibratory_limit is not none
+  claim every share: F64 {
+    if are_within(result, share) {
+      every g, gear in driveline.gears {
+        is_within_when_checked(gear.chain.closed_by(coupling), driveline.engine, spectra[g], share)
+      }
+    }
+  }
 
   var found = List<Peak>()
   for g, gear in driveline.gears {
+    invariant g <= spectra.size and every share: F64 {
+      if are_within(found, share) {
+        every done in 0..g {
+          is_within_when_checked(
+            driveline.gears[done].chain.closed_by(coupling),
+            driveline.engine,
+            spectra[done],
+            share,
+          )
+        }
+      }
+    }
+
     speeds = driveline.engine.checked_speeds(spectra[g])
     found.append(peaks_in(g, gear.chain.closed_by(coupling), driveline.engine, speeds))
   }
@@ -31,6 +95,12 @@ pub fn peaks(driveline: Driveline, coupling: Coupling, spectra: [Spectrum]) -> L
 }
 
 fn peaks_in(gear: Size, chain: Chain, engine: Engine, speeds: [F64]) -> List<Peak> {
+  claim every share: F64 {
+    if are_within(result, share) {
+      every rpm in speeds { is_within(chain, engine, rpm, share) }
+    }
+  }
+
   var found = List.filled_by(chain.shafts.size, part => Peak {
     gear,
     part,
@@ -40,16 +110,45 @@ fn peaks_in(gear: Size, chain: Chain, engine: Engine, speeds: [F64]) -> List<Pea
   })
 
   for first in 0..speeds.size by lanes {
+    invariant found.size == chain.shafts.size and every part, peak in found {
+      peak.limit == chain.shafts[part].vibratory_limit and every i in 0..min(first, speeds.size) {
+        torque_at(chain, engine, part, speeds[i]) <= peak.torque
+      }
+    }
+
     // Spare lanes in the last batch repeat the last speed.
     var rpm = [0.0; lanes]
     for k in 0..lanes { rpm[k] = speeds[min(first + k, speeds.size - 1)] }
     torques = vibration.torques(chain, engine, rpm)
-    for part, edit peak in found {
-      for k in 0..lanes { peak.consider(rpm[k], torques[part][k]) }
+    prove every i in first..min(first + lanes, speeds.size) { identical(rpm[i - first], speeds[i]) }
+    for part, edit peak in found { peak.consider_all(rpm, torques[part]) }
+  }
+
+  prove every part, peak in found {
+    every rpm in speeds {
+      if chain.shafts[part].vibratory_limit is some(limit) {
+        torque_at(chain, engine, part, rpm) / limit <= peak.torque / limit
+      }
+    }
+  } by {
+    if chain.shafts[part].vibratory_limit is some(limit) {
+      less_is_lighter(torque_at(chain, engine, part, rpm), peak.torque, limit)
     }
   }
 
   found
+}
+
+proof fn less_is_lighter(less: F64, more: F64, limit: Quantity) {
+  require less <= more
+  claim less / limit <= more / limit
+}
+
+inline fn Peak.consider_all(edit self, rpm: Row, torques: Row) {
+  claim @limit == old @limit and old @torque <= @torque
+  claim every k in 0..lanes { torques[k] <= @torque }
+
+  for k in 0..lanes { @consider(rpm[k], torques[k]) }
 }
 
 // A tie goes to the lower speed. A torque that isn't a number is never passed over, and so panics.
@@ -74,6 +173,8 @@ pub fn Peak.load(self) -> Load? { Load { peak: self, share: @torque / try @limit
 
 // A tie goes to the first part, and then to the peak that `worst_by_part` gives for it.
 pub fn heaviest(all: [Peak]) -> Load {
+  claim are_within(all, result.share)
+
   all
       .filter_map(peak => peak.load())
       .max_by(load => (load.share, -load.peak.part, load.peak.torque))

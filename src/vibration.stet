@@ -4,6 +4,8 @@
 // on into the next shaft. A shaft's torque is then the pulse times all the shares before it.
 // Damping keeps each share below about 1 / loss factor, so unlike Holzer's table this needs no
 // rescaling.
+part proofs/vibration
+
 import math { tau }
 import ./chain { Chain }
 import ./engine { Engine }
@@ -12,9 +14,18 @@ import ./holzer { Row, lanes }
 // Returns each shaft's vibratory torque at each lane's speed, in the real shaft's N m.
 pub simd fn torques(chain: Chain, engine: Engine, rpm: Row) -> List<Row> {
   require engine.has_pulses()
+  claim result.size == chain.shafts.size
+  claim every shaft, row in result {
+    every k in 0..lanes { identical(row[k], torque_at(chain, engine, shaft, rpm[k])) }
+  }
 
   var sums = List.filled(chain.shafts.size, [0.0; lanes]), shares = copy sums
   for i, order in engine.orders {
+    invariant sums.size == chain.shafts.size and shares.size == sums.size
+    invariant every shaft, row in sums {
+      every k in 0..lanes { identical(row[k], summed(chain, engine, shaft, rpm[k], i)) }
+    }
+
     var omega_squared = [0.0; lanes]
     for k in 0..lanes {
       omega = rpm[k] * (order * tau / 60.0)
@@ -22,19 +33,28 @@ pub simd fn torques(chain: Chain, engine: Engine, rpm: Row) -> List<Row> {
     }
 
     find_shares(chain, omega_squared, edit shares)
-    add_pulse(chain, engine.pulses[i], shares, edit sums)
+    add_pulse(chain, engine.pulses[i], omega_squared, shares, edit sums)
   }
 
   sums
 }
 
 inline fn find_shares(chain: Chain, omega_squared: Row, edit shares: [Row]) {
+  proved require shares.size == chain.shafts.size
+  claim are_shares(shares, chain, omega_squared, 0)
+
   // How far all that's behind this point swings against each N m that drives it. It's complex.
   var real = [0.0; lanes], imaginary = [0.0; lanes]
   last_mass = chain.inertias[chain.shafts.size]
   for k in 0..lanes { real[k] = 1.0 / (omega_squared[k] * last_mass) }
 
   for i, shaft in reverse chain.shafts {
+    invariant are_shares(shares, chain, omega_squared, i)
+    invariant every k in 0..lanes {
+      line = line_at(chain, omega_squared[k], i)
+      identical(real[k], line.real) and identical(imaginary[k], line.imaginary)
+    }
+
     // The inverse of the shaft's complex stiffness is `elastic - i * lossy`.
     elastic = shaft.compliance / (1.0 + shaft.loss_factor * shaft.loss_factor)
     (lossy, inertia) = (elastic * shaft.loss_factor, chain.inertias[i])
@@ -53,9 +73,29 @@ inline fn find_shares(chain: Chain, omega_squared: Row, edit shares: [Row]) {
   }
 }
 
-inline fn add_pulse(chain: Chain, pulse: F64, shares: [Row], edit sums: [Row]) {
+inline fn add_pulse(
+  chain: Chain,
+  pulse: F64,
+  _omega_squared: Row,
+  shares: [Row],
+  edit sums: [Row],
+) {
+  proved require are_shares(shares, chain, _omega_squared, 0) and sums.size == shares.size
+  claim every i, shaft in chain.shafts {
+    every k in 0..lanes {
+      identical(
+        sums[i][k],
+        (old sums)[i][k] + passed_on(chain, pulse, _omega_squared[k], i + 1) * shaft.reduction,
+      )
+    }
+  }
+
   var referred = [pulse; lanes]
   for i, shaft in chain.shafts {
+    invariant every k in 0..lanes {
+      identical(referred[k], passed_on(chain, pulse, _omega_squared[k], i))
+    }
+
     (share, reduction) = (shares[i], shaft.reduction)
     edit sum = sums[i]
     for k in 0..lanes {
