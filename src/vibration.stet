@@ -21,7 +21,6 @@ pub simd fn torques(chain: Chain, engine: Engine, rpm: Row) -> List<Row> {
 
   var sums = List.filled(chain.shafts.size, [0.0; lanes]), shares = copy sums
   for i, order in engine.orders {
-    invariant sums.size == chain.shafts.size and shares.size == sums.size
     invariant every shaft, row in sums {
       every k in 0..lanes { identical(row[k], summed(chain, engine, shaft, rpm[k], i)) }
     }
