@@ -37,8 +37,24 @@ pub fn LoadTable.new(
 
 pub fn LoadTable.count(self) -> Size { @places.size }
 
-// The first row comes with the table's heading.
-pub fn LoadTable.row(self, results: Results, rank: Size) -> List<u8> {
+// Adds rows to `out`, stopping near `size` bytes, and returns the rank to go on from.
+pub fn LoadTable.add_rows(
+  self,
+  results: Results,
+  first: Size,
+  size: Size,
+  edit out: List<u8>,
+) -> Size {
+  if first == 0 { out.extend(@heading()) }
+  for rank in first..@count() {
+    out.extend(@row(results, rank))
+    if out.size >= size { return rank + 1 }
+  }
+
+  @count()
+}
+
+fn LoadTable.row(self, results: Results, rank: Size) -> List<u8> {
   place = @places[rank]
   (names, entry) = (results.names[place.page], results.entry(place))
   Load { peak, share } = results.loads[place.page][place.row]
@@ -47,7 +63,6 @@ pub fn LoadTable.row(self, results: Results, rank: Size) -> List<u8> {
     + "{peak.torque.to_fixed(0)} N m at {peak.rpm.to_fixed(0)} rpm"
   rating = choice.rating(entry.rated_torque, @driveline.engine.torque)
   concat([
-    if rank == 0 { @heading() } else { "" },
     names.at(place.row),
     " ".repeat(@name_width - names.width(place.row)),
     @after_name(rating, percent(share), cause),

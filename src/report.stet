@@ -256,10 +256,8 @@ fn Summary.add_part(
       :couplings(end)
     }
     :couplings(_) => :loads(0)
-    :loads(rank) if rank < @loads.count() => {
-      out.extend(@loads.row(@results, rank))
-      :loads(rank + 1)
-    }
+    :loads(first) if first < @loads.count() =>
+      :loads(@loads.add_rows(@results, first, size, edit out))
     :loads(_) => {
       out.extend("\nResonances inside the working range:\n")
       if @excited.all(lines => lines.is_empty()) { out.extend("none\n") }
