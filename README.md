@@ -1,6 +1,6 @@
 # driveline
 
-Finds the engine speeds at which a tractor's shafts twist in resonance, in every gear, and picks the catalog coupling that keeps them furthest from the working speeds.
+Finds the engine speeds at which a tractor's shafts twist in resonance, in every gear, and picks the catalog coupling that keeps them furthest from the working speeds. Given the engine's [pulses](#with-pulses), it also judges each coupling by the torque that every part carries.
 
     stet build -o tmp/driveline
     tmp/driveline examples/tractor.txt examples/couplings.csv
@@ -31,13 +31,51 @@ L1       1    1.123       34       17  tires (44%)
 L1       2   10.837      325      163  coupling (59%)
 ```
 
-The last table goes on through every gear. To see it for another coupling, add `--show Disc-120`.
+The table of resonances goes on through every gear. To see it for another coupling, add `--show Disc-120`.
 
 - A resonance at f Hz is excited at 60 f / order rpm. An **order** is a count of torque pulses in each turn of the crankshaft, so a four-cylinder four-stroke fires at order 2.
 - A speed's **margin** is how far it lies below `min_rpm` or above `max_rpm`, as a share of that limit. Inside the range it's negative, and says how far the speed has to move to get out. A coupling's margin is the narrowest over all gears, modes and orders.
 - **Twists most** names the shaft or coupling with the largest angle between its two ends, and gives its share of all those angles.
 
-The exit code is 0 if a coupling is recommended, 1 if none is both strong enough and clear of the working range, 2 for bad input, and 3 if the report couldn't be written. If the report's reader goes away, as `head` does, it's 141.
+The exit code is 0 if a coupling is recommended, 1 if none is, 2 for bad input, and 3 if the report couldn't be written. If the report's reader goes away, as `head` does, it's 141.
+
+## With pulses
+
+With a real engine's orders, every coupling may have some resonance in range, and only the torque tells a harmless one from a destructive one. [This tractor](examples/tractor-pulses.txt) has `orders=2,4,6,8 pulses=900,400,150,60`:
+
+    tmp/driveline examples/tractor-pulses.txt examples/couplings.csv
+
+Its report has a new verdict, and two more tables:
+
+```
+Recommended: Flex-65, with a load of 32.5% and a margin of -34.1%.
+...
+Loads, lightest first:
+coupling  rating      load  set by
+Flex-40   too weak   22.4%  coupling in N, 22 N m at 850 rpm
+Flex-65   ok         32.5%  coupling in N, 52 N m at 850 rpm
+Flex-90   ok         69.3%  coupling in N, 156 N m at 850 rpm
+Disc-120  ok        667.4%  coupling in H2, 2002 N m at 1170 rpm
+...
+Vibratory torque with Flex-65:
+part           N m  limit   load  worst in
+crankshaft    1673      -      -  H2 at 2350 rpm
+coupling        52    160  32.5%  N at 850 rpm
+input-shaft     20      -      -  H2 at 850 rpm
+countershaft     5      -      -  H2 at 895 rpm
+pinion-shaft     7      -      -  H2 at 850 rpm
+axles          239   1500  15.9%  H2 at 850 rpm
+tires           10      -      -  H2 at 850 rpm
+```
+
+`--show` chooses the coupling for this table too.
+
+- The **pulses** are torque amplitudes, one for each order. They act on the first mass, alike at every speed.
+- A **part** is a shaft or the coupling. In steady vibration its stiffness k acts as k(1 + i × loss factor). Its **vibratory torque** is the size of that times its twist, added up over all orders, in its own N m.
+- In each gear, the **checked speeds** are 101 evenly spaced ones from `min_rpm` to `max_rpm`, and every working speed at which an order excites one of that gear's modes. **A peak between checked speeds can be higher.** Modes, margins and "twists most" stay undamped.
+- A part's **load** is its largest vibratory torque over all gears, divided by its limit. A coupling's is the largest of any part's with it fitted. A shaft with no limit is never judged.
+
+A coupling passes if it's strong enough and its load is at most 100%. If any that pass have a positive margin, the one with the widest is recommended, and otherwise the passing one with the lightest load. If none passes, the strong enough one with the lightest load is called the least bad.
 
 ## Input
 
@@ -47,9 +85,9 @@ The [driveline file](examples/tractor.txt) has a statement on each line, and `#`
 
 | Statement | Meaning |
 |-|-|
-| `engine NAME min_rpm=850 max_rpm=2350 torque=540 orders=2,4` | The working speeds, the peak torque and the orders that matter |
+| `engine NAME min_rpm=850 max_rpm=2350 torque=540 orders=2,4` | The working speeds, the peak torque and the orders that matter. It may add `pulses=900,400`, paired with the orders as they're written |
 | `mass NAME inertia=1.1` | A spinning mass |
-| `shaft NAME stiffness=9e4` | A springy shaft |
+| `shaft NAME stiffness=9e4` | A springy shaft. It may add `loss_factor=`, which is 0.02 if absent, and `vibratory_limit=` |
 | `coupling NAME` | Where the catalog's coupling goes. There's one, ahead of any gears |
 | `mesh NAME ratio=24` | Gears with a fixed ratio, of turns in to turns out |
 | `gearbox NAME` | Gears whose ratio depends on the gear |
@@ -57,7 +95,9 @@ The [driveline file](examples/tractor.txt) has a statement on each line, and `#`
 
 List the parts from the engine to the wheels, with a mass on each side of every shaft, coupling, mesh and gearbox.
 
-The [catalog](examples/couplings.csv) is CSV, with the columns `name`, `stiffness`, `rated_torque`, `input_inertia` and `output_inertia`. The last two are the hubs on the engine's side and the wheels' side, and may be 0. Other columns are ignored.
+The [catalog](examples/couplings.csv) is CSV, with the columns `name`, `stiffness`, `rated_torque`, `input_inertia` and `output_inertia`. The last two are the hubs on the engine's side and the wheels' side, and may be 0. With pulses, it also needs `loss_factor` and `vibratory_limit`. Other columns are ignored.
+
+A loss factor is from 0.001 to 1. Pulses and limits are positive.
 
 ## How it works
 
@@ -69,7 +109,9 @@ Comparing couplings needs few of those modes:
 - A search of wider and wider margins finds the one or two modes that could set a coupling's margin, and only those are solved ([src/ladder.stet](src/ladder.stet)). Any coupling that's too close to call is solved in full.
 - The winner is then solved in full, and the verdict goes by that ([src/contest.stet](src/contest.stet)).
 
-The catalog is read and surveyed in pieces on all cores, and about 50 bytes are kept for each coupling. The report is written as it's made.
+With pulses, a damped sweep has a checked speed in each lane ([src/vibration.stet](src/vibration.stet)). It runs for every coupling, gear and order, with no shortcuts ([src/loads.stet](src/loads.stet)).
+
+The catalog is read and surveyed in pieces on all cores, and about 50 bytes are kept for each coupling, or 160 with pulses. The report is written as it's made.
 
 These are for the tractor that [bench/load.py](bench/load.py) writes, with 26 shafts and 49 gears, on four cores with AVX-512. More than half of a large run goes on writing the report to its file.
 
@@ -79,9 +121,11 @@ These are for the tractor that [bench/load.py](bench/load.py) writes, with 26 sh
 | 100,000 | 104 MB | 60 ms | 13 MB |
 | 1,000,000 | 1 GB | 0.5 s | 65 MB |
 
+With pulses at its four orders, 5,000 couplings take 0.9 s and 14 MB, and 250,000 take 44 s and 54 MB. With 24 orders, 5,000 take 5.5 s.
+
 ## What's proved, and what's tested
 
-The proofs start from the driveline and the couplings as they were read. In them, a mode's frequency is the one that bisection finds, which [src/one_lane.stet](src/one_lane.stet) defines. That it's the true frequency is only tested. Some proofs also take one or both of these for granted, and each has a test:
+The proofs start from the driveline and the couplings as they were read. In them, a mode's frequency is the one that bisection finds, which [src/one_lane.stet](src/one_lane.stet) defines. A vibratory torque is the one that the damped sweep finds, which [src/proofs/vibration.stet](src/proofs/vibration.stet) defines. That they're the true frequency and torque is only tested. Some proofs also take one or both of these for granted, and each has a test:
 - **(R)** A larger float never has a smaller square root. IEEE 754 says so, but the prover doesn't know it.
 - **(S)** As the trial frequency rises, a sweep's count goes from no modes to all of them, and never falls. That's Sturm's theorem, with rounding.
 
@@ -89,18 +133,19 @@ The proofs start from the driveline and the couplings as they were read. In them
 
 The verdict ([src/contest.stet](src/contest.stet)):
 - A coupling that's rated below the engine's torque is never recommended, or called the least bad. The verdict that none is rated for that torque is given just when that's so of the whole catalog.
-- The pick is from the catalog, and none that's strong enough has a wider margin in the survey, which is the quick comparison that fills the table of couplings. The first wins a tie. If all are too weak, the first of the strongest stands in for it.
-- The pick is recommended exactly when its margin is positive, which is exactly when it has no resonance in the working range. None of its modes is closer than that margin, counting the high ones that aren't solved (R). The resonances that the report names are found another way, as below.
+- With pulses, a recommended coupling takes no part over its vibratory limit, in any gear, at any checked speed (R). The pick is recommended exactly when it's strong enough and its load is at most 100%.
+- The pick is from the catalog, and follows the rule for the margins and loads in the survey, which is the comparison that fills the tables of couplings and of loads. Without pulses, none that's strong enough has a wider margin. With them, it's the rule under [With pulses](#with-pulses). The first wins a tie. If all are too weak, the first of the strongest stands in for it.
+- Without pulses, the pick is recommended exactly when its margin is positive, which is exactly when it has no resonance in the working range. With or without them, none of its modes is closer than its margin, counting the high ones that aren't solved (R). The resonances that the report names are found another way, as below.
 - Every margin in the survey is set by a mode that the gear has, at one of the engine's orders, so none of the ladder's unsure answers is left. The speed is that mode's own (S).
-- So even if the survey missed a coupling's closest mode, none that's strong enough really has a wider margin than the pick. If the pick is only the least bad, all of those really resonate (S).
+- So without pulses, even if the survey missed a coupling's closest mode, none that's strong enough really has a wider margin than the pick. If the pick is only the least bad, all of those really resonate (S).
 - Apart from `--help`, the exit code is 0 only if a coupling is recommended, and writing the report didn't fail.
 
 The resonances in the working range ([src/bands.stet](src/bands.stet), [src/report.stet](src/report.stet)):
 - The bands find all of a coupling's, and no others (R, S).
-- As pages are joined, each coupling keeps its own name, rating, closest approach and group, and the ranking has each coupling once.
+- As pages are joined, each coupling keeps its own name, rating, closest approach, load and group, and the ranking has each coupling once.
 - Couplings share a group only if they have the same key, which is made from their counts of modes at the bands' edges. For each coupling, the blocks of the report name every resonance of its group's example, after the coupling's own name (R, S). That the same key means the same resonances is only tested.
 
-The last table:
+The table of resonances:
 - A gear's list of frequencies has exactly one entry for each shaft, counting the coupling. Each is what a search for that mode alone would find, whatever the other lanes hold.
 - Given the shafts' angles, the search for the largest passes over none that's larger.
 
@@ -109,17 +154,20 @@ And a speed's margin is positive outside the working range, and not inside it.
 ### Checked on every run
 
 A failed check stops the program, with exit code 101.
-- The winner's margin in the survey is the one that solving it in full gives. The comparisons of the pick's margin above rest on this.
+- The winner's margin and load in the survey are the ones that solving it in full gives. The comparisons of the pick above rest on this.
+- Every peak torque and load is a finite number.
 - The solver is only asked for modes that a gear has.
 - In each list of frequencies, none is below the one before.
 
 ### Only tested
 
 - Frequencies agree to one part in a billion with a plain matrix solver and with textbook formulas, with none skipped or repeated.
+- Vibratory torques agree to one part in a million with a plain matrix solver, with textbook formulas, and with a geared model in [test/exact.py](test/exact.py).
+- A load is no higher than it should be, so that no coupling fails needlessly. It names the right part, gear and speed, even in a tie.
 - The ladder finds each coupling's closest mode, so that the margins of those that aren't picked are exact.
 - Couplings with the same key have the same resonances, even right at the edge of the range.
 - The shafts' angles, and so the shaft that twists most, agree with the plain solver's, even where like parts have almost the same frequency.
-- The formula for a margin, and the order of the ranking.
+- The formula for a margin, and the order of the couplings by margin and by load.
 - Reading the files, cutting a catalog into pieces without losing a row, and referring parts through gears.
-- The rest of the report's text, including the verdict's wording, both tables, which coupling the last one is for, and that no other resonance is named. The whole report is compared with a plain version's, and [test/exact.py](test/exact.py) checks the printed table against a separate model in exact fractions.
+- The rest of the report's text, including the verdict's wording, all its tables, which coupling the last ones are for, and that no other resonance is named. The whole report is compared with a plain version's, and [test/exact.py](test/exact.py) checks the printed table against a separate model in exact fractions.
 - Writing the blocks out, and the other exit codes. [test/output.sh](test/output.sh) tries a full disk, with a small report and with ones of 100 MB.
