@@ -1,21 +1,25 @@
 # Notes
 
 ## Open questions
-None.
+- Should `--prefer` ever recommend a coupling that's too weak, or has a load over 100%? The ticket's "close enough" looks only at the margin or the gap in load, so by itself it would let in the example's Flex-40, rated 400 N m for an engine of 540, or a load of 104% against 95%. The ticket doesn't name rule 3, so that rule stands, and such a coupling "was preferred, but isn't recommended".
 
 ## Rules that must always hold
 1. Each gear's resonances are listed in rising order, each once. None is skipped, however close it is to the next.
 2. Every frequency agrees with a plain solver's, to one part in a billion.
-3. I'm never told to fit a coupling that's rated below my engine's torque. With pulses, nor one that takes any part over its vibratory limit at a checked speed.
+3. I'm never told to fit a coupling that's rated below my engine's torque. With pulses, nor one that takes any part over its vibratory limit at a checked speed. That goes for one that I prefer, too.
 4. Every resonance that's found inside my working speed range is named in the report, however light its load.
-5. Without pulses, no coupling that's strong enough leaves a wider margin than the one that's picked. With pulses, a coupling passes if it's strong enough and its load is at most 100%. The pick has the widest positive margin of those that pass, or if there's none, the lightest load of those that are strong enough.
+5. The pick is made without regard to `--prefer`. Without pulses, no coupling that's strong enough leaves a wider margin than the one that's picked. With pulses, a coupling passes if it's strong enough and its load is at most 100%. The pick has the widest positive margin of those that pass, or if there's none, the lightest load of those that are strong enough.
 6. The shaft that's said to twist most is the one that does.
 7. Every vibratory torque agrees with a plain solver's, to one part in a million.
+8. The pick is the usual pick if it's recommended. A preferred coupling takes its place just when rule 3 allows it and it's close enough. If the usual pick's margin is positive, that's any positive margin. Otherwise it's a load at most 10 percentage points above the usual pick's.
+9. Preferring a coupling from the catalog never changes the exit code, the tables of couplings and loads, or the list of resonances inside the working range.
 
 ## Other rules
 - A rating needs no safety factor, so one that equals the engine's torque is strong enough.
 - A recommendation needs no least margin. Any positive one counts as clear, even if it prints as 0.0%.
 - Without pulses, every order and mode counts the same. If no coupling that's strong enough avoids them all, the one with the widest (negative) margin is called "least bad".
+- A coupling that's only the least bad isn't the usual pick, so if it's preferred, the report says that it isn't recommended.
+- If neither `--show` nor `--prefer` names a coupling in the catalog, one message gives both names.
 - A driveline has no branches. Add a stiff branch's inertia to the mass that drives it.
 - "Twists most" is the real shaft's angle, and the coupling counts as a shaft.
 - Names are compared exactly, once ordinary spaces are trimmed.
