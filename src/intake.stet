@@ -32,7 +32,7 @@ const pieces_at_once = 64
 
 // A large file is never held whole, unless it has a mistake. A pipe can't be read again to find the
 // mistake, so it always is.
-pub fn file(driveline: Driveline, path: Path, requested: Str?) -> Scanned {
+pub fn file(driveline: Driveline, path: Path, requested: [Text]) -> Scanned {
   claim if succeeds { result.is_for(driveline) }
 
   size = size_on_disk(path)
@@ -49,14 +49,14 @@ fn size_on_disk(path: Path) -> Size {
   if found is some(stat) and stat.kind is :file { stat.size } else { 0 }
 }
 
-fn streamed(survey: Survey, path: Path, size: Size, requested: Str?) -> Results? {
+fn streamed(survey: Survey, path: Path, size: Size, requested: [Text]) -> Results? {
   claim if succeeds and result is some(found) { found.are_from(survey) }
 
   opened = io.open(path)
   opened.fail_if_changed(() => read_in_pieces(survey, opened, size, requested))
 }
 
-fn read_in_pieces(survey: Survey, opened: io.File, size: Size, requested: Str?) -> Results? {
+fn read_in_pieces(survey: Survey, opened: io.File, size: Size, requested: [Text]) -> Results? {
   claim if succeeds and result is some(found) { found.are_from(survey) }
 
   end = opened.size()
@@ -79,7 +79,7 @@ fn pages_at(
   starts: [Int],
   size: Size,
   end: Size,
-  requested: Str?,
+  requested: [Text],
 ) -> List<Page> {
   claim if succeeds { are_pages_from(survey, result) }
 
@@ -103,8 +103,8 @@ fn bytes_between(opened: io.File, start: Size, end: Size) -> List<u8> {
   opened.read_exact(start, end - start) else fail Unreadable {}
 }
 
-// `requested` is the name of a coupling to keep whole.
-fn text(driveline: Driveline, whole: Str, requested: Str?) -> Scanned {
+// `requested` has the names of the couplings to keep whole.
+fn text(driveline: Driveline, whole: Str, requested: [Text]) -> Scanned {
   claim if succeeds { result.is_for(driveline) }
 
   survey = Survey.new(driveline, whole.size / usual_row_size)
@@ -113,7 +113,7 @@ fn text(driveline: Driveline, whole: Str, requested: Str?) -> Scanned {
   Scanned { survey, results }
 }
 
-fn in_pieces(survey: Survey, whole: [u8], size: Size, requested: Str?) -> Results? {
+fn in_pieces(survey: Survey, whole: [u8], size: Size, requested: [Text]) -> Results? {
   claim if result is some(found) { found.are_from(survey) }
 
   header = try Header.read(whole, survey.has_pulses())
@@ -126,7 +126,13 @@ fn in_pieces(survey: Survey, whole: [u8], size: Size, requested: Str?) -> Result
   if is_whole_catalog(results) { results } else { none }
 }
 
-fn pages_in(survey: Survey, header: Header, rows: [u8], size: Size, requested: Str?) -> List<Page> {
+fn pages_in(
+  survey: Survey,
+  header: Header,
+  rows: [u8],
+  size: Size,
+  requested: [Text],
+) -> List<Page> {
   claim if succeeds { are_pages_from(survey, result) }
 
   bounds = [0] + split.split_offsets(rows, size) + [rows.size]
@@ -143,7 +149,7 @@ spec fn are_pages_from(survey: Survey, pages: [Page]) -> Bool {
 // A piece has a mistake, or can't be read apart from the others.
 type Unreadable {}
 
-fn page_of(survey: Survey, header: Header, piece: [u8], requested: Str?) -> Page {
+fn page_of(survey: Survey, header: Header, piece: [u8], requested: [Text]) -> Page {
   claim if succeeds { identical(result.contest.survey, survey) }
   claim if succeeds {
     header.couplings_in(piece) is some(all) and identical(result.contest.couplings(), all)
@@ -159,7 +165,7 @@ fn is_whole_catalog(results: Results) -> Bool {
 }
 
 // This is what finds a catalog's first mistake.
-fn plainly(survey: Survey, whole: Str, requested: Str?) -> Results {
+fn plainly(survey: Survey, whole: Str, requested: [Text]) -> Results {
   claim if succeeds { result.are_from(survey) }
   claim if succeeds {
     identical(result.contest.couplings(), catalog.parse(whole, survey.has_pulses()))

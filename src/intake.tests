@@ -22,10 +22,10 @@ fn ranked_names(results: Results, survey: Survey) -> List<Text> {
 test "pieces of any size give what the plain reader does" {
   whole = columns + rows(20) + "\n\n\nlast,5,100,0,0,\"two\nlines\""
   survey = Survey.new(small_driveline(), 100)
-  expected = plainly(survey, whole, "C7")
-  found = in_pieces(survey, whole.bytes, each(1, 50, 5000), "C7") else panic("there's no mistake")
+  expected = plainly(survey, whole, ["C7"])
+  found = in_pieces(survey, whole.bytes, each(1, 50, 5000), ["C7"]) else panic("there's no mistake")
   expect ranked_names(found, survey) == ranked_names(expected, survey)
-  expect found.contest.winner() == expected.contest.winner() and found.requested?.name == "C7"
+  expect found.contest.winner() == expected.contest.winner() and found.named("C7")?.name == "C7"
 }
 
 test "so does a file that's streamed, wherever its lines fall among the pieces" {
@@ -33,13 +33,13 @@ test "so does a file that's streamed, wherever its lines fall among the pieces" 
   io.save("c.csv", whole)
   survey = Survey.new(small_driveline(), 100)
   found =
-    streamed(survey, "c.csv", each(3, 19, 20, 21, 64, 5000), none) else panic("there's no mistake")
-  expect ranked_names(found, survey) == ranked_names(plainly(survey, whole, none), survey)
+    streamed(survey, "c.csv", each(3, 19, 20, 21, 64, 5000), []) else panic("there's no mistake")
+  expect ranked_names(found, survey) == ranked_names(plainly(survey, whole, []), survey)
 }
 
 test "a streamed file needs a coupling, and no name twice, however far apart" {
   io.save("c.csv", columns + each("\n\n", rows(2 * pieces_at_once) + "C0,1,1,0,0,\n"))
-  expect streamed(Survey.new(small_driveline(), 1), "c.csv", 20, none) is none
+  expect streamed(Survey.new(small_driveline(), 1), "c.csv", 20, []) is none
 }
 
 test "the first of the best wins, whichever batch of pieces it's in" {
@@ -51,23 +51,32 @@ test "the first of the best wins, whichever batch of pieces it's in" {
   lines.push("tied,1e-3,200,0,0,\n")
   io.save("c.csv", columns + lines.join(""))
   survey = Survey.new(small_driveline(), 100)
-  found = streamed(survey, "c.csv", 20, "first") else panic("there's no mistake")
-  expect found.contest.winner().coupling.name == "first" and found.requested?.name == "first"
+  found = streamed(survey, "c.csv", 20, ["first"]) else panic("there's no mistake")
+  expect found.contest.winner().coupling.name == "first" and found.named("first")?.name == "first"
+}
+
+test "each requested coupling is kept whole, whether or not they share a piece" {
+  io.save("c.csv", columns + rows(20))
+  survey = Survey.new(small_driveline(), 100)
+  found =
+    streamed(survey, "c.csv", each(20, 5000), ["C10", "c2", "C1"]) else panic("there's no mistake")
+  expect found.named("C1")?.stiffness == 137.0 and found.named("C10")?.stiffness == 470.0
+  expect found.named("c2") is none
 }
 
 test "a quoted cell that looks like rows isn't streamed as rows" {
   io.save("c.csv", columns + "A,5,100,0,0,\"\n{rows(9)}\"\n")
-  expect streamed(Survey.new(small_driveline(), 1), "c.csv", 40, none) fails Unreadable {}
+  expect streamed(Survey.new(small_driveline(), 1), "c.csv", 40, []) fails Unreadable {}
 }
 
 test "the first mistake is reported, whichever pieces the mistakes are in" {
   (twice, bad) = ("C3,1,1,0,0,\n", "D,0,1,0,0,\n")
-  expect text(small_driveline(), columns + rows(500) + twice + each("", bad), none) fails Mistake {
+  expect text(small_driveline(), columns + rows(500) + twice + each("", bad), []) fails Mistake {
     line: 502,
     message: "the name C3 is used twice",
   }
 
-  expect text(small_driveline(), columns + bad + rows(500) + twice, none) fails Mistake {
+  expect text(small_driveline(), columns + bad + rows(500) + twice, []) fails Mistake {
     line: 2,
     ..,
   }

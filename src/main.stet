@@ -44,7 +44,7 @@ fn main() -> u8 {
   }
 
   verdict = results.contest.verdict(survey)
-  shown = results.requested else results.contest.winner().coupling
+  shown = coupling_for(options.show, results) else results.contest.winner().coupling
   print_report(survey, results, verdict, shown) catch e {
     return io.report(3, "driveline: the report is incomplete: {e}")
   }
@@ -56,14 +56,18 @@ fn survey_files(options: Options) -> (Survey, Results) {
   claim if succeeds { result.1.are_from(result.0) }
 
   driveline = load(options.driveline, path => description.parse(io.read_text(path)))
+  requested = [options.show].filter_map(name => name)
   Scanned { survey, results } =
-    load(options.catalog, path => intake.file(driveline, path, options.show))
-  if options.show is some(name) and results.requested is none {
-    fail BadInput { message: "the catalog has no coupling named {name}" }
+    load(options.catalog, path => intake.file(driveline, path, requested))
+  missing = requested.filter(name => results.named(name) is none)
+  if not missing.is_empty() {
+    fail BadInput { message: "the catalog has no coupling named {missing.join(" or ")}" }
   }
 
   (survey, results)
 }
+
+fn coupling_for(option: Text?, results: Results) -> Coupling? { results.named(try option) }
 
 // A file is written fastest in large blocks of a power of two.
 const block_size = 256 * 1024

@@ -73,13 +73,13 @@ pub type Page {
   loads: List<Load>,  // empty without pulses
   groups: Groups,
   pub readonly contest: Contest,
-  requested: Coupling?,
+  requested: List<Coupling>,
 }
   claim identical(@groups.bands, @contest.survey.bands)
   claim are_rows_of(@contest.all, @contest.survey.driveline, @names, @entries, @loads, @groups)
 
-// `requested` is the name of a coupling to keep whole, if it's on this page.
-pub fn Page.new(survey: Survey, couplings: [Coupling], requested: Str?) -> Page {
+// `requested` has the names of the couplings to keep whole, if they're on this page.
+pub fn Page.new(survey: Survey, couplings: [Coupling], requested: [Text]) -> Page {
   claim identical(result.contest.survey, survey)
     and identical(result.contest.couplings(), couplings)
 
@@ -98,11 +98,7 @@ pub fn Page.new(survey: Survey, couplings: [Coupling], requested: Str?) -> Page 
     loads,
     groups,
     contest: Contest.of(survey, couplings, approaches, loads.map(load => load.share)),
-    requested: if requested is some(name) {
-      couplings.first_where(each => each.name == name)
-    } else {
-      none
-    },
+    requested: requested.filter_map(name => couplings.first_where(each => each.name == name)),
   }
 }
 
@@ -114,7 +110,7 @@ pub type Results {
   pub readonly loads: List<List<Load>> = [],
   pub readonly contest: Contest,
   pub readonly groups: Groups,
-  pub readonly requested: Coupling? = none,
+  requested: List<Coupling> = [],
 }
   claim identical(@groups.bands, @contest.survey.bands)
   claim identical(@pages.flat_map(page => page), @contest.all)
@@ -166,7 +162,12 @@ fn Results.add(edit self, take page: Page) {
   @names.push(names)
   @pages = proof_only(@pages + [contest.all])
   @contest.join(contest)
-  if requested is not none { @requested = requested }
+  @requested.append(requested)
+}
+
+// Only finds a coupling that was requested when the pages were made.
+pub fn Results.named(self, name: Str) -> Coupling? {
+  @requested.first_where(each => each.name == name)
 }
 
 pub inline fn Results.entry(self, place: Place) -> Entry { @entries[place.page][place.row] }

@@ -160,7 +160,7 @@ pub fn all_spectra(driveline: Driveline, coupling: Coupling) -> List<Spectrum> {
 
 pub fn results_of(survey: Survey, couplings: [Coupling], per_page: Int) -> Results {
   var results = Results.new(survey)
-  results.add_pages(couplings.chunks(per_page).map(page => Page.new(survey, page, none)))
+  results.add_pages(couplings.chunks(per_page).map(page => Page.new(survey, page, [])))
   results
 }
 
