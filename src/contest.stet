@@ -4,6 +4,7 @@ import ./choice { Candidate, Verdict, candidates, is_pick }
 import ./holzer { roots_rise }
 import ./in_full
 import ./loads { Share, keeps_load }
+import ./preference { Advice }
 import ./resonance { Approach, is_counted_soundly, is_real, keeps_margin, lists_excited }
 import ./survey { Outcome, Survey }
 
@@ -147,6 +148,22 @@ pub fn Contest.verdict(self, survey: Survey) -> Verdict {
   }
 
   choice.decide(solved, @engine_torque)
+}
+
+// What advice tells the reader about the whole catalog.
+pub spec fn Contest.supports(self, advice: Advice) -> Bool {
+  some(:displaced(usual)) = advice.remark else return @bears_out(advice.verdict)
+  @bears_out(:recommended(usual))
+}
+
+// A preferred coupling is solved in full too.
+pub fn Contest.advice(self, survey: Survey, preferred: Coupling?) -> Advice {
+  proved require identical(survey, @survey)
+  claim @supports(result)
+
+  verdict = @verdict(survey)
+  coupling = preferred else return Advice { verdict }
+  preference.weigh(verdict, in_full.outcome(survey.driveline, coupling), @engine_torque)
 }
 
 // Without pulses, whatever modes the survey passed over, no coupling that's strong enough really

@@ -4,13 +4,13 @@ import io
 import parallel
 import system
 import ./catalog { Coupling }
-import ./choice { Verdict }
 import ./contest { Contest }
 import ./description
 import ./driveline { Driveline }
 import ./input { Mistake }
 import ./intake { Scanned }
 import ./mode_table
+import ./preference { Advice }
 import ./report { Progress, Summary }
 import ./results { Results }
 import ./survey { Survey }
@@ -19,12 +19,13 @@ import ./torque_table
 // Finds a driveline's twisting resonances in every gear, and picks a coupling that avoids them.
 data Options {
   driveline: cli.File,  // the engine, masses, shafts and gears
-  catalog: cli.File,    // the couplings to choose from, as CSV
-  show: Text?,          // list the resonances with this coupling, in place of the best one
+  catalog: cli.File,  // the couplings to choose from, as CSV
+  show: Text?,  // list the resonances with this coupling, in place of the best one
+  prefer: Text?,  // recommend this coupling if it's fit for the job, and close to the best one
 }
 
 Options is cli.Cli {
-  driveline as "DRIVELINE", catalog as "CATALOG", show as "--show NAME"
+  driveline as "DRIVELINE", catalog as "CATALOG", show as "--show NAME", prefer as "--prefer NAME"
 }
 
 type BadInput { message: Text }
@@ -35,7 +36,7 @@ fn main() -> u8 {
   claim if result == 0 {
     (survey_files never called and cli.report returned 0)
       or (print_report returned _
-        and any Contest.verdict returned verdict { verdict is :recommended(_) })
+        and any Contest.advice returned advice { advice.verdict is :recommended(_) })
   }
 
   options = cli.read<Options>("driveline") catch e { return cli.report(e) }
@@ -43,20 +44,24 @@ fn main() -> u8 {
     return io.report(2, "driveline: {system.unquoted_line(e.message)}")
   }
 
-  verdict = results.contest.verdict(survey)
-  shown = coupling_for(options.show, results) else results.contest.winner().coupling
-  print_report(survey, results, verdict, shown) catch e {
+  advice = results.contest.advice(survey, coupling_for(options.prefer, results))
+  shown = coupling_for(options.show, results) else match advice.verdict {
+    :recommended(pick) | :least_bad(pick) => pick.coupling
+    :all_too_weak => results.contest.winner().coupling
+  }
+
+  print_report(survey, results, advice, shown) catch e {
     return io.report(3, "driveline: the report is incomplete: {e}")
   }
 
-  if verdict is :recommended(_) { 0 } else { 1 }
+  if advice.verdict is :recommended(_) { 0 } else { 1 }
 }
 
 fn survey_files(options: Options) -> (Survey, Results) {
   claim if succeeds { result.1.are_from(result.0) }
 
   driveline = load(options.driveline, path => description.parse(io.read_text(path)))
-  requested = [options.show].filter_map(name => name)
+  requested = Set.of([options.show, options.prefer].filter_map(name => name)).keys()
   Scanned { survey, results } =
     load(options.catalog, path => intake.file(driveline, path, requested))
   missing = requested.filter(name => results.named(name) is none)
@@ -73,10 +78,10 @@ fn coupling_for(option: Text?, results: Results) -> Coupling? { results.named(tr
 const block_size = 256 * 1024
 
 // One core writes each block while another makes the next, and the rest make the last tables.
-fn print_report(survey: Survey, take results: Results, verdict: Verdict, shown: Coupling) {
-  proved require results.are_from(survey) and results.contest.bears_out(verdict)
+fn print_report(survey: Survey, take results: Results, advice: Advice, shown: Coupling) {
+  proved require results.are_from(survey) and results.contest.supports(advice)
 
-  summary = Summary.new(survey, results, verdict)
+  summary = Summary.new(survey, results, advice)
   var blocks = List.filled(2, List<u8>()), progress = Progress.new(summary)
   io.with_stdout(_ => {
     (_, tables) = parallel.both_complete(

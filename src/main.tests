@@ -511,3 +511,121 @@ test "with pulses, the catalog needs its limits" with scenarios {
     expect run_command("t.txt c.csv") == refusal("c.csv: there's no vibratory_limit column")
   })
 }
+
+// The run that these options give without --prefer, but with these lines for its verdict.
+fn with_verdict(options: Str, lines: [Str]) -> CommandResult {
+  usual = run_command("t.txt c.csv {options}")
+  (opening, some(tables)) = usual.stdout.cut_text("\n\n") else panic("a report has tables")
+  CommandResult { ..usual, stdout: "{opening.lines()[0]}\n{lines.join("\n")}\n\n{tables}" }
+}
+
+test "a preferred coupling with a positive margin is recommended, and shown" with scenarios {
+  with_examples(() => {
+    run = run_command("t.txt c.csv --prefer Flex-90")
+    expect run.exit_code == 0 and run.stdout.contains("Resonances with Flex-90,")
+    expect run == with_verdict("--show Flex-90", [
+      "Recommended: Flex-90, with a margin of 16.9%.",
+      "Without --prefer: Flex-65, with a margin of 31.8%.",
+    ])
+    expect run_command("t.txt c.csv --prefer Flex-90 --show Flex-90") == run
+  })
+}
+
+test "one that resonates, or is too weak, only adds a line" with scenarios {
+  name = each("Disc-120", "Flex-40")
+  with_examples(() => {
+    expect run_command("t.txt c.csv --prefer {name}") == with_verdict("", [
+      "Recommended: Flex-65, with a margin of 31.8%.",
+      "{name} was preferred, but isn't recommended.",
+    ])
+  })
+}
+
+test "preferring the usual pick leaves the report as it is" with scenarios {
+  with_files(each(tractor, pulsing), couplings, () => {
+    expect run_command("t.txt c.csv --prefer Flex-65") == run_command("t.txt c.csv")
+  })
+}
+
+test "if the usual pick won by its load, a preferred one may have ten points more" with scenarios {
+  more = "Flex-70,1600,700,0.07,0.018,0.18,175\nFlex-75,1600,750,0.07,0.018,0.18,176\n"
+  with_files(pulsing, couplings.replace("Flex-90", more + "Flex-90"), () => {
+    expect run_command("t.txt c.csv --prefer Flex-75") == with_verdict("--show Flex-75", [
+      "Recommended: Flex-75, with a load of 42.5% and a margin of -34.0%.",
+      "Without --prefer: Flex-65, with a load of 32.5% and a margin of -34.1%.",
+    ])
+    expect run_command("t.txt c.csv --prefer Flex-70") == with_verdict("", [
+      "Recommended: Flex-65, with a load of 32.5% and a margin of -34.1%.",
+      "Flex-70 was preferred, but isn't recommended.",
+    ])
+  })
+}
+
+const two_pulses: Text = pulsing.replace("2,4,6,8 pulses=900,400,150,60", "2,4 pulses=900,400")
+
+test "with pulses, a positive margin is still close enough, and --show still chooses the tables"
+    with scenarios {
+  with_files(two_pulses, couplings, () => {
+    expect run_command("t.txt c.csv --prefer Flex-90 --show Disc-120")
+      == with_verdict("--show Disc-120", [
+        "Recommended: Flex-90, with a load of 68.7% and a margin of 16.9%.",
+        "Without --prefer: Flex-65, with a load of 32.1% and a margin of 31.8%.",
+      ])
+  })
+}
+
+test "but not if the preferred coupling is overloaded, or overloads a shaft" with scenarios {
+  (driveline, catalog) = each(
+    (two_pulses, couplings.replace(",225", ",150")),
+    (two_pulses.replace("limit=1500", "limit=300"), "{couplings}"),
+  )
+  with_files(driveline, catalog, () => {
+    usual = run_command("t.txt c.csv").stdout
+    expect usual.lines()[1].starts_with("Recommended: Flex-65,")
+    expect run_command("t.txt c.csv --prefer Flex-90")
+      == with_verdict("", [usual.lines()[1], "Flex-90 was preferred, but isn't recommended."])
+  })
+}
+
+test "if nothing is recommended, nor is the preferred coupling, even the least bad" with scenarios {
+  name = each("Flex-90", "Flex-65")
+  with_files(tractor.replace("orders=2,4", "orders=2,4,6,8"), couplings, () => {
+    run = run_command("t.txt c.csv --prefer {name}")
+    expect run.exit_code == 1
+    expect run == with_verdict("", [
+      "No coupling that's strong enough keeps every resonance out of that range.",
+      "Least bad: Flex-65, with a margin of -34.1%.",
+      "{name} was preferred, but isn't recommended.",
+    ])
+  })
+}
+
+test "nor is it if all are too weak, even the strongest" with scenarios {
+  name = each("Flex-90", "Disc-120")
+  with_files(tractor.replace("torque=540", "torque=1201"), couplings, () => {
+    expect run_command("t.txt c.csv --prefer {name}") == with_verdict("", [
+      "No coupling in the catalog is rated for that torque.",
+      "{name} was preferred, but isn't recommended.",
+    ])
+  })
+}
+
+test "a preferred name has to be in the catalog, exactly" with scenarios {
+  (options, named) = each(
+    ("--prefer flex-90", "flex-90"),
+    ("--prefer Flex --show Flex-90", "Flex"),
+    ("--prefer Flex-90 --show X", "X"),
+    ("--prefer X --show X", "X"),
+    ("--prefer Y --show X", "X or Y"),
+  )
+  with_examples(() => {
+    expect run_command("t.txt c.csv {options}")
+      == refusal("the catalog has no coupling named {named}")
+  })
+}
+
+test "--help describes --prefer" with scenarios {
+  with_examples(() => {
+    expect run_command("--help").stdout.contains("--prefer NAME  recommend this coupling")
+  })
+}

@@ -9,6 +9,7 @@ import ./driveline { Driveline }
 import ./engine { Engine }
 import ./excited_lines { must_be_named, name_all }
 import ./load_table { LoadTable }
+import ./preference { Advice, Remark }
 import ./ranking { Place, Ranking }
 import ./resonance { Resonance }
 import ./results { Entry, Results, cause_numbered }
@@ -32,8 +33,8 @@ pub type Summary {
     name_all(lines, @results.contest.survey.driveline, @results.groups.examples[group])
   }
 
-pub fn Summary.new(survey: Survey, take results: Results, verdict: Verdict) -> Summary {
-  proved require results.are_from(survey) and results.contest.bears_out(verdict)
+pub fn Summary.new(survey: Survey, take results: Results, advice: Advice) -> Summary {
+  proved require results.are_from(survey) and results.contest.supports(advice)
   claim identical(result.results, old results)
 
   driveline = survey.driveline
@@ -56,7 +57,7 @@ pub fn Summary.new(survey: Survey, take results: Results, verdict: Verdict) -> S
   last_cause = extents.map(extent => extent.last_cause).max() else 0
   Summary {
     engine,
-    opening: opening_text(engine, verdict, widths),
+    opening: opening_text(engine, advice, widths),
     widths,
     causes: List.filled_by(Int(last_cause) + 1, number => cause_text(driveline, number)),
     loads: LoadTable.new(driveline, results, widths.name, widths.rating),
@@ -84,7 +85,7 @@ fn extent_of(results: Results, page: Size) -> Extent {
   extent
 }
 
-fn opening_text(engine: Engine, verdict: Verdict, widths: Widths) -> Text {
+fn opening_text(engine: Engine, advice: Advice, widths: Widths) -> Text {
   headings = [
     "coupling".pad_end(widths.name),
     "N m".pad_start(widths.torque),
@@ -94,7 +95,8 @@ fn opening_text(engine: Engine, verdict: Verdict, widths: Widths) -> Text {
   ]
 
   "The engine works from {engine.min_rpm} to {engine.max_rpm} rpm, with {engine.torque} N m.\n"
-    + verdict_text(verdict)
+    + verdict_text(advice.verdict)
+    + remark_text(advice.remark)
     + "\nCouplings, widest margin first:\n{headings.join("  ")}\n"
 }
 
@@ -111,6 +113,14 @@ fn verdict_text(verdict: Verdict) -> Text {
       "No coupling that's strong enough {aim}.\nLeast bad: {outcome_text(best)}.\n"
     }
     :all_too_weak => "No coupling in the catalog is rated for that torque.\n"
+  }
+}
+
+fn remark_text(remark: Remark?) -> Text {
+  match remark {
+    some(:displaced(usual)) => "Without --prefer: {outcome_text(usual)}.\n"
+    some(:declined(name)) => "{name} was preferred, but isn't recommended.\n"
+    none => ""
   }
 }
 

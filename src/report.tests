@@ -15,7 +15,7 @@ fn summarize(driveline: Driveline, couplings: [Coupling], block_size: Size) -> (
   survey = Survey.new(driveline, 1000)
   surveyed = results_of(survey, couplings, 2)
   winner = surveyed.contest.winner()
-  summary = Summary.new(survey, surveyed, surveyed.contest.verdict(survey))
+  summary = Summary.new(survey, surveyed, surveyed.contest.advice(survey, none))
   var progress = Progress.new(summary), block = List<u8>(), bytes = List<u8>()
   while progress.next_block(block_size, edit block) {
     expect bytes.size % block_size == 0 and block.size <= block_size
