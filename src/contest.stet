@@ -166,6 +166,11 @@ pub fn Contest.advice(self, survey: Survey, preferred: Coupling?) -> Advice {
   preference.weigh(verdict, in_full.outcome(survey.driveline, coupling), @engine_torque)
 }
 
+// The coupling that the last tables are for, unless another is asked for.
+pub fn Contest.subject_of(self, advice: Advice) -> Coupling {
+  if advice.verdict is :recommended(pick) { pick.coupling } else { @winner().coupling }
+}
+
 // Without pulses, whatever modes the survey passed over, no coupling that's strong enough really
 // keeps a wider margin than the pick's. And if the pick is only the least bad, each of them really
 // resonates.

@@ -45,11 +45,7 @@ fn main() -> u8 {
   }
 
   advice = results.contest.advice(survey, coupling_for(options.prefer, results))
-  shown = coupling_for(options.show, results) else match advice.verdict {
-    :recommended(pick) | :least_bad(pick) => pick.coupling
-    :all_too_weak => results.contest.winner().coupling
-  }
-
+  shown = coupling_for(options.show, results) else results.contest.subject_of(advice)
   print_report(survey, results, advice, shown) catch e {
     return io.report(3, "driveline: the report is incomplete: {e}")
   }

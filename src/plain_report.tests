@@ -11,25 +11,35 @@ import ./plain_survey
 import ./resonance { Approach }
 import ./survey { Outcome }
 
-pub fn text(driveline: Driveline, couplings: [Coupling]) -> Text {
+pub fn text(driveline: Driveline, couplings: [Coupling], preferred: Coupling? = none) -> Text {
   outcomes = plain_survey.outcomes(driveline, couplings)
   winner = plain_survey.winner(outcomes, driveline.engine.torque)
   verdict = choice.decide(winner, driveline.engine.torque)
-  "{summary(driveline, outcomes, verdict)}\n{resonance_table(driveline, winner.coupling)}"
-    + if driveline.engine.has_pulses() {
-      "\n" + torque_table(driveline, winner.coupling)
+  var advice = verdict_text(verdict), shown = winner.coupling
+  if preferred is some(stocked)
+      and not (verdict is :recommended(_) and stocked == winner.coupling) {
+    close = plain_survey.close_enough(outcomes, winner, driveline.engine.torque)
+    if verdict is :recommended(_)
+        and close.first_where(each => each.coupling == stocked) is some(pick) {
+      advice =
+        verdict_text(:recommended(pick)) + "Without --prefer" + advice.trim_prefix("Recommended")
+      shown = stocked
     } else {
-      ""
+      advice.add("{stocked.name} was preferred, but isn't recommended.\n")
     }
+  }
+
+  "{summary(driveline, outcomes, advice)}\n{resonance_table(driveline, shown)}"
+    + if driveline.engine.has_pulses() { "\n" + torque_table(driveline, shown) } else { "" }
 }
 
 // Gives the verdict, compares the couplings, and names each resonance in the working range.
-fn summary(driveline: Driveline, outcomes: [Outcome], verdict: Verdict) -> Text {
+fn summary(driveline: Driveline, outcomes: [Outcome], advice: Str) -> Text {
   engine = driveline.engine
   ranked = outcomes.sorted_by(outcome => -outcome.closest.margin)
   [
     "The engine works from {engine.min_rpm} to {engine.max_rpm} rpm, with {engine.torque} N m.\n"
-      + verdict_text(verdict),
+      + advice,
     coupling_table(driveline, ranked)
       + if engine.has_pulses() { "\n" + load_table(driveline, outcomes) } else { "" },
     excited_list(driveline.gears, ranked),

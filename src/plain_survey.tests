@@ -37,3 +37,16 @@ pub fn winner(all: [Outcome], engine_torque: F64) -> Outcome {
 
   best else all.max_by(each => each.coupling.rated_torque) else panic("a catalog isn't empty")
 }
+
+// The couplings that would be recommended if they were preferred.
+pub fn close_enough(all: [Outcome], usual: Outcome, engine_torque: F64) -> List<Outcome> {
+  passing =
+    all.filter(each => each.coupling.rated_torque >= engine_torque and points(each) <= 100.0)
+  if usual.closest.margin > 0.0 {
+    passing.filter(each => each.closest.margin > 0.0)
+  } else {
+    passing.filter(each => points(each) - points(usual) <= 10.0)
+  }
+}
+
+fn points(outcome: Outcome) -> F64 { 100.0 * (outcome.load else 0.0) }

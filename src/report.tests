@@ -4,25 +4,32 @@ import ./description
 import ./mode_table
 import ./plain
 import ./plain_report
+import ./quantity { Quantity }
 import ./samples {
-  damped_catalog, odd_driveline, random_catalog, random_driveline, results_of, small_driveline,
-  small_stiffness, spread,
+  damped_catalog, odd_driveline, pulsing_driveline, random_catalog, random_driveline, results_of,
+  small_driveline, small_stiffness, spread,
 }
 import ./torque_table
 
 // Returns the summary, and the coupling that the last table is for.
-fn summarize(driveline: Driveline, couplings: [Coupling], block_size: Size) -> (Text, Coupling) {
+fn summarize(
+  driveline: Driveline,
+  couplings: [Coupling],
+  block_size: Size,
+  preferred: Coupling? = none,
+) -> (Text, Coupling) {
   survey = Survey.new(driveline, 1000)
   surveyed = results_of(survey, couplings, 2)
-  winner = surveyed.contest.winner()
-  summary = Summary.new(survey, surveyed, surveyed.contest.advice(survey, none))
+  advice = surveyed.contest.advice(survey, preferred)
+  shown = surveyed.contest.subject_of(advice)
+  summary = Summary.new(survey, surveyed, advice)
   var progress = Progress.new(summary), block = List<u8>(), bytes = List<u8>()
   while progress.next_block(block_size, edit block) {
     expect bytes.size % block_size == 0 and block.size <= block_size
     bytes.extend(block)
   }
 
-  (bytes.into_text() else panic("a report is text"), winner.coupling)
+  (bytes.into_text() else panic("a report is text"), shown)
 }
 
 // Leaves out the blank line that comes before the last table.
@@ -126,4 +133,25 @@ test "and so is its report with pulses, whether or not any coupling passes" {
   tables =
     mode_table.text(driveline, shown).utf8_lossy() + "\n" + torque_table.text(driveline, shown)
   expect summary + tables == plain_report.text(driveline, couplings)
+}
+
+test "so is the report with a preferred coupling, with or without pulses" (seed: u32) {
+  var rng = random.new(seed)
+  var driveline = pulsing_driveline(edit rng)
+  if rng.chance(0.3) { driveline.engine.pulses = [] }
+
+  // Couplings of one family often come close to each other.
+  base = damped_catalog(edit rng, 1)[0]
+  couplings = List.filled_by(3, i => Coupling {
+    ..base,
+    name: "C{i}",
+    stiffness: base.stiffness * spread(edit rng, 0.5, 2.0),
+    rated_torque: F64(100 * rng.between(4, 7)),
+    vibratory_limit: Quantity(spread(edit rng, 100.0, 1e4)),
+  })
+
+  (summary, shown) = summarize(driveline, couplings, 64, couplings[1])
+  var text = summary + mode_table.text(driveline, shown).utf8_lossy()
+  if driveline.engine.has_pulses() { text.add("\n" + torque_table.text(driveline, shown)) }
+  expect text == plain_report.text(driveline, couplings, couplings[1])
 }

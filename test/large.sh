@@ -44,6 +44,16 @@ check_with_pulses() {
   test "$(grep ': mode ' loads.txt | cksum)" = "$(grep ': mode ' report.txt | cksum)"
 }
 
+# Runs the last check with pulses again. Takes a coupling to prefer, and the coupling and the line
+# that should then follow "Recommended".
+check_preferring() {
+  "$PROGRAM" pulses.txt damped.csv --prefer "$1" > preferred.txt
+  sed -n 2p preferred.txt | grep -q "^Recommended: $2, "
+  test "$(sed -n 3p preferred.txt)" = "$3"
+  "$PROGRAM" pulses.txt damped.csv --show "$2" > shown.txt
+  test "$(sed 2,3d preferred.txt | cksum)" = "$(sed 2d shown.txt | cksum)"
+}
+
 check 30 50 5000
 check_with_pulses 30 5000
 check 2000 8 100
@@ -53,6 +63,11 @@ check_with_pulses 2000 100
 check 3 2 30000
 check_with_pulses 3 30000
 test "$(cat damped.csv | "$PROGRAM" pulses.txt /dev/stdin | cksum)" = "$(cksum < loads.txt)"
+
+# The next lightest load is close enough to be preferred, and C0 is too weak.
+lightest() { awk '/ ok .* N m at / { print $1 }' loads.txt | sed -n "$1p"; }
+check_preferring "$(lightest 2)" "$(lightest 2)" "$(sed -n '2s/Recommended/Without --prefer/p' loads.txt)"
+check_preferring C0 "$(lightest 1)" "C0 was preferred, but isn't recommended."
 
 # A large file is streamed in pieces, while a pipe is read whole. Both give the same report.
 check 30 48 200000
