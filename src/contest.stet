@@ -30,6 +30,10 @@ pub type Contest {
 
 pub spec fn Contest.couplings(self) -> List<Coupling> { @all.map(each => each.coupling) }
 
+pub spec fn Contest.has(self, coupling: Coupling) -> Bool {
+  any each in @all { identical(each.coupling, coupling) }
+}
+
 pub fn Contest.empty(survey: Survey) -> Contest {
   claim identical(result.survey, survey) and result.all.is_empty()
 
@@ -93,10 +97,7 @@ pub fn Contest.winner(self) -> read Candidate {
 // What a verdict tells the reader about the whole catalog.
 pub spec fn Contest.bears_out(self, verdict: Verdict) -> Bool {
   match verdict {
-    :recommended(pick) => @is_best(pick) and match pick.load {
-      some(load) => load <= 1.0
-      none => pick.closest.margin > 0.0 and pick.excited.is_empty()
-    }
+    :recommended(pick) => @is_best(pick) and passes(pick)
     :least_bad(pick) => @is_best(pick) and match pick.load {
       some(load) => load > 1.0
       none => pick.closest.margin <= 0.0 and not pick.excited.is_empty()
@@ -107,14 +108,27 @@ pub spec fn Contest.bears_out(self, verdict: Verdict) -> Bool {
   }
 }
 
+spec fn passes(pick: Outcome) -> Bool {
+  match pick.load {
+    some(load) => load <= 1.0
+    none => pick.closest.margin > 0.0 and pick.excited.is_empty()
+  }
+}
+
 spec fn Contest.is_best(self, pick: Outcome) -> Bool {
+  @is_sound(pick) and every other in @all {
+    if other.coupling.rated_torque >= @survey.driveline.engine.torque { is_no_better(other, pick) }
+  }
+}
+
+// The coupling is strong enough, is from the catalog, and does as well as its figures say.
+spec fn Contest.is_sound(self, pick: Outcome) -> Bool {
+  opaque
+
   driveline = @survey.driveline
   pick.coupling.rated_torque >= driveline.engine.torque
-    and (any each in @all { identical(each.coupling, pick.coupling) })
+    and @has(pick.coupling)
     and (pick.load is not none) == driveline.engine.has_pulses()
-    and (every other in @all {
-      if other.coupling.rated_torque >= driveline.engine.torque { is_no_better(other, pick) }
-    })
     and if roots_rise() {
       keeps_margin(driveline, pick.coupling, pick.closest.margin)
         and lists_excited(driveline, pick.coupling, pick.excited)
@@ -154,16 +168,35 @@ pub fn Contest.verdict(self, survey: Survey) -> Verdict {
 pub spec fn Contest.supports(self, advice: Advice) -> Bool {
   some(:displaced(usual)) = advice.remark else return @bears_out(advice.verdict)
   @bears_out(:recommended(usual))
+    and advice.verdict is :recommended(pick)
+    and @is_sound(pick)
+    and passes(pick)
+    and if usual.closest.margin > 0.0 { pick.excited.is_empty() }
 }
 
 // A preferred coupling is solved in full too.
 pub fn Contest.advice(self, survey: Survey, preferred: Coupling?) -> Advice {
   proved require identical(survey, @survey)
+  proved require if preferred is some(wanted) { @has(wanted) }
   claim @supports(result)
+  claim match preferred {
+    some(wanted) => result.follows_rule(
+      @verdict(survey),
+      in_full.outcome(survey.driveline, wanted),
+      survey.driveline.engine.torque,
+    )
+    none => identical(result, Advice { verdict: @verdict(survey) })
+  }
+
+  // A preference never changes whether a coupling is recommended, which sets the exit code.
+  claim (result.verdict is :recommended(_)) == (@verdict(survey) is :recommended(_))
 
   verdict = @verdict(survey)
   coupling = preferred else return Advice { verdict }
-  preference.weigh(verdict, in_full.outcome(survey.driveline, coupling), @engine_torque)
+  solved = in_full.outcome(survey.driveline, coupling)
+  prove if coupling.rated_torque >= @engine_torque { @is_sound(solved) }
+  prove if choice.is_fit(solved) { passes(solved) }
+  preference.weigh(verdict, solved, @engine_torque)
 }
 
 // The coupling that the last tables are for, unless another is asked for.
@@ -194,14 +227,31 @@ pub proof fn none_is_really_better(
   resonance.limits_margin(driveline, other.coupling, other.closest, wider)
 }
 
+// Whatever I prefer, the coupling that a verdict names is rated for my engine.
+pub proof fn nothing_is_too_weak(contest: Contest, advice: Advice) {
+  require contest.supports(advice)
+  claim if advice.verdict is :recommended(pick) | :least_bad(pick) {
+    pick.coupling.rated_torque >= contest.survey.driveline.engine.torque
+  }
+}
+
+// A preference never brings a resonance into a working range that the usual pick keeps clear.
+pub proof fn clear_range_stays_clear(contest: Contest, advice: Advice) {
+  require contest.supports(advice), roots_rise()
+  claim if advice.remark is some(:displaced(usual)) and usual.closest.margin > 0.0 {
+    advice.verdict is :recommended(pick)
+      and lists_excited(contest.survey.driveline, pick.coupling, [])
+  }
+}
+
 // With pulses, the coupling that I'm told to fit is rated for my engine, and takes no part over its
-// limit in any gear at any checked speed.
-pub proof fn nothing_is_overloaded(contest: Contest, verdict: Verdict) {
+// limit in any gear at any checked speed, whatever I prefer.
+pub proof fn nothing_is_overloaded(contest: Contest, advice: Advice) {
   spec driveline = contest.survey.driveline
 
-  require contest.bears_out(verdict), driveline.engine.has_pulses(), roots_rise()
+  require contest.supports(advice), driveline.engine.has_pulses(), roots_rise()
 
-  claim if verdict is :recommended(pick) {
+  claim if advice.verdict is :recommended(pick) {
     pick.coupling.rated_torque >= driveline.engine.torque
       and keeps_load(driveline, pick.coupling, 1.0)
   }

@@ -1,5 +1,5 @@
 // Lets a preferred coupling take the usual pick's place.
-import ./choice { Verdict }
+import ./choice { Verdict, is_fit }
 import ./survey { Outcome }
 
 // The verdict that the report gives, and the line that follows it, if there is one.
@@ -10,8 +10,36 @@ pub type Remark = displaced(usual: Outcome) | declined(preferred: Text)
 // Ten percentage points of load.
 const load_allowance = 0.1
 
-// `verdict` is the one that's given when nothing is preferred.
+// The rule for preferring. `verdict` is the one that's given when nothing is preferred.
+pub spec fn Advice.follows_rule(
+  self,
+  verdict: Verdict,
+  preferred: Outcome,
+  engine_torque: F64,
+) -> Bool {
+  identical(self, match verdict {
+    :recommended(usual) if usual.coupling.name == preferred.coupling.name => Advice { verdict }
+    :recommended(usual) if may_replace(preferred, usual, engine_torque) => Advice {
+      verdict: :recommended(preferred),
+      remark: :displaced(usual),
+    }
+    else => Advice { verdict, remark: :declined(preferred.coupling.name) }
+  })
+}
+
+spec fn may_replace(preferred: Outcome, usual: Outcome, engine_torque: F64) -> Bool {
+  preferred.coupling.rated_torque >= engine_torque
+    and is_fit(preferred)
+    and if usual.closest.margin > 0.0 {
+      preferred.closest.margin > 0.0
+    } else {
+      preferred.load is some(own) and usual.load is some(rival) and own <= rival + 0.1
+    }
+}
+
 pub fn weigh(verdict: Verdict, preferred: Outcome, engine_torque: F64) -> Advice {
+  claim result.follows_rule(verdict, preferred, engine_torque)
+
   if verdict is :recommended(usual) {
     if usual.coupling.name == preferred.coupling.name { return Advice { verdict } }
 

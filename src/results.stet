@@ -77,6 +77,7 @@ pub type Page {
 }
   claim identical(@groups.bands, @contest.survey.bands)
   claim are_rows_of(@contest.all, @contest.survey.driveline, @names, @entries, @loads, @groups)
+  claim every coupling in @requested { @contest.has(coupling) }
 
 // `requested` has the names of the couplings to keep whole, if they're on this page.
 pub fn Page.new(survey: Survey, couplings: [Coupling], requested: [Text]) -> Page {
@@ -118,6 +119,7 @@ pub type Results {
   claim every p, page in @pages {
     are_rows_of(page, @contest.survey.driveline, @names[p], @entries[p], @loads[p], @groups)
   }
+  claim every coupling in @requested { @contest.has(coupling) }
 
 pub spec fn Results.are_from(self, survey: Survey) -> Bool { identical(@contest.survey, survey) }
 
@@ -167,6 +169,8 @@ fn Results.add(edit self, take page: Page) {
 
 // Only finds a coupling that was requested when the pages were made.
 pub fn Results.named(self, name: Str) -> Coupling? {
+  claim if result is some(coupling) { coupling.name == name and @contest.has(coupling) }
+
   @requested.first_where(each => each.name == name)
 }
 
