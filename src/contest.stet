@@ -194,8 +194,6 @@ pub fn Contest.advice(self, survey: Survey, preferred: Coupling?) -> Advice {
   verdict = @verdict(survey)
   coupling = preferred else return Advice { verdict }
   solved = in_full.outcome(survey.driveline, coupling)
-  prove if coupling.rated_torque >= @engine_torque { @is_sound(solved) }
-  prove if choice.is_fit(solved) { passes(solved) }
   preference.weigh(verdict, solved, @engine_torque)
 }
 

@@ -199,9 +199,10 @@ pub proof fn counted_above_found(chain: OpenChain, fitted: Fitting, mode: Int, p
     (mode <= count) == (mode_point(chain, fitted, mode) < point)
   }
 
+  found = mode_point(chain, fitted, mode)
+
   // Bisection ends on a step where the count passes the mode, and a count that never falls has
   // only one.
-  found = mode_point(chain, fitted, mode)
   prove is_on_grid(found) and is_on_grid(u64(found + grid_step))
 }
 

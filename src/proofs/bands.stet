@@ -61,9 +61,12 @@ proof fn one_counted_is_excited(
         == (has_mode(driveline, found) and band.holds(point))
     } by {
       holzer.counted_above_found(gear.chain, fitted, found.mode, band.start.bits())
+
+      // The same goes for the band's other edge.
       holzer.counted_above_found(gear.chain, fitted, found.mode, band.end.bits())
     }
 
+    // Together, the bands hold just the frequencies that are excited.
     prove (any band in bands.bands { band.holds(point) })
       == driveline.engine.excites(point_hertz(point))
   }
