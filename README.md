@@ -77,6 +77,31 @@ tires           10      -      -  H2 at 850 rpm
 
 A coupling passes if it's strong enough and its load is at most 100%. If any that pass have a positive margin, the one with the widest is recommended, and otherwise the passing one with the lightest load. If none passes, the strong enough one with the lightest load is called the least bad.
 
+## Preferring a coupling
+
+If you already stock a coupling, name it with `--prefer`:
+
+    tmp/driveline examples/tractor.txt examples/couplings.csv --prefer Flex-90
+
+```
+Recommended: Flex-90, with a margin of 16.9%.
+Without --prefer: Flex-65, with a margin of 31.8%.
+```
+
+The **usual pick** is the coupling that's recommended without the option. Yours takes its place if it comes close enough:
+- If the usual pick's margin is positive, any positive margin will do, with or without pulses.
+- Otherwise the usual pick won by its load, and yours may be up to 10 percentage points heavier, before rounding.
+
+**However close it comes, it has to be strong enough, and with pulses its load has to be at most 100%.** When it takes that place, the tables of resonances and of vibratory torque are for it, unless `--show` names another.
+
+If yours is the usual pick, the report doesn't change. In every other case, including when nothing is recommended, the report only gains a line after the verdict:
+
+```
+Disc-120 was preferred, but isn't recommended.
+```
+
+As with `--show`, the name has to match exactly, and one that isn't in the catalog is bad input. Otherwise the option never changes the exit code, the tables of couplings and loads, or the list of resonances inside the working range.
+
 ## Input
 
 Inertias are in kg m², stiffnesses in N m/rad and torques in N m. Give each part's own values, since the program refers them to engine speed.
@@ -107,7 +132,7 @@ Comparing couplings needs few of those modes:
 - The sweeps from each end of the chain up to the coupling are the same for every coupling, so they're made once, at shared trial frequencies ([src/trials.stet](src/trials.stet)).
 - Counting the modes at the edges of the excited frequencies says which resonances are in the working range ([src/bands.stet](src/bands.stet)).
 - A search of wider and wider margins finds the one or two modes that could set a coupling's margin, and only those are solved ([src/ladder.stet](src/ladder.stet)). Any coupling that's too close to call is solved in full.
-- The winner is then solved in full, and the verdict goes by that ([src/contest.stet](src/contest.stet)).
+- The winner is then solved in full, and the verdict goes by that ([src/contest.stet](src/contest.stet)). A preferred coupling is solved in full too.
 
 With pulses, a damped sweep has a checked speed in each lane ([src/vibration.stet](src/vibration.stet)). It runs for every coupling, gear and order, with no shortcuts ([src/loads.stet](src/loads.stet)).
 
@@ -131,14 +156,19 @@ The proofs start from the driveline and the couplings as they were read. In them
 
 ### Proved
 
-The verdict ([src/contest.stet](src/contest.stet)):
-- A coupling that's rated below the engine's torque is never recommended, or called the least bad. The verdict that none is rated for that torque is given just when that's so of the whole catalog.
-- With pulses, a recommended coupling takes no part over its vibratory limit, in any gear, at any checked speed (R). The pick is recommended exactly when it's strong enough and its load is at most 100%.
+The verdict ([src/contest.stet](src/contest.stet)), where the pick is the one that's made without `--prefer`:
+- A coupling that's rated below the engine's torque is never recommended, or called the least bad, even if it's preferred. The verdict that none is rated for that torque is given just when that's so of the whole catalog.
+- With pulses, a recommended coupling, preferred or not, takes no part over its vibratory limit, in any gear, at any checked speed (R). The pick is recommended exactly when it's strong enough and its load is at most 100%.
 - The pick is from the catalog, and follows the rule for the margins and loads in the survey, which is the comparison that fills the tables of couplings and of loads. Without pulses, none that's strong enough has a wider margin. With them, it's the rule under [With pulses](#with-pulses). The first wins a tie. If all are too weak, the first of the strongest stands in for it.
 - Without pulses, the pick is recommended exactly when its margin is positive, which is exactly when it has no resonance in the working range. With or without them, none of its modes is closer than its margin, counting the high ones that aren't solved (R). The resonances that the report names are found another way, as below.
 - Every margin in the survey is set by a mode that the gear has, at one of the engine's orders, so none of the ladder's unsure answers is left. The speed is that mode's own (S).
 - So without pulses, even if the survey missed a coupling's closest mode, none that's strong enough really has a wider margin than the pick. If the pick is only the least bad, all of those really resonate (S).
 - Apart from `--help`, the exit code is 0 only if a coupling is recommended, and writing the report didn't fail.
+
+A preferred coupling, once it's been found in the catalog ([src/preference.stet](src/preference.stet)):
+- It takes the usual pick's place exactly when the rule under [Preferring a coupling](#preferring-a-coupling) says so. Otherwise the verdict stays as it was.
+- It never changes whether some coupling is recommended.
+- If it replaces a usual pick whose margin is positive, it has no resonance in the working range (R).
 
 The resonances in the working range ([src/bands.stet](src/bands.stet), [src/report.stet](src/report.stet)):
 - The bands find all of a coupling's, and no others (R, S).
@@ -168,6 +198,7 @@ A failed check stops the program, with exit code 101.
 - Couplings with the same key have the same resonances, even right at the edge of the range.
 - The shafts' angles, and so the shaft that twists most, agree with the plain solver's, even where like parts have almost the same frequency.
 - The formula for a margin, and the order of the couplings by margin and by load.
+- Finding the couplings that `--prefer` and `--show` name, and that a preference leaves the rest of the report and the exit code alone.
 - Reading the files, cutting a catalog into pieces without losing a row, and referring parts through gears.
 - The rest of the report's text, including the verdict's wording, all its tables, which coupling the last ones are for, and that no other resonance is named. The whole report is compared with a plain version's, and [test/exact.py](test/exact.py) checks the printed table against a separate model in exact fractions.
 - Writing the blocks out, and the other exit codes. [test/output.sh](test/output.sh) tries a full disk, with a small report and with ones of 100 MB.
