@@ -150,41 +150,44 @@ With pulses at its four orders, 5,000 couplings take 0.9 s and 14 MB, and 250,00
 
 ## What's proved, and what's tested
 
-The proofs start from the driveline and the couplings as they were read. In them, a mode's frequency is the one that bisection finds, which [src/one_lane.stet](src/one_lane.stet) defines. A vibratory torque is the one that the damped sweep finds, which [src/proofs/vibration.stet](src/proofs/vibration.stet) defines. That they're the true frequency and torque is only tested. Some proofs also take one or both of these for granted, and each has a test:
+All the proofs share these gaps, which are [only tested](#only-tested):
+- **Reading and printing.** The proofs start from the driveline and the couplings as they were read. Except for the list of resonances in the working range, they stop before the report's text is made.
+- **The physics.** A frequency or a vibratory torque is the one that the program's solver finds, as [src/one_lane.stet](src/one_lane.stet) and [src/proofs/vibration.stet](src/proofs/vibration.stet) define it. That it's the true one isn't proved.
+
+A rule marked (R) or (S) also takes one of these for granted, and each has a test:
 - **(R)** A larger float never has a smaller square root. IEEE 754 says so, but the prover doesn't know it.
 - **(S)** As the trial frequency rises, a sweep's count goes from no modes to all of them, and never falls. That's Sturm's theorem, with rounding.
 
 ### Proved
 
-The verdict ([src/contest.stet](src/contest.stet)), where the pick is the one that's made without `--prefer`:
-- A coupling that's rated below the engine's torque is never recommended, or called the least bad, even if it's preferred. The verdict that none is rated for that torque is given just when that's so of the whole catalog.
-- With pulses, a recommended coupling, preferred or not, takes no part over its vibratory limit, in any gear, at any checked speed (R). The pick is recommended exactly when it's strong enough and its load is at most 100%.
-- The pick is from the catalog, and follows the rule for the margins and loads in the survey, which is the comparison that fills the tables of couplings and of loads. Without pulses, none that's strong enough has a wider margin. With them, it's the rule under [With pulses](#with-pulses). The first wins a tie. If all are too weak, the first of the strongest stands in for it.
-- Without pulses, the pick is recommended exactly when its margin is positive, which is exactly when it has no resonance in the working range. With or without them, none of its modes is closer than its margin, counting the high ones that aren't solved (R). The resonances that the report names are found another way, as below.
-- Every margin in the survey is set by a mode that the gear has, at one of the engine's orders, so none of the ladder's unsure answers is left. The speed is that mode's own (S).
-- So without pulses, even if the survey missed a coupling's closest mode, none that's strong enough really has a wider margin than the pick. If the pick is only the least bad, all of those really resonate (S).
-- Apart from `--help`, the exit code is 0 only if a coupling is recommended, and writing the report didn't fail.
+The verdict ([src/contest.stet](src/contest.stet)). Here **the pick** is the coupling that's recommended, or called the least bad, without `--prefer`.
+- A coupling that's rated below the engine's torque is never recommended or called the least bad, even if it's preferred. You're told that none is rated for that torque just when that's so.
+- With pulses, a recommended coupling, preferred or not, takes no part over its vibratory limit, in any gear, at any checked speed (R). That says nothing of the speeds in between, or of a shaft with no limit.
+- Going by the margins and loads that the program worked out, the pick is the best in the catalog that's strong enough. Without pulses, none of those has a wider margin. With them, it follows the rule under [With pulses](#with-pulses). The first wins a tie. That the other couplings' margins and loads are exact is only tested.
+- If all are too weak, the first of the strongest is kept for the last tables.
+- With pulses, the pick is recommended exactly when its load is at most 100%. Without them, it's recommended exactly when its margin is positive, and then it has no resonance in the working range (R).
+- A speed's margin is positive outside the working range, and not inside it. None of the pick's resonances comes closer than its margin says (R).
+- Every coupling's margin is set by one of its own resonances, at one of the engine's orders (S). So without pulses, no coupling that's strong enough really has a wider margin than the pick. And if the pick is only the least bad, every one of those really resonates (S).
+- Apart from `--help`, the exit code is 0 only if a coupling is recommended, and no failure to write the report was noticed. Noticing one is only tested.
 
-A preferred coupling, once it's been found in the catalog ([src/preference.stet](src/preference.stet)):
+A preferred coupling ([src/preference.stet](src/preference.stet)). Finding it by its name is only tested.
 - It takes the usual pick's place exactly when the rule under [Preferring a coupling](#preferring-a-coupling) says so. Otherwise the verdict stays as it was.
 - It never changes whether some coupling is recommended.
 - If it replaces a usual pick whose margin is positive, it has no resonance in the working range (R).
 
-The resonances in the working range ([src/bands.stet](src/bands.stet), [src/report.stet](src/report.stet)):
-- The bands find all of a coupling's, and no others (R, S).
-- As pages are joined, each coupling keeps its own name, rating, closest approach, load and group, and the ranking has each coupling once.
-- Couplings share a group only if they have the same key, which is made from their counts of modes at the bands' edges. For each coupling, the blocks of the report name every resonance of its group's example, after the coupling's own name (R, S). That the same key means the same resonances is only tested.
+That every resonance in the working range is named is proved only in part ([src/bands.stet](src/bands.stet), [src/report.stet](src/report.stet)). To save time, the program groups the couplings that should have the same resonances, and lists those of just one from each group.
+- That one's list has all of its resonances in the range, and no others (R, S).
+- The report gives that whole list for every coupling in the group, under the coupling's own name (R, S). **That the couplings in a group really have the same resonances is only tested**, even for the one that's recommended.
 
-The table of resonances:
-- A gear's list of frequencies has exactly one entry for each shaft, counting the coupling. Each is what a search for that mode alone would find, whatever the other lanes hold.
-- Given the shafts' angles, the search for the largest passes over none that's larger.
-
-And a speed's margin is positive outside the working range, and not inside it.
+The figures behind the tables:
+- Each coupling is ranked once. When the pieces of a catalog are joined, it keeps its own name, rating, margin and load.
+- A gear has exactly one frequency for each shaft, counting the coupling. Solving many at once changes none of them.
+- Given the shafts' angles, the search for the one that twists most passes over none that's larger.
 
 ### Checked on every run
 
 A failed check stops the program, with exit code 101.
-- The winner's margin and load in the survey are the ones that solving it in full gives. The comparisons of the pick above rest on this.
+- The pick is solved again in full, and has the same margin and load as when it was compared with the others. The rules above that call it the best rest on this.
 - Every peak torque and load is a finite number.
 - The solver is only asked for modes that a gear has.
 - In each list of frequencies, none is below the one before.
@@ -193,12 +196,12 @@ A failed check stops the program, with exit code 101.
 
 - Frequencies agree to one part in a billion with a plain matrix solver and with textbook formulas, with none skipped or repeated.
 - Vibratory torques agree to one part in a million with a plain matrix solver, with textbook formulas, and with a geared model in [test/exact.py](test/exact.py).
-- A load is no higher than it should be, so that no coupling fails needlessly. It names the right part, gear and speed, even in a tie.
-- The ladder finds each coupling's closest mode, so that the margins of those that aren't picked are exact.
-- Couplings with the same key have the same resonances, even right at the edge of the range.
+- A load is no higher than it should be, so that no coupling fails needlessly. In the table of loads, those of the couplings that aren't picked are no lower than they should be, either. A load names the right part, gear and speed, even in a tie.
+- The margin of a coupling that isn't picked is set by its closest resonance, and so is no wider than it should be.
+- Couplings in the same group have the same resonances, even right at the edge of the range.
 - The shafts' angles, and so the shaft that twists most, agree with the plain solver's, even where like parts have almost the same frequency.
 - The formula for a margin, and the order of the couplings by margin and by load.
 - Finding the couplings that `--prefer` and `--show` name, and that a preference leaves the rest of the report and the exit code alone.
 - Reading the files, cutting a catalog into pieces without losing a row, and referring parts through gears.
 - The rest of the report's text, including the verdict's wording, all its tables, which coupling the last ones are for, and that no other resonance is named. The whole report is compared with a plain version's, and [test/exact.py](test/exact.py) checks the printed table against a separate model in exact fractions.
-- Writing the blocks out, and the other exit codes. [test/output.sh](test/output.sh) tries a full disk, with a small report and with ones of 100 MB.
+- Writing the report out, noticing when that fails, and the other exit codes. [test/output.sh](test/output.sh) tries a full disk, with a small report and with ones of 100 MB.
