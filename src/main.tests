@@ -629,3 +629,100 @@ test "--help describes --prefer" with scenarios {
     expect run_command("--help").stdout.contains("--prefer NAME  recommend this coupling")
   })
 }
+
+// A's damping moves the output shaft's sharp peak away from both of the undamped resonances.
+const sharp_peak = """
+  engine e min_rpm=850 max_rpm=2350 torque=540 orders=4 pulses=900
+  mass flywheel inertia=0.67
+  coupling flex
+  mass drum inertia=0.026
+  shaft input stiffness=2100 loss_factor=0.005
+  mass gears inertia=0.45
+  shaft output stiffness=54000 loss_factor=0.005 vibratory_limit=500
+  mass load inertia=0.14
+  gear G
+  """
+
+const damped_pair = """
+  name,stiffness,rated_torque,input_inertia,output_inertia,loss_factor,vibratory_limit
+  A,11000,900,0,0,0.3,1000
+  B,3000,900,0,0,0.3,74
+  """
+
+test "a coupling that overloads a shaft at any working speed isn't recommended" with scenarios {
+  with_files(sharp_peak, damped_pair.lines()[..2].join("\n"), () => {
+    run = run_command("t.txt c.csv")
+    expect run.exit_code == 1 and run.stderr == ""
+    expect run.stdout == """
+      The engine works from 850 to 2350 rpm, with 540 N m.
+      No coupling that's strong enough stays within the vibratory limits.
+      Least bad: A, with a load of 140.9% and a margin of -28.1%.
+
+      Couplings, widest margin first:
+      coupling  N m  rating  margin  set by
+      A         900  ok      -28.1%  mode 2 in G, order 4 at 1691 rpm
+
+      Loads, lightest first:
+      coupling  rating    load  set by
+      A         ok      140.9%  output in G, 704 N m at 1699 rpm
+
+      Resonances inside the working range:
+      A: mode 2 in every gear
+      A: mode 3 in every gear
+
+      Resonances with A, and the rpm that excites each (* is a working speed):
+      gear  mode       Hz  order 4  twists most
+      G        1   11.875      178  input (84%)
+      G        2  112.714    *1691  flex (38%)
+      G        3  115.157    *1727  input (45%)
+
+      Vibratory torque with A:
+      part    N m  limit    load  worst in
+      flex     98   1000    9.8%  G at 1684 rpm
+      input    25      -       -  G at 850 rpm
+      output  704    500  140.9%  G at 1699 rpm
+
+      """
+  })
+}
+
+test "nor does it displace a sound one when it's preferred" with scenarios {
+  with_files(sharp_peak, damped_pair, () => {
+    run = run_command("t.txt c.csv --prefer A")
+    expect run.exit_code == 0 and run.stderr == ""
+    expect run.stdout == """
+      The engine works from 850 to 2350 rpm, with 540 N m.
+      Recommended: B, with a load of 94.4% and a margin of -27.7%.
+      A was preferred, but isn't recommended.
+
+      Couplings, widest margin first:
+      coupling  N m  rating  margin  set by
+      B         900  ok      -27.7%  mode 3 in G, order 4 at 1700 rpm
+      A         900  ok      -28.1%  mode 2 in G, order 4 at 1691 rpm
+
+      Loads, lightest first:
+      coupling  rating    load  set by
+      B         ok       94.4%  flex in G, 70 N m at 1079 rpm
+      A         ok      140.9%  output in G, 704 N m at 1699 rpm
+
+      Resonances inside the working range:
+      B: mode 2 in every gear
+      B: mode 3 in every gear
+      A: mode 2 in every gear
+      A: mode 3 in every gear
+
+      Resonances with B, and the rpm that excites each (* is a working speed):
+      gear  mode       Hz  order 4  twists most
+      G        1    9.979      150  input (59%)
+      G        2   71.169    *1068  flex (50%)
+      G        3  113.338    *1700  output (73%)
+
+      Vibratory torque with B:
+      part    N m  limit   load  worst in
+      flex     70     74  94.4%  G at 1079 rpm
+      input    49      -      -  G at 1048 rpm
+      output  102    500  20.4%  G at 1700 rpm
+
+      """
+  })
+}
