@@ -1,8 +1,10 @@
 import random
+import ./chain { OpenChain }
 import ./description
+import ./driveline { Gear }
 import ./in_full
 import ./plain_loads
-import ./samples { damped_catalog, pulsing_driveline, spring, torque_agrees }
+import ./samples { chain_of, damped_catalog, pulsing_driveline, spread, spring, torque_agrees }
 
 test "each part's worst torque, and the load, agree with the plain solver's" (seed: u32) {
   var rng = random.new(seed)
@@ -18,6 +20,38 @@ test "each part's worst torque, and the load, agree with the plain solver's" (se
 
   expect torque_agrees(heaviest(all).share, plain_loads.heaviest(expected).share)
   expect heaviest(all) == plain_loads.heaviest(found)
+}
+
+// One heavily damped part among lightly damped ones moves their peaks, and so do modes that lie
+// close together. Each mass and shaft here would resonate near the working range by itself.
+fn crowded_driveline(edit rng: random.Rng) -> (Driveline, Coupling) {
+  shafts = rng.between(1, 3)
+  inertias = List.filled_by(shafts + 1, _ => spread(edit rng, 0.03, 1.0))
+  stiffnesses = inertias.map(inertia => inertia * spread(edit rng, 3e4, 3e5))
+  var wheel_side = chain_of(inertias, stiffnesses[1..])
+  for edit shaft in wheel_side.shafts {
+    shaft.loss_factor = if rng.chance(0.2) { 1.0 } else { spread(edit rng, 0.001, 0.02) }
+    shaft.vibratory_limit = spread(edit rng, 100.0, 1e4)
+  }
+
+  var engine = Engine { min_rpm: 1100.0, max_rpm: 1700.0, torque: 1.0, orders: [3.0, 4.0] }
+  engine.pulses = engine.orders.map(_ => spread(edit rng, 100.0, 1000.0))
+  gear = Gear { name: "G", chain: OpenChain { engine_side: chain_of([1.0], []), wheel_side } }
+  loss_factor = spread(edit rng, 0.1, 1.0)
+  coupling = Coupling { ..spring(stiffnesses[0]), loss_factor, vibratory_limit: 1e4 }
+  (Driveline { engine, gears: [gear] }, coupling)
+}
+
+test "no working speed takes a part beyond its worst torque, or beyond the load" (seed: u32) {
+  var rng = random.new(seed)
+  (driveline, coupling) = crowded_driveline(edit rng)
+  all = in_full.peaks(driveline, coupling)
+  (found, load) = (worst_by_part(all), heaviest(all))
+  for part, highest in plain_loads.worst_by_part(driveline, coupling) {
+    expect highest.torque <= 1.000001 * found[part].torque
+    expect highest.limit is some(limit) and highest.torque / limit <= 1.000001 * load.share
+    expect (found[part].rpm - highest.rpm).abs() < 0.01
+  }
 }
 
 test "a sharp resonance between two of the even speeds is caught, in the first gear that has it" {

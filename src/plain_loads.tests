@@ -1,19 +1,27 @@
 // The plain way to find loads, which tries one gear and one speed at a time with the plain solver.
 import ./catalog { Coupling }
+import ./chain { Chain }
 import ./driveline { Driveline }
 import ./engine { Engine }
 import ./loads { Load, Peak }
-import ./plain
 import ./plain_vibration
 
-// Returns each part's largest torque over all gears, from the engine to the wheels.
+// Returns each part's largest torque at any working speed in any gear, from the engine to the
+// wheels.
 pub fn worst_by_part(driveline: Driveline, coupling: Coupling) -> List<Peak> {
   var all = List<Peak>()
   for g, gear in driveline.gears {
     chain = gear.chain.closed_by(coupling)
-    for rpm in speeds(driveline.engine, plain.modes(chain).map(mode => mode.hertz)) {
-      for part, torque in plain_vibration.torques(chain, driveline.engine, rpm) {
-        all.push(Peak { gear: g, part, limit: chain.shafts[part].vibratory_limit, rpm, torque })
+    speeds = fine_speeds(chain, driveline.engine)
+    torques = speeds.map(rpm => plain_vibration.torques(chain, driveline.engine, rpm))
+    for part, shaft in chain.shafts {
+      for i, rpm in speeds {
+        (before, after) = (max(i - 1, 0), min(i + 1, speeds.size - 1))
+        torque = torques[i][part]
+        if torque < max(torques[before][part], torques[after][part]) { continue }
+
+        peak = Peak { gear: g, part, limit: shaft.vibratory_limit, rpm, torque }
+        all += [peak, climbed(chain, driveline.engine, peak, speeds[before], speeds[after])]
       }
     }
   }
@@ -24,11 +32,34 @@ pub fn worst_by_part(driveline: Driveline, coupling: Coupling) -> List<Peak> {
   })
 }
 
-fn speeds(engine: Engine, modes: [F64]) -> List<F64> {
-  Engine { min_rpm, max_rpm, orders, .. } = engine
-  even = List.filled_by(101, i => (F64(100 - i) * min_rpm + F64(i) * max_rpm) / 100.0)
-  critical = modes.flat_map(hertz => orders.map(order => hertz / order * 60.0))
-  (even + critical.filter(rpm => min_rpm <= rpm <= max_rpm)).sorted_by(rpm => rpm)
+// No resonance is narrower than the least loss factor, as a share of its speed, so each gets at
+// least four of these.
+fn fine_speeds(chain: Chain, engine: Engine) -> List<F64> {
+  least = chain.shafts.map(shaft => shaft.loss_factor).min() else panic("there's a coupling")
+  var speeds = List<F64>(), rpm: F64 = engine.min_rpm
+  while rpm < engine.max_rpm {
+    speeds.push(rpm)
+    rpm *= 1.0 + min(least / 4.0, 0.01)
+  }
+
+  speeds.push(engine.max_rpm)
+  speeds
+}
+
+// Closes in on the top that's between two speeds, with steps to either side that keep halving.
+fn climbed(chain: Chain, engine: Engine, start: Peak, from: F64, to: F64) -> Peak {
+  var top = start, step = (to - from) / 2.0
+  while step > 1e-10 * to {
+    for rpm in [top.rpm - step, top.rpm + step] {
+      if not from <= rpm <= to { continue }
+      torque = plain_vibration.torques(chain, engine, rpm)[top.part]
+      if torque > top.torque { top = Peak { ..top, rpm, torque } }
+    }
+
+    step /= 2.0
+  }
+
+  top
 }
 
 pub fn heaviest(by_part: [Peak]) -> Load {

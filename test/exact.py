@@ -8,7 +8,7 @@ import os
 import random
 import subprocess
 from fractions import Fraction
-from math import tau
+from math import ceil, log, tau
 from pathlib import Path
 
 MIN_RPM, MAX_RPM, ORDER = 800, 2400, 3
@@ -131,23 +131,9 @@ def check_driveline(rng):
         check_gear([row for row in rows if row[0] == name], *equations(parts, ratios))
 
 
-def checked_speeds(inertias, springs):
-    speeds = [MIN_RPM + (MAX_RPM - MIN_RPM) * i / 100 for i in range(101)]
-    for order in PULSES:
-        ends = [MIN_RPM * order / 60, MAX_RPM * order / 60]
-        for below in range(*(modes_below(inertias, springs, end) for end in ends)):
-            low, high = ends
-            for _ in range(45):
-                middle = (low + high) / 2
-                is_passed = modes_below(inertias, springs, middle) > below
-                low, high = (low, middle) if is_passed else (middle, high)
-            speeds.append(60 * low / order)
-    return speeds
-
-
 def torques(inertias, springs, losses, rpm):
     """Solves (K - omega^2 M) angles = pulses for each order, with complex stiffnesses."""
-    damped = [(name, k * complex(1, losses[name]), float(lever)) for name, k, lever in springs]
+    damped = [(name, k * complex(1, losses[name]), lever) for name, k, lever in springs]
     sums = {name: 0 for name, _, _ in springs}
     for order, pulse in PULSES.items():
         diagonal = [-((rpm * order * tau / 60) ** 2) * inertia for inertia in inertias]
@@ -163,6 +149,24 @@ def torques(inertias, springs, losses, rpm):
     return sums
 
 
+def peaks(inertias, springs, losses):
+    """Yields (name, torque, rpm) for every top in each spring's torque over the working range."""
+    step = min(min(losses[name] for name, _, _ in springs) / 3, 0.01)
+    count = ceil(log(MAX_RPM / MIN_RPM) / step)
+    speeds = [MIN_RPM * (MAX_RPM / MIN_RPM) ** (i / count) for i in range(count + 1)]
+    sampled = [torques(inertias, springs, losses, rpm) for rpm in speeds]
+    for name, _, _ in springs:
+        at = lambda rpm: torques(inertias, springs, losses, rpm)[name]
+        for i in range(count + 1):
+            before, after = max(i - 1, 0), min(i + 1, count)
+            if sampled[i][name] >= max(sampled[before][name], sampled[after][name]):
+                low, high = speeds[before], speeds[after]
+                while high - low > 1e-6:
+                    a, b = (2 * low + high) / 3, (low + 2 * high) / 3
+                    low, high = (a, high) if at(a) < at(b) else (low, b)
+                yield name, at(low), low
+
+
 def check_torques(rng):
     parts = random_parts(rng)
     gears = random_gears(rng, parts)
@@ -175,18 +179,21 @@ def check_torques(rng):
         settings = f"loss_factor={losses[name]} vibratory_limit={limits[name]}"
         text = text.replace(f"shaft {name} ", f"shaft {name} {settings} ")
 
-    worst = {}
-    for ratios in gears.values():
+    worst, tops = {}, []
+    for gear, ratios in gears.items():
         inertias, springs = equations(parts, ratios)
-        for rpm in checked_speeds(inertias, springs):
-            for name, torque in torques(inertias, springs, losses, rpm).items():
-                worst[name] = max(worst.get(name, 0), torque)
+        rounded = [(name, float(k), float(lever)) for name, k, lever in springs]
+        for name, torque, rpm in peaks(list(map(float, inertias)), rounded, losses):
+            worst[name] = max(worst.get(name, 0), torque)
+            tops.append((name, gear, rpm, torque))
 
     run = run_on(text)
     rows = [line.split() for line in run.stdout.split("Vibratory torque")[1].splitlines()[2:]]
     assert [row[0] for row in rows] == list(worst), (rows, worst)
-    for name, torque, *_ in rows:
+    for name, torque, _, _, gear, _, rpm, _ in rows:
         assert abs(float(torque) - worst[name]) <= 0.5 + 1e-6 * worst[name], (rows, worst)
+        highest = [top for top in tops if top[0] == name and top[3] >= worst[name] * (1 - 1e-6)]
+        assert any(top[1] == gear and abs(top[2] - int(rpm)) < 0.501 for top in highest), (rows, highest)
     assert run.returncode == int(any(worst[name] > limits[name] for name in worst)), run
 
 
