@@ -119,7 +119,7 @@ fn peaks_in(gear: Size, chain: Chain, engine: Engine, speeds: [F64]) -> List<Pea
     // Spare lanes in the last batch repeat the last speed.
     var rpm = [0.0; lanes]
     for k in 0..lanes { rpm[k] = speeds[min(first + k, speeds.size - 1)] }
-    torques = vibration.torques(chain, engine, rpm)
+    torques = vibration.response(chain, engine, rpm).torques
     prove every i in first..min(first + lanes, speeds.size) { identical(rpm[i - first], speeds[i]) }
     for part, edit peak in found { peak.consider_all(rpm, torques[part]) }
   }
