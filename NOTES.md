@@ -6,11 +6,11 @@
 ## Rules that must always hold
 1. Each gear's resonances are listed in rising order, each once. None is skipped, however close it is to the next.
 2. Every frequency agrees with a plain solver's, to one part in a billion.
-3. I'm never told to fit a coupling that's rated below my engine's torque. With pulses, nor one that takes any part over its vibratory limit at a checked speed. That goes for one that I prefer, too.
+3. I'm never told to fit a coupling that's rated below my engine's torque. With pulses, nor one that takes any part over its vibratory limit at any working speed, to one part in a million. That goes for one that I prefer, too.
 4. Every resonance that's found inside my working speed range is named in the report, however light its load.
 5. The pick is made without regard to `--prefer`. Without pulses, no coupling that's strong enough leaves a wider margin than the one that's picked. With pulses, a coupling passes if it's strong enough and its load is at most 100%. The pick has the widest positive margin of those that pass, or if there's none, the lightest load of those that are strong enough.
 6. The shaft that's said to twist most is the one that does.
-7. Every vibratory torque agrees with a plain solver's, to one part in a million.
+7. A part's worst torque is its largest at any working speed, and agrees with a plain solver's to one part in a million. The report gives that peak's speed.
 8. The pick is the usual pick if it's recommended. A preferred coupling takes its place just when rule 3 allows it and it's close enough. If the usual pick's margin is positive, that's any positive margin. Otherwise it's a load at most 10 percentage points above the usual pick's.
 9. Preferring a coupling from the catalog never changes the exit code, the tables of couplings and loads, or the list of resonances inside the working range.
 
@@ -29,6 +29,7 @@
 - A ratio's minus sign is ignored, and so is a repeated order if there are no pulses. With pulses, a repeated order or a different count of pulses is refused.
 - The coupling has to come before any gears, because its rating is compared with the engine's own torque.
 - Of couplings with equal margins or equal loads, the first in the catalog wins. Within a coupling's load, a tie goes to the first part, then the first gear, then the lowest speed.
+- Of two peaks in one gear that are within the tolerance of each other, either one's speed may be given.
 - If every coupling is too weak, the tables of resonances and of vibratory torque are for the strongest.
 - A shaft that's beyond neutral in every gear carries nothing, and has no row in the table of vibratory torque.
 - A vibratory torque that's too small for a float, below about 1e-300 N m, counts as 0. That takes a very long or extreme chain.

@@ -62,7 +62,7 @@ part           N m  limit   load  worst in
 crankshaft    1673      -      -  H2 at 2350 rpm
 coupling        52    160  32.5%  N at 850 rpm
 input-shaft     20      -      -  H2 at 850 rpm
-countershaft     5      -      -  H2 at 895 rpm
+countershaft     5      -      -  H2 at 902 rpm
 pinion-shaft     7      -      -  H2 at 850 rpm
 axles          239   1500  15.9%  H2 at 850 rpm
 tires           10      -      -  H2 at 850 rpm
@@ -72,8 +72,8 @@ tires           10      -      -  H2 at 850 rpm
 
 - The **pulses** are torque amplitudes, one for each order. They act on the first mass, alike at every speed.
 - A **part** is a shaft or the coupling. In steady vibration its stiffness k acts as k(1 + i × loss factor). Its **vibratory torque** is the size of that times its twist, added up over all orders, in its own N m.
-- In each gear, the **checked speeds** are 101 evenly spaced ones from `min_rpm` to `max_rpm`, and every working speed at which an order excites one of that gear's modes. **A peak between checked speeds can be higher.** Modes, margins and "twists most" stay undamped.
-- A part's **load** is its largest vibratory torque over all gears, divided by its limit. A coupling's is the largest of any part's with it fitted. A shaft with no limit is never judged.
+- A part's **worst torque** in a gear is its largest at any speed from `min_rpm` to `max_rpm`, ends included, to one part in a million. The report gives that peak's speed, to the nearest rpm. Damping can move it away from a listed resonance, since modes, margins and "twists most" stay undamped.
+- A part's **load** is its worst torque over all gears, divided by its limit. A coupling's is the largest of any part's with it fitted. A shaft with no limit is never judged.
 
 A coupling passes if it's strong enough and its load is at most 100%. If any that pass have a positive margin, the one with the widest is recommended, and otherwise the passing one with the lightest load. If none passes, the strong enough one with the lightest load is called the least bad.
 
@@ -134,7 +134,7 @@ Comparing couplings needs few of those modes:
 - A search of wider and wider margins finds the one or two modes that could set a coupling's margin, and only those are solved ([src/ladder.stet](src/ladder.stet)). Any coupling that's too close to call is solved in full.
 - The winner is then solved in full, and the verdict goes by that ([src/contest.stet](src/contest.stet)). A preferred coupling is solved in full too.
 
-With pulses, a damped sweep has a checked speed in each lane ([src/vibration.stet](src/vibration.stet)). It runs for every coupling, gear and order, with no shortcuts ([src/loads.stet](src/loads.stet)).
+With pulses, a damped sweep has a speed in each lane ([src/vibration.stet](src/vibration.stet)). For every coupling and gear, it first tries the **checked speeds** ([src/loads.stet](src/loads.stet)). Those are 101 evenly spaced ones from `min_rpm` to `max_rpm`, and every working speed at which an order excites one of that gear's modes. A search then cuts the range into ever shorter spans ([src/peak_search.stet](src/peak_search.stet)). The change in the sweep's phase across a span limits how high the torque can rise inside it, and a span is only dropped when that's too low to matter.
 
 The catalog is read and surveyed in pieces on all cores, and about 50 bytes are kept for each coupling, or 160 with pulses. The report is written as it's made.
 
@@ -146,7 +146,7 @@ These are for the tractor that [bench/load.py](bench/load.py) writes, with 26 sh
 | 100,000 | 104 MB | 60 ms | 13 MB |
 | 1,000,000 | 1 GB | 0.5 s | 65 MB |
 
-With pulses at its four orders, 5,000 couplings take 0.9 s and 14 MB, and 250,000 take 44 s and 54 MB. With 24 orders, 5,000 take 5.5 s.
+With pulses at its four orders, 5,000 couplings take 2 s and 14 MB, and 250,000 take 90 s and 55 MB. The 5,000 take 3.4 s if every shaft has a limit, and 7 s if each also has a loss factor of 0.001. With 24 orders, they take 18 s. The search is slowest where a torque hardly changes over many powers of ten of speed, which can take seconds for one coupling.
 
 ## What's proved, and what's tested
 
@@ -162,7 +162,7 @@ A rule marked (R) or (S) also takes one of these for granted, and each has a tes
 
 The verdict ([src/contest.stet](src/contest.stet)). Here **the pick** is the coupling that's recommended, or called the least bad, without `--prefer`.
 - A coupling that's rated below the engine's torque is never recommended or called the least bad, even if it's preferred. You're told that none is rated for that torque just when that's so.
-- With pulses, a recommended coupling, preferred or not, takes no part over its vibratory limit, in any gear, at any checked speed (R). That says nothing of the speeds in between, or of a shaft with no limit.
+- With pulses, a recommended coupling, preferred or not, takes no part over its vibratory limit, in any gear, at any [checked speed](#how-it-works) (R). **The working speeds in between are only tested**, and a shaft with no limit isn't judged.
 - Going by the margins and loads that the program worked out, the pick is the best in the catalog that's strong enough. Without pulses, none of those has a wider margin. With them, it follows the rule under [With pulses](#with-pulses). The first wins a tie. That the other couplings' margins and loads are exact is only tested.
 - If all are too weak, the first of the strongest is kept for the last tables.
 - With pulses, the pick is recommended exactly when its load is at most 100%. Without them, it's recommended exactly when its margin is positive, and then it has no resonance in the working range (R).
@@ -196,6 +196,7 @@ A failed check stops the program, with exit code 101.
 
 - Frequencies agree to one part in a billion with a plain matrix solver and with textbook formulas, with none skipped or repeated.
 - Vibratory torques agree to one part in a million with a plain matrix solver, with textbook formulas, and with a geared model in [test/exact.py](test/exact.py).
+- No working speed takes a part beyond its worst torque, to one part in a million, and the speed that's given is that peak's. The search rests on a bound that's argued in [src/peak_search.stet](src/peak_search.stet). The bound has a test of its own, and the peaks are compared with those of two plain models, which step finely through the whole range.
 - A load is no higher than it should be, so that no coupling fails needlessly. In the table of loads, those of the couplings that aren't picked are no lower than they should be, either. A load names the right part, gear and speed, even in a tie.
 - The margin of a coupling that isn't picked is set by its closest resonance, and so is no wider than it should be.
 - Couplings in the same group have the same resonances, even right at the edge of the range.

@@ -54,7 +54,7 @@ pub fn Engine.excites(self, hertz: F64) -> Bool {
   @orders.any(order => @works_at(critical_speed(hertz, order).rpm))
 }
 
-// The speeds at which vibratory torque is worked out, in a gear that has these frequencies.
+// The speeds at which vibratory torque is tried first, in a gear that has these frequencies.
 pub fn Engine.checked_speeds(self, spectrum: [F64]) -> List<F64> {
   claim result.size >= 101 and every step in 0..101 { identical(result[step], @stepped(step)) }
   claim every hertz in spectrum {

@@ -94,12 +94,12 @@ fn load_of(driveline: Driveline, coupling: Coupling, spectra: [Spectrum]) -> Loa
     }
   }
 
-  loads.heaviest(loads.peaks(driveline, coupling, spectra))
+  loads.load(driveline, coupling, spectra)
 }
 
-// Returns every part's largest vibratory torque, gear by gear.
-pub fn peaks(driveline: Driveline, coupling: Coupling) -> List<Peak> {
-  loads.peaks(driveline, coupling, spectra_in_reach(driveline, [coupling])[0])
+// Returns each part's largest vibratory torque, from the engine to the wheels.
+pub fn worst_torques(driveline: Driveline, coupling: Coupling) -> List<Peak> {
+  loads.worst_torques(driveline, coupling, spectra_in_reach(driveline, [coupling])[0])
 }
 
 // Returns each coupling's frequencies in each gear. Of the modes that are too high to be excited,

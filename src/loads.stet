@@ -1,9 +1,12 @@
 // The worst vibratory torque in each part, and how near one coupling takes any part to its limit.
+//
+// The checked speeds are tried first, and peak_search.stet then looks between them.
 import ./catalog { Coupling }
 import ./chain { Chain }
 import ./driveline { Driveline }
 import ./engine { Engine }
 import ./holzer { Row, Spectrum, lanes }
+import ./peak_search
 import ./quantity { Quantity }
 import ./resonance { Resonance, hertz_of }
 import ./vibration { torque_at }
@@ -61,8 +64,76 @@ spec fn are_within(all: [Peak], share: F64) -> Bool {
   }
 }
 
-// Returns every part's peak, gear by gear. `spectra` has the coupling's frequencies in each gear.
-pub fn peaks(driveline: Driveline, coupling: Coupling, spectra: [Spectrum]) -> List<Peak> {
+// Each peak is the same part's as before, and is no lower.
+pub spec fn are_raised(after: [Peak], before: [Peak]) -> Bool {
+  after.size == before.size and every i, peak in after {
+    peak.limit == before[i].limit and before[i].torque <= peak.torque
+  }
+}
+
+// Returns each part's largest torque at any working speed in any gear, from the engine to the
+// wheels. `spectra` has the coupling's frequencies in each gear.
+pub fn worst_torques(driveline: Driveline, coupling: Coupling, spectra: [Spectrum]) -> List<Peak> {
+  var all = checked_peaks(driveline, coupling, spectra)
+  floors: List<F64?> = worst_by_part(all).map(peak => some(F64(peak.torque)))
+  raise_all(driveline, coupling, floors, edit all)
+  worst_by_part(all)
+}
+
+// Returns the coupling's load. Only a peak that could be the heaviest is searched for.
+pub fn load(driveline: Driveline, coupling: Coupling, spectra: [Spectrum]) -> Load {
+  claim every g, gear in driveline.gears {
+    is_within_when_checked(
+      gear.chain.closed_by(coupling),
+      driveline.engine,
+      spectra[g],
+      result.share,
+    )
+  }
+
+  var all = checked_peaks(driveline, coupling, spectra)
+  share = heaviest(all).share
+  floors = worst_by_part(all).map(peak => peak.limit.map(limit => share * limit))
+  spec checked = all
+  raise_all(driveline, coupling, floors, edit all)
+  found = heaviest(all)
+  proof lower_is_within(all, checked, found.share)
+  found
+}
+
+proof fn lower_is_within(raised: [Peak], lower: [Peak], share: F64) {
+  require are_raised(raised, lower), are_within(raised, share)
+  claim are_within(lower, share)
+
+  prove every i, peak in lower {
+    if peak.limit is some(limit) { peak.torque / limit <= raised[i].torque / limit }
+  } by {
+    if lower[i].limit is some(limit) { less_is_lighter(lower[i].torque, raised[i].torque, limit) }
+  }
+}
+
+// Every gear gets the same floors, so two gears that are alike still tie.
+fn raise_all(driveline: Driveline, coupling: Coupling, floors: [F64?], edit all: [Peak]) {
+  claim are_raised(all, old all)
+
+  var first = 0
+  for gear in driveline.gears {
+    invariant are_raised(all, old all)
+
+    end = first + gear.chain.mode_count()
+    peak_search.raise(
+      gear.chain.closed_by(coupling),
+      driveline.engine,
+      floors,
+      edit all[first..end],
+    )
+    first = end
+  }
+}
+
+// Returns every part's peak at the checked speeds, gear by gear. Those usually come close to the
+// true peaks, which lets the search pass over most gears and speeds.
+fn checked_peaks(driveline: Driveline, coupling: Coupling, spectra: [Spectrum]) -> List<Peak> {
   require coupling.vibratory_limit is not none
   claim every share: F64 {
     if are_within(result, share) {
@@ -144,7 +215,7 @@ proof fn less_is_lighter(less: F64, more: F64, limit: Quantity) {
   claim less / limit <= more / limit
 }
 
-inline fn Peak.consider_all(edit self, rpm: Row, torques: Row) {
+pub inline fn Peak.consider_all(edit self, rpm: Row, torques: Row) {
   claim @limit == old @limit and old @torque <= @torque
   claim every k in 0..lanes { torques[k] <= @torque }
 
@@ -158,7 +229,7 @@ inline fn Peak.consider(edit self, rpm: F64, torque: F64) {
 }
 
 // Returns each part's worst peak, from the engine to the wheels. A tie goes to the first gear.
-pub fn worst_by_part(all: [Peak]) -> List<Peak> {
+fn worst_by_part(all: [Peak]) -> List<Peak> {
   var worst = List<Peak>()
   for peak in all {
     // Every gear's chain starts at the engine, so a part that's new is the next one.
@@ -172,7 +243,7 @@ pub fn worst_by_part(all: [Peak]) -> List<Peak> {
 pub fn Peak.load(self) -> Load? { Load { peak: self, share: @torque / try @limit } }
 
 // A tie goes to the first part, and then to the peak that `worst_by_part` gives for it.
-pub fn heaviest(all: [Peak]) -> Load {
+fn heaviest(all: [Peak]) -> Load {
   claim are_within(all, result.share)
 
   all

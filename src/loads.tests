@@ -6,20 +6,24 @@ import ./in_full
 import ./plain_loads
 import ./samples { chain_of, damped_catalog, pulsing_driveline, spread, spring, torque_agrees }
 
+fn load_with(driveline: Driveline, coupling: Coupling) -> Load {
+  in_full.loads_of(driveline, [coupling])[0]
+}
+
 test "each part's worst torque, and the load, agree with the plain solver's" (seed: u32) {
   var rng = random.new(seed)
   driveline = pulsing_driveline(edit rng)
   coupling = damped_catalog(edit rng, 1)[0]
-  all = in_full.peaks(driveline, coupling)
-  (found, expected) = (worst_by_part(all), plain_loads.worst_by_part(driveline, coupling))
+  found = in_full.worst_torques(driveline, coupling)
+  expected = plain_loads.worst_by_part(driveline, coupling)
   expect found.size == expected.size
   for part, peak in found {
     expect peak.part == part and peak.limit == expected[part].limit
     expect torque_agrees(peak.torque, expected[part].torque)
   }
 
-  expect torque_agrees(heaviest(all).share, plain_loads.heaviest(expected).share)
-  expect heaviest(all) == plain_loads.heaviest(found)
+  expect torque_agrees(load_with(driveline, coupling).share, plain_loads.heaviest(expected).share)
+  expect load_with(driveline, coupling) == plain_loads.heaviest(found)
 }
 
 // One heavily damped part among lightly damped ones moves their peaks, and so do modes that lie
@@ -45,11 +49,10 @@ fn crowded_driveline(edit rng: random.Rng) -> (Driveline, Coupling) {
 test "no working speed takes a part beyond its worst torque, or beyond the load" (seed: u32) {
   var rng = random.new(seed)
   (driveline, coupling) = crowded_driveline(edit rng)
-  all = in_full.peaks(driveline, coupling)
-  (found, load) = (worst_by_part(all), heaviest(all))
+  (found, whole) = (in_full.worst_torques(driveline, coupling), load_with(driveline, coupling))
   for part, highest in plain_loads.worst_by_part(driveline, coupling) {
     expect highest.torque <= 1.000001 * found[part].torque
-    expect highest.limit is some(limit) and highest.torque / limit <= 1.000001 * load.share
+    expect highest.limit is some(limit) and highest.torque / limit <= 1.000001 * whole.share
     expect (found[part].rpm - highest.rpm).abs() < 0.01
   }
 }
@@ -64,7 +67,7 @@ test "a sharp resonance between two of the even speeds is caught, in the first g
     gear B
     """)
   coupling = Coupling { ..spring(20_000.0), loss_factor: 0.001, vibratory_limit: 1000.0 }
-  Load { peak, share } = heaviest(in_full.peaks(driveline, coupling))
+  Load { peak, share } = load_with(driveline, coupling)
   expect torque_agrees(share, 50.0) and peak.gear == 0 and peak.rpm.is_near(954.93, 0.01)
 }
 

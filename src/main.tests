@@ -82,7 +82,7 @@ test "with pulses, the report ends with each part's torque, for the coupling tha
       crankshaft    1673      -      -  H2 at 2350 rpm
       coupling        52    160  32.5%  N at 850 rpm
       input-shaft     20      -      -  H2 at 850 rpm
-      countershaft     5      -      -  H2 at 895 rpm
+      countershaft     5      -      -  H2 at 902 rpm
       pinion-shaft     7      -      -  H2 at 850 rpm
       axles          239   1500  15.9%  H2 at 850 rpm
       tires           10      -      -  H2 at 850 rpm
@@ -193,7 +193,7 @@ test "a harmless resonance doesn't rule out the example's coupling" with scenari
       crankshaft    1673      -      -  H2 at 2350 rpm
       coupling        52    160  32.5%  N at 850 rpm
       input-shaft     20      -      -  H2 at 850 rpm
-      countershaft     5      -      -  H2 at 895 rpm
+      countershaft     5      -      -  H2 at 902 rpm
       pinion-shaft     7      -      -  H2 at 850 rpm
       axles          239   1500  15.9%  H2 at 850 rpm
       tires           10      -      -  H2 at 850 rpm
@@ -348,9 +348,9 @@ test "an overloaded shaft fails every coupling, and one beyond neutral has no ro
 
       Loads, lightest first:
       coupling  rating      load  set by
-      C         too weak  141.5%  output in R, 354 N m at 1264 rpm
+      C         too weak  141.7%  output in R, 355 N m at 1261 rpm
       A         ok        229.8%  output in R, 576 N m at 1292 rpm
-      B         ok        239.0%  output in R, 599 N m at 1446 rpm
+      B         ok        239.8%  output in R, 601 N m at 1439 rpm
 
       Resonances inside the working range:
       B: mode 1 in N
@@ -370,8 +370,8 @@ test "an overloaded shaft fails every coupling, and one beyond neutral has no ro
 
       Vibratory torque with B:
       part    N m  limit    load  worst in
-      flex    393    600   65.5%  N at 1015 rpm
-      output  599  250.5  239.0%  R at 1446 rpm
+      flex    393    600   65.5%  N at 1014 rpm
+      output  601  250.5  239.8%  R at 1439 rpm
 
       """
   })

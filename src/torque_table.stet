@@ -4,11 +4,10 @@ import ./catalog { Coupling }
 import ./digits { percent }
 import ./driveline { Driveline }
 import ./in_full
-import ./loads
 
 pub fn text(driveline: Driveline, coupling: Coupling) -> Text {
   var rows: List<List<Text>> = [["part", "N m", "limit", "load", "worst in"]]
-  for peak in loads.worst_by_part(in_full.peaks(driveline, coupling)) {
+  for peak in in_full.worst_torques(driveline, coupling) {
     gear = driveline.gears[peak.gear]
     rows.push([
       gear.chain.shaft_name(peak.part),

@@ -56,6 +56,12 @@ check_preferring() {
 
 check 30 50 5000
 check_with_pulses 30 5000
+
+# The search for peaks has more to do when every shaft has a limit, and sharp resonances.
+sed '/^shaft/s/$/ loss_factor=0.005 vibratory_limit=1e6/' pulses.txt > limits.txt
+"$PROGRAM" limits.txt damped.csv > loads.txt
+test "$(grep -c '^C[0-9]* .* N m at ' loads.txt)" -eq 5000
+
 check 2000 8 100
 check_with_pulses 2000 100
 
