@@ -726,3 +726,48 @@ test "nor does it displace a sound one when it's preferred" with scenarios {
       """
   })
 }
+
+const ditto = `a quoted cell runs on past this line, so its " may be a ditto mark`
+
+test "two ditto marks don't give a weak coupling the next row's figures" with scenarios {
+  catalog = """
+    name,maker,stiffness,rated_torque,input_inertia,output_inertia
+    Flex-90,Acme,2300,900,0.09,0.024
+    Flex-40,",700,400,0.05,0.012
+    Flex-65,",1300,650,0.07,0.018
+
+    """
+  with_files(tractor, catalog, () => {
+    expect run_command("t.txt c.csv") == refusal("c.csv:3: {ditto}")
+  })
+}
+
+test "nor do they hide the best coupling" with scenarios {
+  catalog = """
+    name,stiffness,rated_torque,input_inertia,output_inertia,note
+    Flex-90,2300,900,0.09,0.024,in stock
+    Disc-120,9000,1200,0.04,0.01,in stock
+    Flex-40,700,400,0.05,0.012,"
+    Flex-65,1300,650,0.07,0.018,"
+
+    """
+  with_files(tractor, catalog, () => {
+    expect run_command("t.txt c.csv") == refusal("c.csv:4: {ditto}")
+  })
+}
+
+test "other quoted cells are read, and so are CRLF endings" with scenarios {
+  catalog = [
+    "name,maker,stiffness,rated_torque,input_inertia,output_inertia",
+    `Flex-90,"Acme,`,
+    `Leeds",2300,900,0.09,0.024`,
+    `Flex-40,"""",700,400,0.05,0.012`,
+    `Flex-65,", Inc.",1300,650,0.07,0.018`,
+  ].join("\r\n") + "\r\n"
+  with_files(tractor.replace("\n", "\r\n"), catalog, () => {
+    write_file("usual.txt", tractor)
+    write_file("usual.csv", couplings.cut_text("Disc-120").0)
+    run = run_command("t.txt c.csv")
+    expect run.exit_code == 0 and run == run_command("usual.txt usual.csv")
+  })
+}
