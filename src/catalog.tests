@@ -1,3 +1,5 @@
+import random
+
 const header = "name,stiffness,rated_torque,input_inertia,output_inertia\n"
 
 test "columns are found by name, as a spreadsheet writes them" {
@@ -66,4 +68,57 @@ test "with pulses, they're read as strictly as the rest" {
     == "2: loss_factor must be a number from 0.001 to 1, not \"{cell}\""
   expect mistake_in(full_header + "A,1,2,0,0,{cell},1", with_pulses: true)
     == "2: vibratory_limit must be a number from 1e-15 to 1e15, not \"{cell}\""
+}
+
+const harmless_notes = [
+  "",
+  "Acme",
+  `""`,
+  `" "`,
+  `""""`,
+  `", Inc."`,
+  "\"Acme,\nLeeds\"",
+  "\" x\r\n,y\"",
+  "\"\"\"\n\"",
+  "\"a\"\",\n\"\"\n\"",
+]
+
+const ditto_notes = [`"`, `"  `, "\"\nnote\"", "\" ,\"\"a\"\"\nb\"", "\",a\rb\""]
+
+test "each row is read as a coupling of its own, or else the first ditto mark is named" (
+  seed: u32,
+) {
+  var rng = random.new(seed), first_ditto: Int? = none, expected = List<Coupling>()
+  var text = if rng.chance(0.3) { "\u{feff}" } else { "" }
+  (note_at, ditto_at) = (rng.below(6), rng.below(7))
+  ending = if rng.chance(0.5) { "\n" } else { "\r\n" }
+  for row in 0..rng.between(2, 6) {
+    var cells: List<Text> = ["C{row}", "{row}", "{10 * row}", "0", "0"]
+    if row == 0 {
+      cells = header.trim().split(',').map(heading => "{heading}")
+    } else {
+      expected.push(Coupling { name: cells[0], stiffness: F64(row), rated_torque: F64(10 * row) })
+    }
+
+    is_ditto = rng.chance(0.25)
+    notes: [Str] = if is_ditto { ditto_notes } else { harmless_notes }
+    cells.insert(note_at, harmless_notes[rng.below(harmless_notes.size)])
+    cells.insert(ditto_at, notes[rng.below(notes.size)])
+    if is_ditto and first_ditto is none {
+      first_ditto = (text + cells[..ditto_at].join(",")).count("\n") + 1
+    }
+
+    text.add(cells.join(",") + ending.repeat(rng.between(1, 2)))
+  }
+
+  if first_ditto is some(line) {
+    expect mistake_in(text).starts_with("{line}: ") and mistake_in(text).contains("ditto mark")
+  } else {
+    expect parse(text, with_pulses: false) == expected
+  }
+}
+
+test "a mistake in an earlier row comes before a ditto mark" {
+  earlier = each("A,0,1,0,0\n", "A,1,1\n", "5\" disc,1,1,0,0\n")
+  expect mistake_in(header + earlier + "B,\",1,0,0\nC,\",1,0,0\n") == mistake_in(header + earlier)
 }

@@ -69,6 +69,15 @@ test "a quoted cell that looks like rows isn't streamed as rows" {
   expect streamed(Survey.new(small_driveline(), 1), "c.csv", 40, []) fails Unreadable {}
 }
 
+test "ditto marks are refused whether or not they share a piece" {
+  whole = columns + rows(5) + "A,5,100,0,0,\"\nB,5,100,0,0,\"\nlast,5,100,0,0,\n"
+  io.save("c.csv", whole)
+  (survey, size) = (Survey.new(small_driveline(), 100), each(1, 20, 50, 5000))
+  expect in_pieces(survey, whole.bytes, size, []) is none
+  expect streamed(survey, "c.csv", size, []) fails Unreadable {}
+  expect plainly(survey, whole, []) fails Mistake { line: 7, .. }
+}
+
 test "the first mistake is reported, whichever pieces the mistakes are in" {
   (twice, bad) = ("C3,1,1,0,0,\n", "D,0,1,0,0,\n")
   expect text(small_driveline(), columns + rows(500) + twice + each("", bad), []) fails Mistake {
