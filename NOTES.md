@@ -37,4 +37,5 @@
 - Two modes that are closer than the tolerance each get a row, and may show the same frequency. Each row has a shape of its own, but rounding may swap or blend the two.
 - Numbers must be from 1e-15 to 1e15, both as written and once they're referred to engine speed. A hub's inertia may be smaller. Pulses and vibratory limits aren't referred, and a loss factor is from 0.001 to 1.
 - A catalog is refused if it has one of its five columns twice, or with pulses one of its seven. Headings are matched whatever their case.
+- In looking for a ditto mark, a lone carriage return counts as a line break, since it could join two rows just as well. A tab isn't a space. A quote that's never closed is judged as a cell that runs to the end of the file.
 - No two parts, gears or catalog couplings may share a name. A setting that a statement doesn't take is refused.

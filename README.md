@@ -122,6 +122,8 @@ List the parts from the engine to the wheels, with a mass on each side of every 
 
 The [catalog](examples/couplings.csv) is CSV, with the columns `name`, `stiffness`, `rated_torque`, `input_inertia` and `output_inertia`. The last two are the hubs on the engine's side and the wheels' side, and may be 0. With pulses, it also needs `loss_factor` and `vibratory_limit`. Other columns are ignored.
 
+A ditto mark (`"`) would open a quoted cell, and swallow the rows after it. So in any column, a quoted cell is bad input if it runs over more than one line and, spaces aside, begins with a comma or a line break.
+
 A loss factor is from 0.001 to 1. Pulses and limits are positive.
 
 ## How it works

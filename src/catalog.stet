@@ -1,5 +1,6 @@
 // The couplings to choose from.
 import csv
+import ./ditto
 import ./input { Field, Mistake }
 import ./quantity { LossFactor, Quantity, QuantityOrZero, usual_loss_factor }
 
@@ -72,6 +73,15 @@ fn column_headed(rows: csv.Reader, wanted: Str) -> Size {
 }
 
 pub fn read_rows(text: Str, with_pulses: Bool) -> List<Coupling> {
+  mark = ditto.first_in(text) else return read_csv(text, with_pulses)
+
+  // A mistake in an earlier row comes first.
+  _ = read_csv(text[..mark.row_start], with_pulses)
+  message = `a quoted cell runs on past this line, so its " may be a ditto mark`
+  fail Mistake { line: mark.line, message }
+}
+
+fn read_csv(text: Str, with_pulses: Bool) -> List<Coupling> {
   var rows = csv.reader(text, ','), names = Set<Text>(), couplings = List<Coupling>()
   columns = Columns.read(edit rows, with_pulses) else return []
   while rows.next() {

@@ -88,7 +88,7 @@ const ditto_notes = [`"`, `"  `, "\"\nnote\"", "\" ,\"\"a\"\"\nb\"", "\",a\rb\""
 test "each row is read as a coupling of its own, or else the first ditto mark is named" (
   seed: u32,
 ) {
-  var rng = random.new(seed), first_ditto: Int? = none, expected = List<Coupling>()
+  var rng = random.new(seed), first_ditto: (Int, Bool)? = none, expected = List<Coupling>()
   var text = if rng.chance(0.3) { "\u{feff}" } else { "" }
   (note_at, ditto_at) = (rng.below(6), rng.below(7))
   ending = if rng.chance(0.5) { "\n" } else { "\r\n" }
@@ -105,16 +105,20 @@ test "each row is read as a coupling of its own, or else the first ditto mark is
     cells.insert(note_at, harmless_notes[rng.below(harmless_notes.size)])
     cells.insert(ditto_at, notes[rng.below(notes.size)])
     if is_ditto and first_ditto is none {
-      first_ditto = (text + cells[..ditto_at].join(",")).count("\n") + 1
+      // A later quote in the row may close the mark on its own line, and make some other mistake.
+      may_close =
+        cells[ditto_at].count(`"`) == 1 and cells[ditto_at + 1..].any(cell => cell.has('"'))
+      first_ditto = ((text + cells[..ditto_at].join(",")).count("\n") + 1, may_close)
     }
 
     text.add(cells.join(",") + ending.repeat(rng.between(1, 2)))
   }
 
-  if first_ditto is some(line) {
-    expect mistake_in(text).starts_with("{line}: ") and mistake_in(text).contains("ditto mark")
-  } else {
-    expect parse(text, with_pulses: false) == expected
+  mistake = mistake_in(text)
+  match first_ditto {
+    some((line, false)) => expect mistake.starts_with("{line}: ") and mistake.contains("ditto mark")
+    some((_, true)) => expect mistake != "no mistake"
+    none => expect parse(text, with_pulses: false) == expected
   }
 }
 

@@ -65,7 +65,7 @@ test "each requested coupling is kept whole, whether or not they share a piece" 
 }
 
 test "a quoted cell that looks like rows isn't streamed as rows" {
-  io.save("c.csv", columns + "A,5,100,0,0,\"\n{rows(9)}\"\n")
+  io.save("c.csv", columns + "A,5,100,0,0,\"like\n{rows(9)}\"\n")
   expect streamed(Survey.new(small_driveline(), 1), "c.csv", 40, []) fails Unreadable {}
 }
 

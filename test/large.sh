@@ -85,6 +85,13 @@ awk 'NR == 1 { print $0 ",notes"; next }
   { print $0 "," }' catalog.csv > notes.csv
 test "$("$PROGRAM" driveline.txt notes.csv | cksum)" = "$(cksum < report.txt)"
 
+# Ditto marks deep in a streamed file are refused.
+sed -e '1s/$/,notes/' -e '2,$s/$/,/' -e '150000,150001s/$/"/' catalog.csv > ditto.csv
+code=0
+"$PROGRAM" driveline.txt ditto.csv > report.txt 2> error.txt || code=$?
+test "$code" -eq 2
+grep -q '^driveline: ditto.csv:150000: .* ditto mark$' error.txt
+
 # A mistake at the very end still stops the report from starting.
 echo "C7,1,1,0,0" >> catalog.csv
 code=0
