@@ -771,3 +771,22 @@ test "other quoted cells are read, and so are CRLF endings" with scenarios {
     expect run.exit_code == 0 and run == run_command("usual.txt usual.csv")
   })
 }
+
+test "a lone carriage return doesn't hide a gear in a comment" with scenarios {
+  driveline = """
+    engine e min_rpm=800 max_rpm=2400 torque=500 orders=2
+    mass flywheel inertia=1
+    coupling flex
+    mass drum inertia=0.05
+    gearbox main
+    mass load inertia=1
+    gear High main=1
+    # parked\rgear N main=neutral
+
+    """
+  catalog = "name,stiffness,rated_torque,input_inertia,output_inertia\nA,3000,600,0,0\n"
+  with_files(driveline, catalog, () => {
+    expect run_command("t.txt c.csv")
+      == refusal("t.txt:8: a carriage return has no line feed after it")
+  })
+}
