@@ -21,3 +21,25 @@ test mistake_in {
   "mass hub"                     => "mass hub needs inertia="
   "mass hub inertia=1 damping=2" => "mass hub doesn't take damping="
 }
+
+const scraps = ["\n", "\r\n", "\r", " ", "# note", "#", " mass hub inertia=1\n", " gear N #"]
+
+test "each statement that an editor shows is read, or else the first lone CR is named" (
+  picks: List<u8>,
+) {
+  text = picks.map(pick => scraps[Int(pick) % scraps.size]).join("")
+  for at, byte in text.bytes {
+    if byte == '\r' and text.get(at + 1) != '\n' {
+      _ = parse_all(text) catch e {
+        expect e.line == text[..at].count("\n") + 1
+        return
+      }
+
+      panic("a lone CR was accepted")
+    }
+  }
+
+  shown = text.split_in(ascii_set("\r\n")).filter(line => not line.cut('#').0.is_blank())
+  expect parse_all(text).map(statement => statement.name.text[..])
+    == shown.map(line => line.words().list()[1])
+}
