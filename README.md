@@ -106,7 +106,7 @@ As with `--show`, the name has to match exactly, and one that isn't in the catal
 
 Inertias are in kg m², stiffnesses in N m/rad and torques in N m. Give each part's own values, since the program refers them to engine speed.
 
-The [driveline file](examples/tractor.txt) has a statement on each line, and `#` starts a comment.
+The [driveline file](examples/tractor.txt) has a statement on each line, and `#` starts a comment. Lines end with LF or CRLF, and any other carriage return is bad input.
 
 | Statement | Meaning |
 |-|-|

@@ -8,6 +8,11 @@ pub data Statement { line: Int, keyword: Keyword, name: Field, settings: Map<Tex
 pub fn parse_all(text: Str) -> List<Statement> {
   var statements = List<Statement>()
   for index, written in text.trim_prefix("\u{feff}").lines() {
+    // Many editors show this as a new line, so a comment could hide a statement.
+    if written.has('\r') {
+      fail Mistake { line: index + 1, message: "a carriage return has no line feed after it" }
+    }
+
     words = written.cut('#').0.words().list()
     if not words.is_empty() { statements.push(parse(index + 1, words)) }
   }
