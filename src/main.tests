@@ -422,7 +422,7 @@ test "if all are too weak, both last tables are for the strongest" with scenario
   })
 }
 
-test "without pulses, loss factors and limits change nothing" with scenarios {
+test "without pulses, loss factors change nothing, and limits only add a line" with scenarios {
   driveline = """
     engine e min_rpm=900 max_rpm=2300 torque=400 orders=3,1.5
     mass flywheel inertia=1.2
@@ -453,6 +453,7 @@ test "without pulses, loss factors and limits change nothing" with scenarios {
       The engine works from 900 to 2300 rpm, with 400 N m.
       No coupling that's strong enough keeps every resonance out of that range.
       Least bad: B, with a margin of -37.0%.
+      The shafts' vibratory limits weren't checked, because the engine has no pulses.
 
       Couplings, widest margin first:
       coupling  N m  rating  margin  set by
@@ -788,5 +789,20 @@ test "a lone carriage return doesn't hide a gear in a comment" with scenarios {
   with_files(driveline, catalog, () => {
     expect run_command("t.txt c.csv")
       == refusal("t.txt:8: a carriage return has no line feed after it")
+  })
+}
+
+const unchecked = "The shafts' vibratory limits weren't checked, because the engine has no pulses."
+
+test "a limit that wasn't checked doesn't look met" with scenarios {
+  with_examples(() => {
+    expected = with_verdict("", [
+      "Recommended: Flex-65, with a margin of 31.8%.",
+      "Flex-40 was preferred, but isn't recommended.",
+      unchecked,
+    ])
+
+    write_file("t.txt", tractor.replace("stiffness=6e5", "stiffness=6e5 vibratory_limit=100"))
+    expect run_command("t.txt c.csv --prefer Flex-40") == expected
   })
 }
