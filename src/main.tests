@@ -806,3 +806,33 @@ test "a limit that wasn't checked doesn't look met" with scenarios {
     expect run_command("t.txt c.csv --prefer Flex-40") == expected
   })
 }
+
+// No gear engages the winch, so its shaft is in no gear's chain.
+const with_winch: Text = tractor
+  .replace(
+    "inertia=3600",
+    """
+      inertia=3600
+      gearbox winch
+      mass pinion inertia=1
+      shaft winch-shaft stiffness=1e4
+      mass reel inertia=1
+      """,
+  )
+  .replace("range=", "winch=neutral range=")
+
+test "without pulses, any shaft's limit adds just that line, whatever the verdict" with scenarios {
+  shaft = each("crankshaft", "input-shaft", "tires", "winch-shaft")
+  (torque, options) =
+    each((540, ""), (540, "--prefer Flex-90"), (901, ""), (1201, "--prefer Flex-90"))
+  driveline = with_winch.replace("torque=540", "torque={torque}")
+  with_files(driveline, couplings, () => {
+    usual = run_command("t.txt c.csv {options}")
+    expect usual.stderr == "" and not usual.stdout.contains(unchecked)
+
+    write_file("t.txt", driveline.replace(" {shaft} ", " {shaft} vibratory_limit=100 "))
+    (opening, some(tables)) = usual.stdout.cut_text("\n\n") else panic("a report has tables")
+    expect run_command("t.txt c.csv {options}")
+      == CommandResult { ..usual, stdout: "{opening}\n{unchecked}\n\n{tables}" }
+  })
+}
