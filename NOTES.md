@@ -33,7 +33,7 @@
 - If every coupling is too weak, the tables of resonances and of vibratory torque are for the strongest.
 - A shaft that's beyond neutral in every gear carries nothing, and has no row in the table of vibratory torque.
 - A vibratory torque that's too small for a float, below about 1e-300 N m, counts as 0. That takes a very long or extreme chain.
-- A shaft's `loss_factor` and `vibratory_limit` have to be valid even without pulses, when they change nothing.
+- A shaft's `loss_factor` and `vibratory_limit` have to be valid even without pulses. A limit then gets the line about unchecked limits, even if its shaft is beyond neutral in every gear.
 - Two modes that are closer than the tolerance each get a row, and may show the same frequency. Each row has a shape of its own, but rounding may swap or blend the two.
 - Numbers must be from 1e-15 to 1e15, both as written and once they're referred to engine speed. A hub's inertia may be smaller. Pulses and vibratory limits aren't referred, and a loss factor is from 0.001 to 1.
 - A catalog is refused if it has one of its five columns twice, or with pulses one of its seven. Headings are matched whatever their case.

@@ -77,6 +77,12 @@ tires           10      -      -  H2 at 850 rpm
 
 A coupling passes if it's strong enough and its load is at most 100%. If any that pass have a positive margin, the one with the widest is recommended, and otherwise the passing one with the lightest load. If none passes, the strong enough one with the lightest load is called the least bad.
 
+If any shaft has a `vibratory_limit` and the engine has no pulses, the report's first block ends with this line, whatever the verdict. The exit code doesn't change.
+
+```
+The shafts' vibratory limits weren't checked, because the engine has no pulses.
+```
+
 ## Preferring a coupling
 
 If you already stock a coupling, name it with `--prefer`:

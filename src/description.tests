@@ -17,7 +17,7 @@ const sample = """
   """
 
 test "a file with every kind of line" {
-  Driveline { engine: diesel, gears } = parse(sample)
+  Driveline { engine: diesel, gears, .. } = parse(sample)
   expect diesel == Engine { min_rpm: 800.0, max_rpm: 2400.0, torque: 400.0, orders: [2.0, 4.0] }
   expect gears.map(gear => gear.name) == ["first", "reverse", "idle"]
 

@@ -4,8 +4,11 @@ import ./engine { Engine }
 import ./quantity { LossFactor, Quantity, usual_loss_factor }
 
 // The coupling is ahead of any gears, so the engine's side is the same in all of them.
-pub data Driveline { engine: Engine, gears: List<Gear> }
-  where gears.size > 0 and gears.all(gear => gear.chain.engine_side == gears[0].chain.engine_side)
+pub data Driveline {
+  engine: Engine,
+  gears: List<Gear>,
+  has_shaft_limits: Bool = false,  // even on a shaft that's in no gear's chain
+} where gears.size > 0 and gears.all(gear => gear.chain.engine_side == gears[0].chain.engine_side)
 
 pub data Gear { name: Text, chain: OpenChain }
 
@@ -31,6 +34,11 @@ pub data Layout {
   gap_name: Text,
   driven_inertia: Quantity,
   stages: List<Stage>,
+}
+
+pub fn Layout.has_shaft_limits(self) -> Bool {
+  @engine_side.shafts.any(shaft => shaft.vibratory_limit is not none)
+    or @stages.any(stage => stage.link is :shaft(spring) and spring.vibratory_limit is not none)
 }
 
 // A gear's ratios have taken this part's inertia or stiffness beyond what a Quantity holds.

@@ -53,7 +53,8 @@ test "a mode that's right on a rung gets the right answer, or is called unsure" 
 
 test "the closest of a crowd is found, down to gears that tie" (seed: u32) {
   var rng = random.new(seed)
-  Driveline { engine, gears: [model, ..] } = odd_driveline(edit rng) else panic("there's a gear")
+  Driveline { engine, gears: [model, ..], .. } =
+    odd_driveline(edit rng) else panic("there's a gear")
   scatter = spread(edit rng, 1e-11, 0.1)
   gears = List.filled_by(if rng.chance(0.1) { 70 } else { 6 }, i => {
     var chain = copy model.chain

@@ -29,6 +29,12 @@ pub fn text(driveline: Driveline, couplings: [Coupling], preferred: Coupling? = 
     }
   }
 
+  shafts =
+    driveline.gears.flat_map(gear => gear.chain.engine_side.shafts + gear.chain.wheel_side.shafts)
+  if driveline.engine.pulses.is_empty() and shafts.any(shaft => shaft.vibratory_limit is not none) {
+    advice.add("The shafts' vibratory limits weren't checked, because the engine has no pulses.\n")
+  }
+
   "{summary(driveline, outcomes, advice)}\n{resonance_table(driveline, shown)}"
     + if driveline.engine.has_pulses() { "\n" + torque_table(driveline, shown) } else { "" }
 }

@@ -57,7 +57,7 @@ pub fn Summary.new(survey: Survey, take results: Results, advice: Advice) -> Sum
   last_cause = extents.map(extent => extent.last_cause).max() else 0
   Summary {
     engine,
-    opening: opening_text(engine, advice, widths),
+    opening: opening_text(driveline, advice, widths),
     widths,
     causes: List.filled_by(Int(last_cause) + 1, number => cause_text(driveline, number)),
     loads: LoadTable.new(driveline, results, widths.name, widths.rating),
@@ -85,7 +85,8 @@ fn extent_of(results: Results, page: Size) -> Extent {
   extent
 }
 
-fn opening_text(engine: Engine, advice: Advice, widths: Widths) -> Text {
+fn opening_text(driveline: Driveline, advice: Advice, widths: Widths) -> Text {
+  engine = driveline.engine
   headings = [
     "coupling".pad_end(widths.name),
     "N m".pad_start(widths.torque),
@@ -97,6 +98,7 @@ fn opening_text(engine: Engine, advice: Advice, widths: Widths) -> Text {
   "The engine works from {engine.min_rpm} to {engine.max_rpm} rpm, with {engine.torque} N m.\n"
     + verdict_text(advice.verdict)
     + remark_text(advice.remark)
+    + unchecked_text(driveline)
     + "\nCouplings, widest margin first:\n{headings.join("  ")}\n"
 }
 
@@ -122,6 +124,11 @@ fn remark_text(remark: Remark?) -> Text {
     some(:declined(name)) => "{name} was preferred, but isn't recommended.\n"
     none => ""
   }
+}
+
+fn unchecked_text(driveline: Driveline) -> Str {
+  if driveline.engine.has_pulses() or not driveline.has_shaft_limits { return "" }
+  "The shafts' vibratory limits weren't checked, because the engine has no pulses.\n"
 }
 
 fn outcome_text(outcome: Outcome) -> Text {

@@ -95,7 +95,7 @@ pub fn random_driveline(edit rng: random.Rng, most_gears: Int = 3) -> Driveline 
 // Has what real input seldom does: gears that tie, many orders, a working range of one speed, and
 // values from the ends of their range.
 pub fn odd_driveline(edit rng: random.Rng) -> Driveline {
-  Driveline { engine: usual, gears: some_gears } = random_driveline(edit rng)
+  Driveline { engine: usual, gears: some_gears, .. } = random_driveline(edit rng)
   var engine = usual, gears = copy some_gears
   if rng.chance(0.3) {
     gears.push(Gear { ..gears[rng.below(gears.size)], name: "twin" })
@@ -142,7 +142,12 @@ pub fn pulsing_driveline(edit rng: random.Rng) -> Driveline {
     gears.push(Gear { ..gears[rng.below(gears.size)], name: "twin" })
   }
 
-  Driveline { engine, gears }
+  shafts = engine_side.shafts + gears.flat_map(gear => gear.chain.wheel_side.shafts)
+  Driveline {
+    engine,
+    gears,
+    has_shaft_limits: shafts.any(each => each.vibratory_limit is not none),
+  }
 }
 
 pub fn damped_catalog(edit rng: random.Rng, size: Int) -> List<Coupling> {
