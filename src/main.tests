@@ -836,3 +836,12 @@ test "without pulses, any shaft's limit adds just that line, whatever the verdic
       == CommandResult { ..usual, stdout: "{opening}\n{unchecked}\n\n{tables}" }
   })
 }
+
+test "a second --prefer or --show is bad input, even with the same name" with scenarios {
+  (option, second) = (each("--prefer", "--show"), each("Disc-120", "Flex-90"))
+  with_examples(() => {
+    run = run_command("t.txt c.csv {option} Flex-90 {option}{each(" ", "=")}{second}")
+    expect run.exit_code == 2 and run.stdout == ""
+    expect run.stderr.contains("{option} was given twice")
+  })
+}
