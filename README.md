@@ -106,7 +106,7 @@ If yours is the usual pick, the report doesn't change. In every other case, incl
 Disc-120 was preferred, but isn't recommended.
 ```
 
-As with `--show`, the name has to match exactly, and one that isn't in the catalog is bad input. Otherwise the option never changes the exit code, the tables of couplings and loads, or the list of resonances inside the working range.
+As with `--show`, the name has to match exactly, and one that isn't in the catalog is bad input. So is a second `--prefer` or a second `--show`, even with the same name. Otherwise the option never changes the exit code, the tables of couplings and loads, or the list of resonances inside the working range.
 
 ## Input
 

@@ -39,7 +39,7 @@ fn main() -> u8 {
         and any Contest.advice returned advice { advice.verdict is :recommended(_) })
   }
 
-  options = cli.read<Options>("driveline") catch e { return cli.report(e) }
+  options = cli.read<Options>("driveline", reject_repeats: true) catch e { return cli.report(e) }
   (survey, results) = survey_files(options) catch e {
     return io.report(2, "driveline: {system.unquoted_line(e.message)}")
   }
