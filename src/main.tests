@@ -95,6 +95,23 @@ test "with pulses, the report ends with each part's torque, for the coupling tha
   })
 }
 
+test "each part peaks at a speed of its own" with scenarios {
+  with_files(two_pulses, couplings, () => {
+    expect run_command("t.txt c.csv --show Disc-120").stdout.ends_with("""
+      Vibratory torque with Disc-120:
+      part           N m  limit    load  worst in
+      crankshaft    1300      -       -  H2 at 1148 rpm
+      coupling      1999    300  666.5%  H2 at 1170 rpm
+      input-shaft   1056      -       -  H2 at 1171 rpm
+      countershaft   431      -       -  H2 at 1171 rpm
+      pinion-shaft    77      -       -  H2 at 1166 rpm
+      axles         5542   1500  369.4%  H2 at 1169 rpm
+      tires          126      -       -  H2 at 1168 rpm
+
+      """)
+  })
+}
+
 test "with pulses, every coupling's load follows the table of couplings" with scenarios {
   with_examples(() => {
     write_file("t.txt", pulsing)
