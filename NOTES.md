@@ -1,7 +1,8 @@
 # Notes
 
 ## Open questions
-- Should `--prefer` ever recommend a coupling that's too weak, or has a load over 100%? The ticket's "close enough" looks only at the margin or the gap in load, so by itself it would let in the example's Flex-40, rated 400 N m for an engine of 540, or a load of 104% against 95%. The ticket doesn't name rule 3, so that rule stands, and such a coupling "was preferred, but isn't recommended".
+- Should a tab after a ditto mark count as a space? The rule says "spaces aside", so today it doesn't, and two marks that each have a tab after them still join their rows.
+- Should a form feed, U+0085 or U+2028 in a driveline file's comment be refused too? A few editors show those as a new line. The rule only names the carriage return, so today the comment runs on past them.
 
 ## Rules that must always hold
 1. Each gear's resonances are listed in rising order, each once. None is skipped, however close it is to the next.
@@ -16,7 +17,7 @@
 
 ## Other rules
 - A rating needs no safety factor, so one that equals the engine's torque is strong enough.
-- A recommendation needs no least margin. Any positive one counts as clear, even if it prints as 0.0%.
+- A recommendation needs no least margin, even if it's preferred. Any positive one counts as clear, even if it prints as 0.0%.
 - Without pulses, every order and mode counts the same. If no coupling that's strong enough avoids them all, the one with the widest (negative) margin is called "least bad".
 - A coupling that's only the least bad isn't the usual pick, so if it's preferred, the report says that it isn't recommended.
 - If neither `--show` nor `--prefer` names a coupling in the catalog, one message gives both names.
@@ -37,5 +38,5 @@
 - Two modes that are closer than the tolerance each get a row, and may show the same frequency. Each row has a shape of its own, but rounding may swap or blend the two.
 - Numbers must be from 1e-15 to 1e15, both as written and once they're referred to engine speed. A hub's inertia may be smaller. Pulses and vibratory limits aren't referred, and a loss factor is from 0.001 to 1.
 - A catalog is refused if it has one of its five columns twice, or with pulses one of its seven. Headings are matched whatever their case.
-- In looking for a ditto mark, a lone carriage return counts as a line break, since it could join two rows just as well. A tab isn't a space. A quote that's never closed is judged as a cell that runs to the end of the file.
+- In looking for a ditto mark, a lone carriage return counts as a line break, since it could join two rows just as well. A quote that's never closed is judged as a cell that runs to the end of the file.
 - No two parts, gears or catalog couplings may share a name. A setting that a statement doesn't take is refused.

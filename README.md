@@ -132,6 +132,13 @@ A ditto mark (`"`) would open a quoted cell, and swallow the rows after it. So i
 
 A loss factor is from 0.001 to 1. Pulses and limits are positive.
 
+## Limits
+
+- Speeds below `min_rpm` get no load, however heavy a resonance there is. Lower `min_rpm` to check lugging.
+- A shaft with no `vibratory_limit` isn't judged. Only the last table shows its torque.
+- A file that's cut short may still be read, since neither format marks its end.
+- `orders=1,5` means two orders. Write one and a half as `1.5`.
+
 ## How it works
 
 Holzer's sweep runs in 32 SIMD lanes, each with its own trial frequency and coupling ([src/holzer.stet](src/holzer.stet)). A sweep also counts the modes below its trial, so each mode is found by its number, and two close ones can't be mistaken for none. Close modes are solved to the last bit before their shapes are worked out ([src/close_modes.stet](src/close_modes.stet)).
@@ -211,6 +218,6 @@ A failed check stops the program, with exit code 101.
 - The shafts' angles, and so the shaft that twists most, agree with the plain solver's, even where like parts have almost the same frequency.
 - The formula for a margin, and the order of the couplings by margin and by load.
 - Finding the couplings that `--prefer` and `--show` name, and that a preference leaves the rest of the report and the exit code alone.
-- Reading the files, cutting a catalog into pieces without losing a row, and referring parts through gears.
+- Reading the files and the options, including each refusal, cutting a catalog into pieces without losing a row, and referring parts through gears.
 - The rest of the report's text, including the verdict's wording, all its tables, which coupling the last ones are for, and that no other resonance is named. The whole report is compared with a plain version's, and [test/exact.py](test/exact.py) checks the printed table against a separate model in exact fractions.
 - Writing the report out, noticing when that fails, and the other exit codes. [test/output.sh](test/output.sh) tries a full disk, with a small report and with ones of 100 MB.
