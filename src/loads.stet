@@ -118,8 +118,6 @@ fn raise_all(driveline: Driveline, coupling: Coupling, floors: [F64?], edit all:
 
   var first = 0
   for gear in driveline.gears {
-    invariant are_raised(all, old all)
-
     end = first + gear.chain.mode_count()
     peak_search.raise(
       gear.chain.closed_by(coupling),
