@@ -138,6 +138,8 @@ A loss factor is from 0.001 to 1. Pulses and limits are positive.
 - A shaft with no `vibratory_limit` isn't judged. Only the last table shows its torque.
 - A file that's cut short may still be read, since neither format marks its end.
 - `orders=1,5` means two orders. Write one and a half as `1.5`.
+- The check for ditto marks can't catch every one. A mark with a tab after it, and then a plain mark in a later row, still join their rows, which can give a weak coupling another's rating.
+- Only a line feed ends a comment. A form feed, U+0085 or U+2028 doesn't, though a few editors show those as a new line.
 
 ## How it works
 
