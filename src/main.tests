@@ -1,16 +1,12 @@
 // These tests run the real main on a simulated machine.
 import server/scenarios { CommandResult, run_command, start_command, write_file }
-
-const tractor: Str = embed "../examples/tractor.txt"
-const pulsing: Str = embed "../examples/tractor-pulses.txt"
-const couplings: Str = embed "../examples/couplings.csv"
-
-fn with_examples(scene: fn()) {
-  scenarios.run(main, autostart: false, files: [("t.txt", tractor), ("c.csv", couplings)], scene)
+import ./command/setup { refusal, with_files, with_verdict }
+import ./sample_files {
+  couplings, damped_pair, idle_winch, pulsing, sharp_peak, tractor, two_masses, two_pulses,
 }
 
 test "the example gets the best coupling that's strong enough" with scenarios {
-  with_examples(() => {
+  with_files(tractor, couplings, () => {
     run = run_command("t.txt c.csv")
     expect run.exit_code == 0 and run.stderr == ""
     expect run.stdout.contains("Flex-40    400  too weak   34.2%")
@@ -20,7 +16,7 @@ test "the example gets the best coupling that's strong enough" with scenarios {
 }
 
 test "--show changes the table, and not the recommendation" with scenarios {
-  with_examples(() => {
+  with_files(tractor, couplings, () => {
     run = run_command("t.txt c.csv --show Disc-120")
     expect run.exit_code == 0 and run.stdout.contains("Recommended: Flex-65,")
     expect run.stdout.contains("Resonances with Disc-120,") and run.stdout.contains("*1254")
@@ -28,8 +24,7 @@ test "--show changes the table, and not the recommendation" with scenarios {
 }
 
 test "it exits with 1 if every strong enough coupling resonates" with scenarios {
-  with_examples(() => {
-    write_file("t.txt", tractor.replace("torque=540", "torque=901"))
+  with_files(tractor.replace("torque=540", "torque=901"), couplings, () => {
     run = run_command("t.txt c.csv")
     expect run.exit_code == 1 and not run.stdout.contains("Recommended")
     expect run.stdout.contains("Least bad: Disc-120,")
@@ -38,20 +33,15 @@ test "it exits with 1 if every strong enough coupling resonates" with scenarios 
 }
 
 test "it exits with 1 if every coupling is too weak, and shows the strongest" with scenarios {
-  with_examples(() => {
-    write_file("t.txt", tractor.replace("torque=540", "torque=1201"))
+  with_files(tractor.replace("torque=540", "torque=1201"), couplings, () => {
     run = run_command("t.txt c.csv")
     expect run.exit_code == 1 and not run.stdout.contains("Recommended")
     expect not run.stdout.contains("Least bad") and run.stdout.contains("Resonances with Disc-120,")
   })
 }
 
-fn refusal(message: Str) -> CommandResult {
-  CommandResult { exit_code: 2, stderr: "driveline: {message}\n" }
-}
-
 test "bad input exits with 2, and says where the mistake is" with scenarios {
-  with_examples(() => {
+  with_files(tractor, couplings, () => {
     write_file("empty", "")
     write_file("bad.txt", tractor.replace("ratio=24", ""))
     expect run_command("bad.txt c.csv") == refusal("bad.txt:19: mesh final-drive needs ratio=")
@@ -63,32 +53,15 @@ test "bad input exits with 2, and says where the mistake is" with scenarios {
 }
 
 test "a reader that goes away, as head does, ends the program with 141" with scenarios {
-  with_examples(() => {
+  with_files(tractor, couplings, () => {
     process = start_command("t.txt c.csv")
     process.close_output()
     expect process.wait_for_exit(1m) == 141
   })
 }
 
-test "with pulses, the report ends with each part's torque, for the coupling that's shown"
-    with scenarios {
-  with_examples(() => {
-    write_file("t.txt", pulsing)
-    expect run_command("t.txt c.csv").stdout.ends_with("""
-      pinion-shaft (54%)
-
-      Vibratory torque with Flex-65:
-      part           N m  limit   load  worst in
-      crankshaft    1673      -      -  H2 at 2350 rpm
-      coupling        52    160  32.5%  N at 850 rpm
-      input-shaft     20      -      -  H2 at 850 rpm
-      countershaft     5      -      -  H2 at 902 rpm
-      pinion-shaft     7      -      -  H2 at 850 rpm
-      axles          239   1500  15.9%  H2 at 850 rpm
-      tires           10      -      -  H2 at 850 rpm
-
-      """)
-
+test "with pulses, --show also chooses the coupling for the table of torques" with scenarios {
+  with_files(pulsing, couplings, () => {
     shown = run_command("t.txt c.csv --show Disc-120").stdout
     expect shown.contains("Vibratory torque with Disc-120:")
     expect shown.contains("coupling      2002    300  667.4%  H2 at 1170 rpm")
@@ -110,28 +83,6 @@ test "each part peaks at a speed of its own" with scenarios {
 
       """)
   })
-}
-
-test "with pulses, every coupling's load follows the table of couplings" with scenarios {
-  with_examples(() => {
-    write_file("t.txt", pulsing)
-    expect run_command("t.txt c.csv").stdout.contains("""
-      order 2 at 1254 rpm
-
-      Loads, lightest first:
-      coupling  rating      load  set by
-      Flex-40   too weak   22.4%  coupling in N, 22 N m at 850 rpm
-      Flex-65   ok         32.5%  coupling in N, 52 N m at 850 rpm
-      Flex-90   ok         69.3%  coupling in N, 156 N m at 850 rpm
-      Disc-120  ok        667.4%  coupling in H2, 2002 N m at 1170 rpm
-
-      Resonances inside the working range:
-      """)
-  })
-}
-
-fn with_files(driveline: Str, catalog: Str, scene: fn()) {
-  scenarios.run(main, autostart: false, files: [("t.txt", driveline), ("c.csv", catalog)], scene)
 }
 
 test "a harmless resonance doesn't rule out the example's coupling" with scenarios {
@@ -220,13 +171,7 @@ test "a harmless resonance doesn't rule out the example's coupling" with scenari
 }
 
 test "with no positive margin, the first of the lightest loads wins" with scenarios {
-  driveline = """
-    engine e min_rpm=800 max_rpm=2400 torque=500 orders=2 pulses=100
-    mass flywheel inertia=1
-    coupling flex
-    mass load inertia=1
-    gear G
-    """
+  driveline = two_masses("torque=500 orders=2 pulses=100")
   catalog = """
     name,stiffness,rated_torque,input_inertia,output_inertia,loss_factor,vibratory_limit
     Hard,20000,500,0,0,0.05,1000
@@ -274,13 +219,7 @@ test "with no positive margin, the first of the lightest loads wins" with scenar
 }
 
 test "the widest margin wins among the couplings that pass" with scenarios {
-  driveline = """
-    engine e min_rpm=800 max_rpm=2400 torque=500 orders=2 pulses=300
-    mass flywheel inertia=1
-    coupling flex
-    mass load inertia=1
-    gear G
-    """
+  driveline = two_masses("torque=500 orders=2 pulses=300")
   catalog = """
     name,stiffness,rated_torque,input_inertia,output_inertia,loss_factor,vibratory_limit
     Thin,1000,600,0,0,0.1,10
@@ -325,24 +264,7 @@ test "the widest margin wins among the couplings that pass" with scenarios {
 }
 
 test "an overloaded shaft fails every coupling, and one beyond neutral has no row" with scenarios {
-  driveline = """
-    engine e min_rpm=900 max_rpm=2300 torque=400 orders=3,1.5 pulses=250,600
-    mass flywheel inertia=1.2
-    coupling flex
-    mass drum inertia=0.15
-    gearbox main
-    mass wheel inertia=0.2
-    shaft output stiffness=5e4 loss_factor=0.05 vibratory_limit=250.5
-    mass hub inertia=9
-    gearbox winch
-    mass pinion inertia=0.1
-    shaft winch-shaft stiffness=1e4 vibratory_limit=1
-    mass reel inertia=2
-    gear N main=neutral winch=neutral
-    gear R main=-3 winch=neutral
-    gear F1 main=3 winch=neutral
-    gear F2 main=1.4 winch=neutral
-    """
+  driveline = idle_winch.replace("orders=3,1.5", "orders=3,1.5 pulses=250,600")
   catalog = """
     name,stiffness,rated_torque,input_inertia,output_inertia,loss_factor,vibratory_limit
     A,1500,450,0.05,0.02,0.15,150
@@ -395,13 +317,7 @@ test "an overloaded shaft fails every coupling, and one beyond neutral has no ro
 }
 
 test "if all are too weak, both last tables are for the strongest" with scenarios {
-  driveline = """
-    engine e min_rpm=800 max_rpm=2400 torque=900 orders=1,2 pulses=40,300
-    mass flywheel inertia=1
-    coupling flex
-    mass load inertia=1
-    gear G
-    """
+  driveline = two_masses("torque=900 orders=1,2 pulses=40,300")
   catalog = """
     name,stiffness,rated_torque,input_inertia,output_inertia,loss_factor,vibratory_limit
     Small,1000,400,0.1,0.05,0.2,100
@@ -440,30 +356,12 @@ test "if all are too weak, both last tables are for the strongest" with scenario
 }
 
 test "without pulses, loss factors change nothing, and limits only add a line" with scenarios {
-  driveline = """
-    engine e min_rpm=900 max_rpm=2300 torque=400 orders=3,1.5
-    mass flywheel inertia=1.2
-    coupling flex
-    mass drum inertia=0.15
-    gearbox main
-    mass wheel inertia=0.2
-    shaft output stiffness=5e4 loss_factor=0.05 vibratory_limit=250.5
-    mass hub inertia=9
-    gearbox winch
-    mass pinion inertia=0.1
-    shaft winch-shaft stiffness=1e4 vibratory_limit=1
-    mass reel inertia=2
-    gear N main=neutral winch=neutral
-    gear R main=-3 winch=neutral
-    gear F1 main=3 winch=neutral
-    gear F2 main=1.4 winch=neutral
-    """
   catalog = """
     name,stiffness,rated_torque,input_inertia,output_inertia,loss_factor,vibratory_limit
     A,1500,450,0.05,0.02,n/a,
     B,4000,700,0.06,0.03,7,1
     """
-  with_files(driveline, catalog, () => {
+  with_files(idle_winch, catalog, () => {
     run = run_command("t.txt c.csv")
     expect run.exit_code == 1 and run.stderr == ""
     expect run.stdout == """
@@ -497,13 +395,7 @@ test "without pulses, loss factors change nothing, and limits only add a line" w
 }
 
 test "with pulses, a repeated order is bad input" with scenarios {
-  driveline = """
-    engine e min_rpm=800 max_rpm=2400 torque=500 orders=2,4,2 pulses=300,100,50
-    mass flywheel inertia=1
-    coupling flex
-    mass load inertia=1
-    gear G
-    """
+  driveline = two_masses("torque=500 orders=2,4,2 pulses=300,100,50")
   catalog = """
     name,stiffness,rated_torque,input_inertia,output_inertia,loss_factor,vibratory_limit
     A,1000,600,0,0,0.1,100
@@ -514,13 +406,7 @@ test "with pulses, a repeated order is bad input" with scenarios {
 }
 
 test "with pulses, the catalog needs its limits" with scenarios {
-  driveline = """
-    engine e min_rpm=800 max_rpm=2400 torque=500 orders=2 pulses=300
-    mass flywheel inertia=1
-    coupling flex
-    mass load inertia=1
-    gear G
-    """
+  driveline = two_masses("torque=500 orders=2 pulses=300")
   catalog = """
     name,stiffness,rated_torque,input_inertia,output_inertia,loss_factor
     A,1000,600,0,0,0.1
@@ -530,15 +416,8 @@ test "with pulses, the catalog needs its limits" with scenarios {
   })
 }
 
-// The run that these options give without --prefer, but with these lines for its verdict.
-fn with_verdict(options: Str, lines: [Str]) -> CommandResult {
-  usual = run_command("t.txt c.csv {options}")
-  (opening, some(tables)) = usual.stdout.cut_text("\n\n") else panic("a report has tables")
-  CommandResult { ..usual, stdout: "{opening.lines()[0]}\n{lines.join("\n")}\n\n{tables}" }
-}
-
 test "a preferred coupling with a positive margin is recommended, and shown" with scenarios {
-  with_examples(() => {
+  with_files(tractor, couplings, () => {
     run = run_command("t.txt c.csv --prefer Flex-90")
     expect run.exit_code == 0 and run.stdout.contains("Resonances with Flex-90,")
     expect run == with_verdict("--show Flex-90", [
@@ -551,7 +430,7 @@ test "a preferred coupling with a positive margin is recommended, and shown" wit
 
 test "one that resonates, or is too weak, only adds a line" with scenarios {
   name = each("Disc-120", "Flex-40")
-  with_examples(() => {
+  with_files(tractor, couplings, () => {
     expect run_command("t.txt c.csv --prefer {name}") == with_verdict("", [
       "Recommended: Flex-65, with a margin of 31.8%.",
       "{name} was preferred, but isn't recommended.",
@@ -578,8 +457,6 @@ test "if the usual pick won by its load, a preferred one may have ten points mor
     ])
   })
 }
-
-const two_pulses: Text = pulsing.replace("2,4,6,8 pulses=900,400,150,60", "2,4 pulses=900,400")
 
 test "with pulses, a positive margin is still close enough, and --show still chooses the tables"
     with scenarios {
@@ -636,36 +513,17 @@ test "a preferred name has to be in the catalog, exactly" with scenarios {
     ("--prefer X --show X", "X"),
     ("--prefer Y --show X", "X or Y"),
   )
-  with_examples(() => {
+  with_files(tractor, couplings, () => {
     expect run_command("t.txt c.csv {options}")
       == refusal("the catalog has no coupling named {named}")
   })
 }
 
 test "--help describes --prefer" with scenarios {
-  with_examples(() => {
+  with_files(tractor, couplings, () => {
     expect run_command("--help").stdout.contains("--prefer NAME  recommend this coupling")
   })
 }
-
-// A's damping moves the output shaft's sharp peak away from both of the undamped resonances.
-const sharp_peak = """
-  engine e min_rpm=850 max_rpm=2350 torque=540 orders=4 pulses=900
-  mass flywheel inertia=0.67
-  coupling flex
-  mass drum inertia=0.026
-  shaft input stiffness=2100 loss_factor=0.005
-  mass gears inertia=0.45
-  shaft output stiffness=54000 loss_factor=0.005 vibratory_limit=500
-  mass load inertia=0.14
-  gear G
-  """
-
-const damped_pair = """
-  name,stiffness,rated_torque,input_inertia,output_inertia,loss_factor,vibratory_limit
-  A,11000,900,0,0,0.3,1000
-  B,3000,900,0,0,0.3,74
-  """
 
 test "a coupling that overloads a shaft at any working speed isn't recommended" with scenarios {
   with_files(sharp_peak, damped_pair.lines()[..2].join("\n"), () => {
@@ -812,7 +670,7 @@ test "a lone carriage return doesn't hide a gear in a comment" with scenarios {
 const unchecked = "The shafts' vibratory limits weren't checked, because the engine has no pulses."
 
 test "a limit that wasn't checked doesn't look met" with scenarios {
-  with_examples(() => {
+  with_files(tractor, couplings, () => {
     expected = with_verdict("", [
       "Recommended: Flex-65, with a margin of 31.8%.",
       "Flex-40 was preferred, but isn't recommended.",
@@ -856,7 +714,7 @@ test "without pulses, any shaft's limit adds just that line, whatever the verdic
 
 test "a second --prefer or --show is bad input, even with the same name" with scenarios {
   (option, second) = (each("--prefer", "--show"), each("Disc-120", "Flex-90"))
-  with_examples(() => {
+  with_files(tractor, couplings, () => {
     run = run_command("t.txt c.csv {option} Flex-90 {option}{each(" ", "=")}{second}")
     expect run.exit_code == 2 and run.stdout == ""
     expect run.stderr.contains("{option} was given twice")

@@ -5,6 +5,7 @@ import ./mode_table
 import ./plain
 import ./plain_report
 import ./quantity { Quantity }
+import ./sample_files { pulsing, tractor }
 import ./samples {
   damped_catalog, odd_driveline, pulsing_driveline, random_catalog, random_driveline, results_of,
   small_driveline, small_stiffness, spread,
@@ -112,8 +113,6 @@ test "the whole report is the plain one's, byte for byte" (seed: u32) {
     == plain_report.text(driveline, couplings)
 }
 
-const tractor: Str = embed "../examples/tractor.txt"
-
 test "so is the example tractor's, with a larger catalog" {
   var rng = random.new(1)
   (driveline, couplings) = (description.parse(tractor), random_catalog(edit rng, 100))
@@ -121,8 +120,6 @@ test "so is the example tractor's, with a larger catalog" {
   expect summary + mode_table.text(driveline, shown).utf8_lossy()
     == plain_report.text(driveline, couplings)
 }
-
-const pulsing: Str = embed "../examples/tractor-pulses.txt"
 
 test "and so is its report with pulses, whether or not any coupling passes" {
   var rng = random.new(1)
