@@ -1,0 +1,102 @@
+// What the command accepts in its two files, and how it refuses the rest.
+import server/scenarios { run_command, write_file }
+import ../sample_files { couplings, tractor, two_masses }
+import ./setup { refusal, with_files }
+
+const ditto = `a quoted cell runs on past this line, so its " may be a ditto mark`
+
+test "bad input exits with 2, and says where the mistake is" with scenarios {
+  with_files(tractor, couplings, () => {
+    write_file("empty", "")
+    write_file("bad.txt", tractor.replace("ratio=24", ""))
+    expect run_command("bad.txt c.csv") == refusal("bad.txt:19: mesh final-drive needs ratio=")
+    expect run_command("t.txt empty") == refusal("empty: there are no couplings")
+    expect run_command("t.txt gone") == refusal("gone: no such file or folder")
+    expect run_command("t.txt c.csv --show X") == refusal("the catalog has no coupling named X")
+    expect run_command("t.txt").exit_code == 2
+  })
+}
+
+test "with pulses, a repeated order is bad input" with scenarios {
+  driveline = two_masses("torque=500 orders=2,4,2 pulses=300,100,50")
+  catalog = """
+    name,stiffness,rated_torque,input_inertia,output_inertia,loss_factor,vibratory_limit
+    A,1000,600,0,0,0.1,100
+    """
+  with_files(driveline, catalog, () => {
+    expect run_command("t.txt c.csv") == refusal("t.txt:1: engine e has two pulses for order 2")
+  })
+}
+
+test "a lone carriage return doesn't hide a gear in a comment" with scenarios {
+  driveline = """
+    engine e min_rpm=800 max_rpm=2400 torque=500 orders=2
+    mass flywheel inertia=1
+    coupling flex
+    mass drum inertia=0.05
+    gearbox main
+    mass load inertia=1
+    gear High main=1
+    # parked\rgear N main=neutral
+
+    """
+  catalog = "name,stiffness,rated_torque,input_inertia,output_inertia\nA,3000,600,0,0\n"
+  with_files(driveline, catalog, () => {
+    expect run_command("t.txt c.csv")
+      == refusal("t.txt:8: a carriage return has no line feed after it")
+  })
+}
+
+test "with pulses, the catalog needs its limits" with scenarios {
+  driveline = two_masses("torque=500 orders=2 pulses=300")
+  catalog = """
+    name,stiffness,rated_torque,input_inertia,output_inertia,loss_factor
+    A,1000,600,0,0,0.1
+    """
+  with_files(driveline, catalog, () => {
+    expect run_command("t.txt c.csv") == refusal("c.csv: there's no vibratory_limit column")
+  })
+}
+
+test "two ditto marks don't give a weak coupling the next row's figures" with scenarios {
+  catalog = """
+    name,maker,stiffness,rated_torque,input_inertia,output_inertia
+    Flex-90,Acme,2300,900,0.09,0.024
+    Flex-40,",700,400,0.05,0.012
+    Flex-65,",1300,650,0.07,0.018
+
+    """
+  with_files(tractor, catalog, () => {
+    expect run_command("t.txt c.csv") == refusal("c.csv:3: {ditto}")
+  })
+}
+
+test "two ditto marks don't hide the best coupling" with scenarios {
+  catalog = """
+    name,stiffness,rated_torque,input_inertia,output_inertia,note
+    Flex-90,2300,900,0.09,0.024,in stock
+    Disc-120,9000,1200,0.04,0.01,in stock
+    Flex-40,700,400,0.05,0.012,"
+    Flex-65,1300,650,0.07,0.018,"
+
+    """
+  with_files(tractor, catalog, () => {
+    expect run_command("t.txt c.csv") == refusal("c.csv:4: {ditto}")
+  })
+}
+
+test "other quoted cells are read, and so are CRLF endings" with scenarios {
+  catalog = [
+    "name,maker,stiffness,rated_torque,input_inertia,output_inertia",
+    `Flex-90,"Acme,`,
+    `Leeds",2300,900,0.09,0.024`,
+    `Flex-40,"""",700,400,0.05,0.012`,
+    `Flex-65,", Inc.",1300,650,0.07,0.018`,
+  ].join("\r\n") + "\r\n"
+  with_files(tractor.replace("\n", "\r\n"), catalog, () => {
+    write_file("usual.txt", tractor)
+    write_file("usual.csv", couplings.cut_text("Disc-120").0)
+    run = run_command("t.txt c.csv")
+    expect run.exit_code == 0 and run == run_command("usual.txt usual.csv")
+  })
+}
