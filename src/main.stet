@@ -6,15 +6,12 @@ import system
 import ./catalog { Coupling }
 import ./contest { Contest }
 import ./description
-import ./driveline { Driveline }
 import ./input { Mistake }
 import ./intake { Scanned }
-import ./mode_table
 import ./preference { Advice }
 import ./report { Progress, Summary }
 import ./results { Results }
 import ./survey { Survey }
-import ./torque_table
 
 // Finds a driveline's twisting resonances in every gear, and picks a coupling that avoids them.
 data Options {
@@ -86,17 +83,11 @@ fn print_report(survey: Survey, take results: Results, advice: Advice, shown: Co
         (_, edit block) => progress.next_block(block_size, edit block),
         (_, edit block) => write_block(block),
       ),
-      () => last_tables(survey.driveline, shown),
+      () => report.last_tables(survey.driveline, shown),
     )
 
     for block in tables.chunks(block_size) { write_block(block) }
   })
-}
-
-fn last_tables(driveline: Driveline, shown: Coupling) -> List<u8> {
-  var tables = mode_table.text(driveline, shown)
-  if driveline.engine.has_pulses() { tables.extend("\n" + torque_table.text(driveline, shown)) }
-  tables
 }
 
 // Stops at the first block that's lost. The runtime would otherwise end the program itself, with

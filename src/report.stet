@@ -1,19 +1,22 @@
-// The report's text, up to the table of resonances. It can be far larger than the catalog, so it's
-// made a block at a time.
+// The report's text. Its summary can be far larger than the catalog, so that's made a block at a
+// time.
 part proofs/report
 
 import parallel
+import ./catalog { Coupling }
 import ./choice { Verdict, too_weak }
 import ./digits { percent }
 import ./driveline { Driveline }
 import ./engine { Engine }
 import ./excited_lines { must_be_named, name_all }
 import ./load_table { LoadTable }
+import ./mode_table
 import ./preference { Advice, Remark }
 import ./ranking { Place, Ranking }
 import ./resonance { Resonance }
 import ./results { Entry, Results, cause_numbered }
 import ./survey { Outcome, Survey }
+import ./torque_table
 
 // Gives the verdict, compares the couplings, and names each resonance in the working range.
 pub type Summary {
@@ -351,4 +354,11 @@ inline fn Summary.add_excited_lines(self, rank: Size, edit out: List<u8>) {
     out.extend(name)
     out.extend(line)
   }
+}
+
+// The tables that follow the summary, which are for one coupling.
+pub fn last_tables(driveline: Driveline, shown: Coupling) -> List<u8> {
+  var tables = mode_table.text(driveline, shown)
+  if driveline.engine.has_pulses() { tables.extend("\n" + torque_table.text(driveline, shown)) }
+  tables
 }

@@ -1,7 +1,6 @@
 import random
 import ./catalog { Coupling }
 import ./description
-import ./mode_table
 import ./plain
 import ./plain_report
 import ./quantity { Quantity }
@@ -10,7 +9,6 @@ import ./samples {
   damped_catalog, odd_driveline, pulsing_driveline, random_catalog, random_driveline, results_of,
   small_driveline, small_stiffness, spread,
 }
-import ./torque_table
 
 // Returns the summary, and the coupling that the last table is for.
 fn summarize(
@@ -36,6 +34,17 @@ fn summarize(
 // Leaves out the blank line that comes before the last table.
 fn summary_of(driveline: Driveline, couplings: [Coupling]) -> Text {
   summarize(driveline, couplings, 64).0.trim_suffix("\n")
+}
+
+// The summary and the last tables, as the command prints them.
+fn whole_report(
+  driveline: Driveline,
+  couplings: [Coupling],
+  block_size: Size,
+  preferred: Coupling? = none,
+) -> Text {
+  (summary, shown) = summarize(driveline, couplings, block_size, preferred)
+  summary + last_tables(driveline, shown).utf8_lossy()
 }
 
 const firm = Coupling { name: "firm", stiffness: small_stiffness, rated_torque: 200.0 }
@@ -108,17 +117,14 @@ test "the whole report is the plain one's, byte for byte" (seed: u32) {
     if rng.chance(0.3) { coupling.rated_torque = spread(edit rng, 1e-14, 1e14) }
   }
 
-  (summary, shown) = summarize(driveline, couplings, rng.between(1, 500))
-  expect summary + mode_table.text(driveline, shown).utf8_lossy()
+  expect whole_report(driveline, couplings, rng.between(1, 500))
     == plain_report.text(driveline, couplings)
 }
 
 test "so is the example tractor's, with a larger catalog" {
   var rng = random.new(1)
   (driveline, couplings) = (description.parse(tractor), random_catalog(edit rng, 100))
-  (summary, shown) = summarize(driveline, couplings, 4096)
-  expect summary + mode_table.text(driveline, shown).utf8_lossy()
-    == plain_report.text(driveline, couplings)
+  expect whole_report(driveline, couplings, 4096) == plain_report.text(driveline, couplings)
 }
 
 test "and so is its report with pulses, whether or not any coupling passes" {
@@ -126,10 +132,7 @@ test "and so is its report with pulses, whether or not any coupling passes" {
   driveline = description.parse(pulsing.replace("limit=1500", each("limit=1500", "limit=0.5")))
   var couplings = damped_catalog(edit rng, 6)
   couplings.push(Coupling { ..couplings[0], name: "聯軸器-twin" })
-  (summary, shown) = summarize(driveline, couplings, 50)
-  tables =
-    mode_table.text(driveline, shown).utf8_lossy() + "\n" + torque_table.text(driveline, shown)
-  expect summary + tables == plain_report.text(driveline, couplings)
+  expect whole_report(driveline, couplings, 50) == plain_report.text(driveline, couplings)
 }
 
 test "so is the report with a preferred coupling, with or without pulses" (seed: u32) {
@@ -147,8 +150,6 @@ test "so is the report with a preferred coupling, with or without pulses" (seed:
     vibratory_limit: Quantity(spread(edit rng, 100.0, 1e4)),
   })
 
-  (summary, shown) = summarize(driveline, couplings, 64, couplings[1])
-  var text = summary + mode_table.text(driveline, shown).utf8_lossy()
-  if driveline.engine.has_pulses() { text.add("\n" + torque_table.text(driveline, shown)) }
-  expect text == plain_report.text(driveline, couplings, couplings[1])
+  expect whole_report(driveline, couplings, 64, couplings[1])
+    == plain_report.text(driveline, couplings, couplings[1])
 }
