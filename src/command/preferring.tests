@@ -1,6 +1,8 @@
 // What --prefer does to the verdict and the report.
 import server/scenarios { run_command }
-import ../sample_files { couplings, damped_pair, pulsing, sharp_peak, tractor, two_pulses }
+import ../sample_files {
+  couplings, damped_pair, pulsing, sharp_peak, tractor, two_masses, two_pulses,
+}
 import ./setup { with_files, with_verdict }
 
 test "a preferred coupling with a positive margin is recommended, and shown" with scenarios {
@@ -67,6 +69,47 @@ test "a positive margin isn't enough for a coupling that overloads itself or a s
     expect usual.lines()[1].starts_with("Recommended: Flex-65,")
     expect run_command("t.txt c.csv --prefer Flex-90")
       == with_verdict("", [usual.lines()[1], "Flex-90 was preferred, but isn't recommended."])
+  })
+}
+
+test "ten points more isn't allowed if that's over 100%" with scenarios {
+  driveline = two_masses("torque=500 orders=2 pulses=100")
+  catalog = """
+    name,stiffness,rated_torque,input_inertia,output_inertia,loss_factor,vibratory_limit
+    Usual,20000,600,0,0,0.25,215
+    Stock,20000,600,0,0,0.25,203
+    """
+  with_files(driveline, catalog, () => {
+    run = run_command("t.txt c.csv --prefer Stock")
+    expect run.exit_code == 0 and run.stderr == ""
+    expect run.stdout == """
+      The engine works from 800 to 2400 rpm, with 500 N m.
+      Recommended: Usual, with a load of 95.9% and a margin of -19.4%.
+      Stock was preferred, but isn't recommended.
+
+      Couplings, widest margin first:
+      coupling  N m  rating  margin  set by
+      Usual     600  ok      -19.4%  mode 1 in G, order 2 at 955 rpm
+      Stock     600  ok      -19.4%  mode 1 in G, order 2 at 955 rpm
+
+      Loads, lightest first:
+      coupling  rating    load  set by
+      Usual     ok       95.9%  flex in G, 206 N m at 955 rpm
+      Stock     ok      101.6%  flex in G, 206 N m at 955 rpm
+
+      Resonances inside the working range:
+      Usual: mode 1 in every gear
+      Stock: mode 1 in every gear
+
+      Resonances with Usual, and the rpm that excites each (* is a working speed):
+      gear  mode      Hz  order 2  twists most
+      G        1  31.831     *955  flex (100%)
+
+      Vibratory torque with Usual:
+      part  N m  limit   load  worst in
+      flex  206    215  95.9%  G at 955 rpm
+
+      """
   })
 }
 

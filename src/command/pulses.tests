@@ -183,6 +183,84 @@ test "with no positive margin, the first of the lightest loads wins" with scenar
   })
 }
 
+test "a resonance just outside the range is loaded at the range's end" with scenarios {
+  driveline = two_masses("torque=500 orders=2 pulses=100", max_rpm: 957)
+  catalog = """
+    name,stiffness,rated_torque,input_inertia,output_inertia,loss_factor,vibratory_limit
+    Inside,20000,600,0,0,0.004,12000
+    Outside,20200,600,0,0,0.004,12000
+    """
+  with_files(driveline, catalog, () => {
+    run = run_command("t.txt c.csv")
+    expect run.exit_code == 0 and run.stderr == ""
+    expect run.stdout == """
+      The engine works from 800 to 957 rpm, with 500 N m.
+      Recommended: Outside, with a load of 60.5% and a margin of 0.3%.
+
+      Couplings, widest margin first:
+      coupling  N m  rating  margin  set by
+      Outside   600  ok        0.3%  mode 1 in G, order 2 at 960 rpm
+      Inside    600  ok       -0.2%  mode 1 in G, order 2 at 955 rpm
+
+      Loads, lightest first:
+      coupling  rating    load  set by
+      Outside   ok       60.5%  flex in G, 7263 N m at 957 rpm
+      Inside    ok      104.2%  flex in G, 12500 N m at 955 rpm
+
+      Resonances inside the working range:
+      Inside: mode 1 in every gear
+
+      Resonances with Outside, and the rpm that excites each (* is a working speed):
+      gear  mode      Hz  order 2  twists most
+      G        1  31.990      960  flex (100%)
+
+      Vibratory torque with Outside:
+      part   N m  limit   load  worst in
+      flex  7263  12000  60.5%  G at 957 rpm
+
+      """
+  })
+}
+
+test "the working range may be a single speed" with scenarios {
+  driveline = two_masses("torque=500 orders=4,2 pulses=200,600", min_rpm: 1500, max_rpm: 1500)
+  catalog = """
+    name,stiffness,rated_torque,input_inertia,output_inertia,loss_factor,vibratory_limit
+    Soft,3000,500,0.05,0.02,0.15,60
+    Stiff,90000,900,0.05,0.02,0.05,2000
+    """
+  with_files(driveline, catalog, () => {
+    run = run_command("t.txt c.csv")
+    expect run.exit_code == 0 and run.stderr == ""
+    expect run.stdout == """
+      The engine works from 1500 to 1500 rpm, with 500 N m.
+      Recommended: Soft, with a load of 33.6% and a margin of 75.8%.
+
+      Couplings, widest margin first:
+      coupling  N m  rating  margin  set by
+      Soft      500  ok       75.8%  mode 1 in G, order 2 at 364 rpm
+      Stiff     900  ok       32.8%  mode 1 in G, order 2 at 1991 rpm
+
+      Loads, lightest first:
+      coupling  rating   load  set by
+      Soft      ok      33.6%  flex in G, 20 N m at 1500 rpm
+      Stiff     ok      37.9%  flex in G, 757 N m at 1500 rpm
+
+      Resonances inside the working range:
+      none
+
+      Resonances with Soft, and the rpm that excites each (* is a working speed):
+      gear  mode      Hz  order 2  order 4  twists most
+      G        1  12.119      364      182  flex (100%)
+
+      Vibratory torque with Soft:
+      part  N m  limit   load  worst in
+      flex   20     60  33.6%  G at 1500 rpm
+
+      """
+  })
+}
+
 test "an overloaded shaft fails every coupling, and one beyond neutral has no row" with scenarios {
   driveline = idle_winch.replace("orders=3,1.5", "orders=3,1.5 pulses=250,600")
   catalog = """

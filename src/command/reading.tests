@@ -17,6 +17,39 @@ test "bad input exits with 2, and says where the mistake is" with scenarios {
   })
 }
 
+test "orders may repeat, and a catalog's columns may come in any order and case" with scenarios {
+  driveline = two_masses("torque=500 orders=4,2,4")
+  catalog = """
+    Rated_Torque,unit,NAME,Stiffness,unit,output_inertia,input_inertia
+    499.5,Nm,Weak,1000,Nm/rad,0,0
+
+    500,Nm, Exact ,3000,Nm/rad,0.02,0.05
+    800,Nm,Twin,3e3,Nm/rad,0.02,0.05
+    """
+  with_files(driveline, catalog, () => {
+    run = run_command("t.txt c.csv")
+    expect run.exit_code == 0 and run.stderr == ""
+    expect run.stdout == """
+      The engine works from 800 to 2400 rpm, with 500 N m.
+      Recommended: Exact, with a margin of 54.6%.
+
+      Couplings, widest margin first:
+      coupling    N m  rating    margin  set by
+      Weak      499.5  too weak   73.3%  mode 1 in G, order 2 at 214 rpm
+      Exact       500  ok         54.6%  mode 1 in G, order 2 at 364 rpm
+      Twin        800  ok         54.6%  mode 1 in G, order 2 at 364 rpm
+
+      Resonances inside the working range:
+      none
+
+      Resonances with Exact, and the rpm that excites each (* is a working speed):
+      gear  mode      Hz  order 2  order 4  twists most
+      G        1  12.119      364      182  flex (100%)
+
+      """
+  })
+}
+
 test "with pulses, a repeated order is bad input" with scenarios {
   driveline = two_masses("torque=500 orders=2,4,2 pulses=300,100,50")
   catalog = """
@@ -44,6 +77,16 @@ test "a lone carriage return doesn't hide a gear in a comment" with scenarios {
   with_files(driveline, catalog, () => {
     expect run_command("t.txt c.csv")
       == refusal("t.txt:8: a carriage return has no line feed after it")
+  })
+}
+
+// README.md gives this as a limit.
+test "only a line feed ends a comment" with scenarios {
+  other_break = each("\u{c}", "\u{85}", "\u{2028}")
+  with_files(tractor, couplings, () => {
+    write_file("hidden.txt", tractor + "# parked{other_break}gear X main=9 range=9\n")
+    run = run_command("hidden.txt c.csv")
+    expect run.exit_code == 0 and run == run_command("t.txt c.csv")
   })
 }
 
@@ -82,6 +125,34 @@ test "two ditto marks don't hide the best coupling" with scenarios {
     """
   with_files(tractor, catalog, () => {
     expect run_command("t.txt c.csv") == refusal("c.csv:4: {ditto}")
+  })
+}
+
+test "a mistake in an earlier row is reported ahead of a ditto mark" with scenarios {
+  driveline = two_masses("torque=500 orders=2")
+  catalog = """
+    name,stiffness,rated_torque,input_inertia,output_inertia,maker
+    A,0,600,0,0,Acme
+    B,3000,600,0,0,"
+    C,2000,600,0,0,"
+    """
+  with_files(driveline, catalog, () => {
+    expect run_command("t.txt c.csv")
+      == refusal(`c.csv:2: stiffness must be a number from 1e-15 to 1e15, not "0"`)
+  })
+}
+
+// README.md gives this as a limit.
+test "a ditto mark with a tab after it is missed, and joins its row to a later one" with scenarios {
+  catalog = """
+    name,maker,stiffness,rated_torque,input_inertia,output_inertia
+    Flex-40,"\t,700,400,0.05,0.012
+    Flex-65,",1300,650,0.07,0.018
+
+    """
+  with_files(tractor, catalog, () => {
+    run = run_command("t.txt c.csv")
+    expect run.exit_code == 0 and run.stdout.contains("Flex-40   650  ok ")
   })
 }
 

@@ -86,3 +86,47 @@ test "without pulses, loss factors change nothing, and limits only add a line" w
       """
   })
 }
+
+test "the line follows the news that all are too weak, even for a shaft that's never engaged"
+    with scenarios {
+  driveline = """
+    engine e min_rpm=800 max_rpm=2400 torque=900 orders=2
+    mass flywheel inertia=1
+    coupling flex
+    mass drum inertia=0.5
+    gearbox winch
+    mass pinion inertia=0.1
+    shaft winch-shaft stiffness=1e4 vibratory_limit=50
+    mass reel inertia=2
+    gear Road winch=neutral
+    """
+  catalog = """
+    name,stiffness,rated_torque,input_inertia,output_inertia
+    Small,1000,400,0,0
+    First,9000,899,0,0
+    Second,2000,899,0,0
+    """
+  with_files(driveline, catalog, () => {
+    run = run_command("t.txt c.csv")
+    expect run.exit_code == 1 and run.stderr == ""
+    expect run.stdout == """
+      The engine works from 800 to 2400 rpm, with 900 N m.
+      No coupling in the catalog is rated for that torque.
+      The shafts' vibratory limits weren't checked, because the engine has no pulses.
+
+      Couplings, widest margin first:
+      coupling  N m  rating    margin  set by
+      Small     400  too weak   67.3%  mode 1 in Road, order 2 at 262 rpm
+      Second    899  too weak   53.8%  mode 1 in Road, order 2 at 370 rpm
+      First     899  too weak    1.9%  mode 1 in Road, order 2 at 785 rpm
+
+      Resonances inside the working range:
+      none
+
+      Resonances with First, and the rpm that excites each (* is a working speed):
+      gear  mode      Hz  order 2  twists most
+      Road     1  26.152      785  flex (100%)
+
+      """
+  })
+}
