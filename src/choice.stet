@@ -1,4 +1,7 @@
-// Picks a coupling.
+// Which coupling is the pick, and the verdict on it.
+//
+// The pick is the one coupling of a catalog that the verdict is about, when none is preferred. It's
+// recommended, or it's called the least bad, or it's the strongest of those that are all too weak.
 import ./catalog { Coupling }
 import ./loads { Share }
 import ./resonance { Approach }
@@ -6,7 +9,7 @@ import ./survey { Outcome }
 
 pub type Verdict =
   | recommended(Outcome)
-  // Even the best coupling overloads a part, or without pulses, resonates in the working range.
+  // Even the pick overloads a part, or without pulses, resonates in the working range.
   | least_bad(Outcome)
   | all_too_weak
 
@@ -61,19 +64,18 @@ pub spec fn is_fit(outcome: Outcome) -> Bool {
   if outcome.load is some(load) { load <= 1.0 } else { outcome.excited.is_empty() }
 }
 
-// `best` is the finalist of the whole catalog.
-pub fn decide(best: Outcome, engine_torque: F64) -> Verdict {
+pub fn decide(pick: Outcome, engine_torque: F64) -> Verdict {
   claim match result {
-    :recommended(picked) => picked.coupling.rated_torque >= engine_torque and is_fit(picked)
-    :least_bad(picked) => picked.coupling.rated_torque >= engine_torque and not is_fit(picked)
-    :all_too_weak => not best.coupling.rated_torque >= engine_torque
+    :recommended(named) => named.coupling.rated_torque >= engine_torque and is_fit(named)
+    :least_bad(named) => named.coupling.rated_torque >= engine_torque and not is_fit(named)
+    :all_too_weak => not pick.coupling.rated_torque >= engine_torque
   }
 
-  claim if result is :recommended(picked) | :least_bad(picked) { identical(picked, best) }
+  claim if result is :recommended(named) | :least_bad(named) { identical(named, pick) }
 
-  if not is_strong_enough(best.coupling.rated_torque, engine_torque) { return :all_too_weak }
-  passes = if best.load is some(load) { is_bearable(load) } else { best.excited.is_empty() }
-  if passes { :recommended(best) } else { :least_bad(best) }
+  if not is_strong_enough(pick.coupling.rated_torque, engine_torque) { return :all_too_weak }
+  passes = if pick.load is some(load) { is_bearable(load) } else { pick.excited.is_empty() }
+  if passes { :recommended(pick) } else { :least_bad(pick) }
 }
 
 pub fn is_strong_enough(rated_torque: F64, engine_torque: F64) -> Bool {
@@ -87,9 +89,9 @@ pub inline fn rating(rated_torque: F64, engine_torque: F64) -> Str {
   if is_strong_enough(rated_torque, engine_torque) { "ok" } else { too_weak }
 }
 
-// Returns the position of the only one of these couplings that a report could be about. `loads` is
-// empty if the engine has no pulses.
-pub fn finalist(
+// Returns the position of the pick among these couplings. `loads` is empty if the engine has no
+// pulses.
+pub fn find_pick(
   couplings: [Coupling],
   closest: [Approach],
   loads: [Share],
@@ -98,23 +100,23 @@ pub fn finalist(
   require couplings.size > 0, closest.size == couplings.size
   claim is_pick(candidates(couplings, closest, loads), engine_torque, result)
 
-  var best: Size = 0, to_beat = standing(couplings[0], closest[0], loads.get(0), engine_torque)
+  var pick: Size = 0, to_beat = standing(couplings[0], closest[0], loads.get(0), engine_torque)
   for i in 1..couplings.size {
-    invariant best < i
+    invariant pick < i
       and identical(
         to_beat,
-        standing(couplings[best], closest[best], loads.get(best), engine_torque),
+        standing(couplings[pick], closest[pick], loads.get(pick), engine_torque),
       )
-    invariant is_pick(candidates(couplings, closest, loads)[..i], engine_torque, best)
+    invariant is_pick(candidates(couplings, closest, loads)[..i], engine_torque, pick)
 
     next = standing(couplings[i], closest[i], loads.get(i), engine_torque)
-    if next > to_beat { (best, to_beat) = (i, next) }
+    if next > to_beat { (pick, to_beat) = (i, next) }
   }
 
-  best
+  pick
 }
 
-// Returns true if a coupling takes the lead from one that's earlier in the catalog.
+// Returns true if a coupling is picked over one that's earlier in the catalog.
 pub fn beats(later: Candidate, earlier: Candidate, engine_torque: F64) -> Bool {
   standing(later.coupling, later.closest, later.load, engine_torque)
     > standing(earlier.coupling, earlier.closest, earlier.load, engine_torque)

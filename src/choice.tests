@@ -17,8 +17,8 @@ fn columns_of(candidates: [(Str, F64, F64)]) -> (List<Coupling>, List<Approach>)
 // The engine's torque is 500.
 fn picked_from(candidates: [(Str, F64, F64)]) -> Text? {
   (couplings, approaches) = columns_of(candidates)
-  best = finalist(couplings, approaches, [], 500.0)
-  outcome = Outcome { coupling: couplings[best], closest: approaches[best], excited: [] }
+  at = find_pick(couplings, approaches, [], 500.0)
+  outcome = Outcome { coupling: couplings[at], closest: approaches[at], excited: [] }
   if decide(outcome, 500.0) is :recommended(picked) { picked.coupling.name } else { none }
 }
 
@@ -31,28 +31,28 @@ test "the widest margin wins, and the first of a tie" {
   expect picked_from([("a", 900.0, 0.1), ("b", 600.0, 0.2), ("c", 700.0, 0.2)]) == "b"
 }
 
-test "if all are too weak, the finalist is the first of the strongest" {
+test "if all are too weak, the pick is the first of the strongest" {
   (couplings, approaches) =
     columns_of([("a", 100.0, 0.9), ("b", 300.0, 0.1), ("c", 300.0, 0.2), ("d", 200.0, 0.3)])
-  expect finalist(couplings, approaches, [], 500.0) == 1
+  expect find_pick(couplings, approaches, [], 500.0) == 1
 }
 
 // Each candidate is a rated torque, a margin and a load. The engine's torque is 500.
 fn verdict_on(candidates: [(F64, F64, Share)]) -> Text {
   (couplings, approaches) = columns_of(candidates.map(((rated, margin, _)) => ("", rated, margin)))
   loads = candidates.map(each => each.2)
-  best = finalist(couplings, approaches, loads, 500.0)
+  at = find_pick(couplings, approaches, loads, 500.0)
   outcome = Outcome {
-    coupling: couplings[best],
-    closest: approaches[best],
+    coupling: couplings[at],
+    closest: approaches[at],
     excited: [],
-    load: loads[best],
+    load: loads[at],
   }
 
   match decide(outcome, 500.0) {
-    :recommended(_) => "fit {best}"
-    :least_bad(_) => "least bad {best}"
-    :all_too_weak => "show {best}"
+    :recommended(_) => "fit {at}"
+    :least_bad(_) => "least bad {at}"
+    :all_too_weak => "show {at}"
   }
 }
 

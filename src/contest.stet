@@ -10,21 +10,21 @@ import ./survey { Outcome, Survey }
 
 spec data Position { index: Int }
 
-// Some of a catalog's couplings, in order. Only the one that a report could be about is kept, and
-// the rest are only known to proofs.
+// Some of a catalog's couplings, in order. Only the pick among them is kept, and the rest are only
+// known to proofs.
 pub type Contest {
   pub readonly survey: ProofOnly<Survey>,
   pub readonly all: ProofOnly<List<Candidate>>,
-  leader_at: ProofOnly<Position>,
-  pub readonly leader: Candidate?,
+  pick_at: ProofOnly<Position>,
+  pick_so_far: Candidate?,
   engine_torque: F64,
 }
   claim @engine_torque == @survey.driveline.engine.torque
   claim every each in @all { is_real(@survey.driveline, each.coupling, each.closest) }
   claim every each in @all { (each.load is not none) == @survey.has_pulses() }
-  claim match @leader {
-    some(leader) =>
-      is_pick(@all, @engine_torque, @leader_at.index) and identical(leader, @all[@leader_at.index])
+  claim match @pick_so_far {
+    some(pick) =>
+      is_pick(@all, @engine_torque, @pick_at.index) and identical(pick, @all[@pick_at.index])
     none => @all.is_empty()
   }
 
@@ -40,8 +40,8 @@ pub fn Contest.empty(survey: Survey) -> Contest {
   Contest {
     survey: proof_only(survey),
     all: proof_only([]),
-    leader_at: proof_only(Position { index: 0 }),
-    leader: none,
+    pick_at: proof_only(Position { index: 0 }),
+    pick_so_far: none,
     engine_torque: survey.driveline.engine.torque,
   }
 }
@@ -60,12 +60,12 @@ pub fn Contest.of(
 
   if couplings.is_empty() { return Contest.empty(survey) }
   engine_torque = survey.driveline.engine.torque
-  best = choice.finalist(couplings, closest, loads, engine_torque)
+  at = choice.find_pick(couplings, closest, loads, engine_torque)
   Contest {
     survey: proof_only(survey),
     all: proof_only(candidates(couplings, closest, loads)),
-    leader_at: proof_only(Position { index: best }),
-    leader: Candidate { coupling: couplings[best], closest: closest[best], load: loads.get(best) },
+    pick_at: proof_only(Position { index: at }),
+    pick_so_far: Candidate { coupling: couplings[at], closest: closest[at], load: loads.get(at) },
     engine_torque,
   }
 }
@@ -75,23 +75,24 @@ pub fn Contest.join(edit self, later: Contest) {
   proved require identical(later.survey, @survey)
   claim identical(@survey, old @survey) and identical(@all, old @all + later.all)
 
-  challenger = later.leader else return
-  if @leader is none
-      or (@leader is some(leader) and choice.beats(challenger, leader, @engine_torque)) {
-    (@leader, @leader_at) =
-      (challenger, proof_only(Position { index: @all.size + later.leader_at.index }))
+  challenger = later.pick_so_far else return
+  if @pick_so_far is none
+      or (@pick_so_far is some(pick) and choice.beats(challenger, pick, @engine_torque)) {
+    (@pick_so_far, @pick_at) =
+      (challenger, proof_only(Position { index: @all.size + later.pick_at.index }))
   }
 
   @all = proof_only(@all + later.all)
 }
 
-// The coupling that's picked, or the strongest if all are too weak.
-pub fn Contest.winner(self) -> read Candidate {
+pub fn Contest.is_empty(self) -> Bool { @pick_so_far is none }
+
+pub fn Contest.pick(self) -> read Candidate {
   claim any at, each in @all {
     identical(each, result) and is_pick(@all, @survey.driveline.engine.torque, at)
   }
 
-  @leader else panic("a catalog isn't empty")
+  @pick_so_far else panic("a catalog isn't empty")
 }
 
 // What a verdict tells the reader about the whole catalog.
@@ -147,18 +148,18 @@ spec fn is_no_better(other: Candidate, pick: Outcome) -> Bool {
     }
 }
 
-// The winner is solved again in full, so a verdict never rests on the survey's shortcuts for it.
+// The pick is solved again in full, so a verdict never rests on the survey's shortcuts for it.
 pub fn Contest.verdict(self, survey: Survey) -> Verdict {
   proved require identical(survey, @survey)
   claim @bears_out(result)
   claim if result is :recommended(pick) | :least_bad(pick) {
-    identical(pick.coupling, @winner().coupling)
+    identical(pick.coupling, @pick().coupling)
   }
 
-  winner = @winner()
-  solved = in_full.outcome(survey.driveline, winner.coupling)
-  if solved.closest.margin != winner.closest.margin or solved.load != winner.load {
-    panic("the survey's margin and load for its winner are those of solving in full")
+  pick = @pick()
+  solved = in_full.outcome(survey.driveline, pick.coupling)
+  if solved.closest.margin != pick.closest.margin or solved.load != pick.load {
+    panic("the survey's margin and load for its pick are those of solving in full")
   }
 
   choice.decide(solved, @engine_torque)
@@ -199,7 +200,7 @@ pub fn Contest.advice(self, survey: Survey, preferred: Coupling?) -> Advice {
 
 // The coupling that the last tables are for, unless another is asked for.
 pub fn Contest.subject_of(self, advice: Advice) -> Coupling {
-  if advice.verdict is :recommended(pick) { pick.coupling } else { @winner().coupling }
+  if advice.verdict is :recommended(pick) { pick.coupling } else { @pick().coupling }
 }
 
 // Without pulses, whatever modes the survey passed over, no coupling that's strong enough really

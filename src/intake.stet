@@ -161,7 +161,7 @@ fn page_of(survey: Survey, header: Header, piece: [u8], requested: [Text]) -> Pa
 
 // Checks the rules that no piece can check by itself.
 fn is_whole_catalog(results: Results) -> Bool {
-  results.contest.leader is not none and names.are_surely_distinct(results.names)
+  not results.contest.is_empty() and names.are_surely_distinct(results.names)
 }
 
 // This is what finds a catalog's first mistake.

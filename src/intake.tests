@@ -25,7 +25,7 @@ test "pieces of any size give what the plain reader does" {
   expected = plainly(survey, whole, ["C7"])
   found = in_pieces(survey, whole.bytes, each(1, 50, 5000), ["C7"]) else panic("there's no mistake")
   expect ranked_names(found, survey) == ranked_names(expected, survey)
-  expect found.contest.winner() == expected.contest.winner() and found.named("C7")?.name == "C7"
+  expect found.contest.pick() == expected.contest.pick() and found.named("C7")?.name == "C7"
 }
 
 test "so does a file that's streamed, wherever its lines fall among the pieces" {
@@ -52,7 +52,7 @@ test "the first of the best wins, whichever batch of pieces it's in" {
   io.save("c.csv", columns + lines.join(""))
   survey = Survey.new(small_driveline(), 100)
   found = streamed(survey, "c.csv", 20, ["first"]) else panic("there's no mistake")
-  expect found.contest.winner().coupling.name == "first" and found.named("first")?.name == "first"
+  expect found.contest.pick().coupling.name == "first" and found.named("first")?.name == "first"
 }
 
 test "each requested coupling is kept whole, whether or not they share a piece" {

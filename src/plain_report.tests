@@ -13,16 +13,15 @@ import ./survey { Outcome }
 
 pub fn text(driveline: Driveline, couplings: [Coupling], preferred: Coupling? = none) -> Text {
   outcomes = plain_survey.outcomes(driveline, couplings)
-  winner = plain_survey.winner(outcomes, driveline.engine.torque)
-  verdict = choice.decide(winner, driveline.engine.torque)
-  var advice = verdict_text(verdict), shown = winner.coupling
-  if preferred is some(stocked)
-      and not (verdict is :recommended(_) and stocked == winner.coupling) {
-    close = plain_survey.close_enough(outcomes, winner, driveline.engine.torque)
+  pick = plain_survey.pick(outcomes, driveline.engine.torque)
+  verdict = choice.decide(pick, driveline.engine.torque)
+  var advice = verdict_text(verdict), shown = pick.coupling
+  if preferred is some(stocked) and not (verdict is :recommended(_) and stocked == pick.coupling) {
+    close = plain_survey.close_enough(outcomes, pick, driveline.engine.torque)
     if verdict is :recommended(_)
-        and close.first_where(each => each.coupling == stocked) is some(pick) {
+        and close.first_where(each => each.coupling == stocked) is some(own) {
       advice =
-        verdict_text(:recommended(pick)) + "Without --prefer" + advice.trim_prefix("Recommended")
+        verdict_text(:recommended(own)) + "Without --prefer" + advice.trim_prefix("Recommended")
       shown = stocked
     } else {
       advice.add("{stocked.name} was preferred, but isn't recommended.\n")

@@ -22,7 +22,7 @@ pub fn outcomes(driveline: Driveline, couplings: [Coupling]) -> List<Outcome> {
   })
 }
 
-pub fn winner(all: [Outcome], engine_torque: F64) -> Outcome {
+pub fn pick(all: [Outcome], engine_torque: F64) -> Outcome {
   strong = all.filter(each => each.coupling.rated_torque >= engine_torque)
   passing = strong.filter(each => each.load is some(load) and load <= 1.0)
   best = if all[0].load is none {

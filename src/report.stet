@@ -107,15 +107,15 @@ fn opening_text(driveline: Driveline, advice: Advice, widths: Widths) -> Text {
 
 fn verdict_text(verdict: Verdict) -> Text {
   match verdict {
-    :recommended(best) => "Recommended: {outcome_text(best)}.\n"
-    :least_bad(best) => {
-      aim = if best.load is none {
+    :recommended(outcome) => "Recommended: {outcome_text(outcome)}.\n"
+    :least_bad(outcome) => {
+      aim = if outcome.load is none {
         "keeps every resonance out of that range"
       } else {
         "stays within the vibratory limits"
       }
 
-      "No coupling that's strong enough {aim}.\nLeast bad: {outcome_text(best)}.\n"
+      "No coupling that's strong enough {aim}.\nLeast bad: {outcome_text(outcome)}.\n"
     }
     :all_too_weak => "No coupling in the catalog is rated for that torque.\n"
   }

@@ -28,11 +28,11 @@ test "pages keep what the plain survey finds, and rank and pick as it does" (see
       == Cause { resonance: closest.resonance, order: closest.speed.order }
   }
 
-  winner = plain_survey.winner(expected, driveline.engine.torque)
-  expect results.contest.winner()
-    == choice.Candidate { coupling: winner.coupling, closest: winner.closest }
-  expect in_full.outcome(driveline, winner.coupling) == winner
-  expect results.contest.verdict(survey) == choice.decide(winner, driveline.engine.torque)
+  pick = plain_survey.pick(expected, driveline.engine.torque)
+  expect results.contest.pick()
+    == choice.Candidate { coupling: pick.coupling, closest: pick.closest }
+  expect in_full.outcome(driveline, pick.coupling) == pick
+  expect results.contest.verdict(survey) == choice.decide(pick, driveline.engine.torque)
 }
 
 test "each coupling keeps its own load, whichever page and batch it's in" {
@@ -50,8 +50,8 @@ test "with pulses, the verdict is the plain survey's, wherever the pages end" (s
   couplings.push(Coupling { ..couplings[0], name: "twin" })
   survey = Survey.new(driveline, 100)
   contest = results_of(survey, couplings, rng.between(1, 4)).contest
-  winner = plain_survey.winner(plain_survey.outcomes(driveline, couplings), 500.0)
-  expect contest.winner().coupling == winner.coupling
+  pick = plain_survey.pick(plain_survey.outcomes(driveline, couplings), 500.0)
+  expect contest.pick().coupling == pick.coupling
   expect (contest.verdict(survey) is :recommended(_))
-    == (winner.coupling.rated_torque >= 500.0 and winner.load is some(load) and load <= 1.0)
+    == (pick.coupling.rated_torque >= 500.0 and pick.load is some(load) and load <= 1.0)
 }
