@@ -13,7 +13,7 @@ pub type Verdict =
   | least_bad(Outcome)
   | all_too_weak
 
-// `load` is none if the engine has no pulses.
+// A coupling, and the figures that it's compared by. `load` is none if the engine has no pulses.
 pub data Candidate { coupling: Coupling, closest: Approach, load: Share? = none }
 
 // The rule for picking. The pick is strong enough if any is. Of those, it has the widest margin of
@@ -42,21 +42,6 @@ pub spec fn is_pick(all: [Candidate], engine_torque: F64, at: Int) -> Bool {
 // With pulses, that takes a load of at most 100% and a positive margin.
 spec fn is_judged_by_margin(each: Candidate) -> Bool {
   if each.load is some(load) { load <= 1.0 and each.closest.margin > 0.0 }
-}
-
-pub spec fn candidates(
-  couplings: [Coupling],
-  closest: [Approach],
-  loads: [Share],
-) -> List<Candidate> {
-  require closest.size == couplings.size
-  claim result.size == couplings.size
-  claim every i, each in result {
-    identical(each, Candidate { coupling: couplings[i], closest: closest[i], load: loads.get(i) })
-  }
-
-  range_list(0, couplings.size)
-    .map(i => Candidate { coupling: couplings[i], closest: closest[i], load: loads.get(i) })
 }
 
 // Apart from its rating, the coupling is fit to recommend.
@@ -89,55 +74,17 @@ pub inline fn rating(rated_torque: F64, engine_torque: F64) -> Str {
   if is_strong_enough(rated_torque, engine_torque) { "ok" } else { too_weak }
 }
 
-// Returns the position of the pick among these couplings. `loads` is empty if the engine has no
-// pulses.
-pub fn find_pick(
-  couplings: [Coupling],
-  closest: [Approach],
-  loads: [Share],
-  engine_torque: F64,
-) -> Size {
-  require couplings.size > 0, closest.size == couplings.size
-  claim is_pick(candidates(couplings, closest, loads), engine_torque, result)
-
-  var pick: Size = 0, to_beat = standing(couplings[0], closest[0], loads.get(0), engine_torque)
-  for i in 1..couplings.size {
-    invariant pick < i
-      and identical(
-        to_beat,
-        standing(couplings[pick], closest[pick], loads.get(pick), engine_torque),
-      )
-    invariant is_pick(candidates(couplings, closest, loads)[..i], engine_torque, pick)
-
-    next = standing(couplings[i], closest[i], loads.get(i), engine_torque)
-    if next > to_beat { (pick, to_beat) = (i, next) }
-  }
-
-  pick
-}
-
 // Returns true if a coupling is picked over one that's earlier in the catalog.
-pub fn beats(later: Candidate, earlier: Candidate, engine_torque: F64) -> Bool {
-  standing(later.coupling, later.closest, later.load, engine_torque)
-    > standing(earlier.coupling, earlier.closest, earlier.load, engine_torque)
+pub inline fn beats(later: Candidate, earlier: Candidate, engine_torque: F64) -> Bool {
+  standing(later, engine_torque) > standing(earlier, engine_torque)
 }
 
 // A coupling's class, and then how it does within that class. Higher is better.
-inline fn standing(
-  coupling: Coupling,
-  closest: Approach,
-  load: Share?,
-  engine_torque: F64,
-) -> (Int, F64) {
-  if not is_strong_enough(coupling.rated_torque, engine_torque) {
-    return (0, coupling.rated_torque)
-  }
-
-  if load is some(share) and not (is_bearable(share) and closest.margin > 0.0) {
-    return (1, -share)
-  }
-
-  (2, closest.margin)
+inline fn standing(candidate: Candidate, engine_torque: F64) -> (Int, F64) {
+  (rated_torque, margin) = (candidate.coupling.rated_torque, candidate.closest.margin)
+  if not is_strong_enough(rated_torque, engine_torque) { return (0, rated_torque) }
+  if candidate.load is some(load) and not (is_bearable(load) and margin > 0.0) { return (1, -load) }
+  (2, margin)
 }
 
 fn is_bearable(load: Share) -> Bool { load <= 1.0 }

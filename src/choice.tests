@@ -1,25 +1,36 @@
 import ./engine { CriticalSpeed }
 import ./resonance { Resonance }
 
-// Each candidate is a name, a rated torque and a margin.
-fn columns_of(candidates: [(Str, F64, F64)]) -> (List<Coupling>, List<Approach>) {
-  couplings =
-    candidates.map(((name, rated_torque, _)) => Coupling { name, stiffness: 1.0, rated_torque })
-  approaches = candidates.map(((_, _, margin)) => Approach {
-    resonance: Resonance { gear: 0, mode: 1 },
-    speed: CriticalSpeed { order: 1.0, rpm: 1.0 },
-    margin,
-  })
-
-  (couplings, approaches)
+fn candidate(name: Str, rated_torque: F64, margin: F64, load: Share? = none) -> Candidate {
+  Candidate {
+    coupling: Coupling { name, stiffness: 1.0, rated_torque },
+    closest: Approach {
+      resonance: Resonance { gear: 0, mode: 1 },
+      speed: CriticalSpeed { order: 1.0, rpm: 1.0 },
+      margin,
+    },
+    load,
+  }
 }
 
-// The engine's torque is 500.
-fn picked_from(candidates: [(Str, F64, F64)]) -> Text? {
-  (couplings, approaches) = columns_of(candidates)
-  at = find_pick(couplings, approaches, [], 500.0)
-  outcome = Outcome { coupling: couplings[at], closest: approaches[at], excited: [] }
-  if decide(outcome, 500.0) is :recommended(picked) { picked.coupling.name } else { none }
+// Returns the pick's position, and the verdict on it. The engine's torque is 500.
+fn judged(all: [Candidate]) -> (Size, Verdict) {
+  var at: Size = 0
+  for i, later in all {
+    if beats(later, all[at], 500.0) { at = i }
+  }
+
+  Candidate { coupling, closest, load } = all[at]
+  (at, decide(Outcome { coupling, closest, excited: [], load }, 500.0))
+}
+
+// Each row is a name, a rated torque and a margin.
+fn without_pulses(rows: [(Str, F64, F64)]) -> List<Candidate> {
+  rows.map(((name, rated_torque, margin)) => candidate(name, rated_torque, margin))
+}
+
+fn picked_from(rows: [(Str, F64, F64)]) -> Text? {
+  if judged(without_pulses(rows)).1 is :recommended(pick) { pick.coupling.name } else { none }
 }
 
 test "a weak coupling loses, however wide its margin" {
@@ -32,24 +43,14 @@ test "the widest margin wins, and the first of a tie" {
 }
 
 test "if all are too weak, the pick is the first of the strongest" {
-  (couplings, approaches) =
-    columns_of([("a", 100.0, 0.9), ("b", 300.0, 0.1), ("c", 300.0, 0.2), ("d", 200.0, 0.3)])
-  expect find_pick(couplings, approaches, [], 500.0) == 1
+  all = without_pulses([("a", 100.0, 0.9), ("b", 300.0, 0.1), ("c", 300.0, 0.2), ("d", 200.0, 0.3)])
+  expect judged(all).0 == 1
 }
 
-// Each candidate is a rated torque, a margin and a load. The engine's torque is 500.
-fn verdict_on(candidates: [(F64, F64, Share)]) -> Text {
-  (couplings, approaches) = columns_of(candidates.map(((rated, margin, _)) => ("", rated, margin)))
-  loads = candidates.map(each => each.2)
-  at = find_pick(couplings, approaches, loads, 500.0)
-  outcome = Outcome {
-    coupling: couplings[at],
-    closest: approaches[at],
-    excited: [],
-    load: loads[at],
-  }
-
-  match decide(outcome, 500.0) {
+// Each row is a rated torque, a margin and a load.
+fn verdict_on(rows: [(F64, F64, Share)]) -> Text {
+  (at, verdict) = judged(rows.map(((rated, margin, load)) => candidate("", rated, margin, load)))
+  match verdict {
     :recommended(_) => "fit {at}"
     :least_bad(_) => "least bad {at}"
     :all_too_weak => "show {at}"

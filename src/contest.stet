@@ -1,11 +1,11 @@
 // Follows the pick from page to page of a catalog.
 import ./catalog { Coupling }
-import ./choice { Candidate, Verdict, candidates, is_pick }
+import ./choice { Candidate, Verdict, is_pick }
 import ./holzer { roots_rise }
 import ./in_full
-import ./loads { Share, keeps_load }
+import ./loads { keeps_load }
 import ./preference { Advice }
-import ./resonance { Approach, is_counted_soundly, is_real, keeps_margin, lists_excited }
+import ./resonance { is_counted_soundly, is_real, keeps_margin, lists_excited }
 import ./survey { Outcome, Survey }
 
 spec data Position { index: Int }
@@ -46,28 +46,17 @@ pub fn Contest.empty(survey: Survey) -> Contest {
   }
 }
 
-pub fn Contest.of(
-  survey: Survey,
-  couplings: [Coupling],
-  closest: [Approach],
-  loads: [Share],
-) -> Contest {
-  require closest.size == couplings.size
-  require loads.size == if survey.has_pulses() { couplings.size } else { 0 }
-  proved require every i, approach in closest { is_real(survey.driveline, couplings[i], approach) }
-  claim identical(result.survey, survey)
-    and identical(result.all, candidates(couplings, closest, loads))
+// Adds the coupling that comes next in the catalog.
+pub inline fn Contest.enter(edit self, next: Candidate) {
+  proved require is_real(@survey.driveline, next.coupling, next.closest)
+  proved require (next.load is not none) == @survey.has_pulses()
+  claim identical(@survey, old @survey) and identical(@all, old @all + [next])
 
-  if couplings.is_empty() { return Contest.empty(survey) }
-  engine_torque = survey.driveline.engine.torque
-  at = choice.find_pick(couplings, closest, loads, engine_torque)
-  Contest {
-    survey: proof_only(survey),
-    all: proof_only(candidates(couplings, closest, loads)),
-    pick_at: proof_only(Position { index: at }),
-    pick_so_far: Candidate { coupling: couplings[at], closest: closest[at], load: loads.get(at) },
-    engine_torque,
+  if @would_pick(next) {
+    (@pick_so_far, @pick_at) = (next, proof_only(Position { index: @all.size }))
   }
+
+  @all = proof_only(@all + [next])
 }
 
 // Adds the couplings that come next in the catalog.
@@ -76,13 +65,17 @@ pub fn Contest.join(edit self, later: Contest) {
   claim identical(@survey, old @survey) and identical(@all, old @all + later.all)
 
   challenger = later.pick_so_far else return
-  if @pick_so_far is none
-      or (@pick_so_far is some(pick) and choice.beats(challenger, pick, @engine_torque)) {
+  if @would_pick(challenger) {
     (@pick_so_far, @pick_at) =
       (challenger, proof_only(Position { index: @all.size + later.pick_at.index }))
   }
 
   @all = proof_only(@all + later.all)
+}
+
+inline fn Contest.would_pick(self, later: Candidate) -> Bool {
+  pick = @pick_so_far else return true
+  choice.beats(later, pick, @engine_torque)
 }
 
 pub fn Contest.is_empty(self) -> Bool { @pick_so_far is none }

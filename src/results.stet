@@ -88,6 +88,11 @@ pub fn Page.new(survey: Survey, couplings: [Coupling], requested: [Text]) -> Pag
   numbers = survey.bands.sort_into(edit groups, couplings)
   approaches = survey.closest_approaches(couplings)
   loads = in_full.loads_of(survey.driveline, couplings)
+  var contest = Contest.empty(survey)
+  for i, coupling in couplings {
+    contest.enter(Candidate { coupling, closest: approaches[i], load: loads.get(i)?.share })
+  }
+
   Page {
     names: Names.of(couplings),
     entries: List.filled_by(couplings.size, i => Entry {
@@ -98,7 +103,7 @@ pub fn Page.new(survey: Survey, couplings: [Coupling], requested: [Text]) -> Pag
     }),
     loads,
     groups,
-    contest: Contest.of(survey, couplings, approaches, loads.map(load => load.share)),
+    contest,
     requested: requested.filter_map(name => couplings.first_where(each => each.name == name)),
   }
 }
