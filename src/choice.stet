@@ -3,9 +3,9 @@
 // The pick is the one coupling of a catalog that the verdict is about, when none is preferred. It's
 // recommended, or it's called the least bad, or it's the strongest of those that are all too weak.
 import ./catalog { Coupling }
+import ./in_full { Outcome }
 import ./loads { Share }
 import ./resonance { Approach }
-import ./survey { Outcome }
 
 pub type Verdict =
   | recommended(Outcome)
@@ -44,23 +44,28 @@ spec fn is_judged_by_margin(each: Candidate) -> Bool {
   if each.load is some(load) { load <= 1.0 and each.closest.margin > 0.0 }
 }
 
-// Apart from its rating, the coupling is fit to recommend.
-pub spec fn is_fit(outcome: Outcome) -> Bool {
-  if outcome.load is some(load) { load <= 1.0 } else { outcome.excited.is_empty() }
+// The rule for whether a coupling may be recommended, whether it's the pick or it's preferred.
+pub spec fn passes(outcome: Outcome, engine_torque: F64) -> Bool {
+  outcome.coupling.rated_torque >= engine_torque and match outcome.load {
+    some(load) => load <= 1.0
+    none => outcome.excited.is_empty()
+  }
 }
 
-pub fn decide(pick: Outcome, engine_torque: F64) -> Verdict {
-  claim match result {
-    :recommended(named) => named.coupling.rated_torque >= engine_torque and is_fit(named)
-    :least_bad(named) => named.coupling.rated_torque >= engine_torque and not is_fit(named)
-    :all_too_weak => not pick.coupling.rated_torque >= engine_torque
+// Returns the verdict that this coupling would get as the pick.
+pub fn decide(outcome: Outcome, engine_torque: F64) -> Verdict {
+  claim (result is :recommended(_)) == passes(outcome, engine_torque)
+  claim (result is :all_too_weak) == (not outcome.coupling.rated_torque >= engine_torque)
+  claim if result is :recommended(named) | :least_bad(named) { identical(named, outcome) }
+
+  if not is_strong_enough(outcome.coupling.rated_torque, engine_torque) { return :all_too_weak }
+  is_harmless = if outcome.load is some(load) {
+    is_bearable(load)
+  } else {
+    outcome.excited.is_empty()
   }
 
-  claim if result is :recommended(named) | :least_bad(named) { identical(named, pick) }
-
-  if not is_strong_enough(pick.coupling.rated_torque, engine_torque) { return :all_too_weak }
-  passes = if pick.load is some(load) { is_bearable(load) } else { pick.excited.is_empty() }
-  if passes { :recommended(pick) } else { :least_bad(pick) }
+  if is_harmless { :recommended(outcome) } else { :least_bad(outcome) }
 }
 
 pub fn is_strong_enough(rated_torque: F64, engine_torque: F64) -> Bool {

@@ -1,12 +1,12 @@
 // Follows the pick from page to page of a catalog.
 import ./catalog { Coupling }
-import ./choice { Candidate, Verdict, is_pick }
+import ./choice { Candidate, Verdict, is_pick, passes }
 import ./holzer { roots_rise }
-import ./in_full
+import ./in_full { Outcome }
 import ./loads { keeps_load }
 import ./preference { Advice }
 import ./resonance { is_counted_soundly, is_real, keeps_margin, lists_excited }
-import ./survey { Outcome, Survey }
+import ./survey { Survey }
 
 spec data Position { index: Int }
 
@@ -90,22 +90,11 @@ pub fn Contest.pick(self) -> read Candidate {
 
 // What a verdict tells the reader about the whole catalog.
 pub spec fn Contest.bears_out(self, verdict: Verdict) -> Bool {
+  engine_torque = @survey.driveline.engine.torque
   match verdict {
-    :recommended(pick) => @is_best(pick) and passes(pick)
-    :least_bad(pick) => @is_best(pick) and match pick.load {
-      some(load) => load > 1.0
-      none => pick.closest.margin <= 0.0 and not pick.excited.is_empty()
-    }
-    :all_too_weak => every each in @all {
-      each.coupling.rated_torque < @survey.driveline.engine.torque
-    }
-  }
-}
-
-spec fn passes(pick: Outcome) -> Bool {
-  match pick.load {
-    some(load) => load <= 1.0
-    none => pick.closest.margin > 0.0 and pick.excited.is_empty()
+    :recommended(pick) => @is_best(pick) and passes(pick, engine_torque)
+    :least_bad(pick) => @is_best(pick) and not passes(pick, engine_torque)
+    :all_too_weak => every each in @all { each.coupling.rated_torque < engine_torque }
   }
 }
 
@@ -123,6 +112,7 @@ spec fn Contest.is_sound(self, pick: Outcome) -> Bool {
   pick.coupling.rated_torque >= driveline.engine.torque
     and @has(pick.coupling)
     and (pick.load is not none) == driveline.engine.has_pulses()
+    and (pick.closest.margin > 0.0) == pick.excited.is_empty()
     and if roots_rise() {
       keeps_margin(driveline, pick.coupling, pick.closest.margin)
         and lists_excited(driveline, pick.coupling, pick.excited)
@@ -164,7 +154,7 @@ pub spec fn Contest.supports(self, advice: Advice) -> Bool {
   @bears_out(:recommended(usual))
     and advice.verdict is :recommended(pick)
     and @is_sound(pick)
-    and passes(pick)
+    and passes(pick, @survey.driveline.engine.torque)
     and if usual.closest.margin > 0.0 { pick.excited.is_empty() }
 }
 

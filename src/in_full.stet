@@ -7,7 +7,15 @@ import ./holzer { Spectrum, fitting, lanes, roots_rise }
 import ./loads { Load, Peak, Share, keeps_load }
 import ./quantity { Quantity }
 import ./resonance { Approach, Resonance, has_mode, hertz_of, is_real, keeps_margin, lists_excited }
-import ./survey { Outcome }
+
+// How a coupling does over all the gears. `excited` has the resonances that working speeds excite,
+// and `load` is none if the engine has no pulses.
+pub data Outcome {
+  coupling: Coupling,
+  closest: Approach,
+  excited: List<Resonance>,
+  load: Share? = none,
+}
 
 pub fn closest_approaches(driveline: Driveline, couplings: [Coupling]) -> List<Approach> {
   claim result.size == couplings.size

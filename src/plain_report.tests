@@ -5,11 +5,11 @@ import ./choice { Verdict }
 import ./driveline { Driveline, Gear }
 import ./engine { Engine }
 import ./holzer
+import ./in_full { Outcome }
 import ./plain_loads
 import ./plain_shape
 import ./plain_survey
 import ./resonance { Approach }
-import ./survey { Outcome }
 
 pub fn text(driveline: Driveline, couplings: [Coupling], preferred: Coupling? = none) -> Text {
   outcomes = plain_survey.outcomes(driveline, couplings)

@@ -1,10 +1,10 @@
 // The plain survey, which solves every mode of every gear with every coupling.
 import ./catalog { Coupling }
 import ./driveline { Driveline }
+import ./in_full { Outcome }
 import ./plain_loads
 import ./resonance
 import ./samples { all_spectra }
-import ./survey { Outcome }
 
 pub fn outcomes(driveline: Driveline, couplings: [Coupling]) -> List<Outcome> {
   couplings.map(coupling => {

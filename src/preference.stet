@@ -1,6 +1,6 @@
 // Lets a preferred coupling take the usual pick's place.
-import ./choice { Verdict, is_fit }
-import ./survey { Outcome }
+import ./choice { Verdict, passes }
+import ./in_full { Outcome }
 
 // The verdict that the report gives, and the line that follows it, if there is one.
 pub data Advice { verdict: Verdict, remark: Remark? = none }
@@ -28,8 +28,7 @@ pub spec fn Advice.follows_rule(
 }
 
 spec fn may_replace(preferred: Outcome, usual: Outcome, engine_torque: F64) -> Bool {
-  preferred.coupling.rated_torque >= engine_torque
-    and is_fit(preferred)
+  passes(preferred, engine_torque)
     and if usual.closest.margin > 0.0 {
       preferred.closest.margin > 0.0
     } else {
@@ -43,7 +42,7 @@ pub fn weigh(verdict: Verdict, preferred: Outcome, engine_torque: F64) -> Advice
   if verdict is :recommended(usual) {
     if usual.coupling.name == preferred.coupling.name { return Advice { verdict } }
 
-    // However close it comes, it has to be strong enough and within the limits.
+    // However close it comes, it has to pass.
     own_verdict = choice.decide(preferred, engine_torque)
     if own_verdict is :recommended(_) and is_close_enough(preferred, usual) {
       return Advice { verdict: own_verdict, remark: :displaced(usual) }

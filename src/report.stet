@@ -9,13 +9,14 @@ import ./digits { percent }
 import ./driveline { Driveline }
 import ./engine { Engine }
 import ./excited_lines { must_be_named, name_all }
+import ./in_full { Outcome }
 import ./load_table { LoadTable }
 import ./mode_table
 import ./preference { Advice, Remark }
 import ./ranking { Place, Ranking }
 import ./resonance { Resonance }
-import ./results { Entry, Results, cause_numbered }
-import ./survey { Outcome, Survey }
+import ./results { Results, cause_numbered }
+import ./survey { Survey }
 import ./torque_table
 
 // Gives the verdict, compares the couplings, and names each resonance in the working range.

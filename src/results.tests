@@ -1,6 +1,6 @@
 import random
 import ./choice
-import ./in_full
+import ./in_full { Outcome }
 import ./plain_survey
 import ./samples {
   damped_catalog, extreme_coupling, odd_driveline, pulsing_driveline, random_catalog, results_of,
@@ -17,9 +17,7 @@ test "pages keep what the plain survey finds, and rank and pick as it does" (see
   expected = plain_survey.outcomes(driveline, couplings)
   ranked = ranking.Ranking.of(results.entries, driveline.engine)
   expect ranked.count() == couplings.size
-  for rank, survey.Outcome { coupling, closest, .. } in expected.sorted_by(
-    each => -each.closest.margin
-  ) {
+  for rank, Outcome { coupling, closest, .. } in expected.sorted_by(each => -each.closest.margin) {
     place = ranked.place(rank)
     entry = results.entry(place)
     expect results.names[place.page].at(place.row) == coupling.name.bytes

@@ -5,18 +5,8 @@ import ./driveline { Driveline }
 import ./holzer
 import ./in_full
 import ./ladder { Ladder }
-import ./loads { Share }
-import ./resonance { Approach, Resonance, is_real }
+import ./resonance { Approach, is_real }
 import ./solver
-
-// How a coupling does over all the gears. `excited` has the resonances that working speeds excite,
-// and `load` is none if the engine has no pulses.
-pub data Outcome {
-  coupling: Coupling,
-  closest: Approach,
-  excited: List<Resonance>,
-  load: Share? = none,
-}
 
 // The sweeps that all of a catalog's couplings share.
 pub type Survey { pub readonly driveline: Driveline, pub readonly bands: Bands, ladder: Ladder? }

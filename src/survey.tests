@@ -1,10 +1,12 @@
 import random
+import ./engine { Engine }
+import ./groups { Groups }
+import ./in_full { Outcome }
 import ./plain
+import ./resonance { Resonance }
 import ./samples {
   agrees, all_spectra, extreme_coupling, odd_driveline, random_catalog, random_driveline,
 }
-import ./groups { Groups }
-import ./engine { Engine }
 
 const couplings_per_page = 2 * holzer.lanes
 
