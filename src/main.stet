@@ -3,8 +3,8 @@ import cli
 import io
 import parallel
 import system
+import ./adviser
 import ./catalog { Coupling }
-import ./contest { Contest }
 import ./description
 import ./input { Mistake }
 import ./intake { Scanned }
@@ -33,7 +33,7 @@ fn main() -> u8 {
   claim if result == 0 {
     (survey_files never called and cli.report returned 0)
       or (print_report returned _
-        and any Contest.advice returned advice { advice.verdict is :recommended(_) })
+        and any adviser.advise returned advice { advice.verdict is :recommended(_) })
   }
 
   options = cli.read<Options>("driveline", reject_repeats: true) catch e { return cli.report(e) }
@@ -41,8 +41,8 @@ fn main() -> u8 {
     return io.report(2, "driveline: {system.unquoted_line(e.message)}")
   }
 
-  advice = results.contest.advice(survey, coupling_for(options.prefer, results))
-  shown = coupling_for(options.show, results) else results.contest.subject_of(advice)
+  advice = adviser.advise(results.contest, survey, coupling_for(options.prefer, results))
+  shown = coupling_for(options.show, results) else adviser.subject_of(results.contest, advice)
   print_report(survey, results, advice, shown) catch e {
     return io.report(3, "driveline: the report is incomplete: {e}")
   }
@@ -72,7 +72,7 @@ const block_size = 256 * 1024
 
 // One core writes each block while another makes the next, and the rest make the last tables.
 fn print_report(survey: Survey, take results: Results, advice: Advice, shown: Coupling) {
-  proved require results.are_from(survey) and results.contest.supports(advice)
+  proved require results.are_from(survey) and adviser.supports(results.contest, advice)
 
   summary = Summary.new(survey, results, advice)
   var blocks = List.filled(2, List<u8>()), progress = Progress.new(summary)

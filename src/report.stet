@@ -3,6 +3,7 @@
 part proofs/report
 
 import parallel
+import ./adviser
 import ./catalog { Coupling }
 import ./choice { Verdict, too_weak }
 import ./digits { percent }
@@ -38,7 +39,7 @@ pub type Summary {
   }
 
 pub fn Summary.new(survey: Survey, take results: Results, advice: Advice) -> Summary {
-  proved require results.are_from(survey) and results.contest.supports(advice)
+  proved require results.are_from(survey) and adviser.supports(results.contest, advice)
   claim identical(result.results, old results)
 
   driveline = survey.driveline

@@ -19,8 +19,8 @@ fn summarize(
 ) -> (Text, Coupling) {
   survey = Survey.new(driveline, 1000)
   surveyed = results_of(survey, couplings, 2)
-  advice = surveyed.contest.advice(survey, preferred)
-  shown = surveyed.contest.subject_of(advice)
+  advice = adviser.advise(surveyed.contest, survey, preferred)
+  shown = adviser.subject_of(surveyed.contest, advice)
   summary = Summary.new(survey, surveyed, advice)
   var progress = Progress.new(summary), block = List<u8>(), bytes = List<u8>()
   while progress.next_block(block_size, edit block) {

@@ -1,4 +1,5 @@
 import random
+import ./adviser
 import ./choice
 import ./in_full { Outcome }
 import ./plain_survey
@@ -30,7 +31,7 @@ test "pages keep what the plain survey finds, and rank and pick as it does" (see
   expect results.contest.pick()
     == choice.Candidate { coupling: pick.coupling, closest: pick.closest }
   expect in_full.outcome(driveline, pick.coupling) == pick
-  expect results.contest.verdict(survey) == choice.decide(pick, driveline.engine.torque)
+  expect adviser.verdict_on(results.contest, survey) == choice.decide(pick, driveline.engine.torque)
 }
 
 test "each coupling keeps its own load, whichever page and batch it's in" {
@@ -50,6 +51,6 @@ test "with pulses, the verdict is the plain survey's, wherever the pages end" (s
   contest = results_of(survey, couplings, rng.between(1, 4)).contest
   pick = plain_survey.pick(plain_survey.outcomes(driveline, couplings), 500.0)
   expect contest.pick().coupling == pick.coupling
-  expect (contest.verdict(survey) is :recommended(_))
+  expect (adviser.verdict_on(contest, survey) is :recommended(_))
     == (pick.coupling.rated_torque >= 500.0 and pick.load is some(load) and load <= 1.0)
 }
