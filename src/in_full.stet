@@ -4,7 +4,8 @@ import ./catalog { Coupling }
 import ./driveline { Driveline }
 import ./engine
 import ./holzer { Spectrum, fitting, lanes, roots_rise }
-import ./loads { Load, Peak, Share, keeps_load }
+import ./loads { Load, Share, keeps_load }
+import ./peak { Peak }
 import ./quantity { Quantity }
 import ./resonance { Approach, Resonance, has_mode, hertz_of, is_real, keeps_margin, lists_excited }
 

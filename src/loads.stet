@@ -5,19 +5,15 @@ import ./catalog { Coupling }
 import ./chain { Chain }
 import ./driveline { Driveline }
 import ./engine { Engine }
-import ./holzer { Row, Spectrum, lanes }
+import ./holzer { Spectrum, lanes }
+import ./peak { Finite, Peak, are_raised }
 import ./peak_search
 import ./quantity { Quantity }
 import ./resonance { Resonance, hertz_of }
 import ./vibration { torque_at }
 
-type Finite = F64 where it.is_finite()
-
 // A torque over its limit, so 1 is 100%.
 pub type Share = Finite
-
-// A part's largest torque in one gear, in its own N m. `part` is a position in the closed chain.
-pub data Peak { gear: Size, part: Size, limit: Quantity?, rpm: F64, torque: Finite }
 
 pub data Load { peak: Peak, share: Share }
 
@@ -61,13 +57,6 @@ pub spec fn keeps_load(driveline: Driveline, coupling: Coupling, share: F64) -> 
 spec fn are_within(all: [Peak], share: F64) -> Bool {
   every peak in all {
     if peak.limit is some(limit) { peak.torque / limit <= share }
-  }
-}
-
-// Each peak is the same part's as before, and is no lower.
-pub spec fn are_raised(after: [Peak], before: [Peak]) -> Bool {
-  after.size == before.size and every i, peak in after {
-    peak.limit == before[i].limit and before[i].torque <= peak.torque
   }
 }
 
@@ -213,19 +202,6 @@ proof fn less_is_lighter(less: F64, more: F64, limit: Quantity) {
   claim less / limit <= more / limit
 }
 
-pub inline fn Peak.consider_all(edit self, rpm: Row, torques: Row) {
-  claim @limit == old @limit and old @torque <= @torque
-  claim every k in 0..lanes { torques[k] <= @torque }
-
-  for k in 0..lanes { @consider(rpm[k], torques[k]) }
-}
-
-// A tie goes to the lower speed. A torque that isn't a number is never passed over, and so panics.
-inline fn Peak.consider(edit self, rpm: F64, torque: F64) {
-  if torque < @torque or (torque == @torque and rpm >= @rpm) { return }
-  (@rpm, @torque) = (rpm, torque)
-}
-
 // Returns each part's worst peak, from the engine to the wheels. A tie goes to the first gear.
 fn worst_by_part(all: [Peak]) -> List<Peak> {
   var worst = List<Peak>()
@@ -238,14 +214,15 @@ fn worst_by_part(all: [Peak]) -> List<Peak> {
   worst
 }
 
-pub fn Peak.load(self) -> Load? { Load { peak: self, share: @torque / try @limit } }
+// A part that has no limit has no load.
+pub fn part_load(peak: Peak) -> Load? { Load { peak, share: peak.torque / try peak.limit } }
 
 // A tie goes to the first part, and then to the peak that `worst_by_part` gives for it.
 fn heaviest(all: [Peak]) -> Load {
   claim are_within(all, result.share)
 
   all
-      .filter_map(peak => peak.load())
+      .filter_map(peak => part_load(peak))
       .max_by(load => (load.share, -load.peak.part, load.peak.torque))
     else panic("the coupling has a limit")
 }

@@ -75,7 +75,7 @@ fn peak_of(gear: Size, part: Size, torque: Finite, limit: Quantity?) -> Peak {
   Peak { gear, part, limit, rpm: 1000.0, torque }
 }
 
-test "a tie goes to the first part, then the first gear, then the lowest speed" {
+test "a tie goes to the first part, and then the first gear" {
   all = [
     peak_of(0, 0, 1.0, 10.0),
     peak_of(0, 1, 50.0, 100.0),
@@ -86,8 +86,4 @@ test "a tie goes to the first part, then the first gear, then the lowest speed" 
 
   expect heaviest(all) == Load { peak: all[3], share: 0.5 }
   expect worst_by_part(all) == [all[3], all[1], all[2]]
-
-  var peak = peak_of(0, 0, 1.0, none)
-  for rpm in [900.0, 800.0, 850.0] { peak.consider(rpm, 1.0) }
-  expect peak.rpm == 800.0
 }

@@ -7,7 +7,7 @@ import masks
 import ./chain { Chain }
 import ./engine { Engine }
 import ./holzer { Row, lanes }
-import ./loads { Peak, are_raised }
+import ./peak { Peak, are_raised }
 import ./vibration { Response }
 
 // A tenth of what README.md promises.

@@ -3,7 +3,8 @@ import ./catalog { Coupling }
 import ./chain { Chain }
 import ./driveline { Driveline }
 import ./engine { Engine }
-import ./loads { Load, Peak }
+import ./loads { Load }
+import ./peak { Peak }
 import ./plain_vibration
 
 // Returns each part's largest torque at any working speed in any gear, from the engine to the

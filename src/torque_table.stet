@@ -4,6 +4,7 @@ import ./catalog { Coupling }
 import ./digits { percent }
 import ./driveline { Driveline }
 import ./in_full
+import ./loads
 
 pub fn text(driveline: Driveline, coupling: Coupling) -> Text {
   var rows: List<List<Text>> = [["part", "N m", "limit", "load", "worst in"]]
@@ -13,7 +14,7 @@ pub fn text(driveline: Driveline, coupling: Coupling) -> Text {
       gear.chain.shaft_name(peak.part),
       peak.torque.to_fixed(0),
       peak.limit.map(limit => "{limit}") else "-",
-      peak.load().map(load => percent(load.share)) else "-",
+      loads.part_load(peak).map(load => percent(load.share)) else "-",
       "{gear.name} at {peak.rpm.to_fixed(0)} rpm",
     ])
   }
