@@ -1,10 +1,10 @@
 // Gives the advice on a whole catalog: the verdict on its pick, and what becomes of a preference.
 import ./catalog { Coupling }
+import ./checked_speeds { keeps_load }
 import ./choice { Candidate, Verdict, passes }
 import ./contest { Contest }
 import ./holzer { roots_rise }
 import ./in_full { Outcome }
-import ./loads { keeps_load }
 import ./preference { Advice }
 import ./resonance { keeps_margin, lists_excited }
 import ./survey { Survey }

@@ -1,10 +1,10 @@
 // The main things that are proved for the report's reader. Each starts from what adviser.stet
 // claims of the advice that it gives. Nothing here is run.
 import ./adviser { bears_out, supports }
+import ./checked_speeds { keeps_load }
 import ./choice { Candidate, Verdict }
 import ./contest { Contest }
 import ./holzer { roots_rise }
-import ./loads { keeps_load }
 import ./preference { Advice }
 import ./resonance { is_counted_soundly, keeps_margin, lists_excited }
 

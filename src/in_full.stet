@@ -1,10 +1,11 @@
 // Solves couplings in full, which means every mode that could be excited or set a margin.
 import parallel
 import ./catalog { Coupling }
+import ./checked_speeds { keeps_load }
 import ./driveline { Driveline }
 import ./engine
 import ./holzer { Spectrum, fitting, lanes, roots_rise }
-import ./loads { Load, Share, keeps_load }
+import ./loads { Load, Share }
 import ./peak { Peak }
 import ./quantity { Quantity }
 import ./resonance { Approach, Resonance, has_mode, hertz_of, is_real, keeps_margin, lists_excited }

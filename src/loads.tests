@@ -2,8 +2,11 @@ import random
 import ./chain { OpenChain }
 import ./description
 import ./driveline { Gear }
+import ./engine { Engine }
 import ./in_full
 import ./plain_loads
+import ./quantity { Quantity }
+import ./sample_files { two_masses }
 import ./samples { chain_of, damped_catalog, pulsing_driveline, spread, spring, torque_agrees }
 
 fn load_with(driveline: Driveline, coupling: Coupling) -> Load {
@@ -58,14 +61,7 @@ test "no working speed takes a part beyond its worst torque, or beyond the load"
 }
 
 test "a sharp resonance between two of the even speeds is caught, in the first gear that has it" {
-  driveline = description.parse("""
-    engine e min_rpm=800 max_rpm=2400 torque=500 orders=2 pulses=100
-    mass flywheel inertia=1
-    coupling flex
-    mass load inertia=1
-    gear A
-    gear B
-    """)
+  driveline = description.parse(two_masses("torque=500 orders=2 pulses=100") + "gear Twin")
   coupling = Coupling { ..spring(20_000.0), loss_factor: 0.001, vibratory_limit: 1000.0 }
   Load { peak, share } = load_with(driveline, coupling)
   expect torque_agrees(share, 50.0) and peak.gear == 0 and peak.rpm.is_near(954.93, 0.01)
@@ -76,14 +72,12 @@ fn peak_of(gear: Size, part: Size, torque: Finite, limit: Quantity?) -> Peak {
 }
 
 test "a tie goes to the first part, and then the first gear" {
-  all = [
-    peak_of(0, 0, 1.0, 10.0),
-    peak_of(0, 1, 50.0, 100.0),
-    peak_of(0, 2, 900.0, none),
-    peak_of(1, 0, 5.0, 10.0),
-    peak_of(2, 0, 5.0, 10.0),
+  by_gear: List<GearPeaks> = [
+    [peak_of(0, 0, 1.0, 10.0), peak_of(0, 1, 50.0, 100.0), peak_of(0, 2, 900.0, none)],
+    [peak_of(1, 0, 5.0, 10.0)],
+    [peak_of(2, 0, 5.0, 10.0)],
   ]
 
-  expect heaviest(all) == Load { peak: all[3], share: 0.5 }
-  expect worst_by_part(all) == [all[3], all[1], all[2]]
+  expect heaviest(by_gear) == Load { peak: by_gear[1][0], share: 0.5 }
+  expect worst_by_part(by_gear) == [by_gear[1][0], by_gear[0][1], by_gear[0][2]]
 }
