@@ -1,6 +1,6 @@
 // Gives the advice on a whole catalog: the verdict on its pick, and what becomes of a preference.
 import ./catalog { Coupling }
-import ./checked_speeds { keeps_load }
+import ./checked_speeds { keeps_load_at_checked_speeds }
 import ./choice { Candidate, Verdict, passes }
 import ./contest { Contest }
 import ./holzer { roots_rise }
@@ -93,7 +93,9 @@ spec fn is_sound(contest: Contest, outcome: Outcome) -> Bool {
     and if roots_rise() {
       keeps_margin(driveline, outcome.coupling, outcome.closest.margin)
         and lists_excited(driveline, outcome.coupling, outcome.excited)
-        and if outcome.load is some(load) { keeps_load(driveline, outcome.coupling, load) }
+        and if outcome.load is some(load) {
+          keeps_load_at_checked_speeds(driveline, outcome.coupling, load)
+        }
     }
 }
 

@@ -7,8 +7,9 @@ import ./catalog { Coupling }
 import ./chain { Chain }
 import ./driveline { Driveline }
 import ./engine { Engine }
-import ./holzer { Spectrum, lanes }
+import ./holzer { Spectrum, lanes, roots_rise }
 import ./peak { GearPeaks, Peak, are_within, less_is_lighter }
+import ./reach { are_in_reach, left_out_is_further }
 import ./resonance { Resonance, hertz_of }
 import ./vibration { torque_at }
 
@@ -38,7 +39,11 @@ spec fn is_within_when_excited(chain: Chain, engine: Engine, hertz: F64, share: 
 }
 
 // With this coupling, it holds in every gear and at every checked speed, counting every mode.
-pub spec fn keeps_load(driveline: Driveline, coupling: Coupling, share: F64) -> Bool {
+pub spec fn keeps_load_at_checked_speeds(
+  driveline: Driveline,
+  coupling: Coupling,
+  share: F64,
+) -> Bool {
   engine = driveline.engine
   every g, gear in driveline.gears {
     chain = gear.chain.closed_by(coupling)
@@ -115,4 +120,43 @@ fn peaks_in(gear: Size, chain: Chain, engine: Engine, speeds: [F64]) -> GearPeak
   }
 
   found
+}
+
+// A mode that's out of reach adds no checked speed, since no working speed excites it.
+pub proof fn reach_is_enough(
+  driveline: Driveline,
+  coupling: Coupling,
+  spectra: [Spectrum],
+  share: F64,
+) {
+  require are_in_reach(driveline, coupling, spectra)
+  require every g, gear in driveline.gears {
+    is_within_when_checked(gear.chain.closed_by(coupling), driveline.engine, spectra[g], share)
+  }
+
+  claim if roots_rise() { keeps_load_at_checked_speeds(driveline, coupling, share) }
+
+  prove every gear in 0..driveline.gears.size {
+    every mode in 1..driveline.gears[gear].chain.mode_count() + 1 {
+      hertz = hertz_of(driveline, coupling, Resonance { gear, mode })
+      if mode <= spectra[gear].size {
+        identical(hertz, spectra[gear][mode - 1])
+      } else {
+        every order in driveline.engine.orders {
+          if roots_rise() { 60.0 * hertz / order > driveline.engine.max_rpm }
+        }
+      }
+    }
+  } by {
+    prove every order in driveline.engine.orders {
+      if roots_rise() and mode > spectra[gear].size {
+        60.0 * hertz_of(driveline, coupling, Resonance { gear, mode }) / order
+          > driveline.engine.max_rpm
+      }
+    } by {
+      if roots_rise() {
+        left_out_is_further(driveline, coupling, spectra, Resonance { gear, mode }, order)
+      }
+    }
+  }
 }

@@ -1,7 +1,7 @@
 // The main things that are proved for the report's reader. Each starts from what adviser.stet
 // claims of the advice that it gives. Nothing here is run.
 import ./adviser { bears_out, supports }
-import ./checked_speeds { keeps_load }
+import ./checked_speeds { keeps_load_at_checked_speeds }
 import ./choice { Candidate, Verdict }
 import ./contest { Contest }
 import ./holzer { roots_rise }
@@ -50,13 +50,13 @@ pub proof fn clear_range_stays_clear(contest: Contest, advice: Advice) {
 
 // With pulses, the coupling that I'm told to fit is rated for my engine, and takes no part over its
 // limit in any gear at any checked speed, whatever I prefer.
-pub proof fn nothing_is_overloaded(contest: Contest, advice: Advice) {
+pub proof fn no_checked_speed_overloads(contest: Contest, advice: Advice) {
   spec driveline = contest.survey.driveline
 
   require supports(contest, advice), driveline.engine.has_pulses(), roots_rise()
 
   claim if advice.verdict is :recommended(named) {
     named.coupling.rated_torque >= driveline.engine.torque
-      and keeps_load(driveline, named.coupling, 1.0)
+      and keeps_load_at_checked_speeds(driveline, named.coupling, 1.0)
   }
 }

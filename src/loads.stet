@@ -3,12 +3,14 @@
 // Both begin with the peaks from checked_speeds.stet, and have peak_search.stet look between those
 // speeds. They differ in the floors that they give it, below which a peak isn't worth searching
 // for.
+import parallel
 import ./catalog { Coupling }
-import ./checked_speeds { is_within_when_checked }
+import ./checked_speeds { is_within_when_checked, keeps_load_at_checked_speeds }
 import ./driveline { Driveline }
-import ./holzer { Spectrum }
+import ./holzer { Spectrum, lanes, roots_rise }
 import ./peak { Finite, GearPeaks, Peak, are_raised, are_within, lower_is_within }
 import ./peak_search
+import ./reach { are_in_reach, spectra_in_reach }
 
 // A torque over its limit, so 1 is 100%.
 pub type Share = Finite
@@ -16,8 +18,9 @@ pub type Share = Finite
 pub data Load { peak: Peak, share: Share }
 
 // Returns each part's largest torque at any working speed in any gear, from the engine to the
-// wheels. `spectra` has the coupling's frequencies in each gear.
-pub fn worst_torques(driveline: Driveline, coupling: Coupling, spectra: [Spectrum]) -> List<Peak> {
+// wheels.
+pub fn worst_torques(driveline: Driveline, coupling: Coupling) -> List<Peak> {
+  spectra = spectra_in_reach(driveline, [coupling])[0]
   var by_gear = checked_speeds.peaks(driveline, coupling, spectra)
 
   // Every part's torque is wanted, so each only has to beat its own worst so far.
@@ -26,8 +29,30 @@ pub fn worst_torques(driveline: Driveline, coupling: Coupling, spectra: [Spectru
   worst_by_part(by_gear)
 }
 
-// Returns the heaviest of the parts' loads.
-pub fn load(driveline: Driveline, coupling: Coupling, spectra: [Spectrum]) -> Load {
+// Returns each coupling's load, or an empty list if the engine has no pulses.
+pub fn for_each_coupling(driveline: Driveline, couplings: [Coupling]) -> List<Load> {
+  claim result.size == if driveline.engine.has_pulses() { couplings.size } else { 0 }
+
+  var found = List<Load>()
+  if not driveline.engine.has_pulses() { return found }
+
+  for batch in couplings.chunks(lanes) {
+    spectra = spectra_in_reach(driveline, batch)
+    found.append(
+      parallel.filled_by(batch.size, i => coupling_load(driveline, batch[i], spectra[i]))
+    )
+  }
+
+  found
+}
+
+// Returns the heaviest of the parts' loads. `spectra` has the coupling's frequencies in each gear.
+pub fn coupling_load(driveline: Driveline, coupling: Coupling, spectra: [Spectrum]) -> Load {
+  proved require are_in_reach(driveline, coupling, spectra)
+  claim if roots_rise() {
+    keeps_load_at_checked_speeds(driveline, coupling, result.share)
+  }
+
   claim every g, gear in driveline.gears {
     is_within_when_checked(
       gear.chain.closed_by(coupling),
@@ -50,6 +75,7 @@ pub fn load(driveline: Driveline, coupling: Coupling, spectra: [Spectrum]) -> Lo
     lower_is_within(by_gear[g], checked[g], found.share)
   }
 
+  proof checked_speeds.reach_is_enough(driveline, coupling, spectra, found.share)
   found
 }
 

@@ -3,21 +3,20 @@ import ./chain { OpenChain }
 import ./description
 import ./driveline { Gear }
 import ./engine { Engine }
-import ./in_full
 import ./plain_loads
 import ./quantity { Quantity }
 import ./sample_files { two_masses }
 import ./samples { chain_of, damped_catalog, pulsing_driveline, spread, spring, torque_agrees }
 
 fn load_with(driveline: Driveline, coupling: Coupling) -> Load {
-  in_full.loads_of(driveline, [coupling])[0]
+  for_each_coupling(driveline, [coupling])[0]
 }
 
 test "each part's worst torque, and the load, agree with the plain solver's" (seed: u32) {
   var rng = random.new(seed)
   driveline = pulsing_driveline(edit rng)
   coupling = damped_catalog(edit rng, 1)[0]
-  found = in_full.worst_torques(driveline, coupling)
+  found = worst_torques(driveline, coupling)
   expected = plain_loads.worst_by_part(driveline, coupling)
   expect found.size == expected.size
   for part, peak in found {
@@ -52,7 +51,7 @@ fn crowded_driveline(edit rng: random.Rng) -> (Driveline, Coupling) {
 test "no working speed takes a part beyond its worst torque, or beyond the load" (seed: u32) {
   var rng = random.new(seed)
   (driveline, coupling) = crowded_driveline(edit rng)
-  (found, whole) = (in_full.worst_torques(driveline, coupling), load_with(driveline, coupling))
+  (found, whole) = (worst_torques(driveline, coupling), load_with(driveline, coupling))
   for part, highest in plain_loads.worst_by_part(driveline, coupling) {
     expect highest.torque <= 1.000001 * found[part].torque
     expect highest.limit is some(limit) and highest.torque / limit <= 1.000001 * whole.share

@@ -53,10 +53,10 @@ fn main() -> u8 {
 fn survey_files(options: Options) -> (Survey, Results) {
   claim if succeeds { result.1.are_from(result.0) }
 
-  driveline = load(options.driveline, path => description.parse(io.read_text(path)))
+  driveline = parse_file(options.driveline, path => description.parse(io.read_text(path)))
   requested = Set.of([options.show, options.prefer].filter_map(name => name)).keys()
   Scanned { survey, results } =
-    load(options.catalog, path => intake.file(driveline, path, requested))
+    parse_file(options.catalog, path => intake.file(driveline, path, requested))
   missing = requested.filter(name => results.named(name) is none)
   if not missing.is_empty() {
     fail BadInput { message: "the catalog has no coupling named {missing.join(" or ")}" }
@@ -99,7 +99,7 @@ fn write_block(block: [u8]) {
   }
 }
 
-fn load<T: Owned>(file: cli.File, parse: fn(Path) -> T fails Mistake | io.Error) -> T {
+fn parse_file<T: Owned>(file: cli.File, parse: fn(Path) -> T fails Mistake | io.Error) -> T {
   parse(file.path()) catch e {
     message = match e {
       io.Error(reason) => "{reason.unquoted()}"

@@ -5,7 +5,6 @@ import ./choice { Candidate }
 import ./contest { Contest }
 import ./driveline { Driveline }
 import ./groups { Groups }
-import ./in_full
 import ./loads { Load }
 import ./names { Names }
 import ./ranking { Place }
@@ -87,7 +86,7 @@ pub fn Page.new(survey: Survey, couplings: [Coupling], requested: [Text]) -> Pag
   var groups = Groups.new(survey.bands)
   numbers = survey.bands.sort_into(edit groups, couplings)
   approaches = survey.closest_approaches(couplings)
-  loads = in_full.loads_of(survey.driveline, couplings)
+  loads = loads.for_each_coupling(survey.driveline, couplings)
   var contest = Contest.empty(survey)
   for i, coupling in couplings {
     contest.enter(Candidate { coupling, closest: approaches[i], load: loads.get(i)?.share })

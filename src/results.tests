@@ -39,7 +39,7 @@ test "each coupling keeps its own load, whichever page and batch it's in" {
   (driveline, couplings) = (pulsing_driveline(edit rng), damped_catalog(edit rng, 50))
   results = results_of(Survey.new(driveline, 50), couplings, 40)
   expect results.loads.flat_map(page => page)
-    == couplings.map(coupling => in_full.loads_of(driveline, [coupling])[0])
+    == couplings.map(coupling => loads.for_each_coupling(driveline, [coupling])[0])
 }
 
 test "with pulses, the verdict is the plain survey's, wherever the pages end" (seed: u32) {

@@ -3,12 +3,11 @@ import unicode
 import ./catalog { Coupling }
 import ./digits { percent }
 import ./driveline { Driveline }
-import ./in_full
 import ./loads
 
 pub fn text(driveline: Driveline, coupling: Coupling) -> Text {
   var rows: List<List<Text>> = [["part", "N m", "limit", "load", "worst in"]]
-  for peak in in_full.worst_torques(driveline, coupling) {
+  for peak in loads.worst_torques(driveline, coupling) {
     gear = driveline.gears[peak.gear]
     rows.push([
       gear.chain.shaft_name(peak.part),
