@@ -6,10 +6,18 @@ import ./quantity { LossFactor, Quantity, usual_loss_factor }
 
 pub data Shaft {
   name: Text,
-  compliance: F64,       // rad/N m, the inverse of its stiffness
-  reduction: F64 = 1.0,  // turns of the engine for each turn of the real shaft
+  // These are the real shaft's own, whatever gears are ahead of it.
+  stiffness: Quantity,  // N m/rad
   loss_factor: LossFactor = usual_loss_factor,
-  vibratory_limit: Quantity? = none,  // N m, in the real shaft
+  vibratory_limit: Quantity? = none,  // N m
+  // These depend on those gears.
+  reduction: F64 = 1.0,               // turns of the engine for each turn of the real shaft
+  compliance: F64,                    // rad/N m, the inverse of its referred stiffness
+}
+
+// A shaft that turns at engine speed.
+pub fn Shaft.new(name: Str, stiffness: Quantity) -> Shaft {
+  Shaft { name, stiffness, compliance: 1.0 / stiffness }
 }
 
 // Shaft i joins mass i to mass i + 1.
@@ -47,8 +55,7 @@ pub fn OpenChain.closed_by(self, coupling: Coupling) -> Chain {
   inertias[gap] += coupling.input_inertia
   inertias[gap + 1] += coupling.output_inertia
   spring = Shaft {
-    name: @gap_name,
-    compliance: 1.0 / coupling.stiffness,
+    ..Shaft.new(@gap_name, coupling.stiffness),
     loss_factor: coupling.loss_factor,
     vibratory_limit: coupling.vibratory_limit,
   }

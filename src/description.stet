@@ -1,6 +1,6 @@
 // Reads a driveline file, whose format README.md gives.
 import ./chain { Chain, Shaft }
-import ./driveline { Driveline, Gear, Layout, Link, Selection, Spring, Stage }
+import ./driveline { Driveline, Gear, Layout, Link, Selection, Stage }
 import ./engine { Engine }
 import ./input { Field, Mistake }
 import ./quantity { Quantity }
@@ -65,15 +65,8 @@ fn read_layout(parts: [Statement]) -> Layout {
 
   var inertias: List<F64> = [read_inertia(parts[0])], shafts = List<Shaft>()
   for i in 1..gap by 2 {
-    :shaft(Spring { stiffness, loss_factor, vibratory_limit }) =
-      read_link(parts[i]) else fail parts[i].mistake("must come after the coupling")
-    shafts.push(Shaft {
-      name: parts[i].name.text,
-      compliance: 1.0 / stiffness,
-      loss_factor,
-      vibratory_limit,
-    })
-
+    :shaft(shaft) = read_link(parts[i]) else fail parts[i].mistake("must come after the coupling")
+    shafts.push(shaft)
     inertias.push(read_inertia(parts[i + 1]))
   }
 
@@ -104,41 +97,34 @@ fn check_sequence(parts: [Statement]) {
 }
 
 fn read_stage(link: Statement, mass: Statement) -> Stage {
-  Stage {
-    link_name: link.name.text,
-    link: read_link(link),
-    mass_name: mass.name.text,
-    inertia: read_inertia(mass),
-  }
+  Stage { link: read_link(link), mass_name: mass.name.text, inertia: read_inertia(mass) }
 }
 
 fn read_inertia(mass: Statement) -> Quantity { mass.only_setting("inertia").quantity() }
 
 fn read_link(part: Statement) -> Link {
   match part.keyword {
-    :shaft => :shaft(read_spring(part))
+    :shaft => :shaft(read_shaft(part))
     :mesh => :mesh(read_ratio(part.only_setting("ratio")))
     :gearbox => {
       part.allow_only([])
-      :gearbox
+      :gearbox(part.name.text)
     }
     :coupling => fail part.mistake("is a second coupling, so write it as a shaft")
     :engine | :mass | :gear => panic("only links lie between masses")
   }
 }
 
-fn read_spring(shaft: Statement) -> Spring {
-  shaft.allow_only(["stiffness", "loss_factor", "vibratory_limit"])
-  var spring = Spring { stiffness: shaft.setting("stiffness").quantity() }
-  if shaft.optional_setting("loss_factor") is some(field) {
-    spring.loss_factor = field.loss_factor()
+fn read_shaft(part: Statement) -> Shaft {
+  part.allow_only(["stiffness", "loss_factor", "vibratory_limit"])
+  var shaft = Shaft.new(part.name.text, part.setting("stiffness").quantity())
+  if part.optional_setting("loss_factor") is some(field) { shaft.loss_factor = field.loss_factor() }
+
+  if part.optional_setting("vibratory_limit") is some(field) {
+    shaft.vibratory_limit = field.quantity()
   }
 
-  if shaft.optional_setting("vibratory_limit") is some(field) {
-    spring.vibratory_limit = field.quantity()
-  }
-
-  spring
+  shaft
 }
 
 // A reverse gear's ratio may be negative, but the direction makes no difference to a resonance.
@@ -147,11 +133,11 @@ fn read_ratio(field: Field) -> Quantity {
 }
 
 fn read_gear(line: Statement, layout: Layout, edit names: Set<Text>) -> Gear {
-  gearboxes = layout.stages.filter(stage => stage.link is :gearbox)
-  line.allow_only(gearboxes.map(gearbox => gearbox.link_name[..]))
+  gearboxes = layout.gearbox_names()
+  line.allow_only(gearboxes)
   var selections = Map<Text, Selection>()
   for gearbox in gearboxes {
-    field = line.setting(gearbox.link_name)
+    field = line.setting(gearbox)
     selections[field.key] = if field.text == "neutral" {
       :neutral
     } else {

@@ -24,9 +24,11 @@ test "a file with every kind of line" {
   first = gears[0].chain
   expect first.gap_name == "damper"
   expect first.engine_side.inertias == [0.5, 1.0]
-  expect first.engine_side.shafts == [Shaft { name: "crankshaft", compliance: 1.0 / 64.0 }]
+  expect first.engine_side.shafts
+    == [Shaft { name: "crankshaft", stiffness: 64.0, compliance: 1.0 / 64.0 }]
   expect first.wheel_side.inertias == [4.0, 10.0]
-  expect first.wheel_side.shafts == [Shaft { name: "axle", compliance: 0.5, reduction: 8.0 }]
+  expect first.wheel_side.shafts
+    == [Shaft { name: "axle", stiffness: 128.0, compliance: 0.5, reduction: 8.0 }]
   expect gears[1].chain == first
   expect gears[2].chain.wheel_side.inertias == [2.0]
 }

@@ -1,7 +1,7 @@
 // A driveline as an engineer describes it, and the chain that it becomes in each gear.
 import ./chain { Chain, OpenChain, Shaft }
 import ./engine { Engine }
-import ./quantity { LossFactor, Quantity, usual_loss_factor }
+import ./quantity { Quantity }
 
 // The coupling is ahead of any gears, so the engine's side is the same in all of them.
 pub data Driveline {
@@ -12,20 +12,13 @@ pub data Driveline {
 
 pub data Gear { name: Text, chain: OpenChain }
 
-// A shaft's own values.
-pub data Spring {
-  stiffness: Quantity,
-  loss_factor: LossFactor = usual_loss_factor,
-  vibratory_limit: Quantity? = none,
-}
-
 // A ratio is the turns that go in for each turn that comes out. A mesh always has the same one,
 // while a gearbox's depends on the gear.
-pub type Link = shaft(Spring) | mesh(ratio: Quantity) | gearbox
+pub type Link = shaft(Shaft) | mesh(ratio: Quantity) | gearbox(name: Text)
 pub type Selection = engaged(ratio: Quantity) | neutral
 
 // A link, and the mass that it drives.
-pub data Stage { link_name: Text, link: Link, mass_name: Text, inertia: Quantity }
+pub data Stage { link: Link, mass_name: Text, inertia: Quantity }
 
 // The parts on each side of the coupling. There are no gears ahead of it, so it carries the
 // engine's own torque.
@@ -36,9 +29,13 @@ pub data Layout {
   stages: List<Stage>,
 }
 
+pub fn Layout.gearbox_names(self) -> List<Str> {
+  @stages.filter_map(stage => if stage.link is :gearbox(name) { name[..] } else { none })
+}
+
 pub fn Layout.has_shaft_limits(self) -> Bool {
   @engine_side.shafts.any(shaft => shaft.vibratory_limit is not none)
-    or @stages.any(stage => stage.link is :shaft(spring) and spring.vibratory_limit is not none)
+    or @stages.any(stage => stage.link is :shaft(shaft) and shaft.vibratory_limit is not none)
 }
 
 // A gear's ratios have taken this part's inertia or stiffness beyond what a Quantity holds.
@@ -50,21 +47,14 @@ pub fn Layout.chain_with(self, selections: Map<Text, Selection>) -> OpenChain {
   var inertias: List<F64> = [@driven_inertia], shafts = List<Shaft>(), reduction = 1.0
   for stage in @stages {
     match stage.link {
-      :shaft(Spring { stiffness, loss_factor, vibratory_limit }) => {
-        compliance = 1.0 / referred(stage.link_name, stiffness, reduction)
-        shafts.push(Shaft {
-          name: stage.link_name,
-          compliance,
-          reduction,
-          loss_factor,
-          vibratory_limit,
-        })
-
+      :shaft(shaft) => {
+        compliance = 1.0 / referred(shaft.name, shaft.stiffness, reduction)
+        shafts.push(Shaft { ..shaft, reduction, compliance })
         inertias.push(0.0)
       }
       :mesh(ratio) => reduction *= ratio
-      :gearbox => {
-        selection = selections.get(stage.link_name) else panic("each gearbox has a selection")
+      :gearbox(name) => {
+        selection = selections.get(name) else panic("each gearbox has a selection")
         :engaged(ratio) = selection else break
         reduction *= ratio
       }

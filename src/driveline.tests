@@ -1,6 +1,6 @@
 import ./samples { chain_of }
 
-fn shaft(stiffness: Quantity) -> Link { :shaft(Spring { stiffness }) }
+fn shaft(name: Str, stiffness: Quantity) -> Link { :shaft(Shaft.new(name, stiffness)) }
 
 fn chain_in(selection: Selection) -> Chain {
   layout = Layout {
@@ -8,11 +8,11 @@ fn chain_in(selection: Selection) -> Chain {
     gap_name: "damper",
     driven_inertia: 2.0,
     stages: [
-      Stage { link_name: "input", link: shaft(8.0), mass_name: "pinion", inertia: 3.0 },
-      Stage { link_name: "box", link: :gearbox, mass_name: "wheel", inertia: 4.0 },
-      Stage { link_name: "output", link: shaft(16.0), mass_name: "sun", inertia: 20.0 },
-      Stage { link_name: "final", link: :mesh(4.0), mass_name: "carrier", inertia: 64.0 },
-      Stage { link_name: "axle", link: shaft(128.0), mass_name: "tires", inertia: 640.0 },
+      Stage { link: shaft("input", 8.0), mass_name: "pinion", inertia: 3.0 },
+      Stage { link: :gearbox("box"), mass_name: "wheel", inertia: 4.0 },
+      Stage { link: shaft("output", 16.0), mass_name: "sun", inertia: 20.0 },
+      Stage { link: :mesh(4.0), mass_name: "carrier", inertia: 64.0 },
+      Stage { link: shaft("axle", 128.0), mass_name: "tires", inertia: 640.0 },
     ],
   }
 
@@ -23,9 +23,9 @@ test "parts behind gears are divided by the square of the whole reduction" {
   chain = chain_in(:engaged(2.0))
   expect chain.inertias == [2.0, 3.0 + 1.0, 5.0 + 1.0, 10.0]
   expect chain.shafts == [
-    Shaft { name: "input", compliance: 0.125, reduction: 1.0 },
-    Shaft { name: "output", compliance: 0.25, reduction: 2.0 },
-    Shaft { name: "axle", compliance: 0.5, reduction: 8.0 },
+    Shaft { name: "input", stiffness: 8.0, compliance: 0.125, reduction: 1.0 },
+    Shaft { name: "output", stiffness: 16.0, compliance: 0.25, reduction: 2.0 },
+    Shaft { name: "axle", stiffness: 128.0, compliance: 0.5, reduction: 8.0 },
   ]
 }
 

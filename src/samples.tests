@@ -22,8 +22,7 @@ pub fn torque_agrees(found: F64, expected: F64) -> Bool {
 }
 
 pub fn chain_of(inertias: [F64], stiffnesses: [F64]) -> Chain {
-  shafts =
-    List.filled_by(stiffnesses.size, i => Shaft { name: "s{i}", compliance: 1.0 / stiffnesses[i] })
+  shafts = List.filled_by(stiffnesses.size, i => Shaft.new("s{i}", stiffnesses[i]))
   Chain { inertias, shafts }
 }
 
