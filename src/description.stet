@@ -21,7 +21,7 @@ pub fn parse(text: Str) -> Driveline {
   if gears.is_empty() { fail missing("gear") }
 
   // allow(slow-guard): the gears are compared just once, here.
-  Driveline { engine: read_engine(engines[0]), gears, has_shaft_limits: layout.has_shaft_limits() }
+  Driveline { engine: read_engine(engines[0]), idle_shafts: layout.idle_shafts(gears), gears }
 }
 
 fn missing(keyword: Str) -> Mistake { Mistake { line: none, message: "there's no {keyword} line" } }

@@ -90,6 +90,13 @@ test "a shaft on either side of the coupling keeps its own loss factor and limit
   expect usual.loss_factor == 0.02 and usual.vibratory_limit is none
 }
 
+test "a shaft is idle just when it's beyond neutral in every gear" {
+  expect parse(sample).idle_shafts.is_empty()
+
+  parked = sample.replace("main=2", "main=neutral").replace("main=-2", "main=neutral")
+  expect parse(parked).idle_shafts == [Shaft.new("axle", 128.0)]
+}
+
 test "a shaft's loss factor and limit have to be in range" {
   factor = each("", "0", "0.00099", "1.001", "nan")
   expect mistake_after("=128", "=128 loss_factor={factor}")

@@ -7,10 +7,19 @@ import ./quantity { Quantity }
 pub data Driveline {
   engine: Engine,
   gears: List<Gear>,
-  has_shaft_limits: Bool = false,  // even on a shaft that's in no gear's chain
+  idle_shafts: List<Shaft> = [],  // beyond neutral in every gear, and so in no gear's chain
 } where gears.size > 0 and gears.all(gear => gear.chain.engine_side == gears[0].chain.engine_side)
 
 pub data Gear { name: Text, chain: OpenChain }
+
+// Returns true if any shaft has a vibratory limit, even an idle one.
+pub fn Driveline.has_shaft_limits(self) -> Bool {
+  has_limit(@gears[0].chain.engine_side.shafts)
+    or @gears.any(gear => has_limit(gear.chain.wheel_side.shafts))
+    or has_limit(@idle_shafts)
+}
+
+fn has_limit(shafts: [Shaft]) -> Bool { shafts.any(shaft => shaft.vibratory_limit is not none) }
 
 // A ratio is the turns that go in for each turn that comes out. A mesh always has the same one,
 // while a gearbox's depends on the gear.
@@ -33,9 +42,11 @@ pub fn Layout.gearbox_names(self) -> List<Str> {
   @stages.filter_map(stage => if stage.link is :gearbox(name) { name[..] } else { none })
 }
 
-pub fn Layout.has_shaft_limits(self) -> Bool {
-  @engine_side.shafts.any(shaft => shaft.vibratory_limit is not none)
-    or @stages.any(stage => stage.link is :shaft(shaft) and shaft.vibratory_limit is not none)
+// Returns the shafts that none of these gears' chains reaches.
+pub fn Layout.idle_shafts(self, gears: [Gear]) -> List<Shaft> {
+  shafts = @stages.filter_map(stage => if stage.link is :shaft(shaft) { shaft } else { none })
+  reached = gears.map(gear => gear.chain.wheel_side.shafts.size).max() else panic("there's a gear")
+  shafts[reached..]
 }
 
 // A gear's ratios have taken this part's inertia or stiffness beyond what a Quantity holds.

@@ -132,7 +132,7 @@ fn remark_text(remark: Remark?) -> Text {
 }
 
 fn unchecked_text(driveline: Driveline) -> Str {
-  if driveline.engine.has_pulses() or not driveline.has_shaft_limits { return "" }
+  if driveline.engine.has_pulses() or not driveline.has_shaft_limits() { return "" }
   "The shafts' vibratory limits weren't checked, because the engine has no pulses.\n"
 }
 

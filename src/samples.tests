@@ -141,12 +141,7 @@ pub fn pulsing_driveline(edit rng: random.Rng) -> Driveline {
     gears.push(Gear { ..gears[rng.below(gears.size)], name: "twin" })
   }
 
-  shafts = engine_side.shafts + gears.flat_map(gear => gear.chain.wheel_side.shafts)
-  Driveline {
-    engine,
-    gears,
-    has_shaft_limits: shafts.any(each => each.vibratory_limit is not none),
-  }
+  Driveline { engine, gears }
 }
 
 pub fn damped_catalog(edit rng: random.Rng, size: Int) -> List<Coupling> {
