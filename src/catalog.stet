@@ -18,9 +18,10 @@ pub data Coupling {
 
 pub type Catalog = List<Coupling> where it.size > 0
 
-// Reads CSV that has a column for each of Coupling's fields. Other columns are ignored.
-pub fn parse(text: Str, with_pulses: Bool) -> Catalog {
-  couplings = read_rows(text, with_pulses) catch csv.ParseError(e) {
+// Reads a whole catalog, which has to have a coupling, and fails with its first mistake. It's CSV
+// with a column for each of Coupling's fields. Other columns are ignored.
+pub fn parse_whole(text: Str, with_pulses: Bool) -> Catalog {
+  couplings = read_refusing_dittos(text, with_pulses) catch csv.ParseError(e) {
     fail Mistake { line: e.line, message: "{e.kind.message()}" }
   }
 
@@ -72,16 +73,19 @@ fn column_headed(rows: csv.Reader, wanted: Str) -> Size {
   headings.find(wanted) else fail Mistake { line: none, message: "there's no {wanted} column" }
 }
 
-pub fn read_rows(text: Str, with_pulses: Bool) -> List<Coupling> {
-  mark = ditto.first_in(text) else return read_csv(text, with_pulses)
+// Reads a row of headings and any number of couplings, so it also suits a piece of a catalog.
+pub fn read_refusing_dittos(text: Str, with_pulses: Bool) -> List<Coupling> {
+  mark = ditto.first_in(text) else return read_unchecked_for_dittos(text, with_pulses)
 
   // A mistake in an earlier row comes first.
-  _ = read_csv(text[..mark.row_start], with_pulses)
+  _ = read_unchecked_for_dittos(text[..mark.row_start], with_pulses)
   message = `a quoted cell runs on past this line, so its " may be a ditto mark`
   fail Mistake { line: mark.line, message }
 }
 
-fn read_csv(text: Str, with_pulses: Bool) -> List<Coupling> {
+// Takes the text as CSV does, so a ditto mark would join two rows. It's only for text that's known
+// to have none.
+fn read_unchecked_for_dittos(text: Str, with_pulses: Bool) -> List<Coupling> {
   var rows = csv.reader(text, ','), names = Set<Text>(), couplings = List<Coupling>()
   columns = Columns.read(edit rows, with_pulses) else return []
   while rows.next() {

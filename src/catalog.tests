@@ -5,19 +5,19 @@ const header = "name,stiffness,rated_torque,input_inertia,output_inertia\n"
 test "columns are found by name, as a spreadsheet writes them" {
   text = "\u{feff}Price, Name,output_inertia,input_inertia,rated_torque,stiffness\r\n"
     + "9,\"Flex, 40\",0.02,0, 650 ,1.2e3\r\n\r\n"
-  expect parse(text, with_pulses: false)
+  expect parse_whole(text, with_pulses: false)
     == [Coupling { name: "Flex, 40", stiffness: 1200.0, rated_torque: 650.0, output_inertia: 0.02 }]
 }
 
 test "columns that aren't read may share a heading" {
   text = "name,stiffness,unit,rated_torque,unit,input_inertia,output_inertia\n"
     + "A,1300,Nm/rad,650,Nm,0,0\n"
-  expect parse(text, with_pulses: false)
+  expect parse_whole(text, with_pulses: false)
     == [Coupling { name: "A", stiffness: 1300.0, rated_torque: 650.0 }]
 }
 
 fn mistake_in(text: Str, with_pulses: Bool = false) -> Text {
-  _ = parse(text, with_pulses) catch e { return "{e.line else 0}: {e.message}" }
+  _ = parse_whole(text, with_pulses) catch e { return "{e.line else 0}: {e.message}" }
   "no mistake"
 }
 
@@ -47,13 +47,14 @@ const bare = Coupling { name: "A", stiffness: 1.0, rated_torque: 2.0 }
 
 test "with pulses, a coupling has a loss factor and a limit" {
   factor = each(0.001, 0.18, 1.0)
-  expect parse(full_header + "A,1,2,0,0, 160.5 ,{factor}", with_pulses: true)
+  expect parse_whole(full_header + "A,1,2,0,0, 160.5 ,{factor}", with_pulses: true)
     == [Coupling { ..bare, loss_factor: factor, vibratory_limit: 160.5 }]
 }
 
 test "without pulses, those columns are ignored" {
-  expect parse(full_header + "A,1,2,0,0," + each("160,0.18", ",n/a"), with_pulses: false) == [bare]
-  expect parse("loss_factor," + full_header + "1,A,1,2,0,0,1,1", with_pulses: false) == [bare]
+  expect parse_whole(full_header + "A,1,2,0,0," + each("160,0.18", ",n/a"), with_pulses: false)
+    == [bare]
+  expect parse_whole("loss_factor," + full_header + "1,A,1,2,0,0,1,1", with_pulses: false) == [bare]
 }
 
 test "with pulses, they're read as strictly as the rest" {
@@ -118,7 +119,7 @@ test "each row is read as a coupling of its own, or else the first ditto mark is
   match first_ditto {
     some((line, false)) => expect mistake.starts_with("{line}: ") and mistake.contains("ditto mark")
     some((_, true)) => expect mistake != "no mistake"
-    none => expect parse(text, with_pulses: false) == expected
+    none => expect parse_whole(text, with_pulses: false) == expected
   }
 }
 

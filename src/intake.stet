@@ -168,10 +168,10 @@ fn is_whole_catalog(results: Results) -> Bool {
 fn plainly(survey: Survey, whole: Str, requested: [Text]) -> Results {
   claim if succeeds { result.are_from(survey) }
   claim if succeeds {
-    identical(result.contest.couplings(), catalog.parse(whole, survey.has_pulses()))
+    identical(result.contest.couplings(), catalog.parse_whole(whole, survey.has_pulses()))
   }
 
-  couplings = catalog.parse(whole, survey.has_pulses())
+  couplings = catalog.parse_whole(whole, survey.has_pulses())
   chunks = couplings.chunks(couplings_per_page).list()
   pages = parallel.map(chunks, chunk => Page.new(survey, chunk, requested))
   prove identical(

@@ -1,7 +1,7 @@
 // Reads a catalog in pieces of whole lines, so that the cores can share it.
 //
-// Nothing here says what's wrong with a catalog. It only returns none, and then `catalog.parse` has
-// to read the whole of it. Nor does it look for a name that's used twice.
+// Nothing here says what's wrong with a catalog. It only returns none, and then
+// `catalog.parse_whole` has to read the whole of it. Nor does it look for a name that's used twice.
 import csv
 import masks
 import ./catalog { Columns, Coupling }
@@ -23,7 +23,7 @@ pub fn Header.read(start: [u8], with_pulses: Bool) -> Header? {
 pub fn Header.couplings_in(self, piece: [u8]) -> List<Coupling>? {
   text = if piece.ascii() is some(ascii) { ascii.as_str() } else { try piece.utf8() }
   if @simple_rows(text) is some(couplings) { return couplings }
-  catalog.read_rows(@line + text, with_pulses: @columns.vibration is not none) catch _ {
+  catalog.read_refusing_dittos(@line + text, with_pulses: @columns.vibration is not none) catch _ {
     return none
   }
 }

@@ -106,12 +106,12 @@ test "other columns make no difference to either reader, whatever is in them" (s
 
   (line, row) = (headings.join(",") + "\n", cells.join(",") + "\n")
   expected = Coupling { name: "A", stiffness: 1.5, rated_torque: 2.0, output_inertia: 0.25 }
-  expect catalog.parse(line + row, with_pulses: false) == [expected]
+  expect catalog.parse_whole(line + row, with_pulses: false) == [expected]
   expect header_of(line).couplings_in(row.bytes) == [expected]
 }
 
 fn plain_rows(text: Str, with_pulses: Bool) -> List<Coupling>? {
-  catalog.read_rows(text, with_pulses) catch _ { return none }
+  catalog.read_refusing_dittos(text, with_pulses) catch _ { return none }
 }
 
 test "a short number is read as the library reads it, whatever byte is in it" (seed: u32, odd: u8) {
