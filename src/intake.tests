@@ -19,11 +19,18 @@ fn ranked_names(results: Results, survey: Survey) -> List<Text> {
   })
 }
 
-test "pieces of any size give what the plain reader does" {
+// Streams c.csv, with a survey that expects about this many couplings.
+fn streamed(couplings: Size, size_of_piece: Size, requested: [Text] = []) -> Results {
+  survey = Survey.new(small_driveline(), couplings)
+  Intake { survey, requested }.file_in_pieces("c.csv", size_of_piece)
+}
+
+test "a text in pieces of any size gives what it does row by row" {
   whole = columns + rows(20) + "\n\n\nlast,5,100,0,0,\"two\nlines\""
   survey = Survey.new(small_driveline(), 100)
-  expected = plainly(survey, whole, ["C7"])
-  found = in_pieces(survey, whole.bytes, each(1, 50, 5000), ["C7"]) else panic("there's no mistake")
+  intake = Intake { survey, requested: ["C7"] }
+  expected = intake.text_row_by_row(whole)
+  found = intake.text_in_pieces(whole.bytes, each(1, 50, 5000))
   expect ranked_names(found, survey) == ranked_names(expected, survey)
   expect found.contest.pick() == expected.contest.pick() and found.named("C7")?.name == "C7"
 }
@@ -32,14 +39,14 @@ test "so does a file that's streamed, wherever its lines fall among the pieces" 
   whole = columns + rows(12) + "\nlong,5,100,0,0,{"x".repeat(1100)}" + each("", "\r\n")
   io.save("c.csv", whole)
   survey = Survey.new(small_driveline(), 100)
-  found =
-    streamed(survey, "c.csv", each(3, 19, 20, 21, 64, 5000), []) else panic("there's no mistake")
-  expect ranked_names(found, survey) == ranked_names(plainly(survey, whole, []), survey)
+  intake = Intake { survey, requested: [] }
+  found = intake.file_in_pieces("c.csv", each(3, 19, 20, 21, 64, 5000))
+  expect ranked_names(found, survey) == ranked_names(intake.text_row_by_row(whole), survey)
 }
 
 test "a streamed file needs a coupling, and no name twice, however far apart" {
   io.save("c.csv", columns + each("\n\n", rows(2 * pieces_at_once) + "C0,1,1,0,0,\n"))
-  expect streamed(Survey.new(small_driveline(), 1), "c.csv", 20, []) is none
+  expect streamed(1, 20) fails GaveUp {}
 }
 
 test "the first of the best wins, whichever batch of pieces it's in" {
@@ -50,42 +57,41 @@ test "the first of the best wins, whichever batch of pieces it's in" {
   lines[first] = "first,1e-3,100,0,0,\n"
   lines.push("tied,1e-3,200,0,0,\n")
   io.save("c.csv", columns + lines.join(""))
-  survey = Survey.new(small_driveline(), 100)
-  found = streamed(survey, "c.csv", 20, ["first"]) else panic("there's no mistake")
+  found = streamed(100, 20, ["first"])
   expect found.contest.pick().coupling.name == "first" and found.named("first")?.name == "first"
 }
 
 test "each requested coupling is kept whole, whether or not they share a piece" {
   io.save("c.csv", columns + rows(20))
-  survey = Survey.new(small_driveline(), 100)
-  found =
-    streamed(survey, "c.csv", each(20, 5000), ["C10", "c2", "C1"]) else panic("there's no mistake")
+  found = streamed(100, each(20, 5000), ["C10", "c2", "C1"])
   expect found.named("C1")?.stiffness == 137.0 and found.named("C10")?.stiffness == 470.0
   expect found.named("c2") is none
 }
 
 test "a quoted cell that looks like rows isn't streamed as rows" {
   io.save("c.csv", columns + "A,5,100,0,0,\"like\n{rows(9)}\"\n")
-  expect streamed(Survey.new(small_driveline(), 1), "c.csv", 40, []) fails Unreadable {}
+  expect streamed(1, 40) fails GaveUp {}
 }
 
 test "ditto marks are refused whether or not they share a piece" {
   whole = columns + rows(5) + "A,5,100,0,0,\"\nB,5,100,0,0,\"\nlast,5,100,0,0,\n"
   io.save("c.csv", whole)
   (survey, size) = (Survey.new(small_driveline(), 100), each(1, 20, 50, 5000))
-  expect in_pieces(survey, whole.bytes, size, []) is none
-  expect streamed(survey, "c.csv", size, []) fails Unreadable {}
-  expect plainly(survey, whole, []) fails Mistake { line: 7, .. }
+  intake = Intake { survey, requested: [] }
+  expect intake.text_in_pieces(whole.bytes, size) fails GaveUp {}
+  expect intake.file_in_pieces("c.csv", size) fails GaveUp {}
+  expect intake.text_row_by_row(whole) fails Mistake { line: 7, .. }
 }
 
 test "the first mistake is reported, whichever pieces the mistakes are in" {
   (twice, bad) = ("C3,1,1,0,0,\n", "D,0,1,0,0,\n")
-  expect text(small_driveline(), columns + rows(500) + twice + each("", bad), []) fails Mistake {
-    line: 502,
-    message: "the name C3 is used twice",
-  }
+  expect scan_text(
+    small_driveline(),
+    columns + rows(500) + twice + each("", bad),
+    [],
+  ) fails Mistake { line: 502, message: "the name C3 is used twice" }
 
-  expect text(small_driveline(), columns + bad + rows(500) + twice, []) fails Mistake {
+  expect scan_text(small_driveline(), columns + bad + rows(500) + twice, []) fails Mistake {
     line: 2,
     ..,
   }

@@ -56,7 +56,7 @@ fn survey_files(options: Options) -> (Survey, Results) {
   driveline = parse_file(options.driveline, path => description.parse(io.read_text(path)))
   requested = Set.of([options.show, options.prefer].filter_map(name => name)).keys()
   Scanned { survey, results } =
-    parse_file(options.catalog, path => intake.file(driveline, path, requested))
+    parse_file(options.catalog, path => intake.scan_file(driveline, path, requested))
   missing = requested.filter(name => results.named(name) is none)
   if not missing.is_empty() {
     fail BadInput { message: "the catalog has no coupling named {missing.join(" or ")}" }
