@@ -72,13 +72,6 @@ pub fn is_strong_enough(rated_torque: F64, engine_torque: F64) -> Bool {
   rated_torque >= engine_torque
 }
 
-pub const too_weak = "too weak"
-
-// What the report's tables say of a coupling's strength.
-pub inline fn rating(rated_torque: F64, engine_torque: F64) -> Str {
-  if is_strong_enough(rated_torque, engine_torque) { "ok" } else { too_weak }
-}
-
 // Returns true if a coupling is picked over one that's earlier in the catalog.
 pub inline fn beats(later: Candidate, earlier: Candidate, engine_torque: F64) -> Bool {
   standing(later, engine_torque) > standing(earlier, engine_torque)

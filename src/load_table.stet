@@ -1,5 +1,5 @@
 // The table of loads, which has a row for every coupling if the engine has pulses.
-import ./choice
+import ./coupling_table { Widths, rating_text }
 import ./digits { percent }
 import ./driveline { Driveline }
 import ./loads { Load }
@@ -16,12 +16,8 @@ pub type LoadTable {
   load_width: Size,
 }
 
-pub fn LoadTable.new(
-  driveline: Driveline,
-  results: Results,
-  name_width: Size,
-  rating_width: Size,
-) -> LoadTable {
+// `above` has the widths in the table of couplings.
+pub fn LoadTable.new(driveline: Driveline, results: Results, above: Widths) -> LoadTable {
   var places = List<Place>(), heaviest = 0.0
   for page, on_page in results.loads {
     for row, load in on_page {
@@ -32,7 +28,7 @@ pub fn LoadTable.new(
 
   places.sort_by(place => results.loads[place.page][place.row].share)
   load_width = max(percent(heaviest).size, "load".size)
-  LoadTable { driveline, places, name_width, rating_width, load_width }
+  LoadTable { driveline, places, name_width: above.name, rating_width: above.rating, load_width }
 }
 
 pub fn LoadTable.count(self) -> Size { @places.size }
@@ -61,7 +57,7 @@ fn LoadTable.row(self, results: Results, rank: Size) -> List<u8> {
   gear = @driveline.gears[peak.gear]
   cause = "{gear.chain.shaft_name(peak.part)} in {gear.name}, "
     + "{peak.torque.to_fixed(0)} N m at {peak.rpm.to_fixed(0)} rpm"
-  rating = choice.rating(entry.rated_torque, @driveline.engine.torque)
+  rating = rating_text(entry.rated_torque, @driveline.engine.torque)
   concat([
     names.at(place.row),
     " ".repeat(@name_width - names.width(place.row)),

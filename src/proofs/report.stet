@@ -29,23 +29,28 @@ proof fn has_each_line(lines: [Text], name: [u8], i: Int) {
 }
 
 proof fn has_each_rank(summary: Summary, end: Int, rank: Int) {
-  require 0 <= rank < end <= summary.ranking.count()
+  require 0 <= rank < end <= summary.ranked.ranking.count()
   decreases end
 
-  spec own = summary.lines_of(summary.ranking.place(rank))
+  spec own = summary.lines_of(summary.ranked.ranking.place(rank))
   claim has_part(summary.lines_above(end), own)
 
-  has_both_halves(summary.lines_above(end - 1), summary.lines_of(summary.ranking.place(end - 1)))
+  has_both_halves(
+    summary.lines_above(end - 1),
+    summary.lines_of(summary.ranked.ranking.place(end - 1)),
+  )
   if rank < end - 1 { has_each_rank(summary, end - 1, rank) }
 }
 
 proof fn has_each_coupling(summary: Summary, text: [u8], place: Place) {
-  require summary.has_reached(:finished, text), ranking.is_place_in(summary.results.entries, place)
+  require summary.has_reached(:finished, text),
+    ranking.is_place_in(summary.ranked.results.entries, place)
   claim has_part(text, summary.lines_of(place))
 
-  count = summary.ranking.count()
-  prove any rank in 0..count { summary.ranking.place(rank) == place }
-  rank = range_list(0, count).first_where(each => summary.ranking.place(each) == place) else 0
+  count = summary.ranked.ranking.count()
+  prove any rank in 0..count { summary.ranked.ranking.place(rank) == place }
+  rank =
+    range_list(0, count).first_where(each => summary.ranked.ranking.place(each) == place) else 0
   has_each_rank(summary, count, rank)
   prove appears_at(
     text,
