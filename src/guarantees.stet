@@ -1,12 +1,16 @@
 // The main things that are proved for the report's reader. Each starts from what adviser.stet
-// claims of the advice that it gives. Nothing here is run.
+// claims of its advice, or blocks.stet of its text. Nothing here is run.
 import ./adviser { bears_out, supports }
 import ./checked_speeds { keeps_load_at_checked_speeds }
 import ./choice { Candidate, Verdict }
 import ./contest { Contest }
+import ./excited_lines { must_be_named }
+import ./excited_list { has_part }
 import ./holzer { roots_rise }
 import ./preference { Advice }
-import ./resonance { is_counted_soundly, keeps_margin, lists_excited }
+import ./ranking { Place }
+import ./report { Summary }
+import ./resonance { Resonance, is_counted_soundly, keeps_margin, lists_excited }
 
 // Without pulses, whatever modes the survey passed over, no coupling that's strong enough really
 // keeps a wider margin than the pick's. And if the pick is only the least bad, each of them really
@@ -59,4 +63,31 @@ pub proof fn no_checked_speed_overloads(contest: Contest, advice: Advice) {
     named.coupling.rated_torque >= driveline.engine.torque
       and keeps_load_at_checked_speeds(driveline, named.coupling, 1.0)
   }
+}
+
+// Once the last block is out, the text names every resonance of every coupling's group, after that
+// coupling's own name. That the group's example resonates as the coupling does is only tested.
+pub proof fn every_resonance_is_named(
+  summary: Summary,
+  text: [u8],
+  place: Place,
+  found: Resonance,
+) {
+  spec results = summary.ranked.results
+  spec driveline = results.contest.survey.driveline
+
+  require summary.has_reached(:finished, text)
+  require place.page < results.pages.size, place.row < results.pages[place.page].size
+
+  spec coupling = results.pages[place.page][place.row].coupling
+  spec group = results.entries[place.page][place.row].group
+  claim results.groups.has(group, coupling)
+  claim if must_be_named(driveline, results.groups.examples[group], found) {
+    any line in summary.excited.by_group[group] {
+      excited_lines.names(line, driveline.gears, found)
+        and has_part(text, coupling.name.bytes + line.bytes)
+    }
+  }
+
+  excited_list.has_every_line(summary.excited, summary.ranked, text, place)
 }

@@ -4,12 +4,13 @@ import io
 import parallel
 import system
 import ./adviser
+import ./blocks { Progress }
 import ./catalog { Coupling }
 import ./description
 import ./input { Mistake }
 import ./intake { Scanned }
 import ./preference { Advice }
-import ./report { Progress, Summary }
+import ./report { Summary }
 import ./results { Results }
 import ./survey { Survey }
 
@@ -75,10 +76,10 @@ fn print_report(survey: Survey, take results: Results, advice: Advice, shown: Co
   proved require results.are_from(survey) and adviser.supports(results.contest, advice)
 
   summary = Summary.new(survey, results, advice)
-  var blocks = List.filled(2, List<u8>()), progress = Progress.new(summary)
+  var buffers = List.filled(2, List<u8>()), progress = Progress.new(summary)
   io.with_stdout(_ => {
     (_, tables) = parallel.both_complete(
-      () => blocks.pipeline(
+      () => buffers.pipeline(
         Int.max_value(),
         (_, edit block) => progress.next_block(block_size, edit block),
         (_, edit block) => write_block(block),

@@ -1,4 +1,5 @@
 import random
+import ./blocks { Progress }
 import ./catalog { Coupling }
 import ./description
 import ./plain
