@@ -89,6 +89,13 @@ pub fn Page.new(survey: Survey, couplings: [Coupling], requested: [Text]) -> Pag
   loads = loads.for_each_coupling(survey.driveline, couplings)
   var contest = Contest.empty(survey)
   for i, coupling in couplings {
+    invariant identical(contest.survey, survey) and contest.all.size == i
+    invariant every row, each in contest.all {
+      identical(each.coupling, couplings[row])
+        and identical(each.closest, approaches[row])
+        and each.load == loads.get(row)?.share
+    }
+
     contest.enter(Candidate { coupling, closest: approaches[i], load: loads.get(i)?.share })
   }
 
