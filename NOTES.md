@@ -13,7 +13,6 @@
 Judging a coupling:
 - There's no safety factor and no least margin. A rating that equals the engine's torque is strong enough, and any positive margin counts as clear, even if it prints as 0.0%.
 - Both ends of the working range are inside it. Speeds and loads are judged before they're rounded for printing.
-- Without pulses, every order and mode counts the same. If no coupling that's strong enough avoids them all, the one with the widest (negative) margin is called "least bad".
 - Within a coupling's load, a tie goes to the first part, then the first gear, then the lowest speed.
 
 The model:
@@ -23,7 +22,6 @@ The model:
 - "Twists most" goes by the real shaft's angle.
 
 The report:
-- If every coupling is too weak, the tables of resonances and of vibratory torque are for the strongest.
 - A shaft that's beyond neutral in every gear carries nothing, and has no row in the table of vibratory torque. Without pulses, a limit on it still gets the line about unchecked limits.
 - Two modes that are closer than the tolerance each get a row, and may show the same frequency. Each row has a shape of its own, but rounding may swap or blend the two.
 - Of two peaks in one gear that are within the tolerance of each other, either one's speed may be given.

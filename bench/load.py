@@ -1,4 +1,4 @@
-"""Writes the load that TICKET.md describes, as FOLDER/tractor.txt and FOLDER/COUNT.csv.
+"""Writes the load that README.md times, as FOLDER/tractor.txt and FOLDER/COUNT.csv.
 
     python3 bench/load.py FOLDER COUNT [STIFFNESS [PULSES]]
 
