@@ -43,7 +43,7 @@ pub proof fn nothing_is_too_weak(contest: Contest, advice: Advice) {
   }
 }
 
-// A preference never brings a resonance into a working range that the usual pick keeps clear.
+// A preference never brings a resonance into a working range that the pick keeps clear.
 pub proof fn clear_range_stays_clear(contest: Contest, advice: Advice) {
   require supports(contest, advice), roots_rise()
   claim if advice.remark is some(:displaced(usual)) and usual.closest.margin > 0.0 {

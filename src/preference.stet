@@ -1,10 +1,11 @@
-// Lets a preferred coupling take the usual pick's place.
+// Lets a preferred coupling take the pick's place.
 import ./choice { Verdict, passes }
 import ./in_full { Outcome }
 
 // The verdict that the report gives, and the line that follows it, if there is one.
 pub data Advice { verdict: Verdict, remark: Remark? = none }
 
+// `usual` is the pick, which is what would have been recommended without the preference.
 pub type Remark = displaced(usual: Outcome) | declined(preferred: Text)
 
 // Ten percentage points of load.

@@ -55,7 +55,7 @@ test "so is one whose load is over 100% by any amount" {
   expect is_declined(outcome("stock", 0.9, Share(1.0 + F64.epsilon())), :recommended(usual))
 }
 
-test "preferring the usual pick changes nothing, but its twin takes over" {
+test "preferring the pick changes nothing, but its twin takes over" {
   usual = outcome("usual", 0.1)
   expect weigh(:recommended(usual), usual, torque) == Advice { verdict: :recommended(usual) }
   expect takes_over(outcome("stock", 0.1), usual)

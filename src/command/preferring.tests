@@ -28,7 +28,7 @@ test "with pulses, a positive margin is still close enough, and --show still cho
   })
 }
 
-test "if the usual pick won by its load, a preferred one may have ten points more" with scenarios {
+test "if the pick won by its load, a preferred one may have ten points more" with scenarios {
   more = "Flex-70,1600,700,0.07,0.018,0.18,175\nFlex-75,1600,750,0.07,0.018,0.18,176\n"
   with_files(pulsing, couplings.replace("Flex-90", more + "Flex-90"), () => {
     expect run_command("t.txt c.csv --prefer Flex-75") == with_verdict("--show Flex-75", [
@@ -42,7 +42,7 @@ test "if the usual pick won by its load, a preferred one may have ten points mor
   })
 }
 
-test "preferring the usual pick leaves the report as it is" with scenarios {
+test "preferring the pick leaves the report as it is" with scenarios {
   with_files(each(tractor, pulsing), couplings, () => {
     expect run_command("t.txt c.csv --prefer Flex-65") == run_command("t.txt c.csv")
   })
