@@ -155,7 +155,7 @@ As with `--show`, the name has to match exactly, and one that isn't in the catal
 
 ## What's proved, and what's tested
 
-The proofs are about the program's decisions. That its frequencies and torques are the true ones is only tested, and so are reading the files and nearly all of printing the report. The proofs also [take two facts for granted](#what-the-proofs-take-for-granted). The main ones are in [src/guarantees.stet](src/guarantees.stet).
+The proofs are about the program's decisions, and the main ones are in [src/guarantees.stet](src/guarantees.stet). That its frequencies and torques are the true ones is only tested, and so are reading the files and nearly all of printing the report. The proofs also [take two facts for granted](#what-the-proofs-take-for-granted).
 
 ### Proved
 
